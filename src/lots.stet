@@ -1,0 +1,19 @@
+// A lot, and the rules that concern just one lot.
+
+// Identifies a lot within one store. It's never reused.
+pub type LotId = distinct Int
+
+// A number of whole units. For something that's weighed or measured, count grams or milliliters.
+pub type Quantity = Int where it >= 1
+
+// Units that share their times.
+pub data Lot {
+  id: LotId,
+  quantity: Quantity,
+  ready_at: Moment,    // The first moment at which it's ripe.
+  expires_at: Moment,  // The first moment at which it's of no use.
+}
+
+pub fn Lot.has_expired(self, now: Moment) -> Bool { @expires_at <= now }
+
+pub fn Lot.is_ripe(self, now: Moment) -> Bool { @ready_at <= now }

@@ -1,0 +1,48 @@
+import fefo { Delivery, Totals }
+import ./helpers { day, empty_store, stock }
+
+test "lots are listed by expiry, and then in the order they came" {
+  var store = empty_store()
+  late = stock(edit store, 1, expires: 9)
+  unripe = stock(edit store, 1, expires: 5, ready: 2)
+  ripe = stock(edit store, 1, expires: 5)
+  expect store.lots().map(lot => lot.id) == [unripe, ripe, late]
+}
+
+test "a lot is written off at its expiry, and not before" {
+  var store = empty_store()
+  id = stock(edit store, 7, expires: 3)
+  store.advance(day(3) - 1us)
+  expect store.lot(id)?.quantity == 7 and store.take_events().is_empty()
+
+  store.advance(day(3))
+  expect store.take_events() is [:written_off(loss)] and loss.lot.id == id and loss.at == day(3)
+  expect store.lot(id) is none and store.take_events().is_empty()
+  expect store.totals() == Totals { received: 7, in_stock: 0, written_off: 7 }
+}
+
+test "a lot that arrives expired, or expires before it ripens, is still accounted for" {
+  var store = empty_store()
+  _ = stock(edit store, 2, expires: -1)
+  _ = stock(edit store, 3, expires: 4, ready: 6)
+  expect store.totals() == Totals { received: 5, in_stock: 3, written_off: 2 }
+  store.advance(day(4))
+  expect store.totals() == Totals { received: 5, in_stock: 0, written_off: 5 }
+}
+
+test "time can stand still, but can't go backward" {
+  var store = empty_store()
+  store.advance(day(2))
+  store.advance(day(2))
+  expect store.advance(day(1)) fails :time_went_backward
+  delivery = Delivery { quantity: 1, expires_at: day(9) }
+  expect store.receive(delivery, day(1)) fails :time_went_backward
+  expect store.now() == day(2) and store.totals().received == 0
+}
+
+test "a delivery that would overflow the totals is refused" {
+  var store = empty_store()
+  _ = stock(edit store, Int.max_value(), expires: 1)
+  expect stock(edit store, 1, expires: 1) fails :too_many_units
+  expect store.totals().in_stock == Int.max_value()
+}
