@@ -6,11 +6,16 @@
 pub module
 
 import ./src/lots
+import ./src/requests { Queue }
 import ./src/shelf { Shelf }
 
+pub type Issue = requests.Issue
+pub type Life = lots.Life
 pub type Lot = lots.Lot
 pub type LotId = lots.LotId
 pub type Quantity = lots.Quantity
+pub type Request = requests.Request
+pub type RequestId = requests.RequestId
 
 // What `receive` makes a lot from.
 pub data Delivery {
@@ -19,12 +24,18 @@ pub data Delivery {
   ready_at: Moment? = none,  // With none, it's ripe when it's received.
 }
 
+// What `request` asks for.
+pub data Need {
+  amount: Quantity,
+  min_life: Life = 0s,  // The least time that each unit must have left when it's issued.
+}
+
 pub data WriteOff { lot: Lot, at: Moment }
 
-pub type Event = written_off(WriteOff)
+pub type Event = issued(Issue) | written_off(WriteOff)
 
 // What became of every unit: `received` is the sum of the others.
-pub data Totals { received: Int, in_stock: Int, written_off: Int }
+pub data Totals { received: Int, in_stock: Int, issued: Int, written_off: Int }
 
 pub type Refusal = time_went_backward | too_many_units
 
@@ -39,9 +50,11 @@ Refusal is Shown {
 
 pub type Store {
   shelf: Shelf,
+  queue: Queue = Queue.new(),
   events: List<Event> = [],
   next_lot: Int = 1,
   received: Int = 0,
+  issued: Int = 0,
   written_off: Int = 0,
 }
 
@@ -51,7 +64,12 @@ pub fn Store.new(now: Moment) -> Store { Store { shelf: Shelf.new(now) } }
 pub fn Store.now(self) -> Moment { @shelf.now }
 
 pub fn Store.totals(self) -> Totals {
-  Totals { received: @received, in_stock: @shelf.units(), written_off: @written_off }
+  Totals {
+    received: @received,
+    in_stock: @shelf.units(),
+    issued: @issued,
+    written_off: @written_off,
+  }
 }
 
 // Returns a lot, unless it has left the stock.
@@ -59,6 +77,9 @@ pub fn Store.lot(self, id: LotId) -> Lot? { @shelf.get(id) }
 
 // Returns the lots in stock, starting with the one that expires soonest.
 pub fn Store.lots(self) -> List<Lot> { @shelf.lots() }
+
+// Returns the requests that are still to be filled, in the order in which they're served.
+pub fn Store.waiting(self) -> List<Request> { @queue.list() }
 
 // Returns what has happened since this was last called, oldest first.
 pub fn Store.take_events(edit self) -> List<Event> { replace(edit @events, []) }
@@ -80,6 +101,15 @@ pub fn Store.receive(edit self, delivery: Delivery, now: Moment) -> LotId fails 
   id
 }
 
+// Asks for units. The request is filled in full, now or as soon as there's enough suitable stock,
+// and an `:issued` event says from which lots.
+pub fn Store.request(edit self, need: Need, now: Moment) -> RequestId fails Refusal {
+  @check_time(now)
+  id = @queue.add(need.amount, need.min_life, now)
+  @settle(now)
+  id
+}
+
 // Lets time pass. Every other call that changes the store does this too.
 pub fn Store.advance(edit self, now: Moment) fails Refusal {
   @check_time(now)
@@ -91,10 +121,15 @@ fn Store.check_time(self, now: Moment) {
   if now < @shelf.now { fail Refusal.time_went_backward }
 }
 
-// Every change ends with this, which writes off what has expired.
+// Every change ends with this, which writes off what has expired and fills what it can.
 fn Store.settle(edit self, now: Moment) {
   for lot in @shelf.advance(now) {
     @written_off += lot.quantity
     @events.push(:written_off(WriteOff { lot, at: now }))
+  }
+
+  for issue in @queue.serve(edit @shelf) {
+    @issued += issue.request.amount
+    @events.push(:issued(issue))
   }
 }

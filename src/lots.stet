@@ -6,6 +6,9 @@ pub type LotId = distinct Int
 // A number of whole units. For something that's weighed or measured, count grams or milliliters.
 pub type Quantity = Int where it >= 1
 
+// A length of time for which a lot stays usable.
+pub type Life = Duration where it >= 0s
+
 // Units that share their times.
 pub data Lot {
   id: LotId,

@@ -1,6 +1,6 @@
 // The lots in stock at one moment, kept in the order in which time will affect them.
 import sorted { SortedMap }
-import ./lots { Lot, LotId }
+import ./lots { Life, Lot, LotId, Quantity }
 
 // The next moment at which a lot ripens or expires. Its id breaks ties.
 type Place = (Moment, LotId)
@@ -14,6 +14,8 @@ pub type Shelf {
   change_times: Map<LotId, Moment> = Map(),
   pub readonly usable_units: Int = 0,
   pub readonly set_aside_units: Int = 0,
+  // Whether a usable lot has been put here since `mark_offered`.
+  pub readonly has_new_stock: Bool = false,
 }
 
 pub fn Shelf.new(now: Moment) -> Shelf { Shelf { now } }
@@ -37,6 +39,7 @@ pub fn Shelf.put(edit self, take lot: Lot) {
   place = (changes_at, lot.id)
   @change_times[lot.id] = changes_at
   if is_usable {
+    @has_new_stock = true
     @usable_units += lot.quantity
     _ = @usable.put(place, lot)
   } else {
@@ -75,4 +78,52 @@ pub fn Shelf.advance(edit self, now: Moment) -> List<Lot> {
   }
 
   expired
+}
+
+// Records that the waiting requests have had their chance at what's here.
+pub fn Shelf.mark_offered(edit self) { @has_new_stock = false }
+
+// Returns the first place that a usable lot with `min_life` left could have. A sum of times stops
+// at the last Moment, so a life that reaches past that has none.
+fn Shelf.first_place_with(self, min_life: Life) -> Place? {
+  expiry = @now + min_life
+  if expiry - @now == min_life { (expiry, LotId(Int.min_value())) } else { none }
+}
+
+// Counts the usable units that have `min_life` left, and stops once it has `up_to` of them.
+pub fn Shelf.supply(self, min_life: Life, up_to: Quantity) -> Int {
+  start = @first_place_with(min_life) else return 0
+  var units = 0
+  for entry in @usable.iter().at_least(start) {
+    if entry.value.quantity >= up_to - units { return up_to }
+    units += entry.value.quantity
+  }
+
+  units
+}
+
+// Takes out `amount` units with `min_life` left, starting with those that expire soonest. The
+// caller has found that there's enough.
+pub fn Shelf.draw(edit self, amount: Quantity, min_life: Life) -> List<Lot> {
+  var portions = List<Lot>(), needed: Int = amount
+  while needed > 0 {
+    lot = @first_suitable(min_life) else panic("the supply was counted")
+    portion = @take_from(lot.id, min(needed, lot.quantity))
+    needed -= portion.quantity
+    portions.push(portion)
+  }
+
+  portions
+}
+
+fn Shelf.first_suitable(self, min_life: Life) -> read Lot? {
+  var suitable = @usable.iter().at_least(try @first_place_with(min_life))
+  suitable.next()?.value
+}
+
+// Takes some or all of the units out of a lot that's on the shelf.
+pub fn Shelf.take_from(edit self, id: LotId, quantity: Quantity) -> Lot {
+  lot = @remove(id)
+  if quantity < lot.quantity { @put(Lot { ..lot, quantity: lot.quantity - quantity }) }
+  Lot { ..lot, quantity }
 }

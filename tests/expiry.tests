@@ -18,16 +18,16 @@ test "a lot is written off at its expiry, and not before" {
   store.advance(day(3))
   expect store.take_events() is [:written_off(loss)] and loss.lot.id == id and loss.at == day(3)
   expect store.lot(id) is none and store.take_events().is_empty()
-  expect store.totals() == Totals { received: 7, in_stock: 0, written_off: 7 }
+  expect store.totals() == Totals { received: 7, in_stock: 0, issued: 0, written_off: 7 }
 }
 
 test "a lot that arrives expired, or expires before it ripens, is still accounted for" {
   var store = empty_store()
   _ = stock(edit store, 2, expires: -1)
   _ = stock(edit store, 3, expires: 4, ready: 6)
-  expect store.totals() == Totals { received: 5, in_stock: 3, written_off: 2 }
+  expect store.totals() == Totals { received: 5, in_stock: 3, issued: 0, written_off: 2 }
   store.advance(day(4))
-  expect store.totals() == Totals { received: 5, in_stock: 0, written_off: 5 }
+  expect store.totals() == Totals { received: 5, in_stock: 0, issued: 0, written_off: 5 }
 }
 
 test "time can stand still, but can't go backward" {

@@ -1,0 +1,67 @@
+// The requests that haven't been filled, and the order in which they're served.
+import sorted { SortedMap }
+import ./lots { Life, Lot, Quantity }
+import ./shelf { Shelf }
+
+// Identifies a request within one store. It's never reused.
+pub type RequestId = distinct Int
+
+pub data Request { id: RequestId, amount: Quantity, min_life: Life, due_at: Moment }
+
+// A request that was filled. Each portion is a lot as it stood then, with the quantity that was
+// taken from it, and the one that expires soonest is first.
+pub type Issue {
+  pub readonly request: Request,
+  pub readonly at: Moment,
+  pub readonly portions: List<Lot>,
+}
+
+pub Issue is Equal
+
+// When a request is due. Its id breaks ties.
+type Turn = (Moment, RequestId)
+
+pub type Queue {
+  requests: SortedMap<Turn, Request> = SortedMap.new(),
+  // No request up to this one can be filled until there's new stock, since time only takes life
+  // away.
+  last_tried: Turn? = none,
+  next_id: Int = 1,
+}
+
+pub fn Queue.new() -> Queue { Queue {} }
+
+// Returns the requests in the order in which they're served.
+pub fn Queue.list(self) -> List<Request> { @requests.values() }
+
+pub fn Queue.add(edit self, amount: Quantity, min_life: Life, due_at: Moment) -> RequestId {
+  id = RequestId(@next_id)
+  @next_id += 1
+  _ = @requests.put((due_at, id), Request { id, amount, min_life, due_at })
+  id
+}
+
+// Gives each request its turn, and fills those that the shelf has enough for.
+pub fn Queue.serve(edit self, edit shelf: Shelf) -> List<Issue> {
+  var untried = @requests.iter(), issues = List<Issue>()
+  if not shelf.has_new_stock and @last_tried is some(turn) { untried = untried.greater_than(turn) }
+  for entry in copy untried {
+    if shelf.usable_units == 0 { break }
+    request = entry.value
+    @last_tried = entry.key
+    if shelf.supply(request.min_life, up_to: request.amount) == request.amount {
+      issues.push(Issue {
+        request,
+        at: shelf.now,
+        portions: shelf.draw(request.amount, request.min_life),
+      })
+    }
+  }
+
+  shelf.mark_offered()
+  for issue in issues {
+    _ = @requests.remove((issue.request.due_at, issue.request.id))
+  }
+
+  issues
+}
