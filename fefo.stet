@@ -27,7 +27,8 @@ pub data Delivery {
 // What `request` asks for.
 pub data Need {
   amount: Quantity,
-  min_life: Life = 0s,  // The least time that each unit must have left when it's issued.
+  min_life: Life = 0s,     // The least time that each unit must have left when it's issued.
+  due_at: Moment? = none,  // It isn't filled before then, and reserves nothing in the meantime.
 }
 
 pub data WriteOff { lot: Lot, at: Moment }
@@ -37,13 +38,14 @@ pub type Event = issued(Issue) | written_off(WriteOff)
 // What became of every unit: `received` is the sum of the others.
 pub data Totals { received: Int, in_stock: Int, issued: Int, written_off: Int }
 
-pub type Refusal = time_went_backward | too_many_units
+pub type Refusal = time_went_backward | too_many_units | not_waiting
 
 Refusal is Shown {
   fn text(self) -> Text {
     match self {
       :time_went_backward => "the time is earlier than one that the store has already been given"
       :too_many_units => "the total received would no longer fit in an Int"
+      :not_waiting => "that request isn't waiting"
     }
   }
 }
@@ -81,6 +83,15 @@ pub fn Store.lots(self) -> List<Lot> { @shelf.lots() }
 // Returns the requests that are still to be filled, in the order in which they're served.
 pub fn Store.waiting(self) -> List<Request> { @queue.list() }
 
+pub fn Store.is_waiting(self, id: RequestId) -> Bool { @queue.get(id) is not none }
+
+// Returns the next moment at which a lot ripens or expires, or a request falls due. That's when to
+// call `advance`, as nothing can happen by itself any sooner.
+pub fn Store.next_change(self) -> Moment? {
+  lot_changes = @shelf.next_change() else return @queue.next_due(@shelf.now)
+  min(lot_changes, @queue.next_due(@shelf.now) else lot_changes)
+}
+
 // Returns what has happened since this was last called, oldest first.
 pub fn Store.take_events(edit self) -> List<Event> { replace(edit @events, []) }
 
@@ -105,9 +116,19 @@ pub fn Store.receive(edit self, delivery: Delivery, now: Moment) -> LotId fails 
 // and an `:issued` event says from which lots.
 pub fn Store.request(edit self, need: Need, now: Moment) -> RequestId fails Refusal {
   @check_time(now)
-  id = @queue.add(need.amount, need.min_life, now)
+
+  // An earlier time would let it go ahead of those who have waited longer.
+  due_at = max(need.due_at else now, now)
+  id = @queue.add(need.amount, need.min_life, due_at)
   @settle(now)
   id
+}
+
+// Withdraws a request that hasn't been filled.
+pub fn Store.cancel(edit self, id: RequestId, now: Moment) fails Refusal {
+  @check_time(now)
+  if not @queue.remove(id) { fail Refusal.not_waiting }
+  @settle(now)
 }
 
 // Lets time pass. Every other call that changes the store does this too.

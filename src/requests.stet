@@ -23,6 +23,7 @@ type Turn = (Moment, RequestId)
 
 pub type Queue {
   requests: SortedMap<Turn, Request> = SortedMap.new(),
+  due_times: Map<RequestId, Moment> = Map(),
   // No request up to this one can be filled until there's new stock, since time only takes life
   // away.
   last_tried: Turn? = none,
@@ -34,20 +35,38 @@ pub fn Queue.new() -> Queue { Queue {} }
 // Returns the requests in the order in which they're served.
 pub fn Queue.list(self) -> List<Request> { @requests.values() }
 
+pub fn Queue.get(self, id: RequestId) -> read Request? {
+  @requests.get((try @due_times.get(id), id))
+}
+
+// Returns the first moment after `now` at which a request falls due.
+pub fn Queue.next_due(self, now: Moment) -> Moment? {
+  var later = @requests.iter().greater_than((now, RequestId(Int.max_value())))
+  later.next()?.value.due_at
+}
+
 pub fn Queue.add(edit self, amount: Quantity, min_life: Life, due_at: Moment) -> RequestId {
   id = RequestId(@next_id)
   @next_id += 1
+  @due_times[id] = due_at
   _ = @requests.put((due_at, id), Request { id, amount, min_life, due_at })
   id
 }
 
-// Gives each request its turn, and fills those that the shelf has enough for.
+// Returns whether the request was in the queue.
+pub fn Queue.remove(edit self, id: RequestId) -> Bool {
+  due_at = @due_times.swap_remove(id) else return false
+  _ = @requests.remove((due_at, id))
+  true
+}
+
+// Gives each request that's due its turn, and fills those that the shelf has enough for.
 pub fn Queue.serve(edit self, edit shelf: Shelf) -> List<Issue> {
   var untried = @requests.iter(), issues = List<Issue>()
   if not shelf.has_new_stock and @last_tried is some(turn) { untried = untried.greater_than(turn) }
   for entry in copy untried {
-    if shelf.usable_units == 0 { break }
     request = entry.value
+    if request.due_at > shelf.now or shelf.usable_units == 0 { break }
     @last_tried = entry.key
     if shelf.supply(request.min_life, up_to: request.amount) == request.amount {
       issues.push(Issue {
@@ -59,9 +78,7 @@ pub fn Queue.serve(edit self, edit shelf: Shelf) -> List<Issue> {
   }
 
   shelf.mark_offered()
-  for issue in issues {
-    _ = @requests.remove((issue.request.due_at, issue.request.id))
-  }
+  for issue in issues { _ = @remove(issue.request.id) }
 
   issues
 }

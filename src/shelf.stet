@@ -68,6 +68,9 @@ fn Shelf.first_place(self) -> Place? {
   if usable < set_aside { usable } else { set_aside }
 }
 
+// Returns the next moment at which a lot ripens or expires.
+pub fn Shelf.next_change(self) -> Moment? { @first_place()?.0 }
+
 // Moves on to `now`, and takes out and returns the lots that have expired.
 pub fn Shelf.advance(edit self, now: Moment) -> List<Lot> {
   @now = now

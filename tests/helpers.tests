@@ -10,8 +10,8 @@ pub fn stock(edit store: Store, quantity: Quantity, expires: Int, ready: Int = 0
 }
 
 // Makes a request without letting any time pass.
-pub fn ask(edit store: Store, amount: Quantity, life: Int = 0) -> RequestId {
-  store.request(Need { amount, min_life: life * 24h }, store.now())
+pub fn ask(edit store: Store, amount: Quantity, life: Int = 0, due: Int = 0) -> RequestId {
+  store.request(Need { amount, min_life: life * 24h, due_at: day(due) }, store.now())
 }
 
 // Takes the events, and returns a row for each portion that was issued.
