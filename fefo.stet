@@ -22,6 +22,7 @@ pub data Delivery {
   quantity: Quantity,
   expires_at: Moment,
   ready_at: Moment? = none,  // With none, it's ripe when it's received.
+  hold: Text? = none,  // A reason to hold it from the start, before any waiting request can get it.
 }
 
 // What `request` asks for.
@@ -38,7 +39,7 @@ pub type Event = issued(Issue) | written_off(WriteOff)
 // What became of every unit: `received` is the sum of the others.
 pub data Totals { received: Int, in_stock: Int, issued: Int, written_off: Int }
 
-pub type Refusal = time_went_backward | too_many_units | not_waiting
+pub type Refusal = time_went_backward | too_many_units | not_waiting | not_in_stock | no_such_hold
 
 Refusal is Shown {
   fn text(self) -> Text {
@@ -46,6 +47,8 @@ Refusal is Shown {
       :time_went_backward => "the time is earlier than one that the store has already been given"
       :too_many_units => "the total received would no longer fit in an Int"
       :not_waiting => "that request isn't waiting"
+      :not_in_stock => "that lot isn't in stock"
+      :no_such_hold => "the lot isn't on hold for that reason"
     }
   }
 }
@@ -85,8 +88,8 @@ pub fn Store.waiting(self) -> List<Request> { @queue.list() }
 
 pub fn Store.is_waiting(self, id: RequestId) -> Bool { @queue.get(id) is not none }
 
-// Returns the next moment at which a lot ripens or expires, or a request falls due. That's when to
-// call `advance`, as nothing can happen by itself any sooner.
+// Returns the next moment at which a lot becomes usable or expires, or a request falls due. That's
+// when to call `advance`, as nothing can happen by itself any sooner.
 pub fn Store.next_change(self) -> Moment? {
   lot_changes = @shelf.next_change() else return @queue.next_due(@shelf.now)
   min(lot_changes, @queue.next_due(@shelf.now) else lot_changes)
@@ -106,6 +109,7 @@ pub fn Store.receive(edit self, delivery: Delivery, now: Moment) -> LotId fails 
     quantity: delivery.quantity,
     ready_at: delivery.ready_at else now,
     expires_at: delivery.expires_at,
+    holds: if delivery.hold is some(reason) { [reason] } else { [] },
   })
 
   @settle(now)
@@ -131,6 +135,23 @@ pub fn Store.cancel(edit self, id: RequestId, now: Moment) fails Refusal {
   @settle(now)
 }
 
+// Keeps a lot from being issued until it's released for the same reason. It goes on aging.
+pub fn Store.hold(edit self, id: LotId, reason: Str, now: Moment) fails Refusal {
+  var lot = @lot_to_change(id, now)
+  lot.holds.push_unique(reason)
+  @shelf.update(lot)
+  @settle(now)
+}
+
+// Lifts one of a lot's holds. It can be issued again once it has none.
+pub fn Store.release(edit self, id: LotId, reason: Str, now: Moment) fails Refusal {
+  var lot = @lot_to_change(id, now)
+  position = lot.holds.find_where(hold => hold == reason) else fail Refusal.no_such_hold
+  _ = lot.holds.remove(position)
+  @shelf.update(lot)
+  @settle(now)
+}
+
 // Lets time pass. Every other call that changes the store does this too.
 pub fn Store.advance(edit self, now: Moment) fails Refusal {
   @check_time(now)
@@ -142,7 +163,16 @@ fn Store.check_time(self, now: Moment) {
   if now < @shelf.now { fail Refusal.time_went_backward }
 }
 
-// Every change ends with this, which writes off what has expired and fills what it can.
+// A lot that has expired by `now` counts as gone, even if it's yet to be written off.
+fn Store.lot_to_change(self, id: LotId, now: Moment) -> Lot {
+  @check_time(now)
+  lot = @shelf.get(id) else fail Refusal.not_in_stock
+  if lot.has_expired(now) { fail Refusal.not_in_stock }
+  lot
+}
+
+// Writes off what has expired, and fills what can be filled. Each call does this after making its
+// own change, so that a hold or a cancellation isn't beaten by a lot that has just ripened.
 fn Store.settle(edit self, now: Moment) {
   for lot in @shelf.advance(now) {
     @written_off += lot.quantity

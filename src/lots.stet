@@ -9,14 +9,17 @@ pub type Quantity = Int where it >= 1
 // A length of time for which a lot stays usable.
 pub type Life = Duration where it >= 0s
 
-// Units that share their times.
+// Units that share their times and their holds.
 pub data Lot {
   id: LotId,
   quantity: Quantity,
   ready_at: Moment,    // The first moment at which it's ripe.
   expires_at: Moment,  // The first moment at which it's of no use.
+  holds: List<Text>,   // The reasons why it's on hold, each listed once.
 }
 
 pub fn Lot.has_expired(self, now: Moment) -> Bool { @expires_at <= now }
 
 pub fn Lot.is_ripe(self, now: Moment) -> Bool { @ready_at <= now }
+
+pub fn Lot.is_held(self) -> Bool { not @holds.is_empty() }

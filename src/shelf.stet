@@ -2,12 +2,13 @@
 import sorted { SortedMap }
 import ./lots { Life, Lot, LotId, Quantity }
 
-// The next moment at which a lot ripens or expires. Its id breaks ties.
+// The next moment at which a lot becomes usable or expires. Its id breaks ties.
 type Place = (Moment, LotId)
 
 pub type Shelf {
   pub readonly now: Moment,
-  // Ripe lots have only their expiry ahead, so these are in the order in which they're issued.
+  // The lots that are ripe and not on hold. They have only their expiry ahead, so they're in the
+  // order in which they're issued.
   usable: SortedMap<Place, Lot> = SortedMap.new(),
   set_aside: SortedMap<Place, Lot> = SortedMap.new(),
   // The first half of each lot's Place, to find it by its id.
@@ -34,8 +35,13 @@ pub fn Shelf.lots(self) -> List<Lot> {
 
 // Adds a lot whose id isn't on the shelf.
 pub fn Shelf.put(edit self, take lot: Lot) {
-  is_usable = lot.is_ripe(@now)
-  changes_at = if is_usable { lot.expires_at } else { min(lot.ready_at, lot.expires_at) }
+  is_usable = lot.is_ripe(@now) and not lot.is_held()
+  changes_at = if is_usable or lot.is_held() {
+    lot.expires_at
+  } else {
+    min(lot.ready_at, lot.expires_at)
+  }
+
   place = (changes_at, lot.id)
   @change_times[lot.id] = changes_at
   if is_usable {
@@ -61,14 +67,20 @@ pub fn Shelf.remove(edit self, id: LotId) -> Lot {
   lot
 }
 
-// Returns the place of the lot that's next to ripen or expire.
+// Puts a changed lot in place of the one that has its id.
+pub fn Shelf.update(edit self, take lot: Lot) {
+  _ = @remove(lot.id)
+  @put(lot)
+}
+
+// Returns the place of the lot that's next to change.
 fn Shelf.first_place(self) -> Place? {
   usable = @usable.first()?.key else return @set_aside.first()?.key
   set_aside = @set_aside.first()?.key else return usable
   if usable < set_aside { usable } else { set_aside }
 }
 
-// Returns the next moment at which a lot ripens or expires.
+// Returns the next moment at which a lot becomes usable or expires.
 pub fn Shelf.next_change(self) -> Moment? { @first_place()?.0 }
 
 // Moves on to `now`, and takes out and returns the lots that have expired.
