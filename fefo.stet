@@ -22,6 +22,7 @@ pub data Delivery {
   quantity: Quantity,
   expires_at: Moment,
   ready_at: Moment? = none,  // With none, it's ripe when it's received.
+  life_after_opening: Life? = none,  // The longest that it lasts once it's opened.
   hold: Text? = none,  // A reason to hold it from the start, before any waiting request can get it.
 }
 
@@ -39,7 +40,13 @@ pub type Event = issued(Issue) | written_off(WriteOff)
 // What became of every unit: `received` is the sum of the others.
 pub data Totals { received: Int, in_stock: Int, issued: Int, written_off: Int }
 
-pub type Refusal = time_went_backward | too_many_units | not_waiting | not_in_stock | no_such_hold
+pub type Refusal =
+  | time_went_backward
+  | too_many_units
+  | not_waiting
+  | not_in_stock
+  | not_enough_in_lot
+  | no_such_hold
 
 Refusal is Shown {
   fn text(self) -> Text {
@@ -48,6 +55,7 @@ Refusal is Shown {
       :too_many_units => "the total received would no longer fit in an Int"
       :not_waiting => "that request isn't waiting"
       :not_in_stock => "that lot isn't in stock"
+      :not_enough_in_lot => "the lot has fewer units than that"
       :no_such_hold => "the lot isn't on hold for that reason"
     }
   }
@@ -102,14 +110,15 @@ pub fn Store.take_events(edit self) -> List<Event> { replace(edit @events, []) }
 pub fn Store.receive(edit self, delivery: Delivery, now: Moment) -> LotId fails Refusal {
   @check_time(now)
   @received = @received.checked_add(delivery.quantity) else fail Refusal.too_many_units
-  id = LotId(@next_lot)
-  @next_lot += 1
+  id = @new_lot_id()
   @shelf.put(Lot {
     id,
     quantity: delivery.quantity,
     ready_at: delivery.ready_at else now,
     expires_at: delivery.expires_at,
     holds: if delivery.hold is some(reason) { [reason] } else { [] },
+    life_after_opening: delivery.life_after_opening,
+    opened_at: none,
   })
 
   @settle(now)
@@ -152,6 +161,23 @@ pub fn Store.release(edit self, id: LotId, reason: Str, now: Moment) fails Refus
   @settle(now)
 }
 
+// Opens a whole lot, so that it lasts no longer than its `life_after_opening`. To open just a part,
+// split it off first. Opening a lot again doesn't restart its clock.
+pub fn Store.open(edit self, id: LotId, now: Moment) fails Refusal {
+  lot = @lot_to_change(id, now)
+  @shelf.update(lot.opened(now))
+  @settle(now)
+}
+
+// Moves some or all of a lot's units to a new lot, which has the same times and holds.
+pub fn Store.split(edit self, id: LotId, quantity: Quantity, now: Moment) -> LotId fails Refusal {
+  part = @take_part(id, quantity, now)
+  part_id = @new_lot_id()
+  @shelf.put(Lot { ..part, id: part_id })
+  @settle(now)
+  part_id
+}
+
 // Lets time pass. Every other call that changes the store does this too.
 pub fn Store.advance(edit self, now: Moment) fails Refusal {
   @check_time(now)
@@ -169,6 +195,16 @@ fn Store.lot_to_change(self, id: LotId, now: Moment) -> Lot {
   lot = @shelf.get(id) else fail Refusal.not_in_stock
   if lot.has_expired(now) { fail Refusal.not_in_stock }
   lot
+}
+
+fn Store.take_part(edit self, id: LotId, quantity: Quantity, now: Moment) -> Lot {
+  if quantity > @lot_to_change(id, now).quantity { fail Refusal.not_enough_in_lot }
+  @shelf.take_from(id, quantity)
+}
+
+fn Store.new_lot_id(edit self) -> LotId {
+  @next_lot += 1
+  LotId(@next_lot - 1)
 }
 
 // Writes off what has expired, and fills what can be filled. Each call does this after making its

@@ -13,9 +13,11 @@ pub type Life = Duration where it >= 0s
 pub data Lot {
   id: LotId,
   quantity: Quantity,
-  ready_at: Moment,    // The first moment at which it's ripe.
-  expires_at: Moment,  // The first moment at which it's of no use.
-  holds: List<Text>,   // The reasons why it's on hold, each listed once.
+  ready_at: Moment,           // The first moment at which it's ripe.
+  expires_at: Moment,         // The first moment at which it's of no use.
+  holds: List<Text>,          // The reasons why it's on hold, each listed once.
+  life_after_opening: Life?,  // With none, opening it doesn't affect its expiry.
+  opened_at: Moment?,
 }
 
 pub fn Lot.has_expired(self, now: Moment) -> Bool { @expires_at <= now }
@@ -23,3 +25,15 @@ pub fn Lot.has_expired(self, now: Moment) -> Bool { @expires_at <= now }
 pub fn Lot.is_ripe(self, now: Moment) -> Bool { @ready_at <= now }
 
 pub fn Lot.is_held(self) -> Bool { not @holds.is_empty() }
+
+// Opening a lot starts its second clock, and it expires when the first of the two runs out.
+pub fn Lot.opened(self, now: Moment) -> Lot {
+  if @opened_at is not none { return self }
+  expires_at = if @life_after_opening is some(life) {
+    min(@expires_at, now + life)
+  } else {
+    @expires_at
+  }
+
+  Lot { ..self, expires_at, opened_at: now }
+}
