@@ -33,7 +33,10 @@ pub data Need {
   due_at: Moment? = none,  // It isn't filled before then, and reserves nothing in the meantime.
 }
 
-pub data WriteOff { lot: Lot, at: Moment }
+pub type Cause = expired | discarded
+
+// Units that left unused. `lot` is as it stood then, with the quantity that was written off.
+pub data WriteOff { lot: Lot, cause: Cause, at: Moment }
 
 pub type Event = issued(Issue) | written_off(WriteOff)
 
@@ -178,6 +181,13 @@ pub fn Store.split(edit self, id: LotId, quantity: Quantity, now: Moment) -> Lot
   part_id
 }
 
+// Writes off some or all of a lot before it expires, as when it's spilled or recalled.
+pub fn Store.discard(edit self, id: LotId, quantity: Quantity, now: Moment) fails Refusal {
+  part = @take_part(id, quantity, now)
+  @write_off(part, :discarded, now)
+  @settle(now)
+}
+
 // Lets time pass. Every other call that changes the store does this too.
 pub fn Store.advance(edit self, now: Moment) fails Refusal {
   @check_time(now)
@@ -207,13 +217,15 @@ fn Store.new_lot_id(edit self) -> LotId {
   LotId(@next_lot - 1)
 }
 
+fn Store.write_off(edit self, take lot: Lot, cause: Cause, now: Moment) {
+  @written_off += lot.quantity
+  @events.push(:written_off(WriteOff { lot, cause, at: now }))
+}
+
 // Writes off what has expired, and fills what can be filled. Each call does this after making its
 // own change, so that a hold or a cancellation isn't beaten by a lot that has just ripened.
 fn Store.settle(edit self, now: Moment) {
-  for lot in @shelf.advance(now) {
-    @written_off += lot.quantity
-    @events.push(:written_off(WriteOff { lot, at: now }))
-  }
+  for lot in @shelf.advance(now) { @write_off(lot, :expired, now) }
 
   for issue in @queue.serve(edit @shelf) {
     @issued += issue.request.amount

@@ -46,3 +46,15 @@ test "a delivery that would overflow the totals is refused" {
   expect stock(edit store, 1, expires: 1) fails :too_many_units
   expect store.totals().in_stock == Int.max_value()
 }
+
+test "part of a lot can be discarded, and the rest expires" {
+  var store = empty_store()
+  id = stock(edit store, 5, expires: 3)
+  expect store.discard(id, 6, day(1)) fails :not_enough_in_lot
+  store.discard(id, 2, day(1))
+  store.advance(day(3))
+  expect store.take_events() is [:written_off(spilled), :written_off(spoiled)]
+    and (spilled.cause, spilled.lot.quantity) == (:discarded, 2)
+    and (spoiled.cause, spoiled.lot.quantity) == (:expired, 3)
+  expect store.totals() == Totals { received: 5, in_stock: 0, issued: 0, written_off: 5 }
+}
