@@ -43,6 +43,13 @@ pub type Event = issued(Issue) | written_off(WriteOff)
 // What became of every unit: `received` is the sum of the others.
 pub data Totals { received: Int, in_stock: Int, issued: Int, written_off: Int }
 
+// What will happen if nothing more is received, requested or changed.
+pub data Forecast {
+  waste: List<Lot>,  // The lots that expire unused, soonest first, with the quantity that's left.
+  issues: List<Issue>,  // The requests that are filled, in order.
+  unfilled: List<Request>,  // The requests that never are.
+}
+
 pub type Refusal =
   | time_went_backward
   | too_many_units
@@ -192,6 +199,26 @@ pub fn Store.discard(edit self, id: LotId, quantity: Quantity, now: Moment) fail
 pub fn Store.advance(edit self, now: Moment) fails Refusal {
   @check_time(now)
   @settle(now)
+}
+
+// Plays the future out on a copy of the store, supposing that `advance` is called at `now` and then
+// at each `next_change`. Holds stay on, and sealed lots stay sealed.
+pub fn Store.forecast(self, now: Moment) -> Forecast fails Refusal {
+  var future = Store { ..self, events: [] }
+  future.advance(now)
+  while future.next_change() is some(moment) { future.settle(moment) }
+
+  var forecast = Forecast { waste: [], issues: [], unfilled: future.waiting() }
+  for event in future.take_events() {
+    match event {
+      :issued(issue) => forecast.issues.push(issue)
+      :written_off(loss) => forecast.waste.push(loss.lot)
+    }
+  }
+
+  // Lots that had expired by `now` were written off together, whatever their expiries.
+  forecast.waste.sort_by(lot => (lot.expires_at, lot.id))
+  forecast
 }
 
 // An earlier time could make a lot that has ripened unripe again, or revive one that's written off.

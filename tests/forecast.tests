@@ -1,0 +1,51 @@
+import fefo { Forecast, LotId }
+import ./helpers { ask, day, empty_store, stock }
+
+fn waste(forecast: Forecast) -> List<(LotId, Int)> {
+  forecast.waste.map(lot => (lot.id, Int(lot.quantity)))
+}
+
+expect empty_store().forecast(day(0)) == Forecast { waste: [], issues: [], unfilled: [] }
+
+test "the forecast names what the known requests leave over" {
+  var store = empty_store()
+  early = stock(edit store, 5, expires: 3)
+  _ = stock(edit store, 4, expires: 8, ready: 4)
+  late = stock(edit store, 4, expires: 9)
+  tomorrow = ask(edit store, 2, due: 1)
+  large = ask(edit store, 7, life: 4)
+  hopeless = ask(edit store, 50)
+
+  forecast = store.forecast(day(0))
+  expect waste(forecast) == [(early, 3), (late, 1)]
+  expect forecast.issues.map(issue => (issue.request.id, issue.at))
+    == [(tomorrow, day(1)), (large, day(4))]
+  expect forecast.unfilled.map(request => request.id) == [hopeless]
+}
+
+test "a held lot is forecast to expire unused" {
+  var store = empty_store()
+  lot = stock(edit store, 5, expires: 3)
+  store.hold(lot, "audit", day(0))
+  _ = ask(edit store, 5)
+  expect waste(store.forecast(day(0))) == [(lot, 5)]
+}
+
+test "a chance that has passed isn't counted on" {
+  var store = empty_store()
+  late = stock(edit store, 1, expires: 4, ready: 1)
+  early = stock(edit store, 1, expires: 3, ready: 2)
+  _ = ask(edit store, 2)
+  expect waste(store.forecast(day(2))) == []
+  expect waste(store.forecast(day(5))) == [(early, 1), (late, 1)]
+}
+
+test "the forecast leaves out what has already happened, and can't start in the past" {
+  var store = empty_store()
+  _ = stock(edit store, 5, expires: 1)
+  _ = ask(edit store, 2)
+  store.advance(day(1))
+  expect store.forecast(day(1)) == Forecast { waste: [], issues: [], unfilled: [] }
+  expect store.forecast(day(0)) fails :time_went_backward
+  expect store.take_events().size == 2
+}
