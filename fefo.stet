@@ -216,8 +216,6 @@ pub fn Store.forecast(self, now: Moment) -> Forecast fails Refusal {
     }
   }
 
-  // Lots that had expired by `now` were written off together, whatever their expiries.
-  forecast.waste.sort_by(lot => (lot.expires_at, lot.id))
   forecast
 }
 

@@ -83,7 +83,7 @@ fn Shelf.first_place(self) -> Place? {
 // Returns the next moment at which a lot becomes usable or expires.
 pub fn Shelf.next_change(self) -> Moment? { @first_place()?.0 }
 
-// Moves on to `now`, and takes out and returns the lots that have expired.
+// Moves on to `now`, and takes out and returns the lots that have expired, soonest first.
 pub fn Shelf.advance(edit self, now: Moment) -> List<Lot> {
   @now = now
   var expired = List<Lot>()
@@ -92,6 +92,8 @@ pub fn Shelf.advance(edit self, now: Moment) -> List<Lot> {
     if lot.has_expired(now) { expired.push(lot) } else { @put(lot) }
   }
 
+  // A lot that was unripe came up at its ripening time, which may be ahead of its turn.
+  expired.sort_by(lot => (lot.expires_at, lot.id))
   expired
 }
 

@@ -58,3 +58,12 @@ test "part of a lot can be discarded, and the rest expires" {
     and (spoiled.cause, spoiled.lot.quantity) == (:expired, 3)
   expect store.totals() == Totals { received: 5, in_stock: 0, issued: 0, written_off: 5 }
 }
+
+test "lots that expired between two calls are written off in order of expiry" {
+  var store = empty_store()
+  late = stock(edit store, 1, expires: 6, ready: 4)
+  early = stock(edit store, 1, expires: 5)
+  store.advance(day(6))
+  expect store.take_events() is [:written_off(first), :written_off(second)]
+    and (first.lot.id, second.lot.id) == (early, late)
+}
