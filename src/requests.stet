@@ -60,25 +60,36 @@ pub fn Queue.remove(edit self, id: RequestId) -> Bool {
   true
 }
 
+// There are at most this many usable units with that much life left.
+type Shortage { min_life: Life, units: Int }
+
+fn Shortage.rules_out(self, request: Request) -> Bool {
+  request.min_life >= @min_life and request.amount > @units
+}
+
 // Gives each request that's due its turn, and fills those that the shelf has enough for.
 pub fn Queue.serve(edit self, edit shelf: Shelf) -> List<Issue> {
   var untried = @requests.iter(), issues = List<Issue>()
   if not shelf.has_new_stock and @last_tried is some(turn) { untried = untried.greater_than(turn) }
+
+  // Counting walks through the lots, so the latest count is kept for the requests behind it.
+  var shortage = Shortage { min_life: 0s, units: shelf.usable_units }
   for entry in copy untried {
     request = entry.value
     if request.due_at > shelf.now or shelf.usable_units == 0 { break }
     @last_tried = entry.key
-    if shelf.supply(request.min_life, up_to: request.amount) == request.amount {
-      issues.push(Issue {
-        request,
-        at: shelf.now,
-        portions: shelf.draw(request.amount, request.min_life),
-      })
+    if request.amount > shelf.usable_units or shortage.rules_out(request) { continue }
+
+    units = shelf.supply(request.min_life, up_to: request.amount)
+    if units < request.amount {
+      shortage = Shortage { min_life: request.min_life, units }
+    } else {
+      portions = shelf.draw(request.amount, request.min_life)
+      issues.push(Issue { request, at: shelf.now, portions })
     }
   }
 
   shelf.mark_offered()
   for issue in issues { _ = @remove(issue.request.id) }
-
   issues
 }

@@ -1,0 +1,112 @@
+// Runs large stores through each kind of call, checks how they end, and prints the times.
+import fefo { Delivery, LotId, Need, Store }
+import random
+
+const size = 100_000
+
+fn second(n: Int) -> Moment { Moment.epoch() + n * 1s }
+
+fn add_token(edit store: Store, expires: Int, ready: Int = 0) -> LotId {
+  store.receive(
+    Delivery {
+      quantity: 1,
+      ready_at: second(ready),
+      expires_at: second(expires),
+      life_after_opening: 1h,
+    },
+    store.now(),
+  )
+}
+
+// Tokens arrive in no order of expiry, and then are asked for.
+fn stock_then_requests() -> Bool {
+  var store = Store.new(second(0)), rng = random.new(1)
+  for _ in 0..size { _ = add_token(edit store, 100 + rng.below(size)) }
+  for _ in 0..size {
+    _ = store.request(Need { amount: 1, min_life: rng.below(100) * 1s }, second(0))
+  }
+
+  store.totals().issued == size
+}
+
+// Each token goes to the head of a long queue.
+fn requests_then_stock() -> Bool {
+  var store = Store.new(second(0))
+  for _ in 0..size { _ = store.request(Need { amount: 1 }, second(0)) }
+  for _ in 0..size { _ = add_token(edit store, 100) }
+  store.totals().issued == size
+}
+
+// One request waits while its units arrive one at a time.
+fn one_large_request() -> Bool {
+  var store = Store.new(second(0))
+  _ = store.request(Need { amount: size }, second(0))
+  for n in 0..size { _ = add_token(edit store, 1 + n) }
+  store.totals().issued == size
+}
+
+fn changes_to_every_lot() -> Bool {
+  var store = Store.new(second(0)), rng = random.new(2)
+  for _ in 0..size { _ = add_token(edit store, 100 + rng.below(size)) }
+  for lot in store.lots() {
+    store.hold(lot.id, "audit", second(0))
+    part = store.split(lot.id, 1, second(0))
+    store.open(part, second(0))
+    store.release(part, "audit", second(0))
+    store.discard(part, 1, second(0))
+  }
+
+  store.totals().written_off == size
+}
+
+// Every lot ripens, and every request falls due, at a time of its own.
+fn long_forecast() -> Bool {
+  var store = Store.new(second(0))
+  for n in 0..size {
+    _ = add_token(edit store, expires: 2 * n + 50, ready: 2 * n + 1)
+    if n % 2 == 0 {
+      _ = store.request(Need { amount: 1, due_at: second(2 * n + 2) }, second(0))
+    }
+  }
+
+  store.forecast(second(0)).waste.size == size / 2
+}
+
+// The slow case: each arrival is offered to a queue of requests that it doesn't suit.
+fn queue_that_cannot_be_served() -> Bool {
+  var store = Store.new(second(0))
+  for n in 0..size / 10 {
+    _ = store.request(Need { amount: 1 + n, min_life: 24h + n * 1s }, second(0))
+  }
+
+  for n in 0..size / 10 { _ = add_token(edit store, 1 + n) }
+  store.totals().issued == 0
+}
+
+// Requests wait for many lasting tokens, while there are plenty that don't last.
+fn large_requests_and_short_lives() -> Bool {
+  var store = Store.new(second(0))
+  for _ in 0..size / 10 { _ = add_token(edit store, 10) }
+  for _ in 0..size / 100 {
+    _ = store.request(Need { amount: size / 10, min_life: 1h }, second(0))
+  }
+
+  for _ in 0..size / 10 { _ = add_token(edit store, 7200) }
+  store.totals().issued == size / 10
+}
+
+fn time<E>(name: Str, run: fn() -> Bool fails E) fails E {
+  start = Clock.monotonic()
+  if not run() { panic("a run ended with the wrong totals") }
+  Console.print("{name}: {(Clock.monotonic() - start).ms()} ms")
+}
+
+fn main() {
+  time("stock, then requests", () => stock_then_requests())
+  time("requests, then stock", () => requests_then_stock())
+  time("one large request", () => one_large_request())
+  time("changes to every lot", () => changes_to_every_lot())
+  time("long forecast", () => long_forecast())
+  time("a queue that can't be served", () => queue_that_cannot_be_served())
+  time("large requests and short lives", () => large_requests_and_short_lives())
+}

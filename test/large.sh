@@ -1,0 +1,5 @@
+#!/bin/sh
+# Builds bench/, which runs stores of 100,000 lots and requests and checks their totals.
+set -e
+stet build bench/main.stet -o tmp/bench
+tmp/bench
