@@ -5,10 +5,13 @@
 
 pub module
 
+import ./src/ledger { Ledger }
 import ./src/lots
 import ./src/requests { Queue }
 import ./src/shelf { Shelf }
 
+pub type Cause = ledger.Cause
+pub type Event = ledger.Event
 pub type Issue = requests.Issue
 pub type Life = lots.Life
 pub type Lot = lots.Lot
@@ -16,6 +19,7 @@ pub type LotId = lots.LotId
 pub type Quantity = lots.Quantity
 pub type Request = requests.Request
 pub type RequestId = requests.RequestId
+pub type WriteOff = ledger.WriteOff
 
 // What `receive` makes a lot from.
 pub data Delivery {
@@ -32,13 +36,6 @@ pub data Need {
   min_life: Life = 0s,     // The least time that each unit must have left when it's issued.
   due_at: Moment? = none,  // It isn't filled before then, and reserves nothing in the meantime.
 }
-
-pub type Cause = expired | discarded
-
-// Units that left unused. `lot` is as it stood then, with the quantity that was written off.
-pub data WriteOff { lot: Lot, cause: Cause, at: Moment }
-
-pub type Event = issued(Issue) | written_off(WriteOff)
 
 // What became of every unit: `received` is the sum of the others.
 pub data Totals { received: Int, in_stock: Int, issued: Int, written_off: Int }
@@ -71,15 +68,7 @@ Refusal is Shown {
   }
 }
 
-pub type Store {
-  shelf: Shelf,
-  queue: Queue = Queue.new(),
-  events: List<Event> = [],
-  next_lot: Int = 1,
-  received: Int = 0,
-  issued: Int = 0,
-  written_off: Int = 0,
-}
+pub type Store { shelf: Shelf, queue: Queue = Queue.new(), ledger: Ledger = Ledger.new() }
 
 pub fn Store.new(now: Moment) -> Store { Store { shelf: Shelf.new(now) } }
 
@@ -88,10 +77,10 @@ pub fn Store.now(self) -> Moment { @shelf.now }
 
 pub fn Store.totals(self) -> Totals {
   Totals {
-    received: @received,
+    received: @ledger.received,
     in_stock: @shelf.units(),
-    issued: @issued,
-    written_off: @written_off,
+    issued: @ledger.issued,
+    written_off: @ledger.written_off,
   }
 }
 
@@ -114,13 +103,13 @@ pub fn Store.next_change(self) -> Moment? {
 }
 
 // Returns what has happened since this was last called, oldest first.
-pub fn Store.take_events(edit self) -> List<Event> { replace(edit @events, []) }
+pub fn Store.take_events(edit self) -> List<Event> { @ledger.take_events() }
 
 // Adds a lot. One that has already expired is counted as received, and written off at once.
 pub fn Store.receive(edit self, delivery: Delivery, now: Moment) -> LotId fails Refusal {
   @check_time(now)
-  @received = @received.checked_add(delivery.quantity) else fail Refusal.too_many_units
-  id = @new_lot_id()
+  if not @ledger.record_receipt(delivery.quantity) { fail Refusal.too_many_units }
+  id = @shelf.new_id()
   @shelf.put(Lot {
     id,
     quantity: delivery.quantity,
@@ -181,8 +170,9 @@ pub fn Store.open(edit self, id: LotId, now: Moment) fails Refusal {
 
 // Moves some or all of a lot's units to a new lot, which has the same times and holds.
 pub fn Store.split(edit self, id: LotId, quantity: Quantity, now: Moment) -> LotId fails Refusal {
-  part = @take_part(id, quantity, now)
-  part_id = @new_lot_id()
+  @check_part(id, quantity, now)
+  part = @shelf.take_from(id, quantity)
+  part_id = @shelf.new_id()
   @shelf.put(Lot { ..part, id: part_id })
   @settle(now)
   part_id
@@ -190,8 +180,13 @@ pub fn Store.split(edit self, id: LotId, quantity: Quantity, now: Moment) -> Lot
 
 // Writes off some or all of a lot before it expires, as when it's spilled or recalled.
 pub fn Store.discard(edit self, id: LotId, quantity: Quantity, now: Moment) fails Refusal {
-  part = @take_part(id, quantity, now)
-  @write_off(part, :discarded, now)
+  @check_part(id, quantity, now)
+  @ledger.record_write_off(WriteOff {
+    lot: @shelf.take_from(id, quantity),
+    cause: :discarded,
+    at: now,
+  })
+
   @settle(now)
 }
 
@@ -204,7 +199,8 @@ pub fn Store.advance(edit self, now: Moment) fails Refusal {
 // Plays the future out on a copy of the store, supposing that `advance` is called at `now` and then
 // at each `next_change`. Holds stay on, and sealed lots stay sealed.
 pub fn Store.forecast(self, now: Moment) -> Forecast fails Refusal {
-  var future = Store { ..self, events: [] }
+  var future = copy self
+  _ = future.take_events()
   future.advance(now)
   while future.next_change() is some(moment) { future.settle(moment) }
 
@@ -232,28 +228,16 @@ fn Store.lot_to_change(self, id: LotId, now: Moment) -> Lot {
   lot
 }
 
-fn Store.take_part(edit self, id: LotId, quantity: Quantity, now: Moment) -> Lot {
+fn Store.check_part(self, id: LotId, quantity: Quantity, now: Moment) {
   if quantity > @lot_to_change(id, now).quantity { fail Refusal.not_enough_in_lot }
-  @shelf.take_from(id, quantity)
-}
-
-fn Store.new_lot_id(edit self) -> LotId {
-  @next_lot += 1
-  LotId(@next_lot - 1)
-}
-
-fn Store.write_off(edit self, take lot: Lot, cause: Cause, now: Moment) {
-  @written_off += lot.quantity
-  @events.push(:written_off(WriteOff { lot, cause, at: now }))
 }
 
 // Writes off what has expired, and fills what can be filled. Each call does this after making its
 // own change, so that a hold or a cancellation isn't beaten by a lot that has just ripened.
 fn Store.settle(edit self, now: Moment) {
-  for lot in @shelf.advance(now) { @write_off(lot, :expired, now) }
-
-  for issue in @queue.serve(edit @shelf) {
-    @issued += issue.request.amount
-    @events.push(:issued(issue))
+  for lot in @shelf.advance(now) {
+    @ledger.record_write_off(WriteOff { lot, cause: :expired, at: now })
   }
+
+  for issue in @queue.serve(edit @shelf) { @ledger.record_issue(issue) }
 }

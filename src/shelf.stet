@@ -13,6 +13,7 @@ pub type Shelf {
   set_aside: SortedMap<Place, Lot> = SortedMap.new(),
   // The first half of each lot's Place, to find it by its id.
   change_times: Map<LotId, Moment> = Map(),
+  next_id: Int = 1,
   pub readonly usable_units: Int = 0,
   pub readonly set_aside_units: Int = 0,
   // Whether a usable lot has been put here since `mark_offered`.
@@ -31,6 +32,11 @@ pub fn Shelf.get(self, id: LotId) -> read Lot? {
 // Returns every lot, starting with the one that expires soonest.
 pub fn Shelf.lots(self) -> List<Lot> {
   (@usable.values() + @set_aside.values()).sorted_by(lot => (lot.expires_at, lot.id))
+}
+
+pub fn Shelf.new_id(edit self) -> LotId {
+  @next_id += 1
+  LotId(@next_id - 1)
 }
 
 // Adds a lot whose id isn't on the shelf.
