@@ -69,6 +69,8 @@ Refusal is Shown {
 }
 
 pub type Store { shelf: Shelf, queue: Queue = Queue.new(), ledger: Ledger = Ledger.new() }
+  // Every unit received is in stock, issued or written off.
+  claim @ledger.received == @shelf.total() + @ledger.issued + @ledger.written_off
 
 pub fn Store.new(now: Moment) -> Store { Store { shelf: Shelf.new(now) } }
 
@@ -76,6 +78,8 @@ pub fn Store.new(now: Moment) -> Store { Store { shelf: Shelf.new(now) } }
 pub fn Store.now(self) -> Moment { @shelf.now }
 
 pub fn Store.totals(self) -> Totals {
+  claim result.received == result.in_stock + result.issued + result.written_off
+
   Totals {
     received: @ledger.received,
     in_stock: @shelf.units(),
@@ -88,7 +92,11 @@ pub fn Store.totals(self) -> Totals {
 pub fn Store.lot(self, id: LotId) -> Lot? { @shelf.get(id) }
 
 // Returns the lots in stock, starting with the one that expires soonest.
-pub fn Store.lots(self) -> List<Lot> { @shelf.lots() }
+pub fn Store.lots(self) -> List<Lot> {
+  claim result.sum(lot => lot.quantity) == @totals().in_stock
+
+  @shelf.lots()
+}
 
 // Returns the requests that are still to be filled, in the order in which they're served.
 pub fn Store.waiting(self) -> List<Request> { @queue.list() }

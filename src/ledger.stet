@@ -14,6 +14,18 @@ pub type Ledger {
   pub readonly issued: Int = 0,
   pub readonly written_off: Int = 0,
   pub readonly events: List<Event> = [],
+  taken: ProofOnly<List<Event>> = proof_only([]),
+}
+  // The totals are those of the events, so no unit leaves without the caller being told.
+  claim @issued == @taken.sum(units_issued) + @events.sum(units_issued)
+  claim @written_off == @taken.sum(units_written_off) + @events.sum(units_written_off)
+
+spec fn units_issued(event: Event) -> Int {
+  if event is :issued(issue) { issue.request.amount } else { 0 }
+}
+
+spec fn units_written_off(event: Event) -> Int {
+  if event is :written_off(loss) { loss.lot.quantity } else { 0 }
 }
 
 pub fn Ledger.new() -> Ledger { Ledger {} }
@@ -34,4 +46,9 @@ pub fn Ledger.record_write_off(edit self, take loss: WriteOff) {
   @events.push(:written_off(loss))
 }
 
-pub fn Ledger.take_events(edit self) -> List<Event> { replace(edit @events, []) }
+pub fn Ledger.take_events(edit self) -> List<Event> {
+  claim result == old @events and @events.is_empty() and @taken == old @taken + result
+
+  @taken = proof_only(@taken + @events)
+  replace(edit @events, [])
+}

@@ -15,6 +15,7 @@ pub type Issue {
   pub readonly at: Moment,
   pub readonly portions: List<Lot>,
 }
+  claim @portions.sum(lot => lot.quantity) == @request.amount
 
 pub Issue is Equal
 
@@ -69,6 +70,8 @@ fn Shortage.rules_out(self, request: Request) -> Bool {
 
 // Gives each request that's due its turn, and fills those that the shelf has enough for.
 pub fn Queue.serve(edit self, edit shelf: Shelf) -> List<Issue> {
+  claim shelf.total() + result.sum(issue => issue.request.amount) == (old shelf).total()
+
   var untried = @requests.iter(), issues = List<Issue>()
   if not shelf.has_new_stock and @last_tried is some(turn) { untried = untried.greater_than(turn) }
 

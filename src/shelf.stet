@@ -13,24 +13,54 @@ pub type Shelf {
   set_aside: SortedMap<Place, Lot> = SortedMap.new(),
   // The first half of each lot's Place, to find it by its id.
   change_times: Map<LotId, Moment> = Map(),
-  next_id: Int = 1,
+  pub readonly next_id: Int = 1,
   pub readonly usable_units: Int = 0,
   pub readonly set_aside_units: Int = 0,
   // Whether a usable lot has been put here since `mark_offered`.
   pub readonly has_new_stock: Bool = false,
 }
+  claim @usable.is_valid() and @set_aside.is_valid()
+  claim @usable_units == @usable.entries().sum(entry => entry.value.quantity)
+  claim @set_aside_units == @set_aside.entries().sum(entry => entry.value.quantity)
 
-pub fn Shelf.new(now: Moment) -> Shelf { Shelf { now } }
+  // Each lot is in one place, and its id leads there.
+  claim every entry in @usable.entries() {
+    entry.key.1 == entry.value.id and @change_times.get(entry.key.1) == entry.key.0
+  }
+
+  claim every entry in @set_aside.entries() {
+    entry.key.1 == entry.value.id
+      and @change_times.get(entry.key.1) == entry.key.0
+      and not @usable.has(entry.key)
+  }
+
+  claim every id, time in @change_times {
+    Int(id) < @next_id and (@usable.has((time, id)) or @set_aside.has((time, id)))
+  }
+
+pub fn Shelf.new(now: Moment) -> Shelf {
+  claim result.total() == 0 and result.now == now
+
+  Shelf { now }
+}
 
 pub fn Shelf.units(self) -> Int { @usable_units + @set_aside_units }
 
+// The same number for claims, whose sums can't overflow.
+pub spec fn Shelf.total(self) -> Int { @usable_units + @set_aside_units }
+
 pub fn Shelf.get(self, id: LotId) -> read Lot? {
+  claim (result is not none) == @change_times.has(id)
+  claim if result is some(lot) { lot.id == id and Int(id) < @next_id }
+
   place = (try @change_times.get(id), id)
   @usable.get(place) else @set_aside.get(place)
 }
 
 // Returns every lot, starting with the one that expires soonest.
 pub fn Shelf.lots(self) -> List<Lot> {
+  claim result.sum(lot => lot.quantity) == @total()
+
   (@usable.values() + @set_aside.values()).sorted_by(lot => (lot.expires_at, lot.id))
 }
 
@@ -41,6 +71,12 @@ pub fn Shelf.new_id(edit self) -> LotId {
 
 // Adds a lot whose id isn't on the shelf.
 pub fn Shelf.put(edit self, take lot: Lot) {
+  proved require @get(lot.id) is none and Int(lot.id) < @next_id
+
+  claim @total() == (old self).total() + old lot.quantity
+  claim @get(old lot.id) == old lot
+  claim every other: LotId { other == old lot.id or @get(other) == (old self).get(other) }
+
   is_usable = lot.is_ripe(@now) and not lot.is_held()
   changes_at = if is_usable or lot.is_held() {
     lot.expires_at
@@ -62,6 +98,10 @@ pub fn Shelf.put(edit self, take lot: Lot) {
 
 // Takes out a lot that's on the shelf.
 pub fn Shelf.remove(edit self, id: LotId) -> Lot {
+  claim (old self).get(id) == result and @get(id) is none
+  claim @total() == (old self).total() - result.quantity
+  claim every other: LotId { other == id or @get(other) == (old self).get(other) }
+
   place = (@change_times.swap_remove(id) else panic("the lot is on the shelf"), id)
   if @usable.remove(place) is some(lot) {
     @usable_units -= lot.quantity
@@ -91,6 +131,8 @@ pub fn Shelf.next_change(self) -> Moment? { @first_place()?.0 }
 
 // Moves on to `now`, and takes out and returns the lots that have expired, soonest first.
 pub fn Shelf.advance(edit self, now: Moment) -> List<Lot> {
+  claim @total() + result.sum(lot => lot.quantity) == (old self).total()
+
   @now = now
   var expired = List<Lot>()
   while @first_place() is some((changes_at, id)) and changes_at <= now {
@@ -128,8 +170,13 @@ pub fn Shelf.supply(self, min_life: Life, up_to: Quantity) -> Int {
 // Takes out `amount` units with `min_life` left, starting with those that expire soonest. The
 // caller has found that there's enough.
 pub fn Shelf.draw(edit self, amount: Quantity, min_life: Life) -> List<Lot> {
+  claim result.sum(lot => lot.quantity) == amount and @total() == (old self).total() - amount
+
   var portions = List<Lot>(), needed: Int = amount
   while needed > 0 {
+    invariant needed >= 0 and portions.sum(lot => lot.quantity) == amount - needed
+    invariant @total() == (old self).total() - (amount - needed)
+
     lot = @first_suitable(min_life) else panic("the supply was counted")
     portion = @take_from(lot.id, min(needed, lot.quantity))
     needed -= portion.quantity
@@ -146,6 +193,10 @@ fn Shelf.first_suitable(self, min_life: Life) -> read Lot? {
 
 // Takes some or all of the units out of a lot that's on the shelf.
 pub fn Shelf.take_from(edit self, id: LotId, quantity: Quantity) -> Lot {
+  proved require @get(id) is some(whole) and quantity <= whole.quantity
+
+  claim result.quantity == quantity and @total() == (old self).total() - quantity
+
   lot = @remove(id)
   if quantity < lot.quantity { @put(Lot { ..lot, quantity: lot.quantity - quantity }) }
   Lot { ..lot, quantity }
