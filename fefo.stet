@@ -71,8 +71,15 @@ Refusal is Shown {
 pub type Store { shelf: Shelf, queue: Queue = Queue.new(), ledger: Ledger = Ledger.new() }
   // Every unit received is in stock, issued or written off.
   claim @ledger.received == @shelf.total() + @ledger.issued + @ledger.written_off
+  claim every pub method {
+    if (old @shelf).is_up_to_date() { @shelf.is_up_to_date() }
+  }
 
-pub fn Store.new(now: Moment) -> Store { Store { shelf: Shelf.new(now) } }
+pub fn Store.new(now: Moment) -> Store {
+  claim result.shelf.is_up_to_date()
+
+  Store { shelf: Shelf.new(now) }
+}
 
 // The latest time that the store has been given. What it says of its lots is as of then.
 pub fn Store.now(self) -> Moment { @shelf.now }
@@ -200,6 +207,8 @@ pub fn Store.discard(edit self, id: LotId, quantity: Quantity, now: Moment) fail
 
 // Lets time pass. Every other call that changes the store does this too.
 pub fn Store.advance(edit self, now: Moment) fails Refusal {
+  claim if succeeds { @shelf.is_up_to_date() }
+
   @check_time(now)
   @settle(now)
 }
@@ -243,6 +252,15 @@ fn Store.check_part(self, id: LotId, quantity: Quantity, now: Moment) {
 // Writes off what has expired, and fills what can be filled. Each call does this after making its
 // own change, so that a hold or a cancellation isn't beaten by a lot that has just ripened.
 fn Store.settle(edit self, now: Moment) {
+  proved require now >= @shelf.now
+
+  claim @shelf.now == now and @shelf.is_up_to_date() and @shelf.is_left_from(old @shelf)
+  claim every event in @ledger.events[old @ledger.events.size..] {
+    if event is :issued(issue) {
+      issue.at == now and every lot in issue.portions { (old @shelf).includes(lot) }
+    }
+  }
+
   for lot in @shelf.advance(now) {
     @ledger.record_write_off(WriteOff { lot, cause: :expired, at: now })
   }

@@ -37,3 +37,15 @@ pub fn Lot.opened(self, now: Moment) -> Lot {
 
   Lot { ..self, expires_at, opened_at: now }
 }
+
+// Claims use the definitions below, which don't call the code's.
+
+// Whether a lot may be issued at `now` to a request that needs `min_life`.
+pub spec fn Lot.suits(self, min_life: Duration, now: Moment) -> Bool {
+  @holds.size == 0 and @ready_at <= now < @expires_at and @expires_at - now >= min_life
+}
+
+// Whether this is some or all of the units of `whole`, with nothing else changed.
+pub spec fn Lot.is_part_of(self, whole: Lot) -> Bool {
+  @quantity <= whole.quantity and self == Lot { ..whole, quantity: @quantity }
+}

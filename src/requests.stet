@@ -17,6 +17,10 @@ pub type Issue {
 }
   claim @portions.sum(lot => lot.quantity) == @request.amount
 
+  // Nothing is issued unripe, on hold, expired or with too little life left.
+  claim every lot in @portions { lot.suits(@request.min_life, @at) }
+  claim @request.due_at <= @at
+
 pub Issue is Equal
 
 // When a request is due. Its id breaks ties.
@@ -30,6 +34,8 @@ pub type Queue {
   last_tried: Turn? = none,
   next_id: Int = 1,
 }
+  claim @requests.is_valid()
+  claim every entry in @requests.entries() { entry.key == (entry.value.due_at, entry.value.id) }
 
 pub fn Queue.new() -> Queue { Queue {} }
 
@@ -42,6 +48,8 @@ pub fn Queue.get(self, id: RequestId) -> read Request? {
 
 // Returns the first moment after `now` at which a request falls due.
 pub fn Queue.next_due(self, now: Moment) -> Moment? {
+  claim if result is some(due_at) { due_at >= now }
+
   var later = @requests.iter().greater_than((now, RequestId(Int.max_value())))
   later.next()?.value.due_at
 }
@@ -70,6 +78,13 @@ fn Shortage.rules_out(self, request: Request) -> Bool {
 
 // Gives each request that's due its turn, and fills those that the shelf has enough for.
 pub fn Queue.serve(edit self, edit shelf: Shelf) -> List<Issue> {
+  proved require shelf.is_up_to_date()
+
+  claim shelf.is_up_to_date() and shelf.is_left_from(old shelf)
+  claim every issue in result {
+    issue.at == shelf.now and every lot in issue.portions { (old shelf).includes(lot) }
+  }
+
   claim shelf.total() + result.sum(issue => issue.request.amount) == (old shelf).total()
 
   var untried = @requests.iter(), issues = List<Issue>()

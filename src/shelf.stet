@@ -38,6 +38,35 @@ pub type Shelf {
     Int(id) < @next_id and (@usable.has((time, id)) or @set_aside.has((time, id)))
   }
 
+  claim every entry in @usable.entries() {
+    entry.key.0 == entry.value.expires_at
+      and entry.value.holds.size == 0
+      and entry.value.ready_at <= @now
+  }
+
+  claim every entry in @set_aside.entries() {
+    entry.key.0 <= entry.value.expires_at
+      and (entry.value.holds.size > 0 or entry.key.0 <= entry.value.ready_at)
+  }
+
+// Whether everything that was to ripen or expire by now has done so.
+pub spec fn Shelf.is_up_to_date(self) -> Bool {
+  (every entry in @usable.entries() { entry.key.0 > @now })
+    and every entry in @set_aside.entries() { entry.key.0 > @now }
+}
+
+// Whether lots have only shrunk or left since `before`.
+pub spec fn Shelf.is_left_from(self, before: Shelf) -> Bool {
+  every id: LotId {
+    if @get(id) is some(lot) { before.includes(lot) }
+  }
+}
+
+// Whether `part` is some or all of a lot that's here.
+pub spec fn Shelf.includes(self, part: Lot) -> Bool {
+  @get(part.id) is some(whole) and part.is_part_of(whole)
+}
+
 pub fn Shelf.new(now: Moment) -> Shelf {
   claim result.total() == 0 and result.now == now
 
@@ -73,6 +102,7 @@ pub fn Shelf.new_id(edit self) -> LotId {
 pub fn Shelf.put(edit self, take lot: Lot) {
   proved require @get(lot.id) is none and Int(lot.id) < @next_id
 
+  claim if (old self).is_up_to_date() and old lot.expires_at > @now { @is_up_to_date() }
   claim @total() == (old self).total() + old lot.quantity
   claim @get(old lot.id) == old lot
   claim every other: LotId { other == old lot.id or @get(other) == (old self).get(other) }
@@ -98,6 +128,7 @@ pub fn Shelf.put(edit self, take lot: Lot) {
 
 // Takes out a lot that's on the shelf.
 pub fn Shelf.remove(edit self, id: LotId) -> Lot {
+  claim if (old self).is_up_to_date() { @is_up_to_date() and result.expires_at > @now }
   claim (old self).get(id) == result and @get(id) is none
   claim @total() == (old self).total() - result.quantity
   claim every other: LotId { other == id or @get(other) == (old self).get(other) }
@@ -127,15 +158,26 @@ fn Shelf.first_place(self) -> Place? {
 }
 
 // Returns the next moment at which a lot becomes usable or expires.
-pub fn Shelf.next_change(self) -> Moment? { @first_place()?.0 }
+pub fn Shelf.next_change(self) -> Moment? {
+  claim if result is some(moment) and @is_up_to_date() { moment > @now }
+
+  @first_place()?.0
+}
 
 // Moves on to `now`, and takes out and returns the lots that have expired, soonest first.
 pub fn Shelf.advance(edit self, now: Moment) -> List<Lot> {
+  proved require now >= @now
+
+  claim @now == now and @is_up_to_date() and @is_left_from(old self)
+  claim every lot in result { lot.expires_at <= now and (old self).get(lot.id) == lot }
   claim @total() + result.sum(lot => lot.quantity) == (old self).total()
 
   @now = now
   var expired = List<Lot>()
   while @first_place() is some((changes_at, id)) and changes_at <= now {
+    invariant every other: LotId { @get(other) is none or @get(other) == (old self).get(other) }
+    invariant every gone in expired { gone.expires_at <= now and (old self).get(gone.id) == gone }
+
     lot = @remove(id)
     if lot.has_expired(now) { expired.push(lot) } else { @put(lot) }
   }
@@ -170,6 +212,10 @@ pub fn Shelf.supply(self, min_life: Life, up_to: Quantity) -> Int {
 // Takes out `amount` units with `min_life` left, starting with those that expire soonest. The
 // caller has found that there's enough.
 pub fn Shelf.draw(edit self, amount: Quantity, min_life: Life) -> List<Lot> {
+  proved require @is_up_to_date()
+
+  claim @is_up_to_date() and @is_left_from(old self)
+  claim every lot in result { lot.suits(min_life, @now) and (old self).includes(lot) }
   claim result.sum(lot => lot.quantity) == amount and @total() == (old self).total() - amount
 
   var portions = List<Lot>(), needed: Int = amount
@@ -187,6 +233,9 @@ pub fn Shelf.draw(edit self, amount: Quantity, min_life: Life) -> List<Lot> {
 }
 
 fn Shelf.first_suitable(self, min_life: Life) -> read Lot? {
+  claim if result is some(lot) { @get(lot.id) == lot }
+  claim if result is some(lot) and @is_up_to_date() { lot.suits(min_life, @now) }
+
   var suitable = @usable.iter().at_least(try @first_place_with(min_life))
   suitable.next()?.value
 }
@@ -195,6 +244,8 @@ fn Shelf.first_suitable(self, min_life: Life) -> read Lot? {
 pub fn Shelf.take_from(edit self, id: LotId, quantity: Quantity) -> Lot {
   proved require @get(id) is some(whole) and quantity <= whole.quantity
 
+  claim result.id == id and (old self).includes(result) and @is_left_from(old self)
+  claim if (old self).is_up_to_date() { @is_up_to_date() }
   claim result.quantity == quantity and @total() == (old self).total() - quantity
 
   lot = @remove(id)
