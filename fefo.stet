@@ -10,6 +10,8 @@ import ./src/lots
 import ./src/requests { Queue }
 import ./src/shelf { Shelf }
 
+pub type Limits = lots.Limits
+
 pub type Cause = ledger.Cause
 pub type Event = ledger.Event
 pub type Issue = requests.Issue
@@ -75,6 +77,13 @@ pub type Store { shelf: Shelf, queue: Queue = Queue.new(), ledger: Ledger = Ledg
     if (old @shelf).is_up_to_date() { @shelf.is_up_to_date() }
   }
 
+  // No call extends a lot's expiry or hastens its ripening, and only `release` lifts a hold.
+  claim every pub method except [take_events, release] {
+    every id: LotId {
+      if (old @shelf).get(id) is some(lot) { @keeps_within(id, lot.limits(), since: old self) }
+    }
+  }
+
 pub fn Store.new(now: Moment) -> Store {
   claim result.shelf.is_up_to_date()
 
@@ -122,6 +131,15 @@ pub fn Store.take_events(edit self) -> List<Event> { @ledger.take_events() }
 
 // Adds a lot. One that has already expired is counted as received, and written off at once.
 pub fn Store.receive(edit self, delivery: Delivery, now: Moment) -> LotId fails Refusal {
+  spec limits = lots.Limits {
+    ready_at: delivery.ready_at else now,
+    expires_at: delivery.expires_at,
+    holds: if delivery.hold is some(reason) { [reason] } else { [] },
+  }
+
+  claim if succeeds { @keeps_within(result, limits, since: old self) }
+  claim if succeeds { @ledger.received == old @ledger.received + delivery.quantity }
+
   @check_time(now)
   if not @ledger.record_receipt(delivery.quantity) { fail Refusal.too_many_units }
   id = @shelf.new_id()
@@ -160,6 +178,11 @@ pub fn Store.cancel(edit self, id: RequestId, now: Moment) fails Refusal {
 
 // Keeps a lot from being issued until it's released for the same reason. It goes on aging.
 pub fn Store.hold(edit self, id: LotId, reason: Str, now: Moment) fails Refusal {
+  claim if succeeds {
+    (old @shelf).get(id) is some(held)
+      and @keeps_within(id, lots.Limits { ..held.limits(), holds: [reason] }, since: old self)
+  }
+
   var lot = @lot_to_change(id, now)
   lot.holds.push_unique(reason)
   @shelf.update(lot)
@@ -168,6 +191,19 @@ pub fn Store.hold(edit self, id: LotId, reason: Str, now: Moment) fails Refusal 
 
 // Lifts one of a lot's holds. It can be issued again once it has none.
 pub fn Store.release(edit self, id: LotId, reason: Str, now: Moment) fails Refusal {
+  claim every other: LotId {
+    if (old @shelf).get(other) is some(before) {
+      @keeps_within(
+        other,
+        lots.Limits {
+          ..before.limits(),
+          holds: before.holds.filter(hold => other != id or hold != reason),
+        },
+        since: old self,
+      )
+    }
+  }
+
   var lot = @lot_to_change(id, now)
   position = lot.holds.find_where(hold => hold == reason) else fail Refusal.no_such_hold
   _ = lot.holds.remove(position)
@@ -178,6 +214,13 @@ pub fn Store.release(edit self, id: LotId, reason: Str, now: Moment) fails Refus
 // Opens a whole lot, so that it lasts no longer than its `life_after_opening`. To open just a part,
 // split it off first. Opening a lot again doesn't restart its clock.
 pub fn Store.open(edit self, id: LotId, now: Moment) fails Refusal {
+  claim if succeeds
+      and (old @shelf).get(id) is some(sealed)
+      and sealed.opened_at is none
+      and sealed.life_after_opening is some(life) {
+    @keeps_within(id, lots.Limits { ..sealed.limits(), expires_at: now + life }, since: old self)
+  }
+
   lot = @lot_to_change(id, now)
   @shelf.update(lot.opened(now))
   @settle(now)
@@ -185,6 +228,10 @@ pub fn Store.open(edit self, id: LotId, now: Moment) fails Refusal {
 
 // Moves some or all of a lot's units to a new lot, which has the same times and holds.
 pub fn Store.split(edit self, id: LotId, quantity: Quantity, now: Moment) -> LotId fails Refusal {
+  claim if succeeds {
+    (old @shelf).get(id) is some(whole) and @keeps_within(result, whole.limits(), since: old self)
+  }
+
   @check_part(id, quantity, now)
   part = @shelf.take_from(id, quantity)
   part_id = @shelf.new_id()
@@ -255,8 +302,8 @@ fn Store.settle(edit self, now: Moment) {
   proved require now >= @shelf.now
 
   claim @shelf.now == now and @shelf.is_up_to_date() and @shelf.is_left_from(old @shelf)
-  claim every event in @ledger.events[old @ledger.events.size..] {
-    if event is :issued(issue) {
+  claim every position, event in @ledger.events {
+    if position >= old @ledger.events.size and event is :issued(issue) {
       issue.at == now and every lot in issue.portions { (old @shelf).includes(lot) }
     }
   }
@@ -266,4 +313,16 @@ fn Store.settle(edit self, now: Moment) {
   }
 
   for issue in @queue.serve(edit @shelf) { @ledger.record_issue(issue) }
+}
+
+// Whether a lot is within the limits, both what's in stock and what has been issued since `since`.
+spec fn Store.keeps_within(self, id: LotId, limits: lots.Limits, since: Store) -> Bool {
+  (if @shelf.get(id) is some(lot) { lot.is_within(limits) })
+    and every position, event in @ledger.events {
+      if position >= since.ledger.events.size and event is :issued(issue) {
+        every portion in issue.portions {
+          if portion.id == id { portion.is_within(limits) }
+        }
+      }
+    }
 }

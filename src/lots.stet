@@ -49,3 +49,17 @@ pub spec fn Lot.suits(self, min_life: Duration, now: Moment) -> Bool {
 pub spec fn Lot.is_part_of(self, whole: Lot) -> Bool {
   @quantity <= whole.quantity and self == Lot { ..whole, quantity: @quantity }
 }
+
+// What keeps a lot from being issued.
+pub spec data Limits { ready_at: Moment, expires_at: Moment, holds: List<Text> }
+
+pub spec fn Lot.limits(self) -> Limits {
+  Limits { ready_at: @ready_at, expires_at: @expires_at, holds: @holds }
+}
+
+// Whether the lot ripens no sooner, lasts no longer and has at least those holds.
+pub spec fn Lot.is_within(self, limits: Limits) -> Bool {
+  @ready_at >= limits.ready_at
+    and @expires_at <= limits.expires_at
+    and every reason in limits.holds { @holds.has(reason) }
+}
