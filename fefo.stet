@@ -10,8 +10,6 @@ import ./src/lots
 import ./src/requests { Queue }
 import ./src/shelf { Shelf }
 
-pub type Limits = lots.Limits
-
 pub type Cause = ledger.Cause
 pub type Event = ledger.Event
 pub type Issue = requests.Issue
@@ -22,6 +20,9 @@ pub type Quantity = lots.Quantity
 pub type Request = requests.Request
 pub type RequestId = requests.RequestId
 pub type WriteOff = ledger.WriteOff
+
+// Only claims use this.
+pub type Limits = lots.Limits
 
 // What `receive` makes a lot from.
 pub data Delivery {
@@ -131,7 +132,7 @@ pub fn Store.take_events(edit self) -> List<Event> { @ledger.take_events() }
 
 // Adds a lot. One that has already expired is counted as received, and written off at once.
 pub fn Store.receive(edit self, delivery: Delivery, now: Moment) -> LotId fails Refusal {
-  spec limits = lots.Limits {
+  spec limits = Limits {
     ready_at: delivery.ready_at else now,
     expires_at: delivery.expires_at,
     holds: if delivery.hold is some(reason) { [reason] } else { [] },
@@ -180,7 +181,7 @@ pub fn Store.cancel(edit self, id: RequestId, now: Moment) fails Refusal {
 pub fn Store.hold(edit self, id: LotId, reason: Str, now: Moment) fails Refusal {
   claim if succeeds {
     (old @shelf).get(id) is some(held)
-      and @keeps_within(id, lots.Limits { ..held.limits(), holds: [reason] }, since: old self)
+      and @keeps_within(id, Limits { ..held.limits(), holds: [reason] }, since: old self)
   }
 
   var lot = @lot_to_change(id, now)
@@ -195,7 +196,7 @@ pub fn Store.release(edit self, id: LotId, reason: Str, now: Moment) fails Refus
     if (old @shelf).get(other) is some(before) {
       @keeps_within(
         other,
-        lots.Limits {
+        Limits {
           ..before.limits(),
           holds: before.holds.filter(hold => other != id or hold != reason),
         },
@@ -218,7 +219,7 @@ pub fn Store.open(edit self, id: LotId, now: Moment) fails Refusal {
       and (old @shelf).get(id) is some(sealed)
       and sealed.opened_at is none
       and sealed.life_after_opening is some(life) {
-    @keeps_within(id, lots.Limits { ..sealed.limits(), expires_at: now + life }, since: old self)
+    @keeps_within(id, Limits { ..sealed.limits(), expires_at: now + life }, since: old self)
   }
 
   lot = @lot_to_change(id, now)
@@ -316,7 +317,7 @@ fn Store.settle(edit self, now: Moment) {
 }
 
 // Whether a lot is within the limits, both what's in stock and what has been issued since `since`.
-spec fn Store.keeps_within(self, id: LotId, limits: lots.Limits, since: Store) -> Bool {
+spec fn Store.keeps_within(self, id: LotId, limits: Limits, since: Store) -> Bool {
   (if @shelf.get(id) is some(lot) { lot.is_within(limits) })
     and every position, event in @ledger.events {
       if position >= since.ledger.events.size and event is :issued(issue) {

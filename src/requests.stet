@@ -85,6 +85,13 @@ pub fn Queue.serve(edit self, edit shelf: Shelf) -> List<Issue> {
     issue.at == shelf.now and every lot in issue.portions { (old shelf).includes(lot) }
   }
 
+  // No request passes over a lot that expires sooner, whether that's left or goes to a later one.
+  claim every issue in result {
+    shelf.has_none_sooner(issue.portions, issue.request.min_life)
+  }
+
+  claim had_first_pick(result)
+
   claim shelf.total() + result.sum(issue => issue.request.amount) == (old shelf).total()
 
   var untried = @requests.iter(), issues = List<Issue>()
@@ -110,4 +117,19 @@ pub fn Queue.serve(edit self, edit shelf: Shelf) -> List<Issue> {
   shelf.mark_offered()
   for issue in issues { _ = @remove(issue.request.id) }
   issues
+}
+
+// Whether, of the lots that suited each request, no later issue got one that expires sooner.
+spec fn had_first_pick(issues: [Issue]) -> Bool {
+  every later in 0..issues.size {
+    every earlier in 0..later { passed_over_none(issues[earlier], issues[later].portions) }
+  }
+}
+
+spec fn passed_over_none(issue: Issue, others: [Lot]) -> Bool {
+  every other in others {
+    if other.suits(issue.request.min_life, issue.at) {
+      every portion in issue.portions { portion.expires_at <= other.expires_at }
+    }
+  }
 }

@@ -62,6 +62,15 @@ pub spec fn Shelf.is_left_from(self, before: Shelf) -> Bool {
   }
 }
 
+// Whether no lot here that suits `min_life` expires before any of `portions`.
+pub spec fn Shelf.has_none_sooner(self, portions: [Lot], min_life: Life) -> Bool {
+  every id: LotId {
+    if @get(id) is some(lot) and lot.suits(min_life, @now) {
+      every portion in portions { portion.expires_at <= lot.expires_at }
+    }
+  }
+}
+
 // Whether `part` is some or all of a lot that's here.
 pub spec fn Shelf.includes(self, part: Lot) -> Bool {
   @get(part.id) is some(whole) and part.is_part_of(whole)
@@ -214,6 +223,7 @@ pub fn Shelf.supply(self, min_life: Life, up_to: Quantity) -> Int {
 pub fn Shelf.draw(edit self, amount: Quantity, min_life: Life) -> List<Lot> {
   proved require @is_up_to_date()
 
+  claim @has_none_sooner(result, min_life)
   claim @is_up_to_date() and @is_left_from(old self)
   claim every lot in result { lot.suits(min_life, @now) and (old self).includes(lot) }
   claim result.sum(lot => lot.quantity) == amount and @total() == (old self).total() - amount
@@ -222,6 +232,7 @@ pub fn Shelf.draw(edit self, amount: Quantity, min_life: Life) -> List<Lot> {
   while needed > 0 {
     invariant needed >= 0 and portions.sum(lot => lot.quantity) == amount - needed
     invariant @total() == (old self).total() - (amount - needed)
+    invariant @has_none_sooner(portions, min_life)
 
     lot = @first_suitable(min_life) else panic("the supply was counted")
     portion = @take_from(lot.id, min(needed, lot.quantity))
@@ -233,6 +244,7 @@ pub fn Shelf.draw(edit self, amount: Quantity, min_life: Life) -> List<Lot> {
 }
 
 fn Shelf.first_suitable(self, min_life: Life) -> read Lot? {
+  claim if result is some(lot) and @is_up_to_date() { @has_none_sooner([lot], min_life) }
   claim if result is some(lot) { @get(lot.id) == lot }
   claim if result is some(lot) and @is_up_to_date() { lot.suits(min_life, @now) }
 
