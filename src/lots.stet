@@ -63,3 +63,7 @@ pub spec fn Lot.is_within(self, limits: Limits) -> Bool {
     and @expires_at <= limits.expires_at
     and every reason in limits.holds { @holds.has(reason) }
 }
+
+pub spec fn Lot.units_with(self, min_life: Duration, now: Moment) -> Int {
+  if @suits(min_life, now) { @quantity } else { 0 }
+}

@@ -62,6 +62,19 @@ pub spec fn Shelf.is_left_from(self, before: Shelf) -> Bool {
   }
 }
 
+// The usable units that have `min_life` left.
+pub spec fn Shelf.units_with(self, min_life: Duration) -> Int {
+  @usable.entries()
+    .sum(entry => if entry.key.0 - @now >= min_life { entry.value.quantity } else { 0 })
+}
+
+// Whether a request that had too little `before` still has, unless new stock has been flagged.
+pub spec fn Shelf.flags_gains(self, before: Shelf) -> Bool {
+  @has_new_stock
+    or (not before.has_new_stock
+      and every life: Life { @units_with(life) <= before.units_with(life) })
+}
+
 // Whether no lot here that suits `min_life` expires before any of `portions`.
 pub spec fn Shelf.has_none_sooner(self, portions: [Lot], min_life: Life) -> Bool {
   every id: LotId {
@@ -97,6 +110,12 @@ pub fn Shelf.get(self, id: LotId) -> read Lot? {
 
 // Returns every lot, starting with the one that expires soonest.
 pub fn Shelf.lots(self) -> List<Lot> {
+  claim every life: Life {
+    if @is_up_to_date() {
+      result.sum(lot => lot.units_with(life, @now)) == @units_with(life)
+    }
+  }
+
   claim result.sum(lot => lot.quantity) == @total()
 
   (@usable.values() + @set_aside.values()).sorted_by(lot => (lot.expires_at, lot.id))
@@ -111,6 +130,13 @@ pub fn Shelf.new_id(edit self) -> LotId {
 pub fn Shelf.put(edit self, take lot: Lot) {
   proved require @get(lot.id) is none and Int(lot.id) < @next_id
 
+  claim if old lot.expires_at > @now {
+    every life: Life {
+      @units_with(life) == (old self).units_with(life) + (old lot).units_with(life, @now)
+    }
+  }
+
+  claim @flags_gains(old self)
   claim if (old self).is_up_to_date() and old lot.expires_at > @now { @is_up_to_date() }
   claim @total() == (old self).total() + old lot.quantity
   claim @get(old lot.id) == old lot
@@ -137,6 +163,13 @@ pub fn Shelf.put(edit self, take lot: Lot) {
 
 // Takes out a lot that's on the shelf.
 pub fn Shelf.remove(edit self, id: LotId) -> Lot {
+  claim if (old self).is_up_to_date() {
+    every life: Life {
+      @units_with(life) == (old self).units_with(life) - result.units_with(life, @now)
+    }
+  }
+
+  claim @flags_gains(old self)
   claim if (old self).is_up_to_date() { @is_up_to_date() and result.expires_at > @now }
   claim (old self).get(id) == result and @get(id) is none
   claim @total() == (old self).total() - result.quantity
@@ -155,6 +188,8 @@ pub fn Shelf.remove(edit self, id: LotId) -> Lot {
 
 // Puts a changed lot in place of the one that has its id.
 pub fn Shelf.update(edit self, take lot: Lot) {
+  claim @flags_gains(old self)
+
   _ = @remove(lot.id)
   @put(lot)
 }
@@ -177,6 +212,7 @@ pub fn Shelf.next_change(self) -> Moment? {
 pub fn Shelf.advance(edit self, now: Moment) -> List<Lot> {
   proved require now >= @now
 
+  claim @flags_gains(old self)
   claim @now == now and @is_up_to_date() and @is_left_from(old self)
   claim every lot in result { lot.expires_at <= now and (old self).get(lot.id) == lot }
   claim @total() + result.sum(lot => lot.quantity) == (old self).total()
@@ -208,9 +244,23 @@ fn Shelf.first_place_with(self, min_life: Life) -> Place? {
 
 // Counts the usable units that have `min_life` left, and stops once it has `up_to` of them.
 pub fn Shelf.supply(self, min_life: Life, up_to: Quantity) -> Int {
+  claim result == min(up_to, @units_with(min_life))
+
   start = @first_place_with(min_life) else return 0
+  spec lasting = sorted.entries_from(@usable.entries(), start)
+  spec short = sorted.entries_below(@usable.entries(), start)
+  proof sorted.ranges_split_at_key(@usable.entries(), sorted.WrappedKey { key: start })
+  prove @usable.entries() == short + lasting
+  prove short.sum(entry => if entry.key.0 - @now >= min_life { entry.value.quantity } else { 0 })
+    == 0
+  prove lasting.sum(entry => if entry.key.0 - @now >= min_life { entry.value.quantity } else { 0 })
+    == lasting.sum(entry => entry.value.quantity)
+  prove @units_with(min_life) == lasting.sum(entry => entry.value.quantity)
   var units = 0
   for entry in @usable.iter().at_least(start) {
+    invariant 0 <= units < up_to
+    invariant units + _rest.remaining().sum(left => left.value.quantity) == @units_with(min_life)
+
     if entry.value.quantity >= up_to - units { return up_to }
     units += entry.value.quantity
   }
@@ -223,6 +273,7 @@ pub fn Shelf.supply(self, min_life: Life, up_to: Quantity) -> Int {
 pub fn Shelf.draw(edit self, amount: Quantity, min_life: Life) -> List<Lot> {
   proved require @is_up_to_date()
 
+  claim every life: Life { @units_with(life) <= (old self).units_with(life) }
   claim @has_none_sooner(result, min_life)
   claim @is_up_to_date() and @is_left_from(old self)
   claim every lot in result { lot.suits(min_life, @now) and (old self).includes(lot) }
@@ -256,6 +307,11 @@ fn Shelf.first_suitable(self, min_life: Life) -> read Lot? {
 pub fn Shelf.take_from(edit self, id: LotId, quantity: Quantity) -> Lot {
   proved require @get(id) is some(whole) and quantity <= whole.quantity
 
+  claim if (old self).is_up_to_date() {
+    every life: Life { @units_with(life) <= (old self).units_with(life) }
+  }
+
+  claim @flags_gains(old self)
   claim result.id == id and (old self).includes(result) and @is_left_from(old self)
   claim if (old self).is_up_to_date() { @is_up_to_date() }
   claim result.quantity == quantity and @total() == (old self).total() - quantity
@@ -263,4 +319,9 @@ pub fn Shelf.take_from(edit self, id: LotId, quantity: Quantity) -> Lot {
   lot = @remove(id)
   if quantity < lot.quantity { @put(Lot { ..lot, quantity: lot.quantity - quantity }) }
   Lot { ..lot, quantity }
+}
+
+pub proof fn longer_life_has_less(shelf: Shelf, shorter: Life, longer: Life) {
+  require shorter <= longer
+  claim 0 <= shelf.units_with(longer) <= shelf.units_with(shorter) <= shelf.usable_units
 }
