@@ -6,7 +6,7 @@
 pub module
 
 import ./src/ledger { Ledger }
-import ./src/lots
+import ./src/lots { Limits }
 import ./src/requests { Queue }
 import ./src/shelf { Shelf }
 
@@ -20,9 +20,6 @@ pub type Quantity = lots.Quantity
 pub type Request = requests.Request
 pub type RequestId = requests.RequestId
 pub type WriteOff = ledger.WriteOff
-
-// Only claims use this.
-pub type Limits = lots.Limits
 
 // What `receive` makes a lot from.
 pub data Delivery {
@@ -75,18 +72,18 @@ pub type Store { shelf: Shelf, queue: Queue = Queue.new(), ledger: Ledger = Ledg
   // Every unit received is in stock, issued or written off.
   claim @ledger.received == @shelf.total() + @ledger.issued + @ledger.written_off
   claim every pub method {
-    if (old @shelf).is_up_to_date() { @shelf.is_up_to_date() }
+    if (old self).is_settled() { @is_settled() }
   }
 
   // No call extends a lot's expiry or hastens its ripening, and only `release` lifts a hold.
   claim every pub method except [take_events, release] {
     every id: LotId {
-      if (old @shelf).get(id) is some(lot) { @keeps_within(id, lot.limits(), since: old self) }
+      if (old @shelf).get(id) is some(lot) { @keeps_within(id, Limits.of(lot), since: old self) }
     }
   }
 
 pub fn Store.new(now: Moment) -> Store {
-  claim result.shelf.is_up_to_date()
+  claim result.is_settled()
 
   Store { shelf: Shelf.new(now) }
 }
@@ -181,7 +178,7 @@ pub fn Store.cancel(edit self, id: RequestId, now: Moment) fails Refusal {
 pub fn Store.hold(edit self, id: LotId, reason: Str, now: Moment) fails Refusal {
   claim if succeeds {
     (old @shelf).get(id) is some(held)
-      and @keeps_within(id, Limits { ..held.limits(), holds: [reason] }, since: old self)
+      and @keeps_within(id, Limits { ..Limits.of(held), holds: [reason] }, since: old self)
   }
 
   var lot = @lot_to_change(id, now)
@@ -197,7 +194,7 @@ pub fn Store.release(edit self, id: LotId, reason: Str, now: Moment) fails Refus
       @keeps_within(
         other,
         Limits {
-          ..before.limits(),
+          ..Limits.of(before),
           holds: before.holds.filter(hold => other != id or hold != reason),
         },
         since: old self,
@@ -219,7 +216,7 @@ pub fn Store.open(edit self, id: LotId, now: Moment) fails Refusal {
       and (old @shelf).get(id) is some(sealed)
       and sealed.opened_at is none
       and sealed.life_after_opening is some(life) {
-    @keeps_within(id, Limits { ..sealed.limits(), expires_at: now + life }, since: old self)
+    @keeps_within(id, Limits { ..Limits.of(sealed), expires_at: now + life }, since: old self)
   }
 
   lot = @lot_to_change(id, now)
@@ -230,7 +227,7 @@ pub fn Store.open(edit self, id: LotId, now: Moment) fails Refusal {
 // Moves some or all of a lot's units to a new lot, which has the same times and holds.
 pub fn Store.split(edit self, id: LotId, quantity: Quantity, now: Moment) -> LotId fails Refusal {
   claim if succeeds {
-    (old @shelf).get(id) is some(whole) and @keeps_within(result, whole.limits(), since: old self)
+    (old @shelf).get(id) is some(whole) and @keeps_within(result, Limits.of(whole), since: old self)
   }
 
   @check_part(id, quantity, now)
@@ -302,6 +299,7 @@ fn Store.check_part(self, id: LotId, quantity: Quantity, now: Moment) {
 fn Store.settle(edit self, now: Moment) {
   proved require now >= @shelf.now
 
+  claim if (old @queue).can_resume(old @shelf) { @is_settled() }
   claim @shelf.now == now and @shelf.is_up_to_date() and @shelf.is_left_from(old @shelf)
   claim every position, event in @ledger.events {
     if position >= old @ledger.events.size and event is :issued(issue) {
@@ -318,12 +316,15 @@ fn Store.settle(edit self, now: Moment) {
 
 // Whether a lot is within the limits, both what's in stock and what has been issued since `since`.
 spec fn Store.keeps_within(self, id: LotId, limits: Limits, since: Store) -> Bool {
-  (if @shelf.get(id) is some(lot) { lot.is_within(limits) })
+  (if @shelf.get(id) is some(lot) { limits.allow(lot) })
     and every position, event in @ledger.events {
       if position >= since.ledger.events.size and event is :issued(issue) {
         every portion in issue.portions {
-          if portion.id == id { portion.is_within(limits) }
+          if portion.id == id { limits.allow(portion) }
         }
       }
     }
 }
+
+// Whether nothing in stock has expired, and no request that could be filled is waiting.
+spec fn Store.is_settled(self) -> Bool { @shelf.is_up_to_date() and @queue.is_served(@shelf) }

@@ -53,15 +53,15 @@ pub spec fn Lot.is_part_of(self, whole: Lot) -> Bool {
 // What keeps a lot from being issued.
 pub spec data Limits { ready_at: Moment, expires_at: Moment, holds: List<Text> }
 
-pub spec fn Lot.limits(self) -> Limits {
-  Limits { ready_at: @ready_at, expires_at: @expires_at, holds: @holds }
+pub spec fn Limits.of(lot: Lot) -> Limits {
+  Limits { ready_at: lot.ready_at, expires_at: lot.expires_at, holds: lot.holds }
 }
 
-// Whether the lot ripens no sooner, lasts no longer and has at least those holds.
-pub spec fn Lot.is_within(self, limits: Limits) -> Bool {
-  @ready_at >= limits.ready_at
-    and @expires_at <= limits.expires_at
-    and every reason in limits.holds { @holds.has(reason) }
+// Whether a lot ripens no sooner, lasts no longer and has at least these holds.
+pub spec fn Limits.allow(self, lot: Lot) -> Bool {
+  lot.ready_at >= @ready_at
+    and lot.expires_at <= @expires_at
+    and every reason in @holds { lot.holds.has(reason) }
 }
 
 pub spec fn Lot.units_with(self, min_life: Duration, now: Moment) -> Int {

@@ -322,6 +322,6 @@ pub fn Shelf.take_from(edit self, id: LotId, quantity: Quantity) -> Lot {
 }
 
 pub proof fn longer_life_has_less(shelf: Shelf, shorter: Life, longer: Life) {
-  require shorter <= longer
-  claim 0 <= shelf.units_with(longer) <= shelf.units_with(shorter) <= shelf.usable_units
+  claim shelf.units_with(longer) <= shelf.usable_units
+  claim if shorter <= longer { shelf.units_with(longer) <= shelf.units_with(shorter) }
 }
