@@ -5,6 +5,8 @@
 
 pub module
 
+must only panic explicitly
+
 import ./src/ledger { Ledger }
 import ./src/lots { Limits }
 import ./src/requests { Queue }
@@ -75,6 +77,10 @@ pub type Store { shelf: Shelf, queue: Queue = Queue.new(), ledger: Ledger = Ledg
     if (old self).is_settled() { @is_settled() }
   }
 
+  claim every pub method {
+    if fails { identical(self, old self) }
+  }
+
   // No call extends a lot's expiry or hastens its ripening, and only `release` lifts a hold.
   claim every pub method except [take_events, release] {
     every id: LotId {
@@ -129,6 +135,9 @@ pub fn Store.take_events(edit self) -> List<Event> { @ledger.take_events() }
 
 // Adds a lot. One that has already expired is counted as received, and written off at once.
 pub fn Store.receive(edit self, delivery: Delivery, now: Moment) -> LotId fails Refusal {
+  claim fails
+    == (now < old @shelf.now or old @ledger.received + delivery.quantity > Int.max_value())
+
   spec limits = Limits {
     ready_at: delivery.ready_at else now,
     expires_at: delivery.expires_at,
@@ -158,6 +167,8 @@ pub fn Store.receive(edit self, delivery: Delivery, now: Moment) -> LotId fails 
 // Asks for units. The request is filled in full, now or as soon as there's enough suitable stock,
 // and an `:issued` event says from which lots.
 pub fn Store.request(edit self, need: Need, now: Moment) -> RequestId fails Refusal {
+  claim fails == (now < old @shelf.now)
+
   @check_time(now)
 
   // An earlier time would let it go ahead of those who have waited longer.
@@ -169,6 +180,8 @@ pub fn Store.request(edit self, need: Need, now: Moment) -> RequestId fails Refu
 
 // Withdraws a request that hasn't been filled.
 pub fn Store.cancel(edit self, id: RequestId, now: Moment) fails Refusal {
+  claim succeeds == (now >= old @shelf.now and (old self).is_waiting(id))
+
   @check_time(now)
   if not @queue.remove(id) { fail Refusal.not_waiting }
   @settle(now)
@@ -176,6 +189,7 @@ pub fn Store.cancel(edit self, id: RequestId, now: Moment) fails Refusal {
 
 // Keeps a lot from being issued until it's released for the same reason. It goes on aging.
 pub fn Store.hold(edit self, id: LotId, reason: Str, now: Moment) fails Refusal {
+  claim succeeds == (old self).can_change(id, 1, now)
   claim if succeeds {
     (old @shelf).get(id) is some(held)
       and @keeps_within(id, Limits { ..Limits.of(held), holds: [reason] }, since: old self)
@@ -189,6 +203,10 @@ pub fn Store.hold(edit self, id: LotId, reason: Str, now: Moment) fails Refusal 
 
 // Lifts one of a lot's holds. It can be issued again once it has none.
 pub fn Store.release(edit self, id: LotId, reason: Str, now: Moment) fails Refusal {
+  claim succeeds
+    == ((old self).can_change(id, 1, now)
+      and (old @shelf).get(id) is some(held)
+      and held.holds.any(hold => hold == reason))
   claim every other: LotId {
     if (old @shelf).get(other) is some(before) {
       @keeps_within(
@@ -212,6 +230,7 @@ pub fn Store.release(edit self, id: LotId, reason: Str, now: Moment) fails Refus
 // Opens a whole lot, so that it lasts no longer than its `life_after_opening`. To open just a part,
 // split it off first. Opening a lot again doesn't restart its clock.
 pub fn Store.open(edit self, id: LotId, now: Moment) fails Refusal {
+  claim succeeds == (old self).can_change(id, 1, now)
   claim if succeeds
       and (old @shelf).get(id) is some(sealed)
       and sealed.opened_at is none
@@ -226,6 +245,7 @@ pub fn Store.open(edit self, id: LotId, now: Moment) fails Refusal {
 
 // Moves some or all of a lot's units to a new lot, which has the same times and holds.
 pub fn Store.split(edit self, id: LotId, quantity: Quantity, now: Moment) -> LotId fails Refusal {
+  claim succeeds == (old self).can_change(id, quantity, now)
   claim if succeeds {
     (old @shelf).get(id) is some(whole) and @keeps_within(result, Limits.of(whole), since: old self)
   }
@@ -240,18 +260,16 @@ pub fn Store.split(edit self, id: LotId, quantity: Quantity, now: Moment) -> Lot
 
 // Writes off some or all of a lot before it expires, as when it's spilled or recalled.
 pub fn Store.discard(edit self, id: LotId, quantity: Quantity, now: Moment) fails Refusal {
-  @check_part(id, quantity, now)
-  @ledger.record_write_off(WriteOff {
-    lot: @shelf.take_from(id, quantity),
-    cause: :discarded,
-    at: now,
-  })
+  claim succeeds == (old self).can_change(id, quantity, now)
 
+  @check_part(id, quantity, now)
+  @ledger.record_write_offs([@shelf.take_from(id, quantity)], :discarded, now)
   @settle(now)
 }
 
 // Lets time pass. Every other call that changes the store does this too.
 pub fn Store.advance(edit self, now: Moment) fails Refusal {
+  claim fails == (now < old @shelf.now)
   claim if succeeds { @shelf.is_up_to_date() }
 
   @check_time(now)
@@ -307,11 +325,8 @@ fn Store.settle(edit self, now: Moment) {
     }
   }
 
-  for lot in @shelf.advance(now) {
-    @ledger.record_write_off(WriteOff { lot, cause: :expired, at: now })
-  }
-
-  for issue in @queue.serve(edit @shelf) { @ledger.record_issue(issue) }
+  @ledger.record_write_offs(@shelf.advance(now), :expired, now)
+  @ledger.record_issues(@queue.serve(edit @shelf))
 }
 
 // Whether a lot is within the limits, both what's in stock and what has been issued since `since`.
@@ -328,3 +343,11 @@ spec fn Store.keeps_within(self, id: LotId, limits: Limits, since: Store) -> Boo
 
 // Whether nothing in stock has expired, and no request that could be filled is waiting.
 spec fn Store.is_settled(self) -> Bool { @shelf.is_up_to_date() and @queue.is_served(@shelf) }
+
+// Whether a lot will still be in stock at `now`, and has at least that many units.
+spec fn Store.can_change(self, id: LotId, units: Int, now: Moment) -> Bool {
+  now >= @shelf.now
+    and @shelf.get(id) is some(lot)
+    and now < lot.expires_at
+    and units <= lot.quantity
+}

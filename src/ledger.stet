@@ -16,6 +16,8 @@ pub type Ledger {
   pub readonly events: List<Event> = [],
   taken: ProofOnly<List<Event>> = proof_only([]),
 }
+  claim @issued >= 0 and @written_off >= 0 and @issued + @written_off <= @received
+
   // The totals are those of the events, so no unit leaves without the caller being told.
   claim @issued == @taken.sum(units_issued) + @events.sum(units_issued)
   claim @written_off == @taken.sum(units_written_off) + @events.sum(units_written_off)
@@ -36,14 +38,26 @@ pub fn Ledger.record_receipt(edit self, quantity: Quantity) -> Bool {
   true
 }
 
-pub fn Ledger.record_issue(edit self, take issue: Issue) {
-  @issued += issue.request.amount
-  @events.push(:issued(issue))
+pub fn Ledger.record_issues(edit self, issues: [Issue]) {
+  spec units = issues.sum(issue => issue.request.amount)
+  proved require @issued + @written_off + units <= @received
+
+  claim @issued == old @issued + units
+  claim @events == old @events + issues.map(issue => Event.issued(issue))
+
+  @issued += issues.sum(issue => issue.request.amount)
+  @events.append(issues.map(issue => Event.issued(issue)))
 }
 
-pub fn Ledger.record_write_off(edit self, take loss: WriteOff) {
-  @written_off += loss.lot.quantity
-  @events.push(:written_off(loss))
+pub fn Ledger.record_write_offs(edit self, lots: [Lot], cause: Cause, at: Moment) {
+  spec units = lots.sum(lot => lot.quantity)
+  proved require @issued + @written_off + units <= @received
+
+  claim @written_off == old @written_off + units
+  claim @events == old @events + lots.map(lot => Event.written_off(WriteOff { lot, cause, at }))
+
+  @written_off += lots.sum(lot => lot.quantity)
+  @events.append(lots.map(lot => Event.written_off(WriteOff { lot, cause, at })))
 }
 
 pub fn Ledger.take_events(edit self) -> List<Event> {

@@ -34,7 +34,7 @@ pub type Queue {
   last_tried: Turn? = none,
   next_id: Int = 1,
 }
-  claim @requests.is_valid()
+  claim @requests.is_valid() and @next_id >= 1
   claim every entry in @requests.entries() { entry.key == (entry.value.due_at, entry.value.id) }
   claim every entry in @requests.entries() { @due_times.get(entry.key.1) == entry.key.0 }
   claim every id, due_at in @due_times { Int(id) < @next_id and @requests.has((due_at, id)) }

@@ -22,6 +22,7 @@ pub type Shelf {
   claim @usable.is_valid() and @set_aside.is_valid()
   claim @usable_units == @usable.entries().sum(entry => entry.value.quantity)
   claim @set_aside_units == @set_aside.entries().sum(entry => entry.value.quantity)
+  claim @usable_units + @set_aside_units <= Int.max_value()
 
   // Each lot is in one place, and its id leads there.
   claim every entry in @usable.entries() {
@@ -129,6 +130,7 @@ pub fn Shelf.new_id(edit self) -> LotId {
 // Adds a lot whose id isn't on the shelf.
 pub fn Shelf.put(edit self, take lot: Lot) {
   proved require @get(lot.id) is none and Int(lot.id) < @next_id
+  proved require @total() + lot.quantity <= Int.max_value()
 
   claim if old lot.expires_at > @now {
     every life: Life {
@@ -188,6 +190,7 @@ pub fn Shelf.remove(edit self, id: LotId) -> Lot {
 
 // Puts a changed lot in place of the one that has its id.
 pub fn Shelf.update(edit self, take lot: Lot) {
+  proved require @get(lot.id) is some(before) and before.quantity == lot.quantity
   claim @flags_gains(old self)
 
   _ = @remove(lot.id)
