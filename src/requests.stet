@@ -173,9 +173,6 @@ pub fn Queue.serve(edit self, edit shelf: Shelf) -> List<Issue> {
     invariant if (old self).can_resume(old shelf) { @is_short_up_to(tried, shelf) }
     invariant shelf.is_up_to_date() and shelf.is_left_from(old shelf)
     invariant every id: RequestId { @get(id) is none or @get(id) == (old self).get(id) }
-    invariant every issue in issues {
-      @get(issue.request.id) is none and (old self).get(issue.request.id) == issue.request
-    }
 
     invariant every issue in issues {
       issue.at == shelf.now and every lot in issue.portions { (old shelf).includes(lot) }

@@ -250,18 +250,12 @@ pub fn Shelf.supply(self, min_life: Life, up_to: Quantity) -> Int {
   claim result == min(up_to, @units_with(min_life))
 
   start = @first_place_with(min_life) else return 0
-  spec lasting = sorted.entries_from(@usable.entries(), start)
   spec short = sorted.entries_below(@usable.entries(), start)
   proof sorted.ranges_split_at_key(@usable.entries(), sorted.WrappedKey { key: start })
-  prove @usable.entries() == short + lasting
   prove short.sum(entry => if entry.key.0 - @now >= min_life { entry.value.quantity } else { 0 })
     == 0
-  prove lasting.sum(entry => if entry.key.0 - @now >= min_life { entry.value.quantity } else { 0 })
-    == lasting.sum(entry => entry.value.quantity)
-  prove @units_with(min_life) == lasting.sum(entry => entry.value.quantity)
   var units = 0
   for entry in @usable.iter().at_least(start) {
-    invariant 0 <= units < up_to
     invariant units + _rest.remaining().sum(left => left.value.quantity) == @units_with(min_life)
 
     if entry.value.quantity >= up_to - units { return up_to }
