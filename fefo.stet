@@ -73,6 +73,8 @@ Refusal is Shown {
 pub type Store { shelf: Shelf, queue: Queue = Queue.new(), ledger: Ledger = Ledger.new() }
   // Every unit received is in stock, issued or written off.
   claim @ledger.received == @shelf.total() + @ledger.issued + @ledger.written_off
+
+  // No call leaves an expired lot in stock, or a request waiting that could be filled.
   claim every pub method {
     if (old self).is_settled() { @is_settled() }
   }
@@ -328,6 +330,8 @@ fn Store.settle(edit self, now: Moment) {
   @ledger.record_write_offs(@shelf.advance(now), :expired, now)
   @ledger.record_issues(@queue.serve(edit @shelf))
 }
+
+// The claims above are written in terms of these definitions.
 
 // Whether a lot is within the limits, both what's in stock and what has been issued since `since`.
 spec fn Store.keeps_within(self, id: LotId, limits: Limits, since: Store) -> Bool {

@@ -142,6 +142,7 @@ fn Queue.first_fillable(self, shelf: Shelf, tried: Turn?) -> Request? {
 pub fn Queue.serve(edit self, edit shelf: Shelf) -> List<Issue> {
   proved require shelf.is_up_to_date()
 
+  // No request that could be filled is left waiting.
   claim if (old self).can_resume(old shelf) { @is_served(shelf) }
 
   // A request leaves the queue just when it's filled, and is filled once.
@@ -194,6 +195,8 @@ pub fn Queue.serve(edit self, edit shelf: Shelf) -> List<Issue> {
   shelf.mark_offered()
   issues
 }
+
+// The claims above are written in terms of these definitions.
 
 spec fn is_short(request: Request, shelf: Shelf) -> Bool {
   shelf.units_with(request.min_life) < request.amount

@@ -39,6 +39,7 @@ pub type Shelf {
     Int(id) < @next_id and (@usable.has((time, id)) or @set_aside.has((time, id)))
   }
 
+  // A usable lot is ripe and not held, and any other comes up no later than it can change.
   claim every entry in @usable.entries() {
     entry.key.0 == entry.value.expires_at
       and entry.value.holds.size == 0
@@ -50,46 +51,6 @@ pub type Shelf {
       and (entry.value.holds.size > 0 or entry.key.0 <= entry.value.ready_at)
   }
 
-// Whether everything that was to ripen or expire by now has done so.
-pub spec fn Shelf.is_up_to_date(self) -> Bool {
-  (every entry in @usable.entries() { entry.key.0 > @now })
-    and every entry in @set_aside.entries() { entry.key.0 > @now }
-}
-
-// Whether lots have only shrunk or left since `before`.
-pub spec fn Shelf.is_left_from(self, before: Shelf) -> Bool {
-  every id: LotId {
-    if @get(id) is some(lot) { before.includes(lot) }
-  }
-}
-
-// The usable units that have `min_life` left.
-pub spec fn Shelf.units_with(self, min_life: Duration) -> Int {
-  @usable.entries()
-    .sum(entry => if entry.key.0 - @now >= min_life { entry.value.quantity } else { 0 })
-}
-
-// Whether a request that had too little `before` still has, unless new stock has been flagged.
-pub spec fn Shelf.flags_gains(self, before: Shelf) -> Bool {
-  @has_new_stock
-    or (not before.has_new_stock
-      and every life: Life { @units_with(life) <= before.units_with(life) })
-}
-
-// Whether no lot here that suits `min_life` expires before any of `portions`.
-pub spec fn Shelf.has_none_sooner(self, portions: [Lot], min_life: Life) -> Bool {
-  every id: LotId {
-    if @get(id) is some(lot) and lot.suits(min_life, @now) {
-      every portion in portions { portion.expires_at <= lot.expires_at }
-    }
-  }
-}
-
-// Whether `part` is some or all of a lot that's here.
-pub spec fn Shelf.includes(self, part: Lot) -> Bool {
-  @get(part.id) is some(whole) and part.is_part_of(whole)
-}
-
 pub fn Shelf.new(now: Moment) -> Shelf {
   claim result.total() == 0 and result.now == now
 
@@ -97,9 +58,6 @@ pub fn Shelf.new(now: Moment) -> Shelf {
 }
 
 pub fn Shelf.units(self) -> Int { @usable_units + @set_aside_units }
-
-// The same number for claims, whose sums can't overflow.
-pub spec fn Shelf.total(self) -> Int { @usable_units + @set_aside_units }
 
 pub fn Shelf.get(self, id: LotId) -> read Lot? {
   claim (result is not none) == @change_times.has(id)
@@ -191,6 +149,7 @@ pub fn Shelf.remove(edit self, id: LotId) -> Lot {
 // Puts a changed lot in place of the one that has its id.
 pub fn Shelf.update(edit self, take lot: Lot) {
   proved require @get(lot.id) is some(before) and before.quantity == lot.quantity
+
   claim @flags_gains(old self)
 
   _ = @remove(lot.id)
@@ -250,10 +209,13 @@ pub fn Shelf.supply(self, min_life: Life, up_to: Quantity) -> Int {
   claim result == min(up_to, @units_with(min_life))
 
   start = @first_place_with(min_life) else return 0
+
+  // The lots ahead of `start` have too little life, and add nothing to the sum.
   spec short = sorted.entries_below(@usable.entries(), start)
   proof sorted.ranges_split_at_key(@usable.entries(), sorted.WrappedKey { key: start })
   prove short.sum(entry => if entry.key.0 - @now >= min_life { entry.value.quantity } else { 0 })
     == 0
+
   var units = 0
   for entry in @usable.iter().at_least(start) {
     invariant units + _rest.remaining().sum(left => left.value.quantity) == @units_with(min_life)
@@ -316,6 +278,51 @@ pub fn Shelf.take_from(edit self, id: LotId, quantity: Quantity) -> Lot {
   lot = @remove(id)
   if quantity < lot.quantity { @put(Lot { ..lot, quantity: lot.quantity - quantity }) }
   Lot { ..lot, quantity }
+}
+
+// The claims above are written in terms of these definitions.
+
+// The same as `units`, for claims, whose sums can't overflow.
+pub spec fn Shelf.total(self) -> Int { @usable_units + @set_aside_units }
+
+// Whether everything that was to ripen or expire by now has done so.
+pub spec fn Shelf.is_up_to_date(self) -> Bool {
+  (every entry in @usable.entries() { entry.key.0 > @now })
+    and every entry in @set_aside.entries() { entry.key.0 > @now }
+}
+
+// Whether lots have only shrunk or left since `before`.
+pub spec fn Shelf.is_left_from(self, before: Shelf) -> Bool {
+  every id: LotId {
+    if @get(id) is some(lot) { before.includes(lot) }
+  }
+}
+
+// The usable units that have `min_life` left.
+pub spec fn Shelf.units_with(self, min_life: Duration) -> Int {
+  @usable.entries()
+    .sum(entry => if entry.key.0 - @now >= min_life { entry.value.quantity } else { 0 })
+}
+
+// Whether a request that had too little `before` still has, unless new stock has been flagged.
+pub spec fn Shelf.flags_gains(self, before: Shelf) -> Bool {
+  @has_new_stock
+    or (not before.has_new_stock
+      and every life: Life { @units_with(life) <= before.units_with(life) })
+}
+
+// Whether no lot here that suits `min_life` expires before any of `portions`.
+pub spec fn Shelf.has_none_sooner(self, portions: [Lot], min_life: Life) -> Bool {
+  every id: LotId {
+    if @get(id) is some(lot) and lot.suits(min_life, @now) {
+      every portion in portions { portion.expires_at <= lot.expires_at }
+    }
+  }
+}
+
+// Whether `part` is some or all of a lot that's here.
+pub spec fn Shelf.includes(self, part: Lot) -> Bool {
+  @get(part.id) is some(whole) and part.is_part_of(whole)
 }
 
 pub proof fn longer_life_has_less(shelf: Shelf, shorter: Life, longer: Life) {
