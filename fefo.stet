@@ -171,6 +171,16 @@ pub fn Store.receive(edit self, delivery: Delivery, now: Moment) -> LotId fails 
 pub fn Store.request(edit self, need: Need, now: Moment) -> RequestId fails Refusal {
   claim fails == (now < old @shelf.now)
 
+  // The request is queued or filled on the terms that were asked for.
+  claim if succeeds {
+    @is_queued_or_filled(Request {
+      id: result,
+      amount: need.amount,
+      min_life: need.min_life,
+      due_at: max(need.due_at else now, now),
+    })
+  }
+
   @check_time(now)
 
   // An earlier time would let it go ahead of those who have waited longer.
@@ -320,6 +330,10 @@ fn Store.settle(edit self, now: Moment) {
   proved require now >= @shelf.now
 
   claim if (old @queue).can_resume(old @shelf) { @is_settled() }
+  claim every id: RequestId {
+    if (old @queue).get(id) is some(request) { @is_queued_or_filled(request) }
+  }
+
   claim @shelf.now == now and @shelf.is_up_to_date() and @shelf.is_left_from(old @shelf)
   claim every position, event in @ledger.events {
     if position >= old @ledger.events.size and event is :issued(issue) {
@@ -343,6 +357,11 @@ spec fn Store.keeps_within(self, id: LotId, limits: Limits, since: Store) -> Boo
         }
       }
     }
+}
+
+spec fn Store.is_queued_or_filled(self, request: Request) -> Bool {
+  @queue.get(request.id) == request
+    or @ledger.events.any(event => event is :issued(issue) and issue.request == request)
 }
 
 // Whether nothing in stock has expired, and no request that could be filled is waiting.
