@@ -14,3 +14,16 @@ SPEC.md is silent on these. Each has the answer that the package gives today.
 4. Of the lots that suit my request, I get those that expire soonest.
 5. My request is filled once and in full, and doesn't wait while there's enough suitable stock.
 6. If I do nothing new, the lots that expire unused are just those that the forecast named.
+
+## Other rules
+- A lot is ripe from its `ready_at`, and of no use from its `expires_at`. Exactly `min_life` left is enough.
+- Of lots that expire together, the one with the lower id goes first. A part that's split off gets a new id.
+- Requests are served in order of due time, and then in the order they were made. A due time in the past counts as now.
+- A request for later reserves nothing. A request waits until it's filled or canceled.
+- A call makes its own change first, then writes off what has expired, and then fills requests. So of two deliveries at the same moment, a waiting request may get the first, even if the second expires sooner.
+- A lot that arrives expired is received and written off at once. One that would expire before it ripens is accepted.
+- A held lot still expires, and can be opened, split or discarded. Holding it twice for one reason takes one release.
+- Opening a lot a second time changes nothing. Splitting off all of a lot moves it to the new id.
+- An event's time is that of the call, which may be later than the expiry that it reports.
+- A forecast supposes that holds stay on and sealed lots stay sealed.
+- A change is refused if its time is earlier than the store's, its lot is gone or has expired by then, the lot has too few units or no such hold, its request isn't waiting, or the total ever received would overflow an Int.
