@@ -67,10 +67,11 @@ A request or a change to a lot takes a few microseconds in a store of 100,000 lo
 - A request gets exactly its amount, and passes over no suitable lot that expires sooner.
 - After each call, no expired lot is in stock, and no request that's due is waiting while there's enough to fill it.
 - A call that's refused changes nothing, and a change is refused only for the causes in NOTES.md.
+- A forecast always ends.
 
 ## What's only tested
 These are compared with a plain model over generated calls, and tried on examples:
-- The forecast, and `next_change`.
+- What the forecast says, and `next_change`.
 - The order among waiting requests, and among lots that expire together.
 - That each call runs at the time that you pass, and that a lot is never given a shorter life or more holds than it should have.
 - That a request is never filled twice or lost over a series of calls, nor filled once it's canceled. The step that fills requests is proved to take just those out of the queue, once each.

@@ -291,10 +291,17 @@ pub fn Store.advance(edit self, now: Moment) fails Refusal {
 // Plays the future out on a copy of the store, supposing that `advance` is called at `now` and then
 // at each `next_change`. Holds stay on, and sealed lots stay sealed.
 pub fn Store.forecast(self, now: Moment) -> Forecast fails Refusal {
+  claim terminates
+  claim fails == (now < @shelf.now)
+
   var future = copy self
   _ = future.take_events()
   future.advance(now)
-  while future.next_change() is some(moment) { future.settle(moment) }
+  while future.next_change() is some(moment) {
+    decreases Int.max_value() - future.now().micros()
+
+    future.settle(moment)
+  }
 
   var forecast = Forecast { waste: [], issues: [], unfilled: future.waiting() }
   for event in future.take_events() {

@@ -54,7 +54,7 @@ pub fn Queue.get(self, id: RequestId) -> read Request? {
 
 // Returns the first moment after `now` at which a request falls due.
 pub fn Queue.next_due(self, now: Moment) -> Moment? {
-  claim if result is some(due_at) { due_at >= now }
+  claim if result is some(due_at) { due_at > now }
 
   var later = @requests.iter().greater_than((now, RequestId(Int.max_value())))
   later.next()?.value.due_at
@@ -171,6 +171,7 @@ pub fn Queue.serve(edit self, edit shelf: Shelf) -> List<Issue> {
 
   var tried = if shelf.has_new_stock { none } else { @last_tried }, issues = List<Issue>()
   while @first_fillable(shelf, tried) is some(request) {
+    decreases @requests.size
     invariant if (old self).can_resume(old shelf) { @is_short_up_to(tried, shelf) }
     invariant shelf.is_up_to_date() and shelf.is_left_from(old shelf)
     invariant every id: RequestId { @get(id) is none or @get(id) == (old self).get(id) }

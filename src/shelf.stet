@@ -39,7 +39,7 @@ pub type Shelf {
     Int(id) < @next_id and (@usable.has((time, id)) or @set_aside.has((time, id)))
   }
 
-  // A usable lot is ripe and not held, and any other comes up no later than it can change.
+  // A usable lot is ripe and not held, and any other comes up when it can next change.
   claim every entry in @usable.entries() {
     entry.key.0 == entry.value.expires_at
       and entry.value.holds.size == 0
@@ -47,8 +47,12 @@ pub type Shelf {
   }
 
   claim every entry in @set_aside.entries() {
-    entry.key.0 <= entry.value.expires_at
-      and (entry.value.holds.size > 0 or entry.key.0 <= entry.value.ready_at)
+    entry.key.0
+      == if entry.value.holds.size > 0 {
+        entry.value.expires_at
+      } else {
+        min(entry.value.ready_at, entry.value.expires_at)
+      }
   }
 
 pub fn Shelf.new(now: Moment) -> Shelf {
@@ -182,6 +186,8 @@ pub fn Shelf.advance(edit self, now: Moment) -> List<Lot> {
   @now = now
   var expired = List<Lot>()
   while @first_place() is some((changes_at, id)) and changes_at <= now {
+    // A lot that ripens moves from one map to the other, and one that expires leaves both.
+    decreases 2 * @set_aside.size + @usable.size
     invariant every other: LotId { @get(other) is none or @get(other) == (old self).get(other) }
     invariant every gone in expired { gone.expires_at <= now and (old self).get(gone.id) == gone }
 
