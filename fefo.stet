@@ -101,6 +101,8 @@ pub fn Store.now(self) -> Moment { @shelf.now }
 
 pub fn Store.totals(self) -> Totals {
   claim result.received == result.in_stock + result.issued + result.written_off
+  claim (result.received, result.issued, result.written_off)
+    == (@ledger.received, @ledger.issued, @ledger.written_off)
 
   Totals {
     received: @ledger.received,

@@ -154,6 +154,8 @@ pub fn Shelf.remove(edit self, id: LotId) -> Lot {
 pub fn Shelf.update(edit self, take lot: Lot) {
   proved require @get(lot.id) is some(before) and before.quantity == lot.quantity
 
+  claim @get(old lot.id) == old lot
+  claim every other: LotId { other == old lot.id or @get(other) == (old self).get(other) }
   claim @flags_gains(old self)
 
   _ = @remove(lot.id)
