@@ -1,19 +1,18 @@
 // Makes the same calls on the store and on the model, and compares them after each one.
-import fefo { Delivery, Event, Issue, Lot, LotId, Need, Refusal, RequestId, Store }
+import fefo { Delivery, Event, Issue, Lot, LotId, Need, Refusal, Request, RequestId, Store }
 import random
-import ./helpers { day, empty_store }
 import ./model { Batch, Exit, Fate, Model, Order }
 
 // The ranges are small so that times tie, and stock is often just enough.
 type Units = Int where 1 <= it <= 6
-type Days = Int where 0 <= it <= 5
-type Offset = Int where -1 <= it <= 9  // In days from the time of the call.
+type Ticks = Int where 0 <= it <= 5
+type Offset = Int where -1 <= it <= 9  // In ticks from the time of the call.
 type Pick = Int where 0 <= it <= 5     // Counts back from the newest lot or request.
 type Reason = recall | audit
 
 type Call =
-  | receive(units: Units, ready: Offset, expires: Offset, once_open: Days?, hold: Reason?)
-  | request(units: Units, life: Days, due: Offset)
+  | receive(units: Units, ready: Offset?, expires: Offset, once_open: Ticks?, hold: Reason?)
+  | request(units: Units, life: Ticks, due: Offset?)
   | cancel(Pick)
   | hold(Pick, Reason)
   | release(Pick, Reason)
@@ -25,17 +24,43 @@ type Call =
 type Delay = Int where -1 <= it <= 3
 type Step { delay: Delay, call: Call }
 
-type Pair { store: Store, model: Model = Model {}, last_lot: Int = 0, last_request: Int = 0 }
+// How the model's ticks map to real time. The shortest shows a slip of one microsecond, and the
+// uneven one shows any rounding. Two of them run through the epoch, where times change sign.
+table Scale    | length: Duration | start: Duration {
+  days         | 24h              | 0s
+  microseconds | 1us              | -5us
+  uneven       | 3_661_001_001us  | -7_000_000_007us
+}
 
-fn Pair.call_store(edit self, call: Call, today: Int) {
-  now = day(today)
+fn Scale.moment(self, tick: Int) -> Moment { Moment.epoch() + @start + tick * @length }
+
+fn Scale.tick(self, moment: Moment) -> Int {
+  tick = (moment - @moment(0)) / @length
+  expect @moment(tick) == moment
+  tick
+}
+
+fn Scale.ticks(self, duration: Duration) -> Int { @tick(@moment(0) + duration) }
+
+type Pair {
+  scale: Scale,
+  store: Store,
+  model: Model = Model {},
+  last_lot: Int = 0,
+  last_request: Int = 0,
+}
+
+fn Pair.new(scale: Scale) -> Pair { Pair { scale, store: Store.new(scale.moment(0)) } }
+
+fn Pair.call_store(edit self, call: Call, tick: Int) {
+  now = @scale.moment(tick)
   match call {
     :receive(units, ready, expires, once_open, hold) => {
       delivery = Delivery {
         quantity: units,
-        ready_at: day(today + ready),
-        expires_at: day(today + expires),
-        life_after_opening: if once_open is some(days) { days * 24h } else { none },
+        ready_at: ready.map(offset => @scale.moment(tick + offset)),
+        expires_at: @scale.moment(tick + expires),
+        life_after_opening: if once_open is some(life) { life * @scale.length } else { none },
         hold: if hold is some(reason) { reason.name } else { none },
       }
 
@@ -43,7 +68,8 @@ fn Pair.call_store(edit self, call: Call, today: Int) {
       expect id == LotId(@last_lot + 1)
     }
     :request(units, life, due) => {
-      need = Need { amount: units, min_life: life * 24h, due_at: day(today + due) }
+      due_at = due.map(offset => @scale.moment(tick + offset))
+      need = Need { amount: units, min_life: life * @scale.length, due_at }
       id = @store.request(need, now)
       expect id == RequestId(@last_request + 1)
     }
@@ -60,14 +86,14 @@ fn Pair.call_store(edit self, call: Call, today: Int) {
   }
 }
 
-fn Pair.position(self, pick: Pick, today: Int, units: Int = 1) -> Int {
-  position = @model.find(@last_lot - pick, today) else fail Refusal.not_in_stock
+fn Pair.position(self, pick: Pick, tick: Int, units: Int = 1) -> Int {
+  position = @model.find(@last_lot - pick, tick) else fail Refusal.not_in_stock
   if @model.batches[position].units < units { fail Refusal.not_enough_in_lot }
   position
 }
 
-fn Pair.call_model(edit self, call: Call, today: Int) {
-  if today < @model.today { fail Refusal.time_went_backward }
+fn Pair.call_model(edit self, call: Call, tick: Int) {
+  if tick < @model.now { fail Refusal.time_went_backward }
   match call {
     :receive(units, ready, expires, once_open, hold) => {
       @last_lot += 1
@@ -77,68 +103,88 @@ fn Pair.call_model(edit self, call: Call, today: Int) {
       @model.batches.push(Batch {
         id: @last_lot,
         units,
-        ready: today + ready,
-        expires: today + expires,
+        ready: tick + (ready else 0),
+        expires: tick + expires,
         once_open,
         holds,
       })
     }
     :request(units, life, due) => {
       @last_request += 1
-      @model.orders.push(Order { id: @last_request, units, life, due: today + max(due, 0) })
+      @model.orders.push(Order { id: @last_request, units, life, due: tick + max(due else 0, 0) })
     }
     :cancel(pick) => {
       position = @model.orders.find_where(order => order.id == @last_request - pick)
         else fail Refusal.not_waiting
       _ = @model.orders.remove(position)
     }
-    :hold(pick, reason) => @model.batches[@position(pick, today)].holds.add(reason.name)
+    :hold(pick, reason) => @model.batches[@position(pick, tick)].holds.add(reason.name)
     :release(pick, reason) => {
-      edit batch = @model.batches[@position(pick, today)]
+      edit batch = @model.batches[@position(pick, tick)]
       if not batch.holds.has(reason.name) { fail Refusal.no_such_hold }
       _ = batch.holds.swap_remove(reason.name)
     }
     :open(pick) => {
-      edit batch = @model.batches[@position(pick, today)]
-      if batch.once_open is some(days) and today + days < batch.expires {
-        batch.expires = today + days
+      edit batch = @model.batches[@position(pick, tick)]
+      if batch.opened is none { batch.opened = tick }
+      if batch.once_open is some(life) and tick + life < batch.expires {
+        batch.expires = tick + life
       }
     }
     :split(pick, units) => {
-      position = @position(pick, today, units)
+      position = @position(pick, tick, units)
       @last_lot += 1
       @model.batches[position].units -= units
       @model.batches.push(Batch { ..@model.batches[position], id: @last_lot, units })
     }
-    :discard(pick, units) =>
-      @model.send_out(@position(pick, today, units), units, :discarded, today)
+    :discard(pick, units) => @model.send_out(@position(pick, tick, units), units, :discarded, tick)
     :advance => {}
   }
 
-  @model.end_of_call(today)
+  @model.end_of_call(tick)
 }
 
-fn days_to(moment: Moment) -> Int { (moment - day(0)) / 24h }
+fn Scale.batch_of(self, lot: Lot) -> Batch {
+  expect Set.of(lot.holds).size == lot.holds.size
+  Batch {
+    id: Int(lot.id),
+    units: lot.quantity,
+    ready: @tick(lot.ready_at),
+    expires: @tick(lot.expires_at),
+    once_open: lot.life_after_opening.map(life => @ticks(life)),
+    opened: lot.opened_at.map(moment => @tick(moment)),
+    holds: Set.of(lot.holds),
+  }
+}
 
-fn exit_of(lot: Lot, fate: Fate, at: Moment) -> Exit {
+fn Scale.order_of(self, request: Request) -> Order {
+  Order {
+    id: Int(request.id),
+    units: request.amount,
+    life: @ticks(request.min_life),
+    due: @tick(request.due_at),
+  }
+}
+
+fn Scale.exit_of(self, lot: Lot, fate: Fate, at: Moment) -> Exit {
   Exit {
     fate,
     batch: Int(lot.id),
     units: lot.quantity,
-    expires: days_to(lot.expires_at),
-    day: days_to(at),
+    expires: @tick(lot.expires_at),
+    tick: @tick(at),
   }
 }
 
-fn exits_of_issue(issue: Issue) -> List<Exit> {
-  issue.portions.map(lot => exit_of(lot, :issued_to(Int(issue.request.id)), issue.at))
+fn Scale.exits_of_issue(self, issue: Issue) -> List<Exit> {
+  issue.portions.map(lot => @exit_of(lot, :issued_to(Int(issue.request.id)), issue.at))
 }
 
-fn exits_of(event: Event) -> List<Exit> {
+fn Scale.exits_of(self, event: Event) -> List<Exit> {
   match event {
-    :issued(issue) => exits_of_issue(issue)
+    :issued(issue) => @exits_of_issue(issue)
     :written_off(loss) => [
-      exit_of(loss.lot, if loss.cause is :expired { :expired } else { :discarded }, loss.at),
+      @exit_of(loss.lot, if loss.cause is :expired { :expired } else { :discarded }, loss.at),
     ]
   }
 }
@@ -148,23 +194,32 @@ fn units_of(exits: [Exit], is_issued: Bool) -> Int {
 }
 
 fn Pair.take_step(edit self, step: Step) {
-  today = @model.today + step.delay
+  tick = @model.now + step.delay
   earlier_exits = @model.exits.size
   var refused: Refusal? = none, expected: Refusal? = none
-  @call_store(step.call, today) catch refusal { refused = refusal }
-  @call_model(step.call, today) catch refusal { expected = refusal }
+  @call_store(step.call, tick) catch refusal { refused = refusal }
+  @call_model(step.call, tick) catch refusal { expected = refusal }
   expect refused == expected
-  expect @store.take_events().flat_map(event => exits_of(event)) == @model.exits[earlier_exits..]
+  expect @store.take_events().flat_map(event => @scale.exits_of(event))
+    == @model.exits[earlier_exits..]
   @compare_state()
-  @compare_forecast(@model.today + max(step.delay, 0))
+  @compare_forecast(@model.now + max(step.delay, 0))
 }
 
 fn Pair.compare_state(self) {
-  expect @store.now() == day(@model.today)
-  expect @store.lots()
-      .map(lot => (Int(lot.id), Int(lot.quantity), days_to(lot.expires_at), Set.of(lot.holds)))
-    == @model.batches.map(batch => (batch.id, batch.units, batch.expires, batch.holds))
-  expect @store.waiting().map(request => Int(request.id)) == @model.orders.map(order => order.id)
+  expect @store.now() == @scale.moment(@model.now)
+  expect @store.next_change() == @model.next_change().map(tick => @scale.moment(tick))
+  expect @store.lots().map(lot => @scale.batch_of(lot)) == @model.batches
+  expect @store.waiting().map(request => @scale.order_of(request)) == @model.orders
+  for id in @last_lot - 6..=@last_lot + 1 {
+    expect @store.lot(LotId(id)).map(lot => @scale.batch_of(lot))
+      == @model.batches.first_where(batch => batch.id == id)
+  }
+
+  for id in @last_request - 6..=@last_request + 1 {
+    expect @store.is_waiting(RequestId(id)) == @model.orders.any(order => order.id == id)
+  }
+
   totals = @store.totals()
   expect totals.received == @model.received
   expect totals.in_stock == @model.batches.sum(batch => batch.units)
@@ -172,18 +227,18 @@ fn Pair.compare_state(self) {
   expect totals.written_off == units_of(@model.exits, is_issued: false)
 }
 
-fn Pair.compare_forecast(self, from_day: Int) {
-  forecast = @store.forecast(day(from_day))
-  future = @model.played_out(from_day)
+fn Pair.compare_forecast(self, start: Int) {
+  forecast = @store.forecast(@scale.moment(start))
+  future = @model.played_out(start)
   expect forecast.waste.map(lot => (Int(lot.id), Int(lot.quantity)))
     == future.exits.filter(exit => exit.fate is :expired).map(exit => (exit.batch, exit.units))
-  expect forecast.issues.flat_map(issue => exits_of_issue(issue))
+  expect forecast.issues.flat_map(issue => @scale.exits_of_issue(issue))
     == future.exits.filter(exit => exit.fate is :issued_to(_))
-  expect forecast.unfilled.map(request => Int(request.id)) == future.orders.map(order => order.id)
+  expect forecast.unfilled.map(request => @scale.order_of(request)) == future.orders
 }
 
-test "the store agrees with the model" (steps: List<Step>) {
-  var pair = Pair { store: empty_store() }
+test "the store agrees with the model" (scale: Scale, steps: List<Step>) {
+  var pair = Pair.new(scale)
   for step in steps { pair.take_step(step) }
 }
 
@@ -191,9 +246,12 @@ fn random_call(edit rng: random.Rng) -> Call {
   units = 1 + rng.below(6)
   pick = rng.below(6)
   reason = Reason.all[rng.below(2)]
+  start: Offset? = if rng.below(4) == 0 { none } else { rng.below(5) - 1 }
+  once_open: Ticks? = if rng.below(4) == 0 { none } else { rng.below(6) }
+  hold: Reason? = if rng.below(8) == 0 { reason } else { none }
   match rng.below(16) {
-    0..=4 => :receive(units, rng.below(5) - 1, rng.below(11) - 1, rng.below(6), none)
-    5..=8 => :request(units, rng.below(6), rng.below(5) - 1)
+    0..=4 => :receive(units, start, rng.below(11) - 1, once_open, hold)
+    5..=8 => :request(units, rng.below(6), start)
     9 => :cancel(pick)
     10 => :hold(pick, reason)
     11 => :release(pick, reason)
@@ -206,7 +264,7 @@ fn random_call(edit rng: random.Rng) -> Call {
 
 // Generated lists are short, and time runs through them too fast for much stock to build up.
 test "the store agrees with the model over long, busy runs" {
-  var rng = random.new(each(0..20)), pair = Pair { store: empty_store() }
+  var rng = random.new(each(0..20)), pair = Pair.new(each(Scale.all))
   for _ in 0..300 {
     delay = if rng.below(6) == 0 { 1 + rng.below(3) } else { 0 }
     pair.take_step(Step { delay, call: random_call(edit rng) })
