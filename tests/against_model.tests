@@ -1,5 +1,8 @@
-// Makes the same calls on the store and on the model, and compares them after each one.
-import fefo { Delivery, Event, Issue, Lot, LotId, Need, Refusal, Request, RequestId, Store }
+// Makes the same calls on the store and on the model, and compares them after each one. The same
+// calls also make stores whose forecasts are compared with what those stores go on to do.
+import fefo {
+  Delivery, Event, Forecast, Issue, Lot, LotId, Need, Refusal, Request, RequestId, Store,
+}
 import random
 import ./model { Batch, Exit, Fate, Model, Order }
 
@@ -271,4 +274,78 @@ test "the store agrees with the model over long, busy runs" {
   }
 
   expect pair.store.totals().issued > 0 and pair.store.totals().written_off > 0
+}
+
+// Ways to call `advance` on time. `:at_every_tick` doesn't rely on `next_change`.
+type Pace = at_each_change | just_before_too | at_every_tick
+
+// Returns the time of the next call, or none if there's nothing left to wait for.
+fn Pair.next_call(self, pace: Pace) -> Moment? {
+  now = @store.now()
+  match pace {
+    :at_each_change => @store.next_change()
+    :just_before_too =>
+      @store.next_change().map(change => if change - 1us > now { change - 1us } else { change })
+    :at_every_tick => if @store.lots().is_empty() { none } else { now + @scale.length }
+  }
+}
+
+// Does nothing new from `start` on, and returns what came of that.
+fn Pair.live_on(edit self, start: Moment, pace: Pace) -> Forecast {
+  _ = @store.take_events()
+  var outcome = Forecast { waste: [], issues: [], unfilled: [] }, next: Moment? = start
+  while next is some(now) {
+    @store.advance(now)
+    for event in @store.take_events() {
+      match event {
+        :issued(issue) => outcome.issues.push(issue)
+        :written_off(loss) => {
+          expect loss.cause == :expired and loss.at == max(loss.lot.expires_at, start)
+          outcome.waste.push(loss.lot)
+        }
+      }
+    }
+
+    next = @next_call(pace)
+  }
+
+  expect @store.totals().in_stock == 0
+  Forecast { ..outcome, unfilled: @store.waiting() }
+}
+
+// The steps leave their events in the store, where the forecast has to ignore them.
+fn check_forecast(scale: Scale, steps: [Step], wait: Ticks) -> Forecast {
+  var pair = Pair.new(scale)
+  for step in steps {
+    tick = pair.model.now + step.delay
+    pair.call_store(step.call, tick) catch _ {}
+    pair.call_model(step.call, tick) catch _ {}
+  }
+
+  start = pair.store.now() + wait * scale.length
+  forecast = pair.store.forecast(start)
+  for pace in Pace.all {
+    var future = copy pair
+    expect future.live_on(start, pace) == forecast
+  }
+
+  forecast
+}
+
+test "the store goes on to do what it forecast" (scale: Scale, steps: List<Step>, wait: Ticks) {
+  _ = check_forecast(scale, steps, wait)
+}
+
+test "a busy store goes on to do what it forecast" {
+  scale = each(Scale.all)
+  var rng = random.new(1), mixed_forecasts = 0
+  for _ in 0..100 {
+    steps = List.filled_by(40, _ => Step { delay: rng.below(12) / 11, call: random_call(edit rng) })
+    forecast = check_forecast(scale, steps, wait: rng.below(3))
+    if [forecast.waste.size, forecast.issues.size, forecast.unfilled.size].all(size => size > 0) {
+      mixed_forecasts += 1
+    }
+  }
+
+  expect mixed_forecasts >= 50
 }
