@@ -83,6 +83,10 @@ pub type Store { shelf: Shelf, queue: Queue = Queue.new(), ledger: Ledger = Ledg
     if fails { identical(self, old self) }
   }
 
+  // The events that a call adds bear the store's time, which each call claims is the one that it
+  // was passed. Those that haven't been taken stay as they are.
+  claim every pub method except [take_events] { @has_added_events_now(since: old self) }
+
   // No call extends a lot's expiry or hastens its ripening, and only `release` lifts a hold.
   claim every pub method except [take_events, release] {
     every id: LotId {
@@ -91,7 +95,7 @@ pub type Store { shelf: Shelf, queue: Queue = Queue.new(), ledger: Ledger = Ledg
   }
 
 pub fn Store.new(now: Moment) -> Store {
-  claim result.is_settled()
+  claim result.is_settled() and result.now() == now
 
   Store { shelf: Shelf.new(now) }
 }
@@ -135,12 +139,18 @@ pub fn Store.next_change(self) -> Moment? {
 }
 
 // Returns what has happened since this was last called, oldest first.
-pub fn Store.take_events(edit self) -> List<Event> { @ledger.take_events() }
+pub fn Store.take_events(edit self) -> List<Event> {
+  claim result == old @ledger.events and @ledger.events.is_empty()
+  claim identical(self, Store { ..old self, ledger: @ledger })
+
+  @ledger.take_events()
+}
 
 // Adds a lot. One that has already expired is counted as received, and written off at once.
 pub fn Store.receive(edit self, delivery: Delivery, now: Moment) -> LotId fails Refusal {
   claim fails
     == (now < old @shelf.now or old @ledger.received + delivery.quantity > Int.max_value())
+  claim if succeeds { @now() == now }
 
   spec limits = Limits {
     ready_at: delivery.ready_at else now,
@@ -172,6 +182,7 @@ pub fn Store.receive(edit self, delivery: Delivery, now: Moment) -> LotId fails 
 // and an `:issued` event says from which lots.
 pub fn Store.request(edit self, need: Need, now: Moment) -> RequestId fails Refusal {
   claim fails == (now < old @shelf.now)
+  claim if succeeds { @now() == now }
 
   // The request is queued or filled on the terms that were asked for.
   claim if succeeds {
@@ -195,6 +206,7 @@ pub fn Store.request(edit self, need: Need, now: Moment) -> RequestId fails Refu
 // Withdraws a request that hasn't been filled.
 pub fn Store.cancel(edit self, id: RequestId, now: Moment) fails Refusal {
   claim succeeds == (now >= old @shelf.now and (old self).is_waiting(id))
+  claim if succeeds { @now() == now }
 
   @check_time(now)
   if not @queue.remove(id) { fail Refusal.not_waiting }
@@ -204,6 +216,7 @@ pub fn Store.cancel(edit self, id: RequestId, now: Moment) fails Refusal {
 // Keeps a lot from being issued until it's released for the same reason. It goes on aging.
 pub fn Store.hold(edit self, id: LotId, reason: Str, now: Moment) fails Refusal {
   claim succeeds == (old self).can_change(id, 1, now)
+  claim if succeeds { @now() == now }
   claim if succeeds {
     (old @shelf).get(id) is some(held)
       and @keeps_within(id, Limits { ..Limits.of(held), holds: [reason] }, since: old self)
@@ -221,6 +234,7 @@ pub fn Store.release(edit self, id: LotId, reason: Str, now: Moment) fails Refus
     == ((old self).can_change(id, 1, now)
       and (old @shelf).get(id) is some(held)
       and held.holds.any(hold => hold == reason))
+  claim if succeeds { @now() == now }
   claim every other: LotId {
     if (old @shelf).get(other) is some(before) {
       @keeps_within(
@@ -245,6 +259,7 @@ pub fn Store.release(edit self, id: LotId, reason: Str, now: Moment) fails Refus
 // split it off first. Opening a lot again doesn't restart its clock.
 pub fn Store.open(edit self, id: LotId, now: Moment) fails Refusal {
   claim succeeds == (old self).can_change(id, 1, now)
+  claim if succeeds { @now() == now }
   claim if succeeds
       and (old @shelf).get(id) is some(sealed)
       and sealed.opened_at is none
@@ -260,6 +275,7 @@ pub fn Store.open(edit self, id: LotId, now: Moment) fails Refusal {
 // Moves some or all of a lot's units to a new lot, which has the same times and holds.
 pub fn Store.split(edit self, id: LotId, quantity: Quantity, now: Moment) -> LotId fails Refusal {
   claim succeeds == (old self).can_change(id, quantity, now)
+  claim if succeeds { @now() == now }
   claim if succeeds {
     (old @shelf).get(id) is some(whole) and @keeps_within(result, Limits.of(whole), since: old self)
   }
@@ -275,6 +291,7 @@ pub fn Store.split(edit self, id: LotId, quantity: Quantity, now: Moment) -> Lot
 // Writes off some or all of a lot before it expires, as when it's spilled or recalled.
 pub fn Store.discard(edit self, id: LotId, quantity: Quantity, now: Moment) fails Refusal {
   claim succeeds == (old self).can_change(id, quantity, now)
+  claim if succeeds { @now() == now }
 
   @check_part(id, quantity, now)
   @ledger.record_write_offs([@shelf.take_from(id, quantity)], :discarded, now)
@@ -284,6 +301,7 @@ pub fn Store.discard(edit self, id: LotId, quantity: Quantity, now: Moment) fail
 // Lets time pass. Every other call that changes the store does this too.
 pub fn Store.advance(edit self, now: Moment) fails Refusal {
   claim fails == (now < old @shelf.now)
+  claim if succeeds { @now() == now }
   claim if succeeds { @shelf.is_up_to_date() }
 
   @check_time(now)
@@ -344,6 +362,7 @@ fn Store.settle(edit self, now: Moment) {
   }
 
   claim @shelf.now == now and @shelf.is_up_to_date() and @shelf.is_left_from(old @shelf)
+  claim @has_added_events_now(since: old self)
   claim every position, event in @ledger.events {
     if position >= old @ledger.events.size and event is :issued(issue) {
       issue.at == now and every lot in issue.portions { (old @shelf).includes(lot) }
@@ -366,6 +385,19 @@ spec fn Store.keeps_within(self, id: LotId, limits: Limits, since: Store) -> Boo
         }
       }
     }
+}
+
+spec fn Store.has_added_events_now(self, since: Store) -> Bool {
+  since.ledger.events.is_prefix_of(@ledger.events) and every position, event in @ledger.events {
+    if position >= since.ledger.events.size { time_of(event) == @now() }
+  }
+}
+
+spec fn time_of(event: Event) -> Moment {
+  match event {
+    :issued(issue) => issue.at
+    :written_off(loss) => loss.at
+  }
 }
 
 spec fn Store.is_queued_or_filled(self, request: Request) -> Bool {
