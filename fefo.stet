@@ -87,6 +87,9 @@ pub type Store { shelf: Shelf, queue: Queue = Queue.new(), ledger: Ledger = Ledg
   // was passed. Those that haven't been taken stay as they are.
   claim every pub method except [take_events] { @has_added_events_now(since: old self) }
 
+  // No request passes over a suitable lot that expires sooner.
+  claim every pub method except [take_events] { @has_issued_soonest_first(since: old self) }
+
   // No call extends a lot's expiry or hastens its ripening, and only `release` lifts a hold.
   claim every pub method except [take_events, release] {
     every id: LotId {
@@ -363,6 +366,7 @@ fn Store.settle(edit self, now: Moment) {
 
   claim @shelf.now == now and @shelf.is_up_to_date() and @shelf.is_left_from(old @shelf)
   claim @has_added_events_now(since: old self)
+  claim @has_issued_soonest_first(since: old self)
   claim every position, event in @ledger.events {
     if position >= old @ledger.events.size and event is :issued(issue) {
       issue.at == now and every lot in issue.portions { (old @shelf).includes(lot) }
@@ -397,6 +401,19 @@ spec fn time_of(event: Event) -> Moment {
   match event {
     :issued(issue) => issue.at
     :written_off(loss) => loss.at
+  }
+}
+
+// Whether each issue since `since` had first pick of what's still in stock, and of what went to the
+// issues after it.
+spec fn Store.has_issued_soonest_first(self, since: Store) -> Bool {
+  every position, event in @ledger.events {
+    if position >= since.ledger.events.size and event is :issued(issue) {
+      @shelf.has_none_sooner(issue.portions, issue.request.min_life)
+        and every later in position + 1..@ledger.events.size {
+          if @ledger.events[later] is :issued(other) { issue.passed_over_none(other.portions) }
+        }
+    }
   }
 }
 

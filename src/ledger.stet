@@ -45,6 +45,8 @@ pub fn Ledger.record_issues(edit self, issues: [Issue]) {
   claim @issued == old @issued + units
   claim @events == old @events + issues.map(issue => Event.issued(issue))
 
+  // The sum can't overflow on the way, since it only grows.
+  prove every issue in issues { issue.request.amount >= 1 }
   @issued += issues.sum(issue => issue.request.amount)
   @events.append(issues.map(issue => Event.issued(issue)))
 }

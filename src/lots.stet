@@ -50,6 +50,17 @@ pub spec fn Lot.is_part_of(self, whole: Lot) -> Bool {
   @quantity <= whole.quantity and self == Lot { ..whole, quantity: @quantity }
 }
 
+// The lot that expires sooner goes first, and of two that tie, the one with the lower id.
+pub spec fn Lot.goes_no_later_than(self, other: Lot) -> Bool {
+  @expires_at < other.expires_at or (@expires_at == other.expires_at and @id <= other.id)
+}
+
+pub spec fn are_soonest_first(lots: [Lot]) -> Bool {
+  every later in 0..lots.size {
+    every earlier in 0..later { lots[earlier].goes_no_later_than(lots[later]) }
+  }
+}
+
 // What keeps a lot from being issued.
 pub spec data Limits { ready_at: Moment, expires_at: Moment, holds: List<Text> }
 

@@ -1,6 +1,6 @@
 // The requests that haven't been filled, and the order in which they're served.
 import sorted { SortedMap }
-import ./lots { Life, Lot, Quantity }
+import ./lots { Life, Lot, Quantity, are_soonest_first }
 import ./shelf { Shelf, longer_life_has_less }
 
 // Identifies a request within one store. It's never reused.
@@ -20,6 +20,7 @@ pub type Issue {
   // Nothing is issued unripe, on hold, expired or with too little life left.
   claim every lot in @portions { lot.suits(@request.min_life, @at) }
   claim @request.due_at <= @at
+  claim are_soonest_first(@portions)
 
 pub Issue is Equal
 
@@ -224,14 +225,14 @@ pub spec fn Queue.is_served(self, shelf: Shelf) -> Bool {
 // Whether, of the lots that suited each request, no later issue got one that expires sooner.
 spec fn had_first_pick(issues: [Issue]) -> Bool {
   every later in 0..issues.size {
-    every earlier in 0..later { passed_over_none(issues[earlier], issues[later].portions) }
+    every earlier in 0..later { issues[earlier].passed_over_none(issues[later].portions) }
   }
 }
 
-spec fn passed_over_none(issue: Issue, others: [Lot]) -> Bool {
+pub spec fn Issue.passed_over_none(self, others: [Lot]) -> Bool {
   every other in others {
-    if other.suits(issue.request.min_life, issue.at) {
-      every portion in issue.portions { portion.expires_at <= other.expires_at }
+    if other.suits(@request.min_life, @at) {
+      every portion in @portions { portion.goes_no_later_than(other) }
     }
   }
 }

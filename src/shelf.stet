@@ -1,6 +1,6 @@
 // The lots in stock at one moment, kept in the order in which time will affect them.
 import sorted { SortedMap }
-import ./lots { Life, Lot, LotId, Quantity }
+import ./lots { Life, Lot, LotId, Quantity, are_soonest_first }
 
 // The next moment at which a lot becomes usable or expires. Its id breaks ties.
 type Place = (Moment, LotId)
@@ -241,7 +241,7 @@ pub fn Shelf.draw(edit self, amount: Quantity, min_life: Life) -> List<Lot> {
   proved require @is_up_to_date()
 
   claim every life: Life { @units_with(life) <= (old self).units_with(life) }
-  claim @has_none_sooner(result, min_life)
+  claim @has_none_sooner(result, min_life) and are_soonest_first(result)
   claim @is_up_to_date() and @is_left_from(old self)
   claim every lot in result { lot.suits(min_life, @now) and (old self).includes(lot) }
   claim result.sum(lot => lot.quantity) == amount and @total() == (old self).total() - amount
@@ -250,7 +250,7 @@ pub fn Shelf.draw(edit self, amount: Quantity, min_life: Life) -> List<Lot> {
   while needed > 0 {
     invariant needed >= 0 and portions.sum(lot => lot.quantity) == amount - needed
     invariant @total() == (old self).total() - (amount - needed)
-    invariant @has_none_sooner(portions, min_life)
+    invariant @has_none_sooner(portions, min_life) and are_soonest_first(portions)
 
     lot = @first_suitable(min_life) else panic("the supply was counted")
     portion = @take_from(lot.id, min(needed, lot.quantity))
@@ -319,11 +319,11 @@ pub spec fn Shelf.flags_gains(self, before: Shelf) -> Bool {
       and every life: Life { @units_with(life) <= before.units_with(life) })
 }
 
-// Whether no lot here that suits `min_life` expires before any of `portions`.
+// Whether no lot here that suits `min_life` should go before any of `portions`.
 pub spec fn Shelf.has_none_sooner(self, portions: [Lot], min_life: Life) -> Bool {
   every id: LotId {
     if @get(id) is some(lot) and lot.suits(min_life, @now) {
-      every portion in portions { portion.expires_at <= lot.expires_at }
+      every portion in portions { portion.goes_no_later_than(lot) }
     }
   }
 }
