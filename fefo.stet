@@ -90,6 +90,17 @@ pub type Store { shelf: Shelf, queue: Queue = Queue.new(), ledger: Ledger = Ledg
   // No request passes over a suitable lot that expires sooner.
   claim every pub method except [take_events] { @has_issued_soonest_first(since: old self) }
 
+  // Units leave a lot only in an event that names it, and a lot is otherwise left as it was. Each
+  // of the exceptions claims the same of all but the lots that it's meant to change.
+  claim every pub method except [take_events, receive, hold, release, open, split] {
+    @accounts_for_all_but([], since: old self)
+  }
+
+  // Nothing is written off before it expires, unless it's discarded.
+  claim every pub method except [take_events, discard] {
+    @has_lost_only_expired(from: old @ledger.events.size)
+  }
+
   // No call extends a lot's expiry or hastens its ripening, and only `release` lifts a hold.
   claim every pub method except [take_events, release] {
     every id: LotId {
@@ -164,6 +175,26 @@ pub fn Store.receive(edit self, delivery: Delivery, now: Moment) -> LotId fails 
   claim if succeeds { @keeps_within(result, limits, since: old self) }
   claim if succeeds { @ledger.received == old @ledger.received + delivery.quantity }
 
+  // The lot is as it was described, and takes the place of no other.
+  claim if succeeds {
+    (old self).lot(result) is none
+      and @accounts_for(
+        result,
+        Lot {
+          id: result,
+          quantity: delivery.quantity,
+          ready_at: limits.ready_at,
+          expires_at: limits.expires_at,
+          holds: limits.holds,
+          life_after_opening: delivery.life_after_opening,
+          opened_at: none,
+        },
+        delivery.quantity,
+        since: old self,
+      )
+      and @accounts_for_all_but([result], since: old self)
+  }
+
   @check_time(now)
   if not @ledger.record_receipt(delivery.quantity) { fail Refusal.too_many_units }
   id = @shelf.new_id()
@@ -225,6 +256,13 @@ pub fn Store.hold(edit self, id: LotId, reason: Str, now: Moment) fails Refusal 
       and @keeps_within(id, Limits { ..Limits.of(held), holds: [reason] }, since: old self)
   }
 
+  // The lot gains that hold, and nothing else changes.
+  claim @accounts_for_all_but([id], since: old self)
+  claim if succeeds and (old self).lot(id) is some(before) {
+    holds = if before.holds.has(reason) { before.holds } else { before.holds + [reason] }
+    @accounts_for(id, Lot { ..before, holds }, before.quantity, since: old self)
+  }
+
   var lot = @lot_to_change(id, now)
   lot.holds.push_unique(reason)
   @shelf.update(lot)
@@ -251,6 +289,19 @@ pub fn Store.release(edit self, id: LotId, reason: Str, now: Moment) fails Refus
     }
   }
 
+  // The lot loses that hold, and nothing else changes.
+  claim @accounts_for_all_but([id], since: old self)
+  claim if succeeds
+      and (old self).lot(id) is some(before)
+      and before.holds.find(reason) is some(at) {
+    @accounts_for(
+      id,
+      Lot { ..before, holds: before.holds.without(at) },
+      before.quantity,
+      since: old self,
+    )
+  }
+
   var lot = @lot_to_change(id, now)
   position = lot.holds.find_where(hold => hold == reason) else fail Refusal.no_such_hold
   _ = lot.holds.remove(position)
@@ -270,6 +321,24 @@ pub fn Store.open(edit self, id: LotId, now: Moment) fails Refusal {
     @keeps_within(id, Limits { ..Limits.of(sealed), expires_at: now + life }, since: old self)
   }
 
+  // A sealed lot lasts until the first of its two clocks runs out, and nothing else changes.
+  claim @accounts_for_all_but([id], since: old self)
+  claim if succeeds and (old self).lot(id) is some(before) {
+    second_clock = if before.life_after_opening is some(life) {
+      now + life
+    } else {
+      before.expires_at
+    }
+
+    opened = Lot { ..before, expires_at: min(before.expires_at, second_clock), opened_at: now }
+    @accounts_for(
+      id,
+      if before.opened_at is none { opened } else { before },
+      before.quantity,
+      since: old self,
+    )
+  }
+
   lot = @lot_to_change(id, now)
   @shelf.update(lot.opened(now))
   @settle(now)
@@ -281,6 +350,15 @@ pub fn Store.split(edit self, id: LotId, quantity: Quantity, now: Moment) -> Lot
   claim if succeeds { @now() == now }
   claim if succeeds {
     (old @shelf).get(id) is some(whole) and @keeps_within(result, Limits.of(whole), since: old self)
+  }
+
+  // Just `quantity` units move, from that lot to a new one.
+  claim if succeeds {
+    (old self).lot(id) is some(whole)
+      and (old self).lot(result) is none
+      and @accounts_for(result, Lot { ..whole, id: result }, quantity, since: old self)
+      and @accounts_for(id, whole, whole.quantity - quantity, since: old self)
+      and @accounts_for_all_but([id, result], since: old self)
   }
 
   @check_part(id, quantity, now)
@@ -295,6 +373,15 @@ pub fn Store.split(edit self, id: LotId, quantity: Quantity, now: Moment) -> Lot
 pub fn Store.discard(edit self, id: LotId, quantity: Quantity, now: Moment) fails Refusal {
   claim succeeds == (old self).can_change(id, quantity, now)
   claim if succeeds { @now() == now }
+
+  // Just `quantity` units of that lot are written off, besides what has expired.
+  spec position = old @ledger.events.size
+  claim if succeeds {
+    (old self).lot(id) is some(whole)
+      and @ledger.events.get(position) is some(:written_off(loss))
+      and loss == WriteOff { lot: Lot { ..whole, quantity }, cause: :discarded, at: now }
+      and @has_lost_only_expired(from: position + 1)
+  }
 
   @check_part(id, quantity, now)
   @ledger.record_write_offs([@shelf.take_from(id, quantity)], :discarded, now)
@@ -366,6 +453,8 @@ fn Store.settle(edit self, now: Moment) {
 
   claim @shelf.now == now and @shelf.is_up_to_date() and @shelf.is_left_from(old @shelf)
   claim @has_added_events_now(since: old self)
+  claim @has_lost_only_expired(from: old @ledger.events.size)
+  claim @accounts_for_all_but([], since: old self)
   claim @has_issued_soonest_first(since: old self)
   claim every position, event in @ledger.events {
     if position >= old @ledger.events.size and event is :issued(issue) {
@@ -389,6 +478,35 @@ spec fn Store.keeps_within(self, id: LotId, limits: Limits, since: Store) -> Boo
         }
       }
     }
+}
+
+// Whether what's in stock under `id`, and what has left under it since `since`, comes to just
+// `units`, all with the times and holds of `lot`.
+spec fn Store.accounts_for(self, id: LotId, lot: Lot?, units: Int, since: Store) -> Bool {
+  @shelf.units_in(id) + @ledger.units_out_of(id) - since.ledger.units_out_of(id) == units
+    and (if @lot(id) is some(left) { left.is_like(lot) })
+    and every position, event in @ledger.events {
+      if position >= since.ledger.events.size {
+        match event {
+          :issued(issue) => every part in issue.portions { part.id != id or part.is_like(lot) }
+          :written_off(loss) => loss.lot.id != id or loss.lot.is_like(lot)
+        }
+      }
+    }
+}
+
+spec fn Store.accounts_for_all_but(self, changed: [LotId], since: Store) -> Bool {
+  every id: LotId {
+    changed.has(id) or @accounts_for(id, since.lot(id), since.shelf.units_in(id), since)
+  }
+}
+
+spec fn Store.has_lost_only_expired(self, from: Int) -> Bool {
+  every position, event in @ledger.events {
+    if position >= from and event is :written_off(loss) {
+      loss.cause == :expired and loss.lot.expires_at <= @now()
+    }
+  }
 }
 
 spec fn Store.has_added_events_now(self, since: Store) -> Bool {

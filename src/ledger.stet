@@ -1,6 +1,6 @@
 // The running totals, and the events that the caller has yet to take.
-import ./lots { Lot, Quantity }
-import ./requests { Issue }
+import ./lots { Lot, LotId, Quantity, units_from }
+import ./requests { Issue, units_issued_from }
 
 pub type Cause = expired | discarded
 
@@ -30,6 +30,14 @@ spec fn units_written_off(event: Event) -> Int {
   if event is :written_off(loss) { loss.lot.quantity } else { 0 }
 }
 
+// How many units have left a lot, in the events that haven't been taken.
+pub spec fn Ledger.units_out_of(self, id: LotId) -> Int {
+  @events.sum(event => match event {
+    :issued(issue) => units_from(issue.portions, id)
+    :written_off(loss) => if loss.lot.id == id { loss.lot.quantity } else { 0 }
+  })
+}
+
 pub fn Ledger.new() -> Ledger { Ledger {} }
 
 // Returns false, and records nothing, if the total would overflow.
@@ -44,6 +52,9 @@ pub fn Ledger.record_issues(edit self, issues: [Issue]) {
 
   claim @issued == old @issued + units
   claim @events == old @events + issues.map(issue => Event.issued(issue))
+  claim every id: LotId {
+    @units_out_of(id) == (old self).units_out_of(id) + units_issued_from(issues, id)
+  }
 
   // The sum can't overflow on the way, since it only grows.
   prove every issue in issues { issue.request.amount >= 1 }
@@ -57,6 +68,9 @@ pub fn Ledger.record_write_offs(edit self, lots: [Lot], cause: Cause, at: Moment
 
   claim @written_off == old @written_off + units
   claim @events == old @events + lots.map(lot => Event.written_off(WriteOff { lot, cause, at }))
+  claim every id: LotId {
+    @units_out_of(id) == (old self).units_out_of(id) + units_from(lots, id)
+  }
 
   @written_off += lots.sum(lot => lot.quantity)
   @events.append(lots.map(lot => Event.written_off(WriteOff { lot, cause, at })))

@@ -50,6 +50,16 @@ pub spec fn Lot.is_part_of(self, whole: Lot) -> Bool {
   @quantity <= whole.quantity and self == Lot { ..whole, quantity: @quantity }
 }
 
+// Whether this differs from `other` in nothing but its quantity.
+pub spec fn Lot.is_like(self, other: Lot?) -> Bool {
+  other is some(lot) and self == Lot { ..lot, quantity: @quantity }
+}
+
+// How many of these units are from the lot with that id.
+pub spec fn units_from(parts: [Lot], id: LotId) -> Int {
+  parts.sum(part => if part.id == id { part.quantity } else { 0 })
+}
+
 // The lot that expires sooner goes first, and of two that tie, the one with the lower id.
 pub spec fn Lot.goes_no_later_than(self, other: Lot) -> Bool {
   @expires_at < other.expires_at or (@expires_at == other.expires_at and @id <= other.id)

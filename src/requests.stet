@@ -1,6 +1,6 @@
 // The requests that haven't been filled, and the order in which they're served.
 import sorted { SortedMap }
-import ./lots { Life, Lot, Quantity, are_soonest_first }
+import ./lots { Life, Lot, LotId, Quantity, are_soonest_first, units_from }
 import ./shelf { Shelf, longer_life_has_less }
 
 // Identifies a request within one store. It's never reused.
@@ -169,6 +169,9 @@ pub fn Queue.serve(edit self, edit shelf: Shelf) -> List<Issue> {
   claim had_first_pick(result)
 
   claim shelf.total() + result.sum(issue => issue.request.amount) == (old shelf).total()
+  claim every id: LotId {
+    shelf.units_in(id) + units_issued_from(result, id) == (old shelf).units_in(id)
+  }
 
   var tried = if shelf.has_new_stock { none } else { @last_tried }, issues = List<Issue>()
   while @first_fillable(shelf, tried) is some(request) {
@@ -186,6 +189,9 @@ pub fn Queue.serve(edit self, edit shelf: Shelf) -> List<Issue> {
     }
 
     invariant had_first_pick(issues)
+    invariant every id: LotId {
+      shelf.units_in(id) + units_issued_from(issues, id) == (old shelf).units_in(id)
+    }
 
     tried = (request.due_at, request.id)
     _ = @remove(request.id)
@@ -199,6 +205,10 @@ pub fn Queue.serve(edit self, edit shelf: Shelf) -> List<Issue> {
 }
 
 // The claims above are written in terms of these definitions.
+
+pub spec fn units_issued_from(issues: [Issue], id: LotId) -> Int {
+  issues.sum(issue => units_from(issue.portions, id))
+}
 
 spec fn is_short(request: Request, shelf: Shelf) -> Bool {
   shelf.units_with(request.min_life) < request.amount

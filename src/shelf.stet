@@ -1,6 +1,6 @@
 // The lots in stock at one moment, kept in the order in which time will affect them.
 import sorted { SortedMap }
-import ./lots { Life, Lot, LotId, Quantity, are_soonest_first }
+import ./lots { Life, Lot, LotId, Quantity, are_soonest_first, units_from }
 
 // The next moment at which a lot becomes usable or expires. Its id breaks ties.
 type Place = (Moment, LotId)
@@ -184,6 +184,9 @@ pub fn Shelf.advance(edit self, now: Moment) -> List<Lot> {
   claim @now == now and @is_up_to_date() and @is_left_from(old self)
   claim every lot in result { lot.expires_at <= now and (old self).get(lot.id) == lot }
   claim @total() + result.sum(lot => lot.quantity) == (old self).total()
+  claim every id: LotId {
+    @units_in(id) + units_from(result, id) == (old self).units_in(id)
+  }
 
   @now = now
   var expired = List<Lot>()
@@ -192,6 +195,9 @@ pub fn Shelf.advance(edit self, now: Moment) -> List<Lot> {
     decreases 2 * @set_aside.size + @usable.size
     invariant every other: LotId { @get(other) is none or @get(other) == (old self).get(other) }
     invariant every gone in expired { gone.expires_at <= now and (old self).get(gone.id) == gone }
+    invariant every other: LotId {
+      @units_in(other) + units_from(expired, other) == (old self).units_in(other)
+    }
 
     lot = @remove(id)
     if lot.has_expired(now) { expired.push(lot) } else { @put(lot) }
@@ -245,11 +251,18 @@ pub fn Shelf.draw(edit self, amount: Quantity, min_life: Life) -> List<Lot> {
   claim @is_up_to_date() and @is_left_from(old self)
   claim every lot in result { lot.suits(min_life, @now) and (old self).includes(lot) }
   claim result.sum(lot => lot.quantity) == amount and @total() == (old self).total() - amount
+  claim every id: LotId {
+    @units_in(id) + units_from(result, id) == (old self).units_in(id)
+  }
 
   var portions = List<Lot>(), needed: Int = amount
   while needed > 0 {
     invariant needed >= 0 and portions.sum(lot => lot.quantity) == amount - needed
     invariant @total() == (old self).total() - (amount - needed)
+    invariant every id: LotId {
+      @units_in(id) + units_from(portions, id) == (old self).units_in(id)
+    }
+
     invariant @has_none_sooner(portions, min_life) and are_soonest_first(portions)
 
     lot = @first_suitable(min_life) else panic("the supply was counted")
@@ -282,6 +295,8 @@ pub fn Shelf.take_from(edit self, id: LotId, quantity: Quantity) -> Lot {
   claim result.id == id and (old self).includes(result) and @is_left_from(old self)
   claim if (old self).is_up_to_date() { @is_up_to_date() }
   claim result.quantity == quantity and @total() == (old self).total() - quantity
+  claim @units_in(id) == (old self).units_in(id) - quantity
+  claim every other: LotId { other == id or @get(other) == (old self).get(other) }
 
   lot = @remove(id)
   if quantity < lot.quantity { @put(Lot { ..lot, quantity: lot.quantity - quantity }) }
@@ -292,6 +307,8 @@ pub fn Shelf.take_from(edit self, id: LotId, quantity: Quantity) -> Lot {
 
 // The same as `units`, for claims, whose sums can't overflow.
 pub spec fn Shelf.total(self) -> Int { @usable_units + @set_aside_units }
+
+pub spec fn Shelf.units_in(self, id: LotId) -> Int { @get(id)?.quantity else 0 }
 
 // Whether everything that was to ripen or expire by now has done so.
 pub spec fn Shelf.is_up_to_date(self) -> Bool {
