@@ -101,6 +101,16 @@ pub type Store { shelf: Shelf, queue: Queue = Queue.new(), ledger: Ledger = Ledg
     @has_lost_only_expired(from: old @ledger.events.size)
   }
 
+  // A request that was waiting still is, or has been filled once, and no other is filled.
+  claim every pub method except [take_events, request, cancel] {
+    @tracks_all_but([], since: old self)
+  }
+
+  // An id is never used again, so a request that's been filled or canceled can't come back.
+  claim every pub method {
+    @queue.next_id >= old @queue.next_id and @shelf.next_id >= old @shelf.next_id
+  }
+
   // No call extends a lot's expiry or hastens its ripening, and only `release` lifts a hold.
   claim every pub method except [take_events, release] {
     every id: LotId {
@@ -178,6 +188,7 @@ pub fn Store.receive(edit self, delivery: Delivery, now: Moment) -> LotId fails 
   // The lot is as it was described, and takes the place of no other.
   claim if succeeds {
     (old self).lot(result) is none
+      and old @shelf.next_id <= Int(result) < @shelf.next_id
       and @accounts_for(
         result,
         Lot {
@@ -218,14 +229,20 @@ pub fn Store.request(edit self, need: Need, now: Moment) -> RequestId fails Refu
   claim fails == (now < old @shelf.now)
   claim if succeeds { @now() == now }
 
-  // The request is queued or filled on the terms that were asked for.
+  // A new request is queued or filled on the terms that were asked for.
   claim if succeeds {
-    @is_queued_or_filled(Request {
-      id: result,
-      amount: need.amount,
-      min_life: need.min_life,
-      due_at: max(need.due_at else now, now),
-    })
+    old @queue.next_id <= Int(result) < @queue.next_id
+      and @tracks(
+        result,
+        Request {
+          id: result,
+          amount: need.amount,
+          min_life: need.min_life,
+          due_at: max(need.due_at else now, now),
+        },
+        since: old self,
+      )
+      and @tracks_all_but([result], since: old self)
   }
 
   @check_time(now)
@@ -241,6 +258,10 @@ pub fn Store.request(edit self, need: Need, now: Moment) -> RequestId fails Refu
 pub fn Store.cancel(edit self, id: RequestId, now: Moment) fails Refusal {
   claim succeeds == (now >= old @shelf.now and (old self).is_waiting(id))
   claim if succeeds { @now() == now }
+
+  // That request leaves the queue unfilled, and no other does.
+  claim if succeeds { @tracks(id, none, since: old self) }
+  claim @tracks_all_but([id], since: old self)
 
   @check_time(now)
   if not @queue.remove(id) { fail Refusal.not_waiting }
@@ -356,6 +377,7 @@ pub fn Store.split(edit self, id: LotId, quantity: Quantity, now: Moment) -> Lot
   claim if succeeds {
     (old self).lot(id) is some(whole)
       and (old self).lot(result) is none
+      and old @shelf.next_id <= Int(result) < @shelf.next_id
       and @accounts_for(result, Lot { ..whole, id: result }, quantity, since: old self)
       and @accounts_for(id, whole, whole.quantity - quantity, since: old self)
       and @accounts_for_all_but([id, result], since: old self)
@@ -447,12 +469,9 @@ fn Store.settle(edit self, now: Moment) {
   proved require now >= @shelf.now
 
   claim if (old @queue).can_resume(old @shelf) { @is_settled() }
-  claim every id: RequestId {
-    if (old @queue).get(id) is some(request) { @is_queued_or_filled(request) }
-  }
-
   claim @shelf.now == now and @shelf.is_up_to_date() and @shelf.is_left_from(old @shelf)
   claim @has_added_events_now(since: old self)
+  claim @tracks_all_but([], since: old self)
   claim @has_lost_only_expired(from: old @ledger.events.size)
   claim @accounts_for_all_but([], since: old self)
   claim @has_issued_soonest_first(since: old self)
@@ -501,6 +520,25 @@ spec fn Store.accounts_for_all_but(self, changed: [LotId], since: Store) -> Bool
   }
 }
 
+// Whether `request` is either waiting under `id` or has been filled once since `since`. With none,
+// whether nothing is waiting or has been filled under that id.
+spec fn Store.tracks(self, id: RequestId, request: Request?, since: Store) -> Bool {
+  times_filled = @ledger.times_filled(id) - since.ledger.times_filled(id)
+  @queue.count_of(id) + times_filled == (if request is none { 0 } else { 1 })
+    and (if @queue.get(id) is some(waiting) { request == waiting })
+    and every position, event in @ledger.events {
+      if position >= since.ledger.events.size
+          and event is :issued(issue)
+          and issue.request.id == id {
+        request == issue.request
+      }
+    }
+}
+
+spec fn Store.tracks_all_but(self, changed: [RequestId], since: Store) -> Bool {
+  every id: RequestId { changed.has(id) or @tracks(id, since.queue.get(id), since) }
+}
+
 spec fn Store.has_lost_only_expired(self, from: Int) -> Bool {
   every position, event in @ledger.events {
     if position >= from and event is :written_off(loss) {
@@ -533,11 +571,6 @@ spec fn Store.has_issued_soonest_first(self, since: Store) -> Bool {
         }
     }
   }
-}
-
-spec fn Store.is_queued_or_filled(self, request: Request) -> Bool {
-  @queue.get(request.id) == request
-    or @ledger.events.any(event => event is :issued(issue) and issue.request == request)
 }
 
 // Whether nothing in stock has expired, and no request that could be filled is waiting.

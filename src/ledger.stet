@@ -1,6 +1,6 @@
 // The running totals, and the events that the caller has yet to take.
 import ./lots { Lot, LotId, Quantity, units_from }
-import ./requests { Issue, units_issued_from }
+import ./requests { Issue, RequestId, units_issued_from }
 
 pub type Cause = expired | discarded
 
@@ -38,6 +38,11 @@ pub spec fn Ledger.units_out_of(self, id: LotId) -> Int {
   })
 }
 
+// How many times a request was filled, in the events that haven't been taken.
+pub spec fn Ledger.times_filled(self, id: RequestId) -> Int {
+  @events.count(event => event is :issued(issue) and issue.request.id == id)
+}
+
 pub fn Ledger.new() -> Ledger { Ledger {} }
 
 // Returns false, and records nothing, if the total would overflow.
@@ -56,6 +61,10 @@ pub fn Ledger.record_issues(edit self, issues: [Issue]) {
     @units_out_of(id) == (old self).units_out_of(id) + units_issued_from(issues, id)
   }
 
+  claim every id: RequestId {
+    @times_filled(id) == (old self).times_filled(id) + issues.count(issue => issue.request.id == id)
+  }
+
   // The sum can't overflow on the way, since it only grows.
   prove every issue in issues { issue.request.amount >= 1 }
   @issued += issues.sum(issue => issue.request.amount)
@@ -71,6 +80,8 @@ pub fn Ledger.record_write_offs(edit self, lots: [Lot], cause: Cause, at: Moment
   claim every id: LotId {
     @units_out_of(id) == (old self).units_out_of(id) + units_from(lots, id)
   }
+
+  claim every id: RequestId { @times_filled(id) == (old self).times_filled(id) }
 
   @written_off += lots.sum(lot => lot.quantity)
   @events.append(lots.map(lot => Event.written_off(WriteOff { lot, cause, at })))

@@ -33,7 +33,7 @@ pub type Queue {
   // No request up to this one can be filled until there's new stock, since time only takes life
   // away.
   last_tried: Turn? = none,
-  next_id: Int = 1,
+  pub readonly next_id: Int = 1,
 }
   claim @requests.is_valid() and @next_id >= 1
   claim every entry in @requests.entries() { entry.key == (entry.value.due_at, entry.value.id) }
@@ -48,7 +48,7 @@ pub fn Queue.list(self) -> List<Request> { @requests.values() }
 
 pub fn Queue.get(self, id: RequestId) -> read Request? {
   claim (result is not none) == @due_times.has(id)
-  claim if result is some(request) { request.id == id }
+  claim if result is some(request) { request.id == id and Int(id) < @next_id }
 
   @requests.get((try @due_times.get(id), id))
 }
@@ -156,6 +156,10 @@ pub fn Queue.serve(edit self, edit shelf: Shelf) -> List<Issue> {
     every earlier in 0..later { result[earlier].request.id != result[later].request.id }
   }
 
+  claim every id: RequestId {
+    @count_of(id) + result.count(issue => issue.request.id == id) == (old self).count_of(id)
+  }
+
   claim shelf.is_up_to_date() and shelf.is_left_from(old shelf)
   claim every issue in result {
     issue.at == shelf.now and every lot in issue.portions { (old shelf).includes(lot) }
@@ -179,6 +183,9 @@ pub fn Queue.serve(edit self, edit shelf: Shelf) -> List<Issue> {
     invariant if (old self).can_resume(old shelf) { @is_short_up_to(tried, shelf) }
     invariant shelf.is_up_to_date() and shelf.is_left_from(old shelf)
     invariant every id: RequestId { @get(id) is none or @get(id) == (old self).get(id) }
+    invariant every id: RequestId {
+      @count_of(id) + issues.count(issue => issue.request.id == id) == (old self).count_of(id)
+    }
 
     invariant every issue in issues {
       issue.at == shelf.now and every lot in issue.portions { (old shelf).includes(lot) }
@@ -208,6 +215,10 @@ pub fn Queue.serve(edit self, edit shelf: Shelf) -> List<Issue> {
 
 pub spec fn units_issued_from(issues: [Issue], id: LotId) -> Int {
   issues.sum(issue => units_from(issue.portions, id))
+}
+
+pub spec fn Queue.count_of(self, id: RequestId) -> Int {
+  if @get(id) is none { 0 } else { 1 }
 }
 
 spec fn is_short(request: Request, shelf: Shelf) -> Bool {
