@@ -8,7 +8,7 @@ pub module
 must only panic explicitly
 
 import ./src/ledger { Ledger }
-import ./src/lots { Limits }
+import ./src/lots { Limits, are_soonest_first }
 import ./src/requests { Queue }
 import ./src/shelf { Shelf }
 
@@ -146,18 +146,48 @@ pub fn Store.lot(self, id: LotId) -> Lot? { @shelf.get(id) }
 // Returns the lots in stock, starting with the one that expires soonest.
 pub fn Store.lots(self) -> List<Lot> {
   claim result.sum(lot => lot.quantity) == @totals().in_stock
+  claim every lot in result { @lot(lot.id) == lot }
+  claim every id: LotId {
+    if @lot(id) is some(lot) { result.has(lot) }
+  }
+
+  claim are_soonest_first(result)
+  claim if @is_settled() {
+    every lot in result { lot.expires_at > @now() }
+  }
 
   @shelf.lots()
 }
 
 // Returns the requests that are still to be filled, in the order in which they're served.
-pub fn Store.waiting(self) -> List<Request> { @queue.list() }
+pub fn Store.waiting(self) -> List<Request> {
+  claim every request in result { @queue.get(request.id) == request }
+  claim every id: RequestId { @is_waiting(id) == result.any(request => request.id == id) }
+
+  // A request that's due is only here if the lots that suit it have too few units.
+  claim if @is_settled() {
+    every request in result {
+      request.due_at > @now()
+        or @lots().sum(lot => lot.units_with(request.min_life, @now())) < request.amount
+    }
+  }
+
+  @queue.list()
+}
 
 pub fn Store.is_waiting(self, id: RequestId) -> Bool { @queue.get(id) is not none }
 
 // Returns the next moment at which a lot becomes usable or expires, or a request falls due. That's
 // when to call `advance`, as nothing can happen by itself any sooner.
 pub fn Store.next_change(self) -> Moment? {
+  // It's the first such moment, and none only if there isn't one.
+  claim if @is_settled() and result is some(next) { next > @now() and @changes_at(next) }
+  claim if @is_settled() {
+    every moment: Moment {
+      if moment > @now() and @changes_at(moment) { result is some(next) and next <= moment }
+    }
+  }
+
   lot_changes = @shelf.next_change() else return @queue.next_due(@shelf.now)
   min(lot_changes, @queue.next_due(@shelf.now) else lot_changes)
 }
@@ -575,6 +605,11 @@ spec fn Store.has_issued_soonest_first(self, since: Store) -> Bool {
 
 // Whether nothing in stock has expired, and no request that could be filled is waiting.
 spec fn Store.is_settled(self) -> Bool { @shelf.is_up_to_date() and @queue.is_served(@shelf) }
+
+spec fn Store.changes_at(self, moment: Moment) -> Bool {
+  (any id: LotId { @lot(id) is some(lot) and lot.changes_at(moment) })
+    or any id: RequestId { @queue.get(id) is some(request) and request.due_at == moment }
+}
 
 // Whether a lot will still be in stock at `now`, and has at least that many units.
 spec fn Store.can_change(self, id: LotId, units: Int, now: Moment) -> Bool {

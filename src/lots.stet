@@ -45,6 +45,11 @@ pub spec fn Lot.suits(self, min_life: Duration, now: Moment) -> Bool {
   @holds.size == 0 and @ready_at <= now < @expires_at and @expires_at - now >= min_life
 }
 
+// Whether a lot expires at that moment, or becomes usable. A held lot doesn't when it ripens.
+pub spec fn Lot.changes_at(self, moment: Moment) -> Bool {
+  moment == @expires_at or (moment == @ready_at and @ready_at < @expires_at and @holds.size == 0)
+}
+
 // Whether this is some or all of the units of `whole`, with nothing else changed.
 pub spec fn Lot.is_part_of(self, whole: Lot) -> Bool {
   @quantity <= whole.quantity and self == Lot { ..whole, quantity: @quantity }

@@ -44,7 +44,14 @@ pub type Queue {
 pub fn Queue.new() -> Queue { Queue {} }
 
 // Returns the requests in the order in which they're served.
-pub fn Queue.list(self) -> List<Request> { @requests.values() }
+pub fn Queue.list(self) -> List<Request> {
+  claim every request in result { @get(request.id) == request }
+  claim every id: RequestId {
+    if @get(id) is some(request) { result.has(request) }
+  }
+
+  @requests.values()
+}
 
 pub fn Queue.get(self, id: RequestId) -> read Request? {
   claim (result is not none) == @due_times.has(id)
@@ -56,6 +63,15 @@ pub fn Queue.get(self, id: RequestId) -> read Request? {
 // Returns the first moment after `now` at which a request falls due.
 pub fn Queue.next_due(self, now: Moment) -> Moment? {
   claim if result is some(due_at) { due_at > now }
+  claim if result is some(due_at) {
+    any id: RequestId { @get(id)?.due_at == due_at }
+  }
+
+  claim every id: RequestId {
+    if @get(id) is some(request) and request.due_at > now {
+      result is some(due_at) and due_at <= request.due_at
+    }
+  }
 
   var later = @requests.iter().greater_than((now, RequestId(Int.max_value())))
   later.next()?.value.due_at

@@ -80,6 +80,12 @@ pub fn Shelf.lots(self) -> List<Lot> {
   }
 
   claim result.sum(lot => lot.quantity) == @total()
+  claim every lot in result { @get(lot.id) == lot }
+  claim every id: LotId {
+    if @get(id) is some(lot) { result.has(lot) }
+  }
+
+  claim are_soonest_first(result)
 
   (@usable.values() + @set_aside.values()).sorted_by(lot => (lot.expires_at, lot.id))
 }
@@ -172,6 +178,17 @@ fn Shelf.first_place(self) -> Place? {
 // Returns the next moment at which a lot becomes usable or expires.
 pub fn Shelf.next_change(self) -> Moment? {
   claim if result is some(moment) and @is_up_to_date() { moment > @now }
+  claim if result is some(moment) {
+    any id: LotId { @get(id) is some(lot) and lot.changes_at(moment) }
+  }
+
+  claim every id: LotId {
+    if @get(id) is some(lot) {
+      result is some(moment)
+        and moment <= lot.expires_at
+        and (if lot.ready_at > @now and lot.holds.size == 0 { moment <= lot.ready_at })
+    }
+  }
 
   @first_place()?.0
 }
