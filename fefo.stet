@@ -7,10 +7,13 @@ pub module
 
 must only panic explicitly
 
+import ./src/future {
+  early_step_changes_nothing, events_ahead, events_from, issues_in, step, waste_in,
+}
 import ./src/ledger { Ledger }
 import ./src/lots { Limits, are_soonest_first }
 import ./src/requests { Queue }
-import ./src/shelf { Shelf }
+import ./src/shelf { Shelf, is_before }
 
 pub type Cause = ledger.Cause
 pub type Event = ledger.Event
@@ -181,15 +184,14 @@ pub fn Store.is_waiting(self, id: RequestId) -> Bool { @queue.get(id) is not non
 // when to call `advance`, as nothing can happen by itself any sooner.
 pub fn Store.next_change(self) -> Moment? {
   // It's the first such moment, and none only if there isn't one.
-  claim if @is_settled() and result is some(next) { next > @now() and @changes_at(next) }
-  claim if @is_settled() {
+  claim if @shelf.is_up_to_date() and result is some(next) { next > @now() and @changes_at(next) }
+  claim if @shelf.is_up_to_date() {
     every moment: Moment {
       if moment > @now() and @changes_at(moment) { result is some(next) and next <= moment }
     }
   }
 
-  lot_changes = @shelf.next_change() else return @queue.next_due(@shelf.now)
-  min(lot_changes, @queue.next_due(@shelf.now) else lot_changes)
+  future.next_change(@shelf, @queue)
 }
 
 // Returns what has happened since this was last called, oldest first.
@@ -446,8 +448,24 @@ pub fn Store.advance(edit self, now: Moment) fails Refusal {
   claim if succeeds { @now() == now }
   claim if succeeds { @shelf.is_up_to_date() }
 
+  // What happens now, and then what's still to come, is what a forecast from `now` plays out.
+  claim if succeeds {
+    @all_events() == old @ledger.events + events_from(old @shelf, old @queue, now)
+  }
+
+  // A call that isn't late makes no difference to what happens, or when.
+  claim if (old self).is_settled() and (old self).is_on_time(now) {
+    @all_events() == (old self).all_events()
+  }
+
   @check_time(now)
+  spec before = self
   @settle(now)
+  prove if before.is_settled() and is_before(now, before.next_change()) {
+    events_from(before.shelf, before.queue, now) == events_ahead(before.shelf, before.queue)
+  } by {
+    early_step_changes_nothing(before.shelf, before.queue, now)
+  }
 }
 
 // Plays the future out on a copy of the store, supposing that `advance` is called at `now` and then
@@ -455,18 +473,28 @@ pub fn Store.advance(edit self, now: Moment) fails Refusal {
 pub fn Store.forecast(self, now: Moment) -> Forecast fails Refusal {
   claim terminates
   claim fails == (now < @shelf.now)
-
-  var future = copy self
-  _ = future.take_events()
-  future.advance(now)
-  while future.next_change() is some(moment) {
-    decreases Int.max_value() - future.now().micros()
-
-    future.settle(moment)
+  spec events = events_from(@shelf, @queue, now)
+  claim if succeeds {
+    result.waste == waste_in(events) and result.issues == issues_in(events)
   }
 
-  var forecast = Forecast { waste: [], issues: [], unfilled: future.waiting() }
-  for event in future.take_events() {
+  var later = copy self
+  _ = later.take_events()
+  later.advance(now)
+  while later.next_change() is some(moment) {
+    decreases Int.max_value() - later.now().micros()
+    invariant later.all_events() == events
+
+    later.settle(moment)
+  }
+
+  var forecast = Forecast { waste: [], issues: [], unfilled: later.waiting() }
+  played = later.take_events()
+  prove played == events
+  for position, event in played {
+    invariant forecast.waste == waste_in(played[..position])
+      and forecast.issues == issues_in(played[..position])
+
     match event {
       :issued(issue) => forecast.issues.push(issue)
       :written_off(loss) => forecast.waste.push(loss.lot)
@@ -501,6 +529,8 @@ fn Store.settle(edit self, now: Moment) {
   claim if (old @queue).can_resume(old @shelf) { @is_settled() }
   claim @shelf.now == now and @shelf.is_up_to_date() and @shelf.is_left_from(old @shelf)
   claim @has_added_events_now(since: old self)
+  claim step(old @shelf, old @queue, now) is not none
+  claim @all_events() == old @ledger.events + events_from(old @shelf, old @queue, now)
   claim @tracks_all_but([], since: old self)
   claim @has_lost_only_expired(from: old @ledger.events.size)
   claim @accounts_for_all_but([], since: old self)
@@ -511,8 +541,24 @@ fn Store.settle(edit self, now: Moment) {
     }
   }
 
-  @ledger.record_write_offs(@shelf.advance(now), :expired, now)
-  @ledger.record_issues(@queue.serve(edit @shelf))
+  expired = @shelf.advance(now)
+  @ledger.record_write_offs(expired, :expired, now)
+  issues = @queue.serve(edit @shelf)
+  @ledger.record_issues(issues)
+
+  prove every lot in expired { (old @shelf).get(lot.id) == lot }
+  prove every issue in issues {
+    every lot in issue.portions { (old @shelf).includes(lot) }
+  }
+
+  prove every position, event in @ledger.events {
+    if position >= old @ledger.events.size {
+      match event {
+        :issued(issue) => every lot in issue.portions { (old @shelf).includes(lot) }
+        :written_off(loss) => (old @shelf).includes(loss.lot)
+      }
+    }
+  }
 }
 
 // The claims above are written in terms of these definitions.
@@ -583,6 +629,13 @@ spec fn Store.has_added_events_now(self, since: Store) -> Bool {
   }
 }
 
+// The events that haven't been taken, and then those to come if `advance` is called at each change.
+spec fn Store.all_events(self) -> List<Event> { @ledger.events + events_ahead(@shelf, @queue) }
+
+spec fn Store.is_on_time(self, now: Moment) -> Bool {
+  if @next_change() is some(moment) { now <= moment }
+}
+
 spec fn time_of(event: Event) -> Moment {
   match event {
     :issued(issue) => issue.at
@@ -603,8 +656,8 @@ spec fn Store.has_issued_soonest_first(self, since: Store) -> Bool {
   }
 }
 
-// Whether nothing in stock has expired, and no request that could be filled is waiting.
-spec fn Store.is_settled(self) -> Bool { @shelf.is_up_to_date() and @queue.is_served(@shelf) }
+// This is true of a new store, and every call keeps it so.
+spec fn Store.is_settled(self) -> Bool { future.is_settled(@shelf, @queue) }
 
 spec fn Store.changes_at(self, moment: Moment) -> Bool {
   (any id: LotId { @lot(id) is some(lot) and lot.changes_at(moment) })

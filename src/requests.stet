@@ -109,17 +109,8 @@ fn Shortage.rules_out(self, request: Request) -> Bool {
 // Returns the first request that's due and that the shelf has enough for, looking only at the turns
 // after `tried`.
 fn Queue.first_fillable(self, shelf: Shelf, tried: Turn?) -> Request? {
-  claim if result is some(request) {
-    @get(request.id) == request and request.due_at <= shelf.now and not is_short(request, shelf)
-  }
-
-  claim if @is_short_up_to(tried, shelf) {
-    every entry in @requests.entries() {
-      entry.key.0 > shelf.now
-        or is_short(entry.value, shelf)
-        or (result is some(first) and entry.key >= (first.due_at, first.id))
-    }
-  }
+  claim if result is some(request) { @can_fill(request, shelf) }
+  claim if @is_short_up_to(tried, shelf) { @is_short_before(result, shelf) }
 
   prove every entry in @requests.entries() {
     shelf.units_with(entry.value.min_life) <= shelf.usable_units
@@ -161,73 +152,82 @@ pub fn Queue.serve(edit self, edit shelf: Shelf) -> List<Issue> {
 
   // No request that could be filled is left waiting.
   claim if (old self).can_resume(old shelf) { @is_served(shelf) }
-
-  // A request leaves the queue just when it's filled, and is filled once.
-  claim every issue in result { (old self).get(issue.request.id) == issue.request }
-  claim every id: RequestId {
-    @get(id) == if result.any(issue => issue.request.id == id) { none } else { (old self).get(id) }
+  claim shelf.is_up_to_date() and not shelf.has_new_stock
+  claim @is_left_after(result, old self)
+  claim were_drawn(result, old shelf, shelf)
+  claim if (old self).is_served(old shelf) and not old shelf.has_new_stock {
+    result.is_empty() and @has_same_requests(old self) and identical(shelf, old shelf)
   }
 
-  claim every later in 0..result.size {
-    every earlier in 0..later { result[earlier].request.id != result[later].request.id }
-  }
-
-  claim every id: RequestId {
-    @count_of(id) + result.count(issue => issue.request.id == id) == (old self).count_of(id)
-  }
-
-  claim shelf.is_up_to_date() and shelf.is_left_from(old shelf)
-  claim every issue in result {
-    issue.at == shelf.now and every lot in issue.portions { (old shelf).includes(lot) }
-  }
-
-  // No request passes over a lot that expires sooner, whether that's left or goes to a later one.
-  claim every issue in result {
-    shelf.has_none_sooner(issue.portions, issue.request.min_life)
-  }
-
-  claim had_first_pick(result)
-
-  claim shelf.total() + result.sum(issue => issue.request.amount) == (old shelf).total()
-  claim every id: LotId {
-    shelf.units_in(id) + units_issued_from(result, id) == (old shelf).units_in(id)
-  }
-
-  var tried = if shelf.has_new_stock { none } else { @last_tried }, issues = List<Issue>()
-  while @first_fillable(shelf, tried) is some(request) {
-    decreases @requests.size
-    invariant if (old self).can_resume(old shelf) { @is_short_up_to(tried, shelf) }
-    invariant shelf.is_up_to_date() and shelf.is_left_from(old shelf)
-    invariant every id: RequestId { @get(id) is none or @get(id) == (old self).get(id) }
-    invariant every id: RequestId {
-      @count_of(id) + issues.count(issue => issue.request.id == id) == (old self).count_of(id)
-    }
-
-    invariant every issue in issues {
-      issue.at == shelf.now and every lot in issue.portions { (old shelf).includes(lot) }
-    }
-
-    invariant every issue in issues {
-      shelf.has_none_sooner(issue.portions, issue.request.min_life)
-    }
-
-    invariant had_first_pick(issues)
-    invariant every id: LotId {
-      shelf.units_in(id) + units_issued_from(issues, id) == (old shelf).units_in(id)
-    }
-
-    tried = (request.due_at, request.id)
-    _ = @remove(request.id)
-    portions = shelf.draw(request.amount, request.min_life)
-    issues.push(Issue { request, at: shelf.now, portions })
-  }
-
+  first = @first_fillable(shelf, if shelf.has_new_stock { none } else { @last_tried })
   @last_tried = (shelf.now, RequestId(@next_id - 1))
+  issues = @fill_from(first, edit shelf)
   shelf.mark_offered()
   issues
 }
 
+// Fills `first`, and then each request behind it that the shelf still has enough for. It's apart
+// from `serve` so that a proof can see that where the search began has no effect on the rest.
+fn Queue.fill_from(edit self, first: Request?, edit shelf: Shelf) -> List<Issue> {
+  proved require shelf.is_up_to_date()
+  proved require if first is some(request) { @can_fill(request, shelf) }
+
+  claim if (old self).is_short_before(first, old shelf) { @is_short_before(none, shelf) }
+  claim shelf.is_up_to_date()
+  claim @is_left_after(result, old self)
+  claim were_drawn(result, old shelf, shelf)
+  claim if first is none {
+    result.is_empty() and identical(self, old self) and identical(shelf, old shelf)
+  }
+
+  var next = first, issues = List<Issue>()
+  while next is some(request) {
+    decreases @requests.size
+    invariant if next is some(fillable) { @can_fill(fillable, shelf) }
+    invariant if (old self).is_short_before(first, old shelf) { @is_short_before(next, shelf) }
+    invariant shelf.is_up_to_date()
+    invariant @is_left_after(issues, old self)
+    invariant were_drawn(issues, old shelf, shelf)
+
+    _ = @remove(request.id)
+    spec stocked = shelf
+    portions = shelf.draw(request.amount, request.min_life)
+    issue = Issue { request, at: shelf.now, portions }
+    proof draws_add_up(issues, issue, old shelf, stocked, shelf)
+    issues.push(issue)
+    next = @first_fillable(shelf, (request.due_at, request.id))
+  }
+
+  issues
+}
+
 // The claims above are written in terms of these definitions.
+
+// Whether a request has left the queue just if it was filled, and was filled once.
+pub spec fn Queue.is_left_after(self, issues: [Issue], before: Queue) -> Bool {
+  (every issue in issues { before.get(issue.request.id) == issue.request })
+    and (every id: RequestId { @get(id) is none or @get(id) == before.get(id) })
+    and every id: RequestId {
+      @count_of(id) + issues.count(issue => issue.request.id == id) == before.count_of(id)
+    }
+}
+
+// Whether the issues took just their own units from the shelf, and none passed over a lot that
+// expires sooner, whether that's left or went to a later one.
+pub spec fn were_drawn(issues: [Issue], before: Shelf, after: Shelf) -> Bool {
+  after.is_left_from(before)
+    and after.total() + issues.sum(issue => issue.request.amount) == before.total()
+    and (every id: LotId {
+      after.units_in(id) + units_issued_from(issues, id) == before.units_in(id)
+    })
+    and (every issue in issues {
+      issue.at == after.now and every lot in issue.portions { before.includes(lot) }
+    })
+    and (every issue in issues {
+      after.has_none_sooner(issue.portions, issue.request.min_life)
+    })
+    and had_first_pick(issues)
+}
 
 pub spec fn units_issued_from(issues: [Issue], id: LotId) -> Int {
   issues.sum(issue => units_from(issue.portions, id))
@@ -244,6 +244,19 @@ spec fn is_short(request: Request, shelf: Shelf) -> Bool {
 spec fn Queue.is_short_up_to(self, tried: Turn?, shelf: Shelf) -> Bool {
   if tried is some(turn) {
     every entry in @requests.entries() { entry.key > turn or is_short(entry.value, shelf) }
+  }
+}
+
+spec fn Queue.can_fill(self, request: Request, shelf: Shelf) -> Bool {
+  @get(request.id) == request and request.due_at <= shelf.now and not is_short(request, shelf)
+}
+
+// Whether each request that's due and ahead of `next` is short. With none, they're all ahead.
+spec fn Queue.is_short_before(self, next: Request?, shelf: Shelf) -> Bool {
+  every entry in @requests.entries() {
+    entry.key.0 > shelf.now
+      or is_short(entry.value, shelf)
+      or (next is some(first) and entry.key >= (first.due_at, first.id))
   }
 }
 
@@ -272,4 +285,42 @@ pub spec fn Issue.passed_over_none(self, others: [Lot]) -> Bool {
       every portion in @portions { portion.goes_no_later_than(other) }
     }
   }
+}
+
+pub spec fn Queue.has_same_requests(self, other: Queue) -> Bool {
+  identical(@requests, other.requests)
+    and identical(@due_times, other.due_times)
+    and @next_id == other.next_id
+}
+
+// `serve`, on copies.
+pub fn Queue.served(self, shelf: Shelf) -> (Queue, Shelf, List<Issue>)? {
+  proved require shelf.is_up_to_date()
+
+  var queue = copy self, left = copy shelf
+  issues = queue.serve(edit left)
+  (queue, left, issues)
+}
+
+pub proof fn serving_ignores_last_tried(a: Queue, b: Queue, shelf: Shelf) {
+  require shelf.is_up_to_date(), a.has_same_requests(b), a.can_resume(shelf), b.can_resume(shelf)
+  claim identical(a.served(shelf), b.served(shelf))
+  prove a.first_fillable(shelf, if shelf.has_new_stock { none } else { a.last_tried })
+    == b.first_fillable(shelf, if shelf.has_new_stock { none } else { b.last_tried })
+}
+
+proof fn draws_add_up(issues: [Issue], last: Issue, before: Shelf, between: Shelf, after: Shelf) {
+  require were_drawn(issues, before, between), were_drawn([last], between, after)
+  require between.now == after.now
+
+  claim were_drawn(issues + [last], before, after)
+
+  prove every lot in last.portions { between.includes(lot) }
+  prove every lot in last.portions { before.includes(lot) }
+  prove every issue in issues {
+    after.has_none_sooner(issue.portions, issue.request.min_life)
+  }
+
+  prove every issue in issues { issue.passed_over_none(last.portions) }
+  prove had_first_pick(issues + [last])
 }

@@ -199,6 +199,10 @@ pub fn Shelf.advance(edit self, now: Moment) -> List<Lot> {
 
   claim @flags_gains(old self)
   claim @now == now and @is_up_to_date() and @is_left_from(old self)
+  claim if is_before(now, (old self).next_change()) {
+    result.is_empty() and @differs_only_in_time(old self)
+  }
+
   claim every lot in result { lot.expires_at <= now and (old self).get(lot.id) == lot }
   claim @total() + result.sum(lot => lot.quantity) == (old self).total()
   claim every id: LotId {
@@ -206,18 +210,24 @@ pub fn Shelf.advance(edit self, now: Moment) -> List<Lot> {
   }
 
   @now = now
+  @catch_up()
+}
+
+// Moves each lot whose time has come. It's apart from `advance` so that a proof can see that the
+// time before has no effect.
+fn Shelf.catch_up(edit self) -> List<Lot> {
   var expired = List<Lot>()
-  while @first_place() is some((changes_at, id)) and changes_at <= now {
+  while @first_place() is some((changes_at, id)) and changes_at <= @now {
     // A lot that ripens moves from one map to the other, and one that expires leaves both.
     decreases 2 * @set_aside.size + @usable.size
     invariant every other: LotId { @get(other) is none or @get(other) == (old self).get(other) }
-    invariant every gone in expired { gone.expires_at <= now and (old self).get(gone.id) == gone }
+    invariant every gone in expired { gone.expires_at <= @now and (old self).get(gone.id) == gone }
     invariant every other: LotId {
       @units_in(other) + units_from(expired, other) == (old self).units_in(other)
     }
 
     lot = @remove(id)
-    if lot.has_expired(now) { expired.push(lot) } else { @put(lot) }
+    if lot.has_expired(@now) { expired.push(lot) } else { @put(lot) }
   }
 
   // A lot that was unripe came up at its ripening time, which may be ahead of its turn.
@@ -365,6 +375,34 @@ pub spec fn Shelf.has_none_sooner(self, portions: [Lot], min_life: Life) -> Bool
 // Whether `part` is some or all of a lot that's here.
 pub spec fn Shelf.includes(self, part: Lot) -> Bool {
   @get(part.id) is some(whole) and part.is_part_of(whole)
+}
+
+// With none, nothing is going to change.
+pub spec fn is_before(now: Moment, change: Moment?) -> Bool {
+  if change is some(moment) { now < moment }
+}
+
+pub spec fn Shelf.differs_only_in_time(self, other: Shelf) -> Bool {
+  identical(@usable, other.usable)
+    and identical(@set_aside, other.set_aside)
+    and identical(@change_times, other.change_times)
+    and @next_id == other.next_id
+    and @usable_units == other.usable_units
+    and @set_aside_units == other.set_aside_units
+    and @has_new_stock == other.has_new_stock
+}
+
+// `advance`, on a copy.
+pub fn Shelf.advanced(self, now: Moment) -> (Shelf, List<Lot>)? {
+  if now < @now { return none }
+  var shelf = copy self
+  expired = shelf.advance(now)
+  (shelf, expired)
+}
+
+pub proof fn advancing_ignores_last_time(a: Shelf, b: Shelf, now: Moment) {
+  require a.differs_only_in_time(b), a.now <= now, b.now <= now
+  claim identical(a.advanced(now), b.advanced(now))
 }
 
 pub proof fn longer_life_has_less(shelf: Shelf, shorter: Life, longer: Life) {
