@@ -184,6 +184,7 @@ pub fn Store.is_waiting(self, id: RequestId) -> Bool { @queue.get(id) is not non
 // when to call `advance`, as nothing can happen by itself any sooner.
 pub fn Store.next_change(self) -> Moment? {
   // It's the first such moment, and none only if there isn't one.
+  claim if result is none { @totals().in_stock == 0 }
   claim if @shelf.is_up_to_date() and result is some(next) { next > @now() and @changes_at(next) }
   claim if @shelf.is_up_to_date() {
     every moment: Moment {
@@ -630,7 +631,9 @@ spec fn Store.has_added_events_now(self, since: Store) -> Bool {
 }
 
 // The events that haven't been taken, and then those to come if `advance` is called at each change.
-spec fn Store.all_events(self) -> List<Event> { @ledger.events + events_ahead(@shelf, @queue) }
+internal spec fn Store.all_events(self) -> List<Event> {
+  @ledger.events + events_ahead(@shelf, @queue)
+}
 
 spec fn Store.is_on_time(self, now: Moment) -> Bool {
   if @next_change() is some(moment) { now <= moment }
@@ -657,7 +660,7 @@ spec fn Store.has_issued_soonest_first(self, since: Store) -> Bool {
 }
 
 // This is true of a new store, and every call keeps it so.
-spec fn Store.is_settled(self) -> Bool { future.is_settled(@shelf, @queue) }
+internal spec fn Store.is_settled(self) -> Bool { future.is_settled(@shelf, @queue) }
 
 spec fn Store.changes_at(self, moment: Moment) -> Bool {
   (any id: LotId { @lot(id) is some(lot) and lot.changes_at(moment) })
