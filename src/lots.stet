@@ -93,3 +93,7 @@ pub spec fn Limits.allow(self, lot: Lot) -> Bool {
 pub spec fn Lot.units_with(self, min_life: Duration, now: Moment) -> Int {
   if @suits(min_life, now) { @quantity } else { 0 }
 }
+
+pub spec fn units_suiting(lots: [Lot], min_life: Duration, now: Moment) -> Int {
+  lots.sum(lot => lot.units_with(min_life, now))
+}

@@ -1,6 +1,6 @@
 // The lots in stock at one moment, kept in the order in which time will affect them.
 import sorted { SortedMap }
-import ./lots { Life, Lot, LotId, Quantity, are_soonest_first, units_from }
+import ./lots { Life, Lot, LotId, Quantity, are_soonest_first, units_from, units_suiting }
 
 // The next moment at which a lot becomes usable or expires. Its id breaks ties.
 type Place = (Moment, LotId)
@@ -133,6 +133,8 @@ pub fn Shelf.put(edit self, take lot: Lot) {
 
 // Takes out a lot that's on the shelf.
 pub fn Shelf.remove(edit self, id: LotId) -> Lot {
+  proved require @get(id) is not none
+
   claim if (old self).is_up_to_date() {
     every life: Life {
       @units_with(life) == (old self).units_with(life) - result.units_with(life, @now)
@@ -145,6 +147,9 @@ pub fn Shelf.remove(edit self, id: LotId) -> Lot {
   claim @total() == (old self).total() - result.quantity
   claim every other: LotId { other == id or @get(other) == (old self).get(other) }
 
+  // Neither lookup below can fail.
+  prove @change_times.get(id) is some(time)
+    and (@usable.has((time, id)) or @set_aside.has((time, id)))
   place = (@change_times.swap_remove(id) else panic("the lot is on the shelf"), id)
   if @usable.remove(place) is some(lot) {
     @usable_units -= lot.quantity
@@ -271,9 +276,13 @@ pub fn Shelf.supply(self, min_life: Life, up_to: Quantity) -> Int {
 // Takes out `amount` units with `min_life` left, starting with those that expire soonest. The
 // caller has found that there's enough.
 pub fn Shelf.draw(edit self, amount: Quantity, min_life: Life) -> List<Lot> {
-  proved require @is_up_to_date()
+  proved require @is_up_to_date() and amount <= @units_with(min_life)
 
   claim every life: Life { @units_with(life) <= (old self).units_with(life) }
+  claim every life: Life {
+    @units_with(life) + units_suiting(result, life, @now) == (old self).units_with(life)
+  }
+
   claim @has_none_sooner(result, min_life) and are_soonest_first(result)
   claim @is_up_to_date() and @is_left_from(old self)
   claim every lot in result { lot.suits(min_life, @now) and (old self).includes(lot) }
@@ -286,12 +295,19 @@ pub fn Shelf.draw(edit self, amount: Quantity, min_life: Life) -> List<Lot> {
   while needed > 0 {
     invariant needed >= 0 and portions.sum(lot => lot.quantity) == amount - needed
     invariant @total() == (old self).total() - (amount - needed)
+    invariant needed <= @units_with(min_life)
+    invariant every life: Life {
+      @units_with(life) + units_suiting(portions, life, @now) == (old self).units_with(life)
+    }
+
     invariant every id: LotId {
       @units_in(id) + units_from(portions, id) == (old self).units_in(id)
     }
 
     invariant @has_none_sooner(portions, min_life) and are_soonest_first(portions)
 
+    // The lookup below can't fail.
+    prove @first_suitable(min_life) is not none
     lot = @first_suitable(min_life) else panic("the supply was counted")
     portion = @take_from(lot.id, min(needed, lot.quantity))
     needed -= portion.quantity
@@ -305,6 +321,7 @@ fn Shelf.first_suitable(self, min_life: Life) -> read Lot? {
   claim if result is some(lot) and @is_up_to_date() { @has_none_sooner([lot], min_life) }
   claim if result is some(lot) { @get(lot.id) == lot }
   claim if result is some(lot) and @is_up_to_date() { lot.suits(min_life, @now) }
+  claim if result is none { @units_with(min_life) == 0 }
 
   var suitable = @usable.iter().at_least(try @first_place_with(min_life))
   suitable.next()?.value
@@ -315,7 +332,9 @@ pub fn Shelf.take_from(edit self, id: LotId, quantity: Quantity) -> Lot {
   proved require @get(id) is some(whole) and quantity <= whole.quantity
 
   claim if (old self).is_up_to_date() {
-    every life: Life { @units_with(life) <= (old self).units_with(life) }
+    every life: Life {
+      @units_with(life) == (old self).units_with(life) - result.units_with(life, @now)
+    }
   }
 
   claim @flags_gains(old self)
