@@ -8,7 +8,7 @@ pub module
 must only panic explicitly
 
 import ./src/future {
-  early_step_changes_nothing, events_ahead, events_from, issues_in, step, waste_in,
+  early_step_changes_nothing, events_ahead, events_from, issues_in, issues_in_step, step, waste_in,
 }
 import ./src/ledger { Ledger }
 import ./src/lots { Limits, are_soonest_first }
@@ -107,6 +107,11 @@ pub type Store { shelf: Shelf, queue: Queue = Queue.new(), ledger: Ledger = Ledg
   // A request that was waiting still is, or has been filled once, and no other is filled.
   claim every pub method except [take_events, request, cancel] {
     @tracks_all_but([], since: old self)
+  }
+
+  // Requests are served in turn, and one is only passed if there was too little for it.
+  claim every pub method except [take_events] {
+    if (old self).is_settled() { @has_kept_turns(since: old self) }
   }
 
   // An id is never used again, so a request that's been filled or canceled can't come back.
@@ -527,7 +532,10 @@ fn Store.check_part(self, id: LotId, quantity: Quantity, now: Moment) {
 fn Store.settle(edit self, now: Moment) {
   proved require now >= @shelf.now
 
-  claim if (old @queue).can_resume(old @shelf) { @is_settled() }
+  claim if (old @queue).can_resume(old @shelf) {
+    @is_settled() and @has_kept_turns(since: old self)
+  }
+
   claim @shelf.now == now and @shelf.is_up_to_date() and @shelf.is_left_from(old @shelf)
   claim @has_added_events_now(since: old self)
   claim step(old @shelf, old @queue, now) is not none
@@ -546,6 +554,10 @@ fn Store.settle(edit self, now: Moment) {
   @ledger.record_write_offs(expired, :expired, now)
   issues = @queue.serve(edit @shelf)
   @ledger.record_issues(issues)
+
+  prove issues_in(@ledger.events[old @ledger.events.size..]) == issues by {
+    issues_in_step(expired, issues, now)
+  }
 
   prove every lot in expired { (old @shelf).get(lot.id) == lot }
   prove every issue in issues {
@@ -614,6 +626,11 @@ spec fn Store.tracks(self, id: RequestId, request: Request?, since: Store) -> Bo
 
 spec fn Store.tracks_all_but(self, changed: [RequestId], since: Store) -> Bool {
   every id: RequestId { changed.has(id) or @tracks(id, since.queue.get(id), since) }
+}
+
+spec fn Store.has_kept_turns(self, since: Store) -> Bool {
+  since.ledger.events.size <= @ledger.events.size
+    and @queue.kept_turns(issues_in(@ledger.events[since.ledger.events.size..]), @shelf)
 }
 
 spec fn Store.has_lost_only_expired(self, from: Int) -> Bool {

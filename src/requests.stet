@@ -1,6 +1,6 @@
 // The requests that haven't been filled, and the order in which they're served.
 import sorted { SortedMap }
-import ./lots { Life, Lot, LotId, Quantity, are_soonest_first, units_from }
+import ./lots { Life, Lot, LotId, Quantity, are_soonest_first, units_from, units_suiting }
 import ./shelf { Shelf, longer_life_has_less }
 
 // Identifies a request within one store. It's never reused.
@@ -110,6 +110,7 @@ fn Shortage.rules_out(self, request: Request) -> Bool {
 // after `tried`.
 fn Queue.first_fillable(self, shelf: Shelf, tried: Turn?) -> Request? {
   claim if result is some(request) { @can_fill(request, shelf) }
+  claim if result is some(request) and tried is some(turn) { (request.due_at, request.id) > turn }
   claim if @is_short_up_to(tried, shelf) { @is_short_before(result, shelf) }
 
   prove every entry in @requests.entries() {
@@ -126,6 +127,10 @@ fn Queue.first_fillable(self, shelf: Shelf, tried: Turn?) -> Request? {
   var shortage = Shortage { min_life: 0s, units: shelf.usable_units }
   for entry in untried {
     invariant shelf.units_with(shortage.min_life) <= shortage.units
+    invariant if tried is some(turn) {
+      every other in _rest.entries() { other.key > turn }
+    }
+
     invariant _rest.is_valid() and not _rest.is_reversed()
     invariant every other in _rest.entries() { @requests.get(other.key) == other.value }
     invariant if @is_short_up_to(tried, shelf) {
@@ -151,7 +156,7 @@ pub fn Queue.serve(edit self, edit shelf: Shelf) -> List<Issue> {
   proved require shelf.is_up_to_date()
 
   // No request that could be filled is left waiting.
-  claim if (old self).can_resume(old shelf) { @is_served(shelf) }
+  claim if (old self).can_resume(old shelf) { @is_served(shelf) and @kept_turns(result, shelf) }
   claim shelf.is_up_to_date() and not shelf.has_new_stock
   claim @is_left_after(result, old self)
   claim were_drawn(result, old shelf, shelf)
@@ -172,7 +177,10 @@ fn Queue.fill_from(edit self, first: Request?, edit shelf: Shelf) -> List<Issue>
   proved require shelf.is_up_to_date()
   proved require if first is some(request) { @can_fill(request, shelf) }
 
-  claim if (old self).is_short_before(first, old shelf) { @is_short_before(none, shelf) }
+  claim if (old self).is_short_before(first, old shelf) {
+    @is_short_before(none, shelf) and @kept_turns(result, shelf)
+  }
+
   claim shelf.is_up_to_date()
   claim @is_left_after(result, old self)
   claim were_drawn(result, old shelf, shelf)
@@ -185,20 +193,52 @@ fn Queue.fill_from(edit self, first: Request?, edit shelf: Shelf) -> List<Issue>
     decreases @requests.size
     invariant if next is some(fillable) { @can_fill(fillable, shelf) }
     invariant if (old self).is_short_before(first, old shelf) { @is_short_before(next, shelf) }
+    invariant if (old self).is_short_before(first, old shelf) {
+      @kept_turns_before(next, issues, shelf)
+    }
+
+    invariant if first is none {
+      next is none
+        and issues.is_empty()
+        and identical(self, old self)
+        and identical(shelf, old shelf)
+    }
+
     invariant shelf.is_up_to_date()
     invariant @is_left_after(issues, old self)
     invariant were_drawn(issues, old shelf, shelf)
 
-    _ = @remove(request.id)
+    spec queued = self
     spec stocked = shelf
-    portions = shelf.draw(request.amount, request.min_life)
-    issue = Issue { request, at: shelf.now, portions }
-    proof draws_add_up(issues, issue, old shelf, stocked, shelf)
-    issues.push(issue)
+    issue = @fill(request, edit shelf)
     next = @first_fillable(shelf, (request.due_at, request.id))
+    proof draws_add_up(issues, issue, old shelf, stocked, shelf)
+    proof turns_add_up(issues, issue, next, queued, stocked, self, shelf)
+    issues.push(issue)
   }
 
   issues
+}
+
+fn Queue.fill(edit self, request: Request, edit shelf: Shelf) -> Issue {
+  proved require shelf.is_up_to_date() and @can_fill(request, shelf)
+
+  claim result.request == request
+    and @get(request.id) is none
+    and @requests.size < old @requests.size
+  claim every other: RequestId { other == request.id or @get(other) == (old self).get(other) }
+  claim shelf.is_up_to_date() and were_drawn([result], old shelf, shelf)
+  claim every life: Life {
+    shelf.units_with(life) + units_suiting(result.portions, life, result.at)
+      == (old shelf).units_with(life)
+  }
+
+  claim if (old self).is_short_before(request, old shelf) {
+    @is_short_up_to((request.due_at, request.id), shelf)
+  }
+
+  _ = @remove(request.id)
+  Issue { request, at: shelf.now, portions: shelf.draw(request.amount, request.min_life) }
 }
 
 // The claims above are written in terms of these definitions.
@@ -227,6 +267,50 @@ pub spec fn were_drawn(issues: [Issue], before: Shelf, after: Shelf) -> Bool {
       after.has_none_sooner(issue.portions, issue.request.min_life)
     })
     and had_first_pick(issues)
+}
+
+// Every request is ahead of none.
+spec fn Request.is_ahead_of(self, next: Request?) -> Bool {
+  if next is some(other) {
+    @due_at < other.due_at or (@due_at == other.due_at and @id < other.id)
+  }
+}
+
+// Whether the issues are in order of due time and then of id, and passed no request that could have
+// been filled in its turn.
+pub spec fn Queue.kept_turns(self, issues: [Issue], shelf: Shelf) -> Bool {
+  @kept_turns_before(none, issues, shelf)
+}
+
+spec fn Queue.kept_turns_before(self, next: Request?, issues: [Issue], shelf: Shelf) -> Bool {
+  opaque
+
+  are_in_turn(issues)
+    and (every issue in issues { issue.request.is_ahead_of(next) })
+    and every id: RequestId {
+      if @get(id) is some(waiting) and waiting.due_at <= shelf.now and waiting.is_ahead_of(next) {
+        was_short_in_turn(waiting, issues, shelf)
+      }
+    }
+}
+
+spec fn are_in_turn(issues: [Issue]) -> Bool {
+  every later in 0..issues.size {
+    every earlier in 0..later { issues[earlier].request.is_ahead_of(issues[later].request) }
+  }
+}
+
+// Whether a request would be short even with what went to the requests behind it.
+spec fn was_short_in_turn(request: Request, issues: [Issue], shelf: Shelf) -> Bool {
+  shelf.units_with(request.min_life) + units_behind(request, issues) < request.amount
+}
+
+spec fn units_behind(request: Request, issues: [Issue]) -> Int {
+  issues.sum(issue => if request.is_ahead_of(issue.request) {
+    units_suiting(issue.portions, request.min_life, issue.at)
+  } else {
+    0
+  })
 }
 
 pub spec fn units_issued_from(issues: [Issue], id: LotId) -> Int {
@@ -323,4 +407,44 @@ proof fn draws_add_up(issues: [Issue], last: Issue, before: Shelf, between: Shel
 
   prove every issue in issues { issue.passed_over_none(last.portions) }
   prove had_first_pick(issues + [last])
+}
+
+proof fn turns_add_up(
+  issues: [Issue],
+  last: Issue,
+  next: Request?,
+  queued: Queue,
+  stocked: Shelf,
+  queue: Queue,
+  shelf: Shelf,
+) {
+  require last.request.is_ahead_of(next)
+  require every id: RequestId { queue.get(id) is none or queue.get(id) == queued.get(id) }
+  require stocked.now == shelf.now, last.at == shelf.now
+  require every life: Life {
+    shelf.units_with(life) + units_suiting(last.portions, life, last.at) == stocked.units_with(life)
+  }
+
+  spec held =
+    queued.kept_turns_before(last.request, issues, stocked) and queue.is_short_before(next, shelf)
+  claim if held { queue.kept_turns_before(next, issues + [last], shelf) }
+
+  if not held { return }
+  prove every id: RequestId {
+    if queue.get(id) is some(waiting)
+        and waiting.due_at <= shelf.now
+        and waiting.is_ahead_of(next) {
+      was_short_in_turn(waiting, issues + [last], shelf)
+    }
+  } by {
+    if queue.get(id) is some(request) {
+      prove is_short(request, shelf)
+      if request.is_ahead_of(last.request) {
+        prove was_short_in_turn(request, issues, stocked)
+      } else {
+        prove every issue in issues { not request.is_ahead_of(issue.request) }
+        prove units_behind(request, issues) == 0
+      }
+    }
+  }
 }
