@@ -479,6 +479,8 @@ pub fn Store.advance(edit self, now: Moment) fails Refusal {
 pub fn Store.forecast(self, now: Moment) -> Forecast fails Refusal {
   claim terminates
   claim fails == (now < @shelf.now)
+
+  // proved.stet goes on to show that these events are what then happens.
   spec events = events_from(@shelf, @queue, now)
   claim if succeeds {
     result.waste == waste_in(events) and result.issues == issues_in(events)
