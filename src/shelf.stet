@@ -203,15 +203,9 @@ pub fn Shelf.advance(edit self, now: Moment) -> List<Lot> {
   proved require now >= @now
 
   claim @flags_gains(old self)
-  claim @now == now and @is_up_to_date() and @is_left_from(old self)
+  claim @now == now and @is_up_to_date() and @is_left_after(result, old self)
   claim if is_before(now, (old self).next_change()) {
     result.is_empty() and @differs_only_in_time(old self)
-  }
-
-  claim every lot in result { lot.expires_at <= now and (old self).get(lot.id) == lot }
-  claim @total() + result.sum(lot => lot.quantity) == (old self).total()
-  claim every id: LotId {
-    @units_in(id) + units_from(result, id) == (old self).units_in(id)
   }
 
   @now = now
@@ -221,6 +215,10 @@ pub fn Shelf.advance(edit self, now: Moment) -> List<Lot> {
 // Moves each lot whose time has come. It's apart from `advance` so that a proof can see that the
 // time before has no effect.
 fn Shelf.catch_up(edit self) -> List<Lot> {
+  claim @flags_gains(old self)
+  claim @is_up_to_date() and @is_left_after(result, old self)
+  claim if (old self).is_up_to_date() { result.is_empty() and identical(self, old self) }
+
   var expired = List<Lot>()
   while @first_place() is some((changes_at, id)) and changes_at <= @now {
     // A lot that ripens moves from one map to the other, and one that expires leaves both.
@@ -367,6 +365,16 @@ pub spec fn Shelf.is_left_from(self, before: Shelf) -> Bool {
   every id: LotId {
     if @get(id) is some(lot) { before.includes(lot) }
   }
+}
+
+// Whether just these lots have left since `before`, each whole and no sooner than its expiry.
+pub spec fn Shelf.is_left_after(self, expired: [Lot], before: Shelf) -> Bool {
+  @is_left_from(before)
+    and (every lot in expired { lot.expires_at <= @now and before.get(lot.id) == lot })
+    and @total() + expired.sum(lot => lot.quantity) == before.total()
+    and every id: LotId {
+      @units_in(id) + units_from(expired, id) == before.units_in(id)
+    }
 }
 
 // The usable units that have `min_life` left.
