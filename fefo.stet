@@ -540,7 +540,10 @@ fn Store.settle(edit self, now: Moment) {
 
   claim @shelf.now == now and @shelf.is_up_to_date() and @shelf.is_left_from(old @shelf)
   claim @has_added_events_now(since: old self)
+
+  // `step` makes the same calls as this does, so it returns. `advance` needs that for its lemma.
   claim step(old @shelf, old @queue, now) is not none
+
   claim @all_events() == old @ledger.events + events_from(old @shelf, old @queue, now)
   claim @tracks_all_but([], since: old self)
   claim @has_lost_only_expired(from: old @ledger.events.size)
