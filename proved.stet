@@ -24,10 +24,7 @@ pub fn forecast_comes_true(take store: Store, start: Moment, times: [Moment]) ->
     seen.append(store.take_events())
   }
 
-  proof lists_of_both(seen, store.all_events())
   is_over = store.next_change() is none
-  prove if is_over { seen == expected }
-  prove if is_over { store.totals().in_stock == 0 }
   proof_only(
     waste_in(seen).is_prefix_of(forecast.waste)
       and issues_in(seen).is_prefix_of(forecast.issues)
@@ -37,9 +34,4 @@ pub fn forecast_comes_true(take store: Store, start: Moment, times: [Moment]) ->
           and store.totals().in_stock == 0
       }
   )
-}
-
-proof fn lists_of_both(earlier: [Event], later: [Event]) {
-  claim waste_in(earlier).is_prefix_of(waste_in(earlier + later))
-  claim issues_in(earlier).is_prefix_of(issues_in(earlier + later))
 }

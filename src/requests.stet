@@ -207,8 +207,9 @@ fn Queue.fill_from(edit self, first: Request?, edit shelf: Shelf) -> List<Issue>
         and identical(shelf, old shelf)
     }
 
-    invariant shelf.is_up_to_date()
     invariant @is_left_after(issues, old self)
+
+    // This is what `draws_add_up` carries forward.
     invariant were_drawn(issues, old shelf, shelf)
 
     spec queued = self

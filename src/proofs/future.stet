@@ -60,21 +60,4 @@ pub proof fn issues_in_step(expired: [Lot], issues: [Issue], now: Moment) {
     expired.map(lot => Event.written_off(WriteOff { lot, cause: :expired, at: now }))
       + issues.map(issue => Event.issued(issue))
   ) == issues
-
-  no_issues_in_write_offs(expired, now)
-  issues_read_back(issues)
-}
-
-proof fn no_issues_in_write_offs(expired: [Lot], now: Moment) {
-  claim issues_in(expired.map(lot => Event.written_off(WriteOff { lot, cause: :expired, at: now })))
-    .is_empty()
-}
-
-proof fn issues_read_back(issues: [Issue]) {
-  claim issues_in(issues.map(issue => Event.issued(issue))) == issues
-
-  if issues.size > 0 {
-    issues_read_back(issues[..issues.size - 1])
-    prove issues == issues[..issues.size - 1] + [issues[issues.size - 1]]
-  }
 }

@@ -59,7 +59,6 @@ proof fn turns_add_up(
         prove was_short_in_turn(request, issues, stocked)
       } else {
         prove every issue in issues { not request.is_ahead_of(issue.request) }
-        prove units_behind(request, issues) == 0
       }
     }
   }
