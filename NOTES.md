@@ -6,6 +6,7 @@ SPEC.md is silent on these. Each has the answer that the package gives today.
 - **May a later request pass one that can't be filled?** Yes, so that stock doesn't spoil behind a request that it can't serve. The price is that a run of small requests can keep a large one waiting.
 - **Does issuing from a sealed lot open it?** No. Units leave as they are, and only `open` starts the shorter clock.
 - **If the caller is late, is a request filled as of the time when it could have been?** No. That would hand over units that may have expired since, so life is always measured from the time of the call.
+- **Does a forecast hold for a caller who is late?** Not always, for the same reason: a lot can ripen and expire between two calls. So in rule 6, doing nothing new means calling `advance` at the forecast's time, and then no later than each `next_change`. Extra calls make no difference.
 
 ## Rules that must always hold
 1. Every unit that I received is in stock, issued or written off, and the totals agree exactly.

@@ -60,20 +60,45 @@ A store holds one kind of thing, in whole units, so keep one for each product or
 A request or a change to a lot takes a few microseconds in a store of 100,000 lots. Two things take longer. New stock is offered to each waiting request in turn, so 10,000 deliveries to a queue of 10,000 that they don't suit take about 0.2 s. And to find that a request is short, the store may count all the lots that suit it. A forecast costs as much as the calls that it plays out. bench/main.stet times these.
 
 ## What's proved
+These hold for every public call, from any store that such calls can lead to.
+
+**Units**
 - Every unit received is in stock, issued or written off. The total in stock is that of the lots, the other two are those of the events, and none can overflow.
-- Nothing is issued unripe, on hold, expired, before it's due or with less life than was asked for. That's as of the time on the issue.
-- No call extends a lot's expiry, and a part that's split off expires no later than the lot that it came from. Once it's opened, a lot lasts no longer than its `life_after_opening`.
-- A hold stays on, through a split too, until it's released for the same reason.
-- A request gets exactly its amount, and passes over no suitable lot that expires sooner.
-- After each call, no expired lot is in stock, and no request that's due is waiting while there's enough to fill it.
+- The same goes for each lot. `receive` adds just the lot described. `split` moves, and `discard` writes off, just the quantity asked for from the lot named. Otherwise units leave a lot only in an issue or at its expiry, with an event that names it.
+- Events stay as they are until `take_events` hands them over.
+
+**Times and holds**
+- Each call runs at the time that you pass, and its events bear that time.
+- As of that time, nothing is issued unripe, on hold, expired, before it's due or with less life than was asked for.
+- No call extends a lot's expiry, and a part that's split off has the times and holds of the lot that it came from. Only the first `open` shortens an expiry, and then just to the lot's `life_after_opening`.
+- A hold stays on, through a split too, until it's released for the same reason. `hold` and `release` change just that hold.
+- After each call, no expired lot is in stock.
+
+**Requests**
+- A request gets exactly its amount, and passes over no suitable lot that expires sooner, or at the same time with a lower id.
+- A request waits on the terms that were asked for until it's filled, once, or canceled. `cancel` takes out that request and no other, and no id is used again.
+- After each call, no request that's due is waiting while there's enough to fill it.
+- Requests are filled in order of due time and then of id. One is only passed if there was too little for it, even counting what went to those behind it.
+
+**Looking ahead**
+- `next_change` is the first moment at which a lot becomes usable or expires, or a request falls due. It's none only if there's no such moment.
+- A forecast always ends, and it comes true. If all that you do is take events and call `advance`, first at the forecast's time and then no later than each `next_change`, the write-offs and issues are just its `waste` and `issues`, in order. proved.stet has this rule.
+
+**Refusals and lists**
 - A call that's refused changes nothing, and a change is refused only for the causes in NOTES.md.
-- A forecast always ends.
+- `lots()` lists the lots in stock, soonest first, and `waiting()` lists the requests that wait. The store's lookups of its own records can't fail.
+
+## Where the proofs stop
+- They're about calls that return. A call could still run out of memory, or panic when a count of ids or entries overflows. The forecast's proof supposes that none of the steps that it plays out does.
+- A forecast says nothing of a caller who is late (see NOTES.md).
+- They take Stet's own libraries, such as its sorted map, at their word.
+- They say nothing of speed. test/large.sh runs stores of 100,000 lots, and checks just their totals.
 
 ## What's only tested
-These are compared with a plain model over generated calls, and tried on examples:
-- What the forecast says, and `next_change`.
-- The order among waiting requests, and among lots that expire together.
-- That each call runs at the time that you pass, and that a lot is never given a shorter life or more holds than it should have.
-- That a request is never filled twice or lost over a series of calls, nor filled once it's canceled. The step that fills requests is proved to take just those out of the queue, once each.
+The store is compared with a plain model after each of a series of generated calls, with times in days, microseconds and an uneven unit, and with `ready_at` and `due_at` sometimes left out. That covers the calls above, including `next_change` and the forecast. Forecasts are also compared with what the same store goes on to do. Only these tests, and examples, cover:
+- A forecast's `unfilled`.
+- The order of `waiting()`, and of the events in one call: write-offs by expiry, and then issues.
+- Which `Refusal` a refused call fails with.
 
-Three lookups of the store's own records are checked at run time, and would panic if they failed.
+## What's checked at run time
+A `Quantity` under 1 or a negative `Life` panics where it's made.

@@ -49,3 +49,12 @@ test "the forecast leaves out what has already happened, and can't start in the 
   expect store.forecast(day(0)) fails :time_went_backward
   expect store.take_events().size == 2
 }
+
+test "a caller who is late can lose a lot that the forecast had going to a request" {
+  var store = empty_store()
+  _ = stock(edit store, 1, expires: 3, ready: 2)
+  order = ask(edit store, 1)
+  expect waste(store.forecast(day(0))) == []
+  store.advance(day(3))
+  expect store.totals().written_off == 1 and store.is_waiting(order)
+}
