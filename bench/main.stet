@@ -1,8 +1,13 @@
-// Runs large stores through each kind of call, checks how they end, and prints the times.
+// Runs large stores through each kind of call, checks how they end and that none is slow, and
+// prints the times.
 import fefo { Delivery, LotId, Need, Store }
 import random
+import tasks
 
 const size = 100_000
+
+// Each run takes a fraction of a second, so this leaves room for a much slower machine.
+const cpu_limit = 10s
 
 fn second(n: Int) -> Moment { Moment.epoch() + n * 1s }
 
@@ -95,9 +100,23 @@ fn large_requests_and_short_lives() -> Bool {
   store.totals().issued == size / 10
 }
 
-fn time<E>(name: Str, run: fn() -> Bool fails E) fails E {
+// The same, but the tokens have to last until one deadline, so each request asks for less life than
+// the one before.
+fn large_requests_with_one_deadline() -> Bool {
+  var store = Store.new(second(0))
+  for _ in 0..size / 5 { _ = add_token(edit store, 2000) }
+  for n in 0..size / 100 {
+    _ = store.request(Need { amount: size / 5, min_life: second(5000) - second(n) }, second(n))
+  }
+
+  for _ in 0..size / 5 { _ = add_token(edit store, 7200) }
+  store.totals().issued == size / 5
+}
+
+fn time<E: Copy>(name: Str, run: concurrent fn() -> Bool fails E) fails E | tasks.StopReport {
   start = Clock.monotonic()
-  if not run() { panic("a run ended with the wrong totals") }
+  limits = tasks.Limits { cpu: :total(cpu_limit) }
+  if not tasks.isolated(limits, () => run()) { panic("a run ended with the wrong totals") }
   Console.print("{name}: {(Clock.monotonic() - start).ms()} ms")
 }
 
@@ -109,4 +128,5 @@ fn main() {
   time("long forecast", () => long_forecast())
   time("a queue that can't be served", () => queue_that_cannot_be_served())
   time("large requests and short lives", () => large_requests_and_short_lives())
+  time("large requests with one deadline", () => large_requests_with_one_deadline())
 }
