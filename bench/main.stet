@@ -113,6 +113,40 @@ fn large_requests_with_one_deadline() -> Bool {
   store.totals().issued == size / 5
 }
 
+// Whatever the calls are, none may walk the lots while a few requests wait. Half of the tokens are
+// too short-lived for those requests, so the total in stock doesn't show that they're short.
+fn drawn_calls(seed: Int) -> Bool {
+  var store = Store.new(second(0)), rng = random.new(seed)
+  for n in 0..size {
+    _ = add_token(edit store, (1 + 3 * (n % 2)) * size + rng.below(size))
+  }
+
+  for _ in 0..20 {
+    amount = size * 6 / 10 + rng.below(size / 10)
+    min_life = (2 * size + rng.below(2 * size)) * 1s
+    _ = store.request(Need { amount, min_life, due_at: second(rng.below(100)) }, second(0))
+  }
+
+  for n in 0..size {
+    tick = n / 2
+    now = second(tick)
+    id = add_token(edit store, tick + 1 + rng.below(size), ready: tick + rng.below(3))
+    match rng.below(6) {
+      0 => _ = store.request(Need { amount: 1, min_life: rng.below(size) * 1s }, now)
+      1 => _ = store.split(id, 1, now)
+      2 => store.open(id, now)
+      3 => store.discard(id, 1, now)
+      4 => {
+        store.hold(id, "audit", now)
+        store.release(id, "audit", now)
+      }
+      else => store.advance(now)
+    }
+  }
+
+  store.waiting().size == 20 and store.forecast(store.now()).unfilled.size == 20
+}
+
 fn time<E: Copy>(name: Str, run: concurrent fn() -> Bool fails E) fails E | tasks.StopReport {
   start = Clock.monotonic()
   limits = tasks.Limits { cpu: :total(cpu_limit) }
@@ -129,4 +163,5 @@ fn main() {
   time("a queue that can't be served", () => queue_that_cannot_be_served())
   time("large requests and short lives", () => large_requests_and_short_lives())
   time("large requests with one deadline", () => large_requests_with_one_deadline())
+  for seed in 1..=3 { time("drawn calls, seed {seed}", () => drawn_calls(seed)) }
 }

@@ -1,4 +1,5 @@
 // The lots in stock at one moment, kept in the order in which time will affect them.
+import cost
 import sorted { SortedMap }
 import ./lots { Life, Lot, LotId, Quantity, are_soonest_first, units_from, units_suiting }
 
@@ -251,6 +252,9 @@ fn Shelf.first_place_with(self, min_life: Life) -> Place? {
 // Counts the usable units that have `min_life` left, and stops once it has `up_to` of them.
 pub fn Shelf.supply(self, min_life: Life, up_to: Quantity) -> Int {
   claim result == min(up_to, @units_with(min_life))
+
+  // One call can ask this for each waiting request, so it mustn't grow with the number of lots.
+  claim cost.steps() <= 128
 
   start = @first_place_with(min_life) else return 0
 
