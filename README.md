@@ -57,7 +57,7 @@ demo/main.stet is a longer example, with ripening, a hold and an opened carton.
 
 A store holds one kind of thing, in whole units, so keep one for each product or account. It lives in memory, and reads no clock. A call that's refused fails with a `Refusal`. That includes a time earlier than the last one, so if your clock can step back, pass `max(Clock.now(), store.now())`. For numbers from outside, use `Quantity.of(n)` and `Life.of(duration)`, since a quantity under 1 or a negative life is a panic.
 
-A request or a change to a lot takes a few microseconds in a store of 100,000 lots. Two things take longer. New stock is offered to each waiting request in turn, so 10,000 deliveries to a queue of 10,000 that they don't suit take about 0.2 s. And to find that a request is short, the store may count all the lots that suit it. A forecast costs as much as the calls that it plays out. bench/main.stet times these.
+A call takes a few microseconds in a store of 100,000 lots, but a long queue slows some down. Whenever a lot becomes usable, or a usable one is opened, split or partly discarded, each request that's due and waiting is tried again. So 10,000 deliveries to a queue of 10,000 that they don't suit take about 0.1 s, or up to 6 s if each request asks for less life than the one before. A forecast costs as much as the calls that it plays out. bench/main.stet times large stores.
 
 ## What's proved
 These hold for every public call, from any store that such calls can lead to.
@@ -92,7 +92,7 @@ These hold for every public call, from any store that such calls can lead to.
 - They're about calls that return. A call could still run out of memory, or panic when a count of ids or entries overflows. The forecast's proof supposes that none of the steps that it plays out does.
 - A forecast says nothing of a caller who is late (see NOTES.md).
 - They take Stet's own libraries, such as its sorted map, at their word.
-- They say nothing of speed. test/large.sh runs stores of 100,000 lots, and checks just their totals.
+- Of speed, they only say that counting the units that suit a request takes at most 128 steps, however many lots there are. test/large.sh runs stores of 100,000 lots, and checks their totals and that no run takes 10 s.
 
 ## What's only tested
 The store is compared with a plain model after each of a series of generated calls, with times in days, microseconds and an uneven unit, and with `ready_at` and `due_at` sometimes left out. That covers the calls above, including `next_change` and the forecast. Forecasts are also compared with what the same store goes on to do. Only these tests, and examples, cover:

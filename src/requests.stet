@@ -117,17 +117,17 @@ fn Queue.first_fillable(self, shelf: Shelf, tried: Turn?) -> Request? {
   claim if @is_short_up_to(tried, shelf) { @is_short_before(result, shelf) }
 
   prove every entry in @requests.entries() {
-    shelf.units_with(entry.value.min_life) <= shelf.usable_units
+    shelf.units_with(entry.value.min_life) <= shelf.usable_units()
   } by {
     longer_life_has_less(shelf, 0s, entry.value.min_life)
   }
 
-  if shelf.usable_units == 0 { return none }
+  if shelf.usable_units() == 0 { return none }
   proof longer_life_has_less(shelf, 0s, 0s)
   untried = if tried is some(turn) { @requests.iter().greater_than(turn) } else { @requests.iter() }
 
-  // Counting walks through the lots, so the latest count is kept for the requests behind it.
-  var shortage = Shortage { min_life: 0s, units: shelf.usable_units }
+  // The latest count often rules out the requests behind it, which is quicker than counting again.
+  var shortage = Shortage { min_life: 0s, units: shelf.usable_units() }
   for entry in untried {
     invariant shelf.units_with(shortage.min_life) <= shortage.units
     invariant if tried is some(turn) {
@@ -145,9 +145,9 @@ fn Queue.first_fillable(self, shelf: Shelf, tried: Turn?) -> Request? {
     request = entry.value
     if request.due_at > shelf.now { break }
     proof longer_life_has_less(shelf, shortage.min_life, request.min_life)
-    if request.amount > shelf.usable_units or shortage.rules_out(request) { continue }
-    units = shelf.supply(request.min_life, up_to: request.amount)
-    if units == request.amount { return request }
+    if request.amount > shelf.usable_units() or shortage.rules_out(request) { continue }
+    units = shelf.supply(request.min_life)
+    if units >= request.amount { return request }
     shortage = Shortage { min_life: request.min_life, units }
   }
 

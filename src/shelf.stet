@@ -2,6 +2,7 @@
 import cost
 import sorted { SortedMap }
 import ./lots { Life, Lot, LotId, Quantity, are_soonest_first, units_from, units_suiting }
+import ./tally { Tally }
 
 // The next moment at which a lot becomes usable or expires. Its id breaks ties.
 type Place = (Moment, LotId)
@@ -15,15 +16,26 @@ pub type Shelf {
   // The first half of each lot's Place, to find it by its id.
   change_times: Map<LotId, Moment> = Map(),
   pub readonly next_id: Int = 1,
-  pub readonly usable_units: Int = 0,
+  tally: Tally = Tally.new(),  // The usable units, by when they expire.
   pub readonly set_aside_units: Int = 0,
   // Whether a usable lot has been put here since `mark_offered`.
   pub readonly has_new_stock: Bool = false,
 }
   claim @usable.is_valid() and @set_aside.is_valid()
-  claim @usable_units == @usable.entries().sum(entry => entry.value.quantity)
+  claim @tally.units == @usable.entries().sum(entry => entry.value.quantity)
   claim @set_aside_units == @set_aside.entries().sum(entry => entry.value.quantity)
-  claim @usable_units + @set_aside_units <= Int.max_value()
+  claim @tally.units + @set_aside_units <= Int.max_value()
+
+  // The tally agrees with the usable lots.
+  claim every moment: Moment {
+    @tally.units_at(moment) == @usable.entries()
+      .sum(entry => if entry.key.0 == moment { entry.value.quantity } else { 0 })
+  }
+
+  claim every start: Moment {
+    @tally.units_from(start)
+      == @usable.entries().sum(entry => if entry.key.0 >= start { entry.value.quantity } else { 0 })
+  }
 
   // Each lot is in one place, and its id leads there.
   claim every entry in @usable.entries() {
@@ -62,7 +74,9 @@ pub fn Shelf.new(now: Moment) -> Shelf {
   Shelf { now }
 }
 
-pub fn Shelf.units(self) -> Int { @usable_units + @set_aside_units }
+pub fn Shelf.units(self) -> Int { @tally.units + @set_aside_units }
+
+pub fn Shelf.usable_units(self) -> Int { @tally.units }
 
 pub fn Shelf.get(self, id: LotId) -> read Lot? {
   claim (result is not none) == @change_times.has(id)
@@ -124,7 +138,7 @@ pub fn Shelf.put(edit self, take lot: Lot) {
   @change_times[lot.id] = changes_at
   if is_usable {
     @has_new_stock = true
-    @usable_units += lot.quantity
+    @tally.add(lot.expires_at, lot.quantity)
     _ = @usable.put(place, lot)
   } else {
     @set_aside_units += lot.quantity
@@ -153,7 +167,7 @@ pub fn Shelf.remove(edit self, id: LotId) -> Lot {
     and (@usable.has((time, id)) or @set_aside.has((time, id)))
   place = (@change_times.swap_remove(id) else panic("the lot is on the shelf"), id)
   if @usable.remove(place) is some(lot) {
-    @usable_units -= lot.quantity
+    @tally.remove(lot.expires_at, lot.quantity)
     return lot
   }
 
@@ -242,37 +256,22 @@ fn Shelf.catch_up(edit self) -> List<Lot> {
 // Records that the waiting requests have had their chance at what's here.
 pub fn Shelf.mark_offered(edit self) { @has_new_stock = false }
 
-// Returns the first place that a usable lot with `min_life` left could have. A sum of times stops
-// at the last Moment, so a life that reaches past that has none.
-fn Shelf.first_place_with(self, min_life: Life) -> Place? {
+// Returns the first expiry that leaves a lot `min_life`. A sum of times stops at the last Moment,
+// so a life that reaches past that has none.
+fn Shelf.first_expiry_with(self, min_life: Life) -> Moment? {
   expiry = @now + min_life
-  if expiry - @now == min_life { (expiry, LotId(Int.min_value())) } else { none }
+  if expiry - @now == min_life { expiry } else { none }
 }
 
-// Counts the usable units that have `min_life` left, and stops once it has `up_to` of them.
-pub fn Shelf.supply(self, min_life: Life, up_to: Quantity) -> Int {
-  claim result == min(up_to, @units_with(min_life))
+// Counts the usable units that have `min_life` left.
+pub fn Shelf.supply(self, min_life: Life) -> Int {
+  claim result == @units_with(min_life)
 
   // One call can ask this for each waiting request, so it mustn't grow with the number of lots.
   claim cost.steps() <= 128
 
-  start = @first_place_with(min_life) else return 0
-
-  // The lots ahead of `start` have too little life, and add nothing to the sum.
-  spec short = sorted.entries_below(@usable.entries(), start)
-  proof sorted.ranges_split_at_key(@usable.entries(), sorted.WrappedKey { key: start })
-  prove short.sum(entry => if entry.key.0 - @now >= min_life { entry.value.quantity } else { 0 })
-    == 0
-
-  var units = 0
-  for entry in @usable.iter().at_least(start) {
-    invariant units + _rest.remaining().sum(left => left.value.quantity) == @units_with(min_life)
-
-    if entry.value.quantity >= up_to - units { return up_to }
-    units += entry.value.quantity
-  }
-
-  units
+  start = @first_expiry_with(min_life) else return 0
+  @tally.count_from(start)
 }
 
 // Takes out `amount` units with `min_life` left, starting with those that expire soonest. The
@@ -325,7 +324,8 @@ fn Shelf.first_suitable(self, min_life: Life) -> read Lot? {
   claim if result is some(lot) and @is_up_to_date() { lot.suits(min_life, @now) }
   claim if result is none { @units_with(min_life) == 0 }
 
-  var suitable = @usable.iter().at_least(try @first_place_with(min_life))
+  start = (try @first_expiry_with(min_life), LotId(Int.min_value()))
+  var suitable = @usable.iter().at_least(start)
   suitable.next()?.value
 }
 
@@ -354,7 +354,7 @@ pub fn Shelf.take_from(edit self, id: LotId, quantity: Quantity) -> Lot {
 // The claims above are written in terms of these definitions.
 
 // The same as `units`, for claims, whose sums can't overflow.
-pub spec fn Shelf.total(self) -> Int { @usable_units + @set_aside_units }
+pub spec fn Shelf.total(self) -> Int { @tally.units + @set_aside_units }
 
 pub spec fn Shelf.units_in(self, id: LotId) -> Int { @get(id)?.quantity else 0 }
 
@@ -418,7 +418,7 @@ pub spec fn Shelf.differs_only_in_time(self, other: Shelf) -> Bool {
     and identical(@set_aside, other.set_aside)
     and identical(@change_times, other.change_times)
     and @next_id == other.next_id
-    and @usable_units == other.usable_units
+    and identical(@tally, other.tally)
     and @set_aside_units == other.set_aside_units
     and @has_new_stock == other.has_new_stock
 }
@@ -437,6 +437,6 @@ pub proof fn advancing_ignores_last_time(a: Shelf, b: Shelf, now: Moment) {
 }
 
 pub proof fn longer_life_has_less(shelf: Shelf, shorter: Life, longer: Life) {
-  claim shelf.units_with(longer) <= shelf.usable_units
+  claim shelf.units_with(longer) <= shelf.usable_units()
   claim if shorter <= longer { shelf.units_with(longer) <= shelf.units_with(shorter) }
 }
