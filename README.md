@@ -63,7 +63,7 @@ A call takes a few microseconds in a store of 100,000 lots, but a long queue slo
 These hold for every public call, from any store that such calls can lead to.
 
 **Units**
-- Every unit received is in stock, issued or written off. The total in stock is that of the lots, the other two are those of the events, and none can overflow.
+- Every unit received is in stock, issued or written off. The total received is that of the deliveries, the total in stock is that of the lots, the other two are those of the events, and none can overflow. A new store has no lots, requests or events.
 - The same goes for each lot. `receive` adds just the lot described. `split` moves, and `discard` writes off, just the quantity asked for from the lot named. Otherwise units leave a lot only in an issue or once it has expired, with an event that names it.
 - Events stay as they are until `take_events` hands them over.
 

@@ -77,6 +77,9 @@ pub type Store { shelf: Shelf, queue: Queue = Queue.new(), ledger: Ledger = Ledg
   // Every unit received is in stock, issued or written off.
   claim @ledger.received == @shelf.total() + @ledger.issued + @ledger.written_off
 
+  // Only a delivery adds to the total received, and nothing resets it.
+  claim every pub method except [receive] { @ledger.received == old @ledger.received }
+
   // No call leaves an expired lot in stock, or a request waiting that could be filled.
   claim every pub method {
     if (old self).is_settled() { @is_settled() }
@@ -84,6 +87,11 @@ pub type Store { shelf: Shelf, queue: Queue = Queue.new(), ledger: Ledger = Ledg
 
   claim every pub method {
     if fails { identical(self, old self) }
+  }
+
+  // The totals issued and written off grow by just the units in the events that a call adds.
+  claim every pub method except [take_events] {
+    @ledger.taken_totals() == (old @ledger).taken_totals()
   }
 
   // The events that a call adds bear the store's time, which each call claims is the one that it
@@ -128,6 +136,8 @@ pub type Store { shelf: Shelf, queue: Queue = Queue.new(), ledger: Ledger = Ledg
 
 pub fn Store.new(now: Moment) -> Store {
   claim result.is_settled() and result.now() == now
+  claim result.ledger.received == 0 and result.ledger.events.is_empty()
+  claim every id: RequestId { not result.is_waiting(id) }
 
   Store { shelf: Shelf.new(now) }
 }
@@ -204,6 +214,7 @@ pub fn Store.next_change(self) -> Moment? {
 pub fn Store.take_events(edit self) -> List<Event> {
   claim result == old @ledger.events and @ledger.events.is_empty()
   claim identical(self, Store { ..old self, ledger: @ledger })
+  claim @totals() == (old self).totals()
 
   @ledger.take_events()
 }

@@ -30,6 +30,11 @@ spec fn units_written_off(event: Event) -> Int {
   if event is :written_off(loss) { loss.lot.quantity } else { 0 }
 }
 
+// The units issued and written off, apart from those in the events that haven't been taken.
+pub spec fn Ledger.taken_totals(self) -> (Int, Int) {
+  (@issued - @events.sum(units_issued), @written_off - @events.sum(units_written_off))
+}
+
 // How many units have left a lot, in the events that haven't been taken.
 pub spec fn Ledger.units_out_of(self, id: LotId) -> Int {
   @events.sum(event => match event {
