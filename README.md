@@ -83,10 +83,11 @@ These hold for every public call, from any store that such calls can lead to.
 **Looking ahead**
 - `next_change` is the first moment at which a lot becomes usable or expires, or a request falls due. It's none only if there's no such moment.
 - A forecast always ends, and it comes true. If all that you do is take events and call `advance`, first at the forecast's time and then no later than each `next_change`, the write-offs and issues are just its `waste` and `issues`, in order. proved.stet has this rule.
+- A forecast's `unfilled` lists just the waiting requests that get none of its `issues`.
 
 **Refusals and lists**
 - A call that's refused changes nothing, and a change is refused only for the causes in NOTES.md.
-- `lots()` lists the lots in stock, soonest first, and `waiting()` lists the requests that wait. The store's lookups of its own records can't fail.
+- `lots()` lists the lots in stock, soonest first, and `waiting()` lists the requests that wait, once each and in the order in which they're served. The store's lookups of its own records can't fail.
 
 ## Where the proofs stop
 - They're about calls that return. A call could still run out of memory, or panic when a count of ids or entries overflows. The forecast's proof supposes that none of the steps that it plays out does.
@@ -96,8 +97,7 @@ These hold for every public call, from any store that such calls can lead to.
 
 ## What's only tested
 The store is compared with a plain model after each of a series of generated calls, with times in days, microseconds and an uneven unit, and with `ready_at` and `due_at` sometimes left out. That covers the calls above, including `next_change` and the forecast. Forecasts are also compared with what the same store goes on to do. Only these tests, and examples, cover:
-- A forecast's `unfilled`.
-- The order of `waiting()`, and of the events in one call: write-offs by expiry, and then issues.
+- The order of the events in one call: a discard, then the other write-offs by expiry, and then issues. So too the order of a forecast's `waste`, which is soonest first.
 - Which `Refusal` a refused call fails with.
 
 ## What's checked at run time

@@ -12,7 +12,7 @@ import ./src/future {
 }
 import ./src/ledger { Ledger }
 import ./src/lots { Limits, are_soonest_first }
-import ./src/requests { Queue }
+import ./src/requests { Queue, are_in_turn }
 import ./src/shelf { Shelf, is_before }
 
 pub type Cause = ledger.Cause
@@ -181,12 +181,20 @@ pub fn Store.lots(self) -> List<Lot> {
 pub fn Store.waiting(self) -> List<Request> {
   claim every request in result { @queue.get(request.id) == request }
   claim every id: RequestId { @is_waiting(id) == result.any(request => request.id == id) }
+  claim are_in_turn(result)
 
   // A request that's due is only here if the lots that suit it have too few units.
   claim if @is_settled() {
     every request in result {
       request.due_at > @now()
         or @lots().sum(lot => lot.units_with(request.min_life, @now())) < request.amount
+    }
+  }
+
+  // This makes the proof of the last claim quicker and steadier.
+  prove every life: Life {
+    if @is_settled() {
+      @lots().sum(lot => lot.units_with(life, @now())) == @shelf.units_with(life)
     }
   }
 
@@ -497,12 +505,27 @@ pub fn Store.forecast(self, now: Moment) -> Forecast fails Refusal {
     result.waste == waste_in(events) and result.issues == issues_in(events)
   }
 
+  // Each waiting request either gets one issue or is listed as unfilled, in its turn.
+  claim if succeeds {
+    are_in_turn(result.unfilled)
+      and (every request in result.unfilled { @queue.get(request.id) == request })
+      and every id: RequestId {
+        is_unfilled = result.unfilled.any(request => request.id == id)
+        result.issues.count(issue => issue.request.id == id) + (if is_unfilled { 1 } else { 0 })
+          == @queue.count_of(id)
+      }
+  }
+
   var later = copy self
   _ = later.take_events()
   later.advance(now)
   while later.next_change() is some(moment) {
     decreases Int.max_value() - later.now().micros()
     invariant later.all_events() == events
+    invariant every id: RequestId {
+      later.queue.count_of(id) + later.ledger.times_filled(id) == @queue.count_of(id)
+        and (later.queue.get(id) is none or later.queue.get(id) == @queue.get(id))
+    }
 
     later.settle(moment)
   }
@@ -513,6 +536,10 @@ pub fn Store.forecast(self, now: Moment) -> Forecast fails Refusal {
   for position, event in played {
     invariant forecast.waste == waste_in(played[..position])
       and forecast.issues == issues_in(played[..position])
+    invariant every id: RequestId {
+      forecast.issues.count(issue => issue.request.id == id)
+        == played[..position].count(other => other is :issued(issue) and issue.request.id == id)
+    }
 
     match event {
       :issued(issue) => forecast.issues.push(issue)

@@ -53,6 +53,8 @@ pub fn Queue.list(self) -> List<Request> {
     if @get(id) is some(request) { result.has(request) }
   }
 
+  claim are_in_turn(result)
+
   @requests.values()
 }
 
@@ -289,7 +291,7 @@ pub spec fn Queue.kept_turns(self, issues: [Issue], shelf: Shelf) -> Bool {
 spec fn Queue.kept_turns_before(self, next: Request?, issues: [Issue], shelf: Shelf) -> Bool {
   opaque
 
-  are_in_turn(issues)
+  were_filled_in_turn(issues)
     and (every issue in issues { issue.request.is_ahead_of(next) })
     and every id: RequestId {
       if @get(id) is some(waiting) and waiting.due_at <= shelf.now and waiting.is_ahead_of(next) {
@@ -298,7 +300,14 @@ spec fn Queue.kept_turns_before(self, next: Request?, issues: [Issue], shelf: Sh
     }
 }
 
-spec fn are_in_turn(issues: [Issue]) -> Bool {
+// Whether requests are in order of due time and then of id, with none listed twice.
+pub spec fn are_in_turn(requests: [Request]) -> Bool {
+  every later in 0..requests.size {
+    every earlier in 0..later { requests[earlier].is_ahead_of(requests[later]) }
+  }
+}
+
+spec fn were_filled_in_turn(issues: [Issue]) -> Bool {
   every later in 0..issues.size {
     every earlier in 0..later { issues[earlier].request.is_ahead_of(issues[later].request) }
   }
