@@ -1,4 +1,4 @@
-import fefo { Delivery, Need, Totals }
+import fefo { Delivery, Need, Store, Totals }
 import ./helpers { ask, day, empty_store, stock, take_issued, waiting_ids }
 
 test "a request draws on the lots that expire soonest, and on the older of two that tie" {
@@ -72,4 +72,19 @@ test "a late caller isn't given what would have suited earlier" {
   order = ask(edit store, 1, life: 2)
   store.advance(day(5))
   expect take_issued(edit store) == [] and waiting_ids(store) == [order]
+}
+
+test "a store works from the first Moment to the last" {
+  forever = Duration.from_seconds(Int.max_value())
+  (first, last) = (day(0) - forever, day(0) + forever)
+  var store = Store.new(first)
+  soon = store.receive(Delivery { quantity: 1, expires_at: first + 1us }, first)
+  lasting = store.receive(Delivery { quantity: 2, expires_at: last }, first)
+  fussy = store.request(Need { amount: 1, min_life: last - first }, first)
+  plain = store.request(Need { amount: 1 }, first)
+  too_late = store.request(Need { amount: 1, due_at: last }, first)
+  expect take_issued(edit store) == [(fussy, lasting, 1), (plain, soon, 1)]
+  expect store.forecast(first).unfilled.map(request => request.id) == [too_late]
+  store.advance(last)
+  expect store.next_change() is none and store.totals().written_off == 1
 }
