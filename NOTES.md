@@ -6,7 +6,8 @@ SPEC.md is silent on these. Each has the answer that the package gives today.
 - **May a later request pass one that can't be filled?** Yes, so that stock doesn't spoil behind a request that it can't serve. The price is that a run of small requests can keep a large one waiting.
 - **Does issuing from a sealed lot open it?** No. Units leave as they are, and only `open` starts the shorter clock.
 - **If the caller is late, is a request filled as of the time when it could have been?** No. That would hand over units that may have expired since, so life is always measured from the time of the call.
-- **Does a forecast hold for a caller who is late?** Not always, for the same reason: a lot can ripen and expire between two calls. So in rule 6, doing nothing new means calling `advance` at the forecast's time, and then no later than each `next_change`. Extra calls make no difference.
+- **Does a forecast hold for a caller who is late?** Not always, for the same reason: a lot can ripen and expire between two calls. And a microsecond is late enough if a lot has just the life that a request needs when it falls due, so this can happen to anyone who passes `Clock.now()`. The alternative is to fill a request as of the moment that was missed, with less life really left than it asked for. In rule 6, doing nothing new means calling `advance` at the forecast's time, and then no later than each `next_change`. Extra calls make no difference.
+- **How long may the queue get?** There's no limit, but each delivery tries every waiting request again, so thousands that can't be filled slow it down (README.md has times). The alternative is an index of requests by amount and life, which is more state to keep right.
 
 ## Rules that must always hold
 1. Every unit that I received is in stock, issued or written off, and the totals agree exactly.

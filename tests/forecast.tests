@@ -58,3 +58,13 @@ test "a caller who is late can lose a lot that the forecast had going to a reque
   store.advance(day(3))
   expect store.totals().written_off == 1 and store.is_waiting(order)
 }
+
+test "a microsecond is late enough, if a lot has just the life that's needed when a request is due" {
+  var store = empty_store()
+  _ = stock(edit store, 1, expires: 5)
+  order = ask(edit store, 1, life: 3, due: 2)
+  expect waste(store.forecast(day(0))) == []
+  store.advance(day(2) + 1us)
+  store.advance(day(5))
+  expect store.totals().written_off == 1 and store.is_waiting(order)
+}
