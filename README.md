@@ -90,7 +90,7 @@ These hold for every public call, from any store that such calls can lead to.
 - `lots()` lists the lots in stock, soonest first, and `waiting()` lists the requests that wait, once each and in the order in which they're served. The store's lookups of its own records can't fail.
 
 ## Where the proofs stop
-- They're about calls that return. A call could still run out of memory, or panic when a count of ids or entries overflows. The forecast's proof supposes that none of the steps that it plays out does.
+- They're about calls that return. A call could still run out of memory or stack (it recurses at most 65 deep), or panic when a count of ids or entries overflows. The forecast's proof supposes that none of the steps that it plays out does.
 - A forecast says nothing of a caller who is late (see NOTES.md).
 - They take Stet's own libraries, such as its sorted map, at their word.
 - Of speed, they only say that counting the units that suit a request takes at most 128 steps, however many lots there are. test/large.sh runs stores of 100,000 lots, and checks their totals and that no run takes 10 s.
