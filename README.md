@@ -93,7 +93,7 @@ These hold for every public call, from any store that such calls can lead to.
 - They're about calls that return. A call could still run out of memory or stack (it recurses at most 65 deep), or panic when a count of ids or entries overflows. The forecast's proof supposes that none of the steps that it plays out does.
 - A forecast says nothing of a caller who is late (see NOTES.md).
 - They take Stet's own libraries, such as its sorted map, at their word.
-- Of speed, they only say that counting the units that suit a request takes at most 128 steps, however many lots there are. test/large.sh runs stores of 100,000 lots, and checks their totals and that no run takes 10 s.
+- They say nothing of speed. test/large.sh runs stores of 100,000 lots, and checks their totals and that no run takes 10 s.
 
 ## What's only tested
 The store is compared with a plain model after each of a series of generated calls, with times in days, microseconds and an uneven unit, and with `ready_at` and `due_at` sometimes left out. That covers the calls above, including `next_change` and the forecast. Forecasts are also compared with what the same store goes on to do. Only these tests, and examples, cover:

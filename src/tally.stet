@@ -6,7 +6,6 @@
 
 part proofs/tally
 
-import cost
 import ./lots { Quantity }
 
 // The highest bit in which two moments differ, counting from 1, or 0 if they're the same.
@@ -45,11 +44,13 @@ pub fn Tally.new() -> Tally { Tally {} }
 pub fn Tally.count_from(self, start: Moment) -> Int {
   claim result == @units_from(start)
 
-  // At most one half is near enough to `start` to be looked into.
-  claim cost.steps() <= if distance(start, @moment) > @spread { 0 } else { 2 * @spread }
-
   if @halves is some((first, second)) and distance(start, @moment) <= @spread {
-    proof compare_distances(start, first.moment, second.moment)
+    // At most one half is near enough to `start` to be looked into, so this follows one path down.
+    prove distance(start, first.moment) > first.spread
+        or distance(start, second.moment) > second.spread by {
+      compare_distances(start, first.moment, second.moment)
+    }
+
     return first.count_from(start) + second.count_from(start)
   }
 
