@@ -307,6 +307,9 @@ pub fn Store.request(edit self, need: Need, now: Moment) -> RequestId fails Refu
   // An earlier time would let it go ahead of those who have waited longer.
   due_at = max(need.due_at else now, now)
   id = @queue.add(need.amount, need.min_life, due_at)
+
+  // This makes the proof that requests keep their turns quicker and steadier.
+  prove if (old self).is_settled() { @queue.can_resume(@shelf) }
   @settle(now)
   id
 }
