@@ -6,43 +6,49 @@ import ./tally { Tally }
 // The next moment at which a lot becomes usable or expires. Its id breaks ties.
 type Place = (Moment, LotId)
 
+// A lot, and how many of its units aren't reserved.
+type Slot { lot: Lot, free: Int }
+  claim 0 <= @free <= @lot.quantity
+
 pub type Shelf {
   pub readonly now: Moment,
-  // The lots that are ripe and not on hold. They have only their expiry ahead, so they're in the
-  // order in which they're issued.
-  usable: SortedMap<Place, Lot> = SortedMap.new(),
-  set_aside: SortedMap<Place, Lot> = SortedMap.new(),
+  // The lots that are ripe and not on hold, and have free units. They have only their expiry ahead,
+  // so they're in the order in which they're issued.
+  usable: SortedMap<Place, Slot> = SortedMap.new(),
+  set_aside: SortedMap<Place, Slot> = SortedMap.new(),
   // The first half of each lot's Place, to find it by its id.
   change_times: Map<LotId, Moment> = Map(),
   pub readonly next_id: Int = 1,
-  tally: Tally = Tally.new(),  // The usable units, by when they expire.
-  pub readonly set_aside_units: Int = 0,
-  // Whether a usable lot has been put here since `mark_offered`.
+  tally: Tally = Tally.new(),  // The free units of the usable lots, by when they expire.
+  other_units: Int = 0,        // Those that are reserved or set aside.
+  // Whether usable units have been put here or freed since `mark_offered`.
   pub readonly has_new_stock: Bool = false,
 }
   claim @usable.is_valid() and @set_aside.is_valid()
-  claim @tally.units == @usable.entries().sum(entry => entry.value.quantity)
-  claim @set_aside_units == @set_aside.entries().sum(entry => entry.value.quantity)
-  claim @tally.units + @set_aside_units <= Int.max_value()
+  claim @tally.units == @usable.entries().sum(entry => entry.value.free)
+  claim @other_units
+    == @usable.entries().sum(entry => entry.value.lot.quantity - entry.value.free)
+      + @set_aside.entries().sum(entry => entry.value.lot.quantity)
+  claim @tally.units + @other_units <= Int.max_value()
 
   // The tally agrees with the usable lots.
   claim every moment: Moment {
-    @tally.units_at(moment) == @usable.entries()
-      .sum(entry => if entry.key.0 == moment { entry.value.quantity } else { 0 })
+    @tally.units_at(moment)
+      == @usable.entries().sum(entry => if entry.key.0 == moment { entry.value.free } else { 0 })
   }
 
   claim every start: Moment {
     @tally.units_from(start)
-      == @usable.entries().sum(entry => if entry.key.0 >= start { entry.value.quantity } else { 0 })
+      == @usable.entries().sum(entry => if entry.key.0 >= start { entry.value.free } else { 0 })
   }
 
   // Each lot is in one place, and its id leads there.
   claim every entry in @usable.entries() {
-    entry.key.1 == entry.value.id and @change_times.get(entry.key.1) == entry.key.0
+    entry.key.1 == entry.value.lot.id and @change_times.get(entry.key.1) == entry.key.0
   }
 
   claim every entry in @set_aside.entries() {
-    entry.key.1 == entry.value.id
+    entry.key.1 == entry.value.lot.id
       and @change_times.get(entry.key.1) == entry.key.0
       and not @usable.has(entry.key)
   }
@@ -51,20 +57,19 @@ pub type Shelf {
     Int(id) < @next_id and (@usable.has((time, id)) or @set_aside.has((time, id)))
   }
 
-  // A usable lot is ripe and not held, and any other comes up when it can next change.
+  // A usable lot is ripe, free and not held, and any other comes up when it can next change.
   claim every entry in @usable.entries() {
-    entry.key.0 == entry.value.expires_at
-      and entry.value.holds.size == 0
-      and entry.value.ready_at <= @now
+    entry.key.0 == entry.value.lot.expires_at
+      and entry.value.lot.holds.size == 0
+      and entry.value.lot.ready_at <= @now
+      and entry.value.free > 0
   }
 
   claim every entry in @set_aside.entries() {
-    entry.key.0
-      == if entry.value.holds.size > 0 {
-        entry.value.expires_at
-      } else {
-        min(entry.value.ready_at, entry.value.expires_at)
-      }
+    lot = entry.value.lot
+    (lot.holds.size == 0 and entry.key.0 == min(lot.ready_at, lot.expires_at))
+      or (entry.key.0 == lot.expires_at
+        and (lot.holds.size > 0 or (entry.value.free == 0 and lot.ready_at <= @now)))
   }
 
 pub fn Shelf.new(now: Moment) -> Shelf {
@@ -73,7 +78,7 @@ pub fn Shelf.new(now: Moment) -> Shelf {
   Shelf { now }
 }
 
-pub fn Shelf.units(self) -> Int { @tally.units + @set_aside_units }
+pub fn Shelf.units(self) -> Int { @tally.units + @other_units }
 
 pub fn Shelf.usable_units(self) -> Int { @tally.units }
 
@@ -81,6 +86,17 @@ pub fn Shelf.get(self, id: LotId) -> read Lot? {
   claim (result is not none) == @change_times.has(id)
   claim if result is some(lot) { lot.id == id and Int(id) < @next_id }
 
+  @slot(id)?.lot
+}
+
+// Returns how many of a lot's units aren't reserved.
+pub fn Shelf.free_in(self, id: LotId) -> Int {
+  claim 0 <= result <= @units_in(id)
+
+  @slot(id)?.free else 0
+}
+
+fn Shelf.slot(self, id: LotId) -> read Slot? {
   place = (try @change_times.get(id), id)
   @usable.get(place) else @set_aside.get(place)
 }
@@ -89,7 +105,7 @@ pub fn Shelf.get(self, id: LotId) -> read Lot? {
 pub fn Shelf.lots(self) -> List<Lot> {
   claim every life: Life {
     if @is_up_to_date() {
-      result.sum(lot => lot.units_with(life, @now)) == @units_with(life)
+      result.sum(lot => @free_suiting(lot, life, @now)) == @units_with(life)
     }
   }
 
@@ -101,7 +117,10 @@ pub fn Shelf.lots(self) -> List<Lot> {
 
   claim are_soonest_first(result)
 
-  (@usable.values() + @set_aside.values()).sorted_by(lot => (lot.expires_at, lot.id))
+  var lots =
+    @usable.iter().map((_, slot) => slot.lot) + @set_aside.iter().map((_, slot) => slot.lot)
+  lots.sort_by(lot => (lot.expires_at, lot.id))
+  lots
 }
 
 pub fn Shelf.new_id(edit self) -> LotId {
@@ -109,25 +128,39 @@ pub fn Shelf.new_id(edit self) -> LotId {
   LotId(@next_id - 1)
 }
 
-// Adds a lot whose id isn't on the shelf.
-pub fn Shelf.put(edit self, take lot: Lot) {
+// Adds a lot whose id isn't on the shelf, with some of its units already reserved.
+pub fn Shelf.put(edit self, take lot: Lot, reserved: Int = 0) {
   proved require @get(lot.id) is none and Int(lot.id) < @next_id
-  proved require @total() + lot.quantity <= Int.max_value()
-
-  claim if old lot.expires_at > @now {
-    every life: Life {
-      @units_with(life) == (old self).units_with(life) + (old lot).units_with(life, @now)
-    }
-  }
+  proved require @total() + lot.quantity <= Int.max_value() and 0 <= reserved <= lot.quantity
 
   claim @flags_gains(old self)
   claim if (old self).is_up_to_date() and old lot.expires_at > @now { @is_up_to_date() }
   claim @total() == (old self).total() + old lot.quantity
-  claim @get(old lot.id) == old lot
-  claim every other: LotId { other == old lot.id or @get(other) == (old self).get(other) }
+  claim @get(old lot.id) == old lot and @reserved_in(old lot.id) == reserved
+  claim @differs_only_in(old lot.id, old self)
 
-  is_usable = lot.is_ripe(@now) and not lot.is_held()
-  changes_at = if is_usable or lot.is_held() {
+  free = lot.quantity - reserved
+  if free > 0 and lot.is_ripe(@now) and not lot.is_held() { @has_new_stock = true }
+  @place(Slot { lot, free })
+}
+
+// Files a lot where it belongs, without calling its units new.
+fn Shelf.place(edit self, take slot: Slot) {
+  spec id = old slot.lot.id
+  spec quantity = old slot.lot.quantity
+  proved require @get(id) is none and Int(id) < @next_id
+  proved require @total() + quantity <= Int.max_value()
+
+  claim every life: Life {
+    @units_with(life) == (old self).units_with(life) + (old slot).units_with(life, @now)
+  }
+
+  claim if (old self).is_up_to_date() and old slot.lot.expires_at > @now { @is_up_to_date() }
+  claim @total() == (old self).total() + quantity
+  claim @slot(id) == old slot and @differs_only_in(id, old self)
+
+  lot = slot.lot
+  changes_at = if lot.is_ripe(@now) or lot.is_held() {
     lot.expires_at
   } else {
     min(lot.ready_at, lot.expires_at)
@@ -135,18 +168,18 @@ pub fn Shelf.put(edit self, take lot: Lot) {
 
   place = (changes_at, lot.id)
   @change_times[lot.id] = changes_at
-  if is_usable {
-    @has_new_stock = true
-    @tally.add(lot.expires_at, lot.quantity)
-    _ = @usable.put(place, lot)
+  if slot.free > 0 and lot.is_ripe(@now) and not lot.is_held() {
+    @tally.add(lot.expires_at, slot.free)
+    @other_units += lot.quantity - slot.free
+    _ = @usable.put(place, slot)
   } else {
-    @set_aside_units += lot.quantity
-    _ = @set_aside.put(place, lot)
+    @other_units += lot.quantity
+    _ = @set_aside.put(place, slot)
   }
 }
 
 // Takes out a lot that's on the shelf.
-pub fn Shelf.remove(edit self, id: LotId) -> Lot {
+fn Shelf.remove(edit self, id: LotId) -> Slot {
   proved require @get(id) is not none
 
   claim if (old self).is_up_to_date() {
@@ -156,35 +189,61 @@ pub fn Shelf.remove(edit self, id: LotId) -> Lot {
   }
 
   claim @flags_gains(old self)
-  claim if (old self).is_up_to_date() { @is_up_to_date() and result.expires_at > @now }
-  claim (old self).get(id) == result and @get(id) is none
-  claim @total() == (old self).total() - result.quantity
-  claim every other: LotId { other == id or @get(other) == (old self).get(other) }
+  claim if (old self).is_up_to_date() { @is_up_to_date() and result.lot.expires_at > @now }
+  claim (old self).slot(id) == result and @slot(id) is none and @differs_only_in(id, old self)
+  claim @total() == (old self).total() - result.lot.quantity
 
   // Neither lookup below can fail.
   prove @change_times.get(id) is some(time)
     and (@usable.has((time, id)) or @set_aside.has((time, id)))
   place = (@change_times.swap_remove(id) else panic("the lot is on the shelf"), id)
-  if @usable.remove(place) is some(lot) {
-    @tally.remove(lot.expires_at, lot.quantity)
-    return lot
+  if @usable.remove(place) is some(slot) {
+    @tally.remove(slot.lot.expires_at, slot.free)
+    @other_units -= slot.lot.quantity - slot.free
+    return slot
   }
 
-  lot = @set_aside.remove(place) else panic("a lot is usable or set aside")
-  @set_aside_units -= lot.quantity
-  lot
+  slot = @set_aside.remove(place) else panic("a lot is usable or set aside")
+  @other_units -= slot.lot.quantity
+  slot
 }
 
 // Puts a changed lot in place of the one that has its id.
 pub fn Shelf.update(edit self, take lot: Lot) {
   proved require @get(lot.id) is some(before) and before.quantity == lot.quantity
 
-  claim @get(old lot.id) == old lot
-  claim every other: LotId { other == old lot.id or @get(other) == (old self).get(other) }
+  claim @get(old lot.id) == old lot and @free_in(old lot.id) == (old self).free_in(old lot.id)
+  claim @differs_only_in(old lot.id, old self)
   claim @flags_gains(old self)
 
-  _ = @remove(lot.id)
-  @put(lot)
+  reserved = lot.quantity - @remove(lot.id).free
+  @put(lot, reserved)
+}
+
+// Keeps some of a lot's free units from being drawn. The shelf doesn't know who they're for.
+pub fn Shelf.reserve(edit self, id: LotId, quantity: Quantity) {
+  proved require quantity <= @free_in(id)
+
+  claim @get(id) == (old self).get(id) and @free_in(id) == (old self).free_in(id) - quantity
+  claim @differs_only_in(id, old self) and @total() == (old self).total()
+  claim if (old self).is_up_to_date() { @is_up_to_date() and @flags_gains(old self) }
+
+  Slot { lot, free } = take @remove(id)
+  @place(Slot { lot, free: free - quantity })
+}
+
+// Frees some of a lot's reserved units.
+pub fn Shelf.unreserve(edit self, id: LotId, quantity: Quantity) {
+  proved require quantity <= @reserved_in(id)
+
+  claim @get(id) == (old self).get(id) and @free_in(id) == (old self).free_in(id) + quantity
+  claim @differs_only_in(id, old self) and @total() == (old self).total()
+  claim @flags_gains(old self)
+  claim if (old self).is_up_to_date() { @is_up_to_date() }
+
+  Slot { lot, free } = take @remove(id)
+  reserved = lot.quantity - free - quantity
+  @put(lot, reserved)
 }
 
 // Returns the place of the lot that's next to change.
@@ -243,8 +302,9 @@ fn Shelf.catch_up(edit self) -> List<Lot> {
       @units_in(other) + units_from(expired, other) == (old self).units_in(other)
     }
 
-    lot = @remove(id)
-    if lot.has_expired(@now) { expired.push(lot) } else { @put(lot) }
+    Slot { lot, free } = take @remove(id)
+    reserved = lot.quantity - free
+    if lot.has_expired(@now) { expired.push(lot) } else { @put(lot, reserved) }
   }
 
   // A lot that was unripe came up at its ripening time, which may be ahead of its turn.
@@ -262,7 +322,7 @@ fn Shelf.first_expiry_with(self, min_life: Life) -> Moment? {
   if expiry - @now == min_life { expiry } else { none }
 }
 
-// Counts the usable units that have `min_life` left. One call can ask this for each waiting
+// Counts the free, usable units that have `min_life` left. One call can ask this for each waiting
 // request, so it mustn't walk through the lots.
 pub fn Shelf.supply(self, min_life: Life) -> Int {
   claim result == @units_with(min_life)
@@ -271,7 +331,7 @@ pub fn Shelf.supply(self, min_life: Life) -> Int {
   @tally.count_from(start)
 }
 
-// Takes out `amount` units with `min_life` left, starting with those that expire soonest. The
+// Takes out `amount` free units with `min_life` left, starting with those that expire soonest. The
 // caller has found that there's enough.
 pub fn Shelf.draw(edit self, amount: Quantity, min_life: Life) -> List<Lot> {
   proved require @is_up_to_date() and amount <= @units_with(min_life)
@@ -306,8 +366,8 @@ pub fn Shelf.draw(edit self, amount: Quantity, min_life: Life) -> List<Lot> {
 
     // The lookup below can't fail.
     prove @first_suitable(min_life) is not none
-    lot = @first_suitable(min_life) else panic("the supply was counted")
-    portion = @take_from(lot.id, min(needed, lot.quantity))
+    slot = @first_suitable(min_life) else panic("the supply was counted")
+    portion = @take_from(slot.lot.id, min(needed, slot.free))
     needed -= portion.quantity
     portions.push(portion)
   }
@@ -315,10 +375,10 @@ pub fn Shelf.draw(edit self, amount: Quantity, min_life: Life) -> List<Lot> {
   portions
 }
 
-fn Shelf.first_suitable(self, min_life: Life) -> read Lot? {
-  claim if result is some(lot) and @is_up_to_date() { @has_none_sooner([lot], min_life) }
-  claim if result is some(lot) { @get(lot.id) == lot }
-  claim if result is some(lot) and @is_up_to_date() { lot.suits(min_life, @now) }
+fn Shelf.first_suitable(self, min_life: Life) -> read Slot? {
+  claim if result is some(slot) and @is_up_to_date() { @has_none_sooner([slot.lot], min_life) }
+  claim if result is some(slot) { @slot(slot.lot.id) == slot and slot.free > 0 }
+  claim if result is some(slot) and @is_up_to_date() { slot.lot.suits(min_life, @now) }
   claim if result is none { @units_with(min_life) == 0 }
 
   start = (try @first_expiry_with(min_life), LotId(Int.min_value()))
@@ -326,34 +386,61 @@ fn Shelf.first_suitable(self, min_life: Life) -> read Lot? {
   suitable.next()?.value
 }
 
-// Takes some or all of the units out of a lot that's on the shelf.
+// Takes some or all of the units out of a lot that's on the shelf, starting with the free ones.
 pub fn Shelf.take_from(edit self, id: LotId, quantity: Quantity) -> Lot {
   proved require @get(id) is some(whole) and quantity <= whole.quantity
 
-  claim if (old self).is_up_to_date() {
+  claim if (old self).is_up_to_date() and quantity <= (old self).free_in(id) {
     every life: Life {
       @units_with(life) == (old self).units_with(life) - result.units_with(life, @now)
     }
   }
 
-  claim @flags_gains(old self)
+  claim if (old self).is_up_to_date() { @flags_gains(old self) }
   claim result.id == id and (old self).includes(result) and @is_left_from(old self)
   claim if (old self).is_up_to_date() { @is_up_to_date() }
   claim result.quantity == quantity and @total() == (old self).total() - quantity
   claim @units_in(id) == (old self).units_in(id) - quantity
-  claim every other: LotId { other == id or @get(other) == (old self).get(other) }
+  claim @free_in(id) == max((old self).free_in(id) - quantity, 0)
+  claim @differs_only_in(id, old self)
 
-  lot = @remove(id)
-  if quantity < lot.quantity { @put(Lot { ..lot, quantity: lot.quantity - quantity }) }
+  Slot { lot, free } = take @remove(id)
+  if quantity < lot.quantity {
+    @place(Slot {
+      lot: Lot { ..lot, quantity: lot.quantity - quantity },
+      free: max(free - quantity, 0),
+    })
+  }
+
   Lot { ..lot, quantity }
 }
 
 // The claims above are written in terms of these definitions.
 
 // The same as `units`, for claims, whose sums can't overflow.
-pub spec fn Shelf.total(self) -> Int { @tally.units + @set_aside_units }
+pub spec fn Shelf.total(self) -> Int { @tally.units + @other_units }
 
 pub spec fn Shelf.units_in(self, id: LotId) -> Int { @get(id)?.quantity else 0 }
+
+pub spec fn Shelf.reserved_in(self, id: LotId) -> Int { @units_in(id) - @free_in(id) }
+
+// A lot's free units, if it would suit a request for `min_life` that's filled at `time`.
+pub spec fn Shelf.free_suiting(self, lot: Lot, min_life: Duration, time: Moment) -> Int {
+  if lot.suits(min_life, time) { @free_in(lot.id) } else { 0 }
+}
+
+spec fn Slot.units_with(self, min_life: Duration, now: Moment) -> Int {
+  if @lot.holds.size == 0 and @lot.ready_at <= now and @lot.expires_at - now >= min_life {
+    @free
+  } else {
+    0
+  }
+}
+
+// Whether every other lot is as it was, with as many units free.
+pub spec fn Shelf.differs_only_in(self, id: LotId, before: Shelf) -> Bool {
+  every other: LotId { other == id or @slot(other) == before.slot(other) }
+}
 
 // Whether everything that was to ripen or expire by now has done so.
 pub spec fn Shelf.is_up_to_date(self) -> Bool {
@@ -378,10 +465,9 @@ pub spec fn Shelf.is_left_after(self, expired: [Lot], before: Shelf) -> Bool {
     }
 }
 
-// The usable units that have `min_life` left.
+// The free, usable units that have `min_life` left.
 pub spec fn Shelf.units_with(self, min_life: Duration) -> Int {
-  @usable.entries()
-    .sum(entry => if entry.key.0 - @now >= min_life { entry.value.quantity } else { 0 })
+  @usable.entries().sum(entry => if entry.key.0 - @now >= min_life { entry.value.free } else { 0 })
 }
 
 // Whether a request that had too little `before` still has, unless new stock has been flagged.
@@ -391,10 +477,10 @@ pub spec fn Shelf.flags_gains(self, before: Shelf) -> Bool {
       and every life: Life { @units_with(life) <= before.units_with(life) })
 }
 
-// Whether no lot here that suits `min_life` should go before any of `portions`.
+// Whether no free units here that suit `min_life` should go before any of `portions`.
 pub spec fn Shelf.has_none_sooner(self, portions: [Lot], min_life: Life) -> Bool {
   every id: LotId {
-    if @get(id) is some(lot) and lot.suits(min_life, @now) {
+    if @get(id) is some(lot) and @free_suiting(lot, min_life, @now) > 0 {
       every portion in portions { portion.goes_no_later_than(lot) }
     }
   }
@@ -416,7 +502,7 @@ pub spec fn Shelf.differs_only_in_time(self, other: Shelf) -> Bool {
     and identical(@change_times, other.change_times)
     and @next_id == other.next_id
     and identical(@tally, other.tally)
-    and @set_aside_units == other.set_aside_units
+    and @other_units == other.other_units
     and @has_new_stock == other.has_new_stock
 }
 

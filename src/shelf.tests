@@ -1,0 +1,49 @@
+fn hour(n: Int) -> Moment { Moment.epoch() + n * 1h }
+
+fn Shelf.add(edit self, quantity: Quantity, expires: Int, ready: Int = 0) -> LotId {
+  id = @new_id()
+  @put(Lot {
+    id,
+    quantity,
+    ready_at: hour(ready),
+    expires_at: hour(expires),
+    holds: [],
+    life_after_opening: none,
+    opened_at: none,
+  })
+
+  id
+}
+
+test "reserved units are in stock, but can't be drawn until they're freed" {
+  var shelf = Shelf.new(hour(0))
+  soon = shelf.add(2, expires: 5)
+  later = shelf.add(4, expires: 9)
+  shelf.reserve(soon, 2)
+  shelf.reserve(later, 1)
+  expect shelf.units() == 6 and shelf.supply(0s) == 3
+  expect shelf.draw(3, 0s).map(lot => lot.id) == [later]
+  shelf.mark_offered()
+  shelf.unreserve(soon, 1)
+  expect shelf.supply(0s) == 1 and shelf.has_new_stock
+}
+
+test "a reserved lot ripens and expires like any other" {
+  var shelf = Shelf.new(hour(0))
+  id = shelf.add(2, expires: 5, ready: 3)
+  shelf.reserve(id, 2)
+  expect shelf.next_change() == hour(3)
+  expect shelf.advance(hour(3)) == [] and shelf.supply(0s) == 0
+  expect shelf.next_change() == hour(5)
+  expect shelf.advance(hour(5)).map(lot => Int(lot.quantity)) == [2]
+}
+
+test "taking part of a lot uses up its free units first" {
+  var shelf = Shelf.new(hour(0))
+  id = shelf.add(5, expires: 5)
+  shelf.reserve(id, 3)
+  _ = shelf.take_from(id, 1)
+  expect shelf.free_in(id) == 1
+  _ = shelf.take_from(id, 2)
+  expect shelf.free_in(id) == 0 and shelf.units() == 2
+}
