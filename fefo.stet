@@ -203,6 +203,14 @@ pub fn Store.waiting(self) -> List<Request> {
 
 pub fn Store.is_waiting(self, id: RequestId) -> Bool { @queue.get(id) is not none }
 
+// Counts the free units that would suit a request that's due at `due_at` and needs `min_life`. A
+// due time in the past counts as the store's time.
+pub fn Store.free_units(self, due_at: Moment, min_life: Life = 0s) -> Int {
+  claim result == @lots().sum(lot => @shelf.free_suiting(lot, min_life, max(due_at, @now())))
+
+  @shelf.supply_at(min_life, max(due_at, @now()))
+}
+
 // Returns the next moment at which a lot becomes usable or expires, or a request falls due. That's
 // when to call `advance`, as nothing can happen by itself any sooner.
 pub fn Store.next_change(self) -> Moment? {

@@ -1,6 +1,7 @@
 // The lots in stock at one moment, kept in the order in which time will affect them.
 import sorted { SortedMap }
 import ./lots { Life, Lot, LotId, Quantity, are_soonest_first, units_from, units_suiting }
+import ./ripening { Ripening }
 import ./tally { Tally }
 
 // The next moment at which a lot becomes usable or expires. Its id breaks ties.
@@ -10,12 +11,18 @@ type Place = (Moment, LotId)
 type Slot { lot: Lot, free: Int }
   claim 0 <= @free <= @lot.quantity
 
+// Whether a request could have some of its units, now or once it's ripe.
+fn Slot.is_on_offer(self) -> Bool { @free > 0 and not @lot.is_held() }
+
 pub type Shelf {
   pub readonly now: Moment,
   // The lots that are ripe and not on hold, and have free units. They have only their expiry ahead,
   // so they're in the order in which they're issued.
   usable: SortedMap<Place, Slot> = SortedMap.new(),
   set_aside: SortedMap<Place, Slot> = SortedMap.new(),
+  // Those that are set aside only because they're unripe. It's empty until `start_index`.
+  ripening: Ripening = Ripening.new(),
+  pub readonly is_indexed: Bool = false,
   // The first half of each lot's Place, to find it by its id.
   change_times: Map<LotId, Moment> = Map(),
   pub readonly next_id: Int = 1,
@@ -40,6 +47,22 @@ pub type Shelf {
   claim every start: Moment {
     @tally.units_from(start)
       == @usable.entries().sum(entry => if entry.key.0 >= start { entry.value.free } else { 0 })
+  }
+
+  // The index has just the lots that are set aside and on offer.
+  claim @is_indexed or @ripening.is_empty
+  claim every entry in @set_aside.entries() {
+    if @is_indexed and entry.value.is_on_offer() {
+      @ripening.ready_at_of((entry.value.lot.expires_at, entry.key.1)) == entry.value.lot.ready_at
+    }
+  }
+
+  claim every key: Place {
+    if @ripening.ready_at_of(key) is some(ready_at) {
+      @set_aside.get((min(ready_at, key.0), key.1)) is some(slot)
+        and slot.is_on_offer()
+        and slot.lot.expires_at == key.0
+    }
   }
 
   // Each lot is in one place, and its id leads there.
@@ -168,11 +191,12 @@ fn Shelf.place(edit self, take slot: Slot) {
 
   place = (changes_at, lot.id)
   @change_times[lot.id] = changes_at
-  if slot.free > 0 and lot.is_ripe(@now) and not lot.is_held() {
+  if slot.is_on_offer() and lot.is_ripe(@now) {
     @tally.add(lot.expires_at, slot.free)
     @other_units += lot.quantity - slot.free
     _ = @usable.put(place, slot)
   } else {
+    if @is_indexed and slot.is_on_offer() { @ripening.add((lot.expires_at, lot.id), lot.ready_at) }
     @other_units += lot.quantity
     _ = @set_aside.put(place, slot)
   }
@@ -204,6 +228,7 @@ fn Shelf.remove(edit self, id: LotId) -> Slot {
   }
 
   slot = @set_aside.remove(place) else panic("a lot is usable or set aside")
+  if @is_indexed and slot.is_on_offer() { @ripening.remove((slot.lot.expires_at, id)) }
   @other_units -= slot.lot.quantity
   slot
 }
@@ -315,11 +340,16 @@ fn Shelf.catch_up(edit self) -> List<Lot> {
 // Records that the waiting requests have had their chance at what's here.
 pub fn Shelf.mark_offered(edit self) { @has_new_stock = false }
 
-// Returns the first expiry that leaves a lot `min_life`. A sum of times stops at the last Moment,
-// so a life that reaches past that has none.
-fn Shelf.first_expiry_with(self, min_life: Life) -> Moment? {
-  expiry = @now + min_life
-  if expiry - @now == min_life { expiry } else { none }
+// Returns the first expiry that leaves a lot `min_life` at `time`. A sum of times stops at the last
+// Moment, so a life that reaches past that has none.
+fn first_expiry_with(min_life: Life, time: Moment) -> Moment? {
+  expiry = time + min_life
+  if expiry - time == min_life { expiry } else { none }
+}
+
+// The same, but for any time. A lot is of no use when it expires, even if no life is needed.
+fn first_expiry_suiting(min_life: Life, time: Moment) -> Moment? {
+  first_expiry_with(max(min_life, 1us), time)
 }
 
 // Counts the free, usable units that have `min_life` left. One call can ask this for each waiting
@@ -327,8 +357,65 @@ fn Shelf.first_expiry_with(self, min_life: Life) -> Moment? {
 pub fn Shelf.supply(self, min_life: Life) -> Int {
   claim result == @units_with(min_life)
 
-  start = @first_expiry_with(min_life) else return 0
+  start = first_expiry_with(min_life, @now) else return 0
   @tally.count_from(start)
+}
+
+// Counts the free units that would suit a request for `min_life` that's filled at `time`.
+pub fn Shelf.supply_at(self, min_life: Life, time: Moment) -> Int {
+  proved require time >= @now
+
+  claim result == @units_at(min_life, time)
+
+  start = first_expiry_suiting(min_life, time) else return 0
+  var units = @tally.count_from(start)
+  for entry in @set_aside.iter().at_most((time, LotId(Int.max_value()))) {
+    slot = entry.value
+    if slot.is_on_offer() and slot.lot.expires_at >= start { units += slot.free }
+  }
+
+  units
+}
+
+// Indexes the unripe lots from here on. That nearly doubles what each one costs, so it's left until
+// something needs `first_free`.
+pub fn Shelf.start_index(edit self) {
+  claim @is_indexed and every id: LotId { @slot(id) == (old self).slot(id) }
+
+  if @is_indexed { return }
+  var ripening = Ripening.new()
+  for entry in @set_aside.iter() {
+    lot = entry.value.lot
+    if entry.value.is_on_offer() { ripening.add((lot.expires_at, lot.id), lot.ready_at) }
+  }
+
+  @ripening = ripening
+  @is_indexed = true
+}
+
+// Returns the first to expire of the lots that `supply_at` counts.
+pub fn Shelf.first_free(self, min_life: Life, time: Moment) -> LotId? {
+  proved require @is_indexed and time >= @now
+
+  claim if result is some(id) { @offers(id, min_life, time) }
+  claim every id: LotId {
+    if @offers(id, min_life, time) {
+      result is some(first)
+        and @get(first) is some(lot)
+        and @get(id) is some(other)
+        and lot.goes_no_later_than(other)
+    }
+  }
+
+  start = try first_expiry_suiting(min_life, time)
+  unripe = @ripening.find(time, start)
+
+  // A request that's short asks again and again, and this answers it without a search.
+  last = @usable.last() else return unripe?.1
+  if last.key.0 < start { return unripe?.1 }
+  var suitable = @usable.iter().at_least((start, LotId(Int.min_value())))
+  ripe = suitable.next()?.key else return unripe?.1
+  if unripe is some(place) and place < ripe { place.1 } else { ripe.1 }
 }
 
 // Takes out `amount` free units with `min_life` left, starting with those that expire soonest. The
@@ -381,7 +468,7 @@ fn Shelf.first_suitable(self, min_life: Life) -> read Slot? {
   claim if result is some(slot) and @is_up_to_date() { slot.lot.suits(min_life, @now) }
   claim if result is none { @units_with(min_life) == 0 }
 
-  start = (try @first_expiry_with(min_life), LotId(Int.min_value()))
+  start = (try first_expiry_with(min_life, @now), LotId(Int.min_value()))
   var suitable = @usable.iter().at_least(start)
   suitable.next()?.value
 }
@@ -427,6 +514,21 @@ pub spec fn Shelf.reserved_in(self, id: LotId) -> Int { @units_in(id) - @free_in
 // A lot's free units, if it would suit a request for `min_life` that's filled at `time`.
 pub spec fn Shelf.free_suiting(self, lot: Lot, min_life: Duration, time: Moment) -> Int {
   if lot.suits(min_life, time) { @free_in(lot.id) } else { 0 }
+}
+
+// Whether a lot has free units that would suit a request for `min_life` that's filled at `time`.
+pub spec fn Shelf.offers(self, id: LotId, min_life: Duration, time: Moment) -> Bool {
+  @slot(id) is some(slot) and slot.free > 0 and slot.lot.suits(min_life, time)
+}
+
+// The free units that would suit such a request.
+pub spec fn Shelf.units_at(self, min_life: Duration, time: Moment) -> Int {
+  @usable.entries().sum(entry => entry.value.units_at(min_life, time))
+    + @set_aside.entries().sum(entry => entry.value.units_at(min_life, time))
+}
+
+spec fn Slot.units_at(self, min_life: Duration, time: Moment) -> Int {
+  if @lot.suits(min_life, time) { @free } else { 0 }
 }
 
 spec fn Slot.units_with(self, min_life: Duration, now: Moment) -> Int {
@@ -499,6 +601,8 @@ pub spec fn is_before(now: Moment, change: Moment?) -> Bool {
 pub spec fn Shelf.differs_only_in_time(self, other: Shelf) -> Bool {
   identical(@usable, other.usable)
     and identical(@set_aside, other.set_aside)
+    and identical(@ripening, other.ripening)
+    and @is_indexed == other.is_indexed
     and identical(@change_times, other.change_times)
     and @next_id == other.next_id
     and identical(@tally, other.tally)

@@ -47,3 +47,18 @@ test "taking part of a lot uses up its free units first" {
   _ = shelf.take_from(id, 2)
   expect shelf.free_in(id) == 0 and shelf.units() == 2
 }
+
+test "the first free lot for a later time may be one that's still unripe" {
+  var shelf = Shelf.new(hour(0))
+  _ = shelf.add(1, expires: 4)
+  _ = shelf.add(1, expires: 6, ready: 5)
+  unripe = shelf.add(1, expires: 7, ready: 4)
+  ripe = shelf.add(1, expires: 7)
+  shelf.start_index()
+  expect shelf.first_free(0s, hour(4)) == unripe and shelf.first_free(3h, hour(4)) == unripe
+  expect shelf.first_free(3h + 1us, hour(4)) is none
+  shelf.reserve(unripe, 1)
+  expect shelf.first_free(0s, hour(4)) == ripe
+  sooner = shelf.add(1, expires: 6, ready: 1)
+  expect shelf.first_free(0s, hour(4)) == sooner
+}

@@ -223,6 +223,13 @@ fn Pair.compare_state(self) {
     expect @store.is_waiting(RequestId(id)) == @model.orders.any(order => order.id == id)
   }
 
+  for due in @model.now - 1..=@model.now + 9 {
+    for life in [0, 1, 3] {
+      expect @store.free_units(@scale.moment(due), life * @scale.length)
+        == @model.free_units(due, life)
+    }
+  }
+
   totals = @store.totals()
   expect totals.received == @model.received
   expect totals.in_stock == @model.batches.sum(batch => batch.units)

@@ -40,6 +40,11 @@ fn Batch.is_good_for(self, order: Order, tick: Int) -> Bool {
   @units > 0 and @holds.is_empty() and @ready <= tick and @expires - tick >= max(order.life, 1)
 }
 
+pub fn Model.free_units(self, due: Int, life: Int) -> Int {
+  order = Order { id: 0, units: 1, life, due }
+  @batches.filter(batch => batch.is_good_for(order, max(due, @now))).sum(batch => batch.units)
+}
+
 pub fn Model.end_of_call(edit self, tick: Int) {
   @now = tick
   @batches.sort_by(batch => (batch.expires, batch.id))
