@@ -11,6 +11,9 @@ pub type RequestId = distinct Int
 
 pub data Request { id: RequestId, amount: Quantity, min_life: Life, due_at: Moment }
 
+// The time at which a lot has to suit it.
+internal fn Request.earliest_fill(self, now: Moment) -> Moment { max(@due_at, now) }
+
 // A request that was filled. Each portion is a lot as it stood then, with the quantity that was
 // taken from it, and the one that expires soonest is first.
 pub type Issue {

@@ -1,0 +1,210 @@
+// Who the shelf's reserved units are for, and until when they'll suit.
+import sorted { SortedMap }
+import ./lots { Lot, LotId, Quantity }
+import ./requests { Request, RequestId }
+
+// The units of one lot that one request has.
+pub data Reservation {
+  request: Request,
+  lot: LotId,
+  quantity: Quantity,
+  lapses_at: Moment,  // The first moment at which they no longer suit it.
+}
+
+// If the lot doesn't suit the request, the reservation has lapsed by `now`.
+pub fn Reservation.of(request: Request, lot: Lot, quantity: Quantity, now: Moment) -> Reservation {
+  claim result.request == request and result.lot == lot.id and result.quantity == quantity
+  claim if lot.suits(request.min_life, max(request.due_at, now)) {
+    result.fits(lot, now)
+  } else {
+    result.lapses_at == now
+  }
+
+  time = request.earliest_fill(now)
+  too_old_at = lot.expires_at - max(request.min_life - 1us, 0s)
+  suits = lot.is_ripe(time) and not lot.is_held() and time < too_old_at
+  Reservation { request, lot: lot.id, quantity, lapses_at: if suits { too_old_at } else { now } }
+}
+
+pub type Reservations {
+  by_request: SortedMap<(RequestId, LotId), Reservation> = SortedMap.new(),
+  by_lot: SortedMap<(LotId, RequestId), ()> = SortedMap.new(),
+  by_lapse: SortedMap<(Moment, RequestId, LotId), ()> = SortedMap.new(),
+}
+  claim @by_request.is_valid() and @by_lot.is_valid() and @by_lapse.is_valid()
+
+  // Each reservation is in both indexes, which have nothing else.
+  claim every entry in @by_request.entries() {
+    entry.key == (entry.value.request.id, entry.value.lot)
+      and @by_lot.has((entry.key.1, entry.key.0))
+      and @by_lapse.has((entry.value.lapses_at, entry.key.0, entry.key.1))
+  }
+
+  claim every entry in @by_lot.entries() { @by_request.has((entry.key.1, entry.key.0)) }
+  claim every entry in @by_lapse.entries() {
+    @by_request.get((entry.key.1, entry.key.2))?.lapses_at == entry.key.0
+  }
+
+pub fn Reservations.new() -> Reservations { Reservations {} }
+
+pub fn Reservations.get(self, request: RequestId, lot: LotId) -> Reservation? {
+  claim if result is some(found) {
+    found.request.id == request
+      and found.lot == lot
+      and found.quantity <= @units_for(request)
+      and found.quantity <= @units_on(lot)
+  }
+
+  @by_request.get((request, lot))
+}
+
+// Returns one of a request's reservations.
+pub fn Reservations.first_for(self, request: RequestId) -> Reservation? {
+  claim if result is some(found) {
+    @get(request, found.lot) == found
+  } else {
+    @units_for(request) == 0
+  }
+
+  var later = @by_request.iter().at_least((request, LotId(Int.min_value())))
+  entry = try later.next()
+  if entry.key.0 == request { entry.value } else { none }
+}
+
+// Returns the reservation on a lot whose request was made last, of those made ahead of `before`.
+pub fn Reservations.last_on(self, lot: LotId, before: RequestId? = none) -> Reservation? {
+  claim if result is some(found) {
+    @get(found.request.id, lot) == found and is_ahead(found.request.id, before)
+  }
+
+  claim every request: RequestId {
+    if @get(request, lot) is not none and is_ahead(request, before) {
+      result is some(found) and request <= found.request.id
+    }
+  }
+
+  claim if result is none and before is none { @units_on(lot) == 0 }
+
+  earlier = if before is some(request) {
+    @by_lot.iter().less_than((lot, request))
+  } else {
+    @by_lot.iter().at_most((lot, RequestId(Int.max_value())))
+  }
+
+  var latest_first = earlier.descending()
+  (found, request) = try latest_first.next()?.key
+  if found == lot { @get(request, lot) } else { none }
+}
+
+// Returns a reservation that has lapsed by `now`.
+pub fn Reservations.first_lapsed(self, now: Moment) -> Reservation? {
+  claim if result is some(found) {
+    @get(found.request.id, found.lot) == found and found.lapses_at <= now
+  } else {
+    @has_none_lapsed(now)
+  }
+
+  (lapses_at, request, lot) = try @by_lapse.first()?.key
+  if lapses_at <= now { @get(request, lot) } else { none }
+}
+
+// Returns the first moment at which a reservation lapses.
+pub fn Reservations.next_lapse(self) -> Moment? {
+  claim if result is some(moment) {
+    any request: RequestId {
+      any lot: LotId { @get(request, lot)?.lapses_at == moment }
+    }
+  }
+
+  claim every request: RequestId {
+    every lot: LotId {
+      if @get(request, lot) is some(found) { result is some(moment) and moment <= found.lapses_at }
+    }
+  }
+
+  @by_lapse.first()?.key.0
+}
+
+// Adds a reservation, in place of any that its request has on its lot.
+pub fn Reservations.put(edit self, reservation: Reservation) {
+  claim @get(reservation.request.id, reservation.lot) == reservation
+  claim @differs_only_in(reservation.request.id, reservation.lot, old self)
+
+  (request, lot) = (reservation.request.id, reservation.lot)
+  if @by_request.put((request, lot), reservation) is some(replaced) {
+    _ = @by_lapse.remove((replaced.lapses_at, request, lot))
+  }
+
+  _ = @by_lot.put((lot, request), ())
+  _ = @by_lapse.put((reservation.lapses_at, request, lot), ())
+}
+
+pub fn Reservations.remove(edit self, reservation: Reservation) {
+  proved require @get(reservation.request.id, reservation.lot) == reservation
+
+  claim @get(reservation.request.id, reservation.lot) is none and @size() < (old self).size()
+  claim @differs_only_in(reservation.request.id, reservation.lot, old self)
+
+  (request, lot) = (reservation.request.id, reservation.lot)
+  _ = @by_request.remove((request, lot))
+  _ = @by_lot.remove((lot, request))
+  _ = @by_lapse.remove((reservation.lapses_at, request, lot))
+}
+
+// Returns how many units of a lot a request has.
+pub fn Reservations.quantity_of(self, request: RequestId, lot: LotId) -> Int {
+  @get(request, lot)?.quantity else 0
+}
+
+// The claims above are written in terms of these definitions.
+
+// Whether the lot suits the request, and will until just when the reservation lapses.
+pub spec fn Reservation.fits(self, lot: Lot, now: Moment) -> Bool {
+  lot.suits(@request.min_life, max(@request.due_at, now))
+    and lot.expires_at - @lapses_at == max(@request.min_life - 1us, 0s)
+}
+
+pub spec fn Reservations.size(self) -> Size { @by_request.size }
+
+pub spec fn Reservations.units_for(self, request: RequestId) -> Int {
+  @by_request.entries().sum(entry => if entry.key.0 == request { entry.value.quantity } else { 0 })
+}
+
+pub spec fn Reservations.units_on(self, lot: LotId) -> Int {
+  @by_request.entries().sum(entry => if entry.key.1 == lot { entry.value.quantity } else { 0 })
+}
+
+// Whether no other reservation has changed, and the totals have followed that one.
+pub spec fn Reservations.differs_only_in(
+  self,
+  request: RequestId,
+  lot: LotId,
+  before: Reservations,
+) -> Bool {
+  change = @quantity_of(request, lot) - before.quantity_of(request, lot)
+  (every other: RequestId {
+    every other_lot: LotId {
+      (other == request and other_lot == lot)
+        or @get(other, other_lot) == before.get(other, other_lot)
+    }
+  })
+    and (every other: RequestId {
+      @units_for(other) == before.units_for(other) + if other == request { change } else { 0 }
+    })
+    and every other: LotId {
+      @units_on(other) == before.units_on(other) + if other == lot { change } else { 0 }
+    }
+}
+
+pub spec fn Reservations.has_none_lapsed(self, now: Moment) -> Bool {
+  every request: RequestId {
+    every lot: LotId {
+      if @get(request, lot) is some(found) { found.lapses_at > now }
+    }
+  }
+}
+
+// Every request is ahead of none.
+pub spec fn is_ahead(request: RequestId, before: RequestId?) -> Bool {
+  if before is some(other) { request < other }
+}
