@@ -393,6 +393,17 @@ pub fn Shelf.start_index(edit self) {
   @is_indexed = true
 }
 
+// If this is false, `first_free` finds nothing for anyone.
+pub fn Shelf.has_offers(self) -> Bool {
+  proved require @is_indexed
+
+  claim result or every id: LotId {
+    if @get(id) is some(lot) { lot.holds.size > 0 or @free_in(id) == 0 }
+  }
+
+  not (@usable.is_empty() and @ripening.is_empty)
+}
+
 // Returns the first to expire of the lots that `supply_at` counts.
 pub fn Shelf.first_free(self, min_life: Life, time: Moment) -> LotId? {
   proved require @is_indexed and time >= @now

@@ -1,0 +1,160 @@
+// The firm requests that are waiting, and how short each one is.
+import sorted { SortedMap }
+import ./lots { LotId }
+import ./requests { Request, RequestId }
+import ./shelf { Shelf }
+
+pub data Shortfall { request: Request, short: Int }
+
+pub type Roster {
+  all: SortedMap<RequestId, Shortfall> = SortedMap.new(),
+  // Each request is also in one of these, so that no call has to pass over those in the other.
+  short: SortedMap<RequestId, Request> = SortedMap.new(),
+  full: SortedMap<(Moment, RequestId), ()> = SortedMap.new(),  // By due time.
+}
+  claim @all.is_valid() and @short.is_valid() and @full.is_valid()
+  claim every entry in @all.entries() {
+    entry.key == entry.value.request.id
+      and 0 <= entry.value.short <= entry.value.request.amount
+      and if entry.value.short > 0 {
+        @short.has(entry.key)
+      } else {
+        @full.has((entry.value.request.due_at, entry.key))
+      }
+  }
+
+  claim every entry in @short.entries() {
+    @all.get(entry.key) is some(found) and found.short > 0 and found.request == entry.value
+  }
+
+  claim every entry in @full.entries() {
+    @all.get(entry.key.1) is some(found)
+      and found.short == 0
+      and found.request.due_at == entry.key.0
+  }
+
+pub fn Roster.new() -> Roster { Roster {} }
+
+pub fn Roster.get(self, id: RequestId) -> Shortfall? {
+  claim if result is some(found) {
+    found.request.id == id and 0 <= found.short <= found.request.amount
+  }
+
+  @all.get(id)
+}
+
+// Returns the requests in the order in which they were made.
+pub fn Roster.list(self) -> List<Shortfall> {
+  claim every found in result { @get(found.request.id) == found }
+  claim every id: RequestId {
+    if @get(id) is some(found) { result.has(found) }
+  }
+
+  claim every later in 0..result.size {
+    every earlier in 0..later { result[earlier].request.id < result[later].request.id }
+  }
+
+  @all.values()
+}
+
+// Adds a request, or changes how short it is.
+pub fn Roster.put(edit self, request: Request, short: Int) {
+  proved require 0 <= short <= request.amount
+
+  claim @get(request.id) == Shortfall { request, short }
+  claim @differs_only_in(request.id, old self)
+
+  @remove(request.id)
+  _ = @all.put(request.id, Shortfall { request, short })
+  if short > 0 {
+    _ = @short.put(request.id, request)
+  } else {
+    _ = @full.put((request.due_at, request.id), ())
+  }
+}
+
+pub fn Roster.remove(edit self, id: RequestId) {
+  claim @get(id) is none and @differs_only_in(id, old self)
+  claim if (old self).get(id) is not none { @size() < (old self).size() }
+
+  gone = @all.remove(id) else return
+  if gone.short > 0 { _ = @short.remove(id) } else { _ = @full.remove((gone.request.due_at, id)) }
+}
+
+// Returns a request that's due and fully reserved.
+pub fn Roster.first_ready(self, now: Moment) -> Request? {
+  claim if result is some(request) {
+    @get(request.id) == Shortfall { request, short: 0 } and request.due_at <= now
+  } else {
+    @has_none_ready(now)
+  }
+
+  (due_at, id) = try @full.first()?.key
+  if due_at <= now { @get(id)?.request } else { none }
+}
+
+pub fn Roster.has_short(self) -> Bool {
+  claim result or every id: RequestId { @short_of(id) == 0 }
+
+  not @short.is_empty()
+}
+
+// Returns the first request from `start` on that's short and that some free units suit, and the lot
+// that it should take.
+pub fn Roster.first_to_collect(self, shelf: Shelf, start: RequestId) -> (Request, LotId)? {
+  proved require shelf.is_indexed and shelf.is_up_to_date()
+
+  claim if result is some((request, lot)) {
+    request.id >= start
+      and @get(request.id)?.request == request
+      and @short_of(request.id) > 0
+      and shelf.first_free(request.min_life, max(request.due_at, shelf.now)) == lot
+  }
+
+  claim every id: RequestId {
+    id < start or (result is some((first, _)) and id >= first.id) or @has_collected(id, shelf)
+  }
+
+  if not shelf.has_offers() { return none }
+  for entry in @short.iter().at_least(start) {
+    request = entry.value
+    lot = shelf.first_free(request.min_life, request.earliest_fill(shelf.now)) else continue
+    return (request, lot)
+  }
+
+  none
+}
+
+// The claims above are written in terms of these definitions.
+
+pub spec fn Roster.size(self) -> Size { @all.size }
+
+pub spec fn Roster.short_of(self, id: RequestId) -> Int { @get(id)?.short else 0 }
+
+// Whether no other request has changed, and the total that they're short has followed that one.
+pub spec fn Roster.differs_only_in(self, id: RequestId, before: Roster) -> Bool {
+  (every other: RequestId { other == id or @get(other) == before.get(other) })
+    and @units_short() - @short_of(id) == before.units_short() - before.short_of(id)
+}
+
+pub spec fn Roster.units_short(self) -> Int {
+  claim result >= 0
+
+  @all.entries().sum(entry => entry.value.short)
+}
+
+// Whether no request is both due and fully reserved.
+pub spec fn Roster.has_none_ready(self, now: Moment) -> Bool {
+  every id: RequestId {
+    if @get(id) is some(found) { found.short > 0 or found.request.due_at > now }
+  }
+}
+
+// Whether a request isn't short, or no free units suit it.
+pub spec fn Roster.has_collected(self, id: RequestId, shelf: Shelf) -> Bool {
+  if @get(id) is some(found) and found.short > 0 {
+    every lot: LotId {
+      not shelf.offers(lot, found.request.min_life, max(found.request.due_at, shelf.now))
+    }
+  }
+}
