@@ -30,6 +30,14 @@ pub type Issue {
 
 pub Issue is Equal
 
+internal fn Issue.of(request: Request, at: Moment, take portions: List<Lot>) -> Issue {
+  proved require portions.sum(lot => lot.quantity) == request.amount and request.due_at <= at
+  proved require every lot in portions { lot.suits(request.min_life, at) }
+  proved require are_soonest_first(portions)
+
+  Issue { request, at, portions }
+}
+
 // When a request is due. Its id breaks ties.
 type Turn = (Moment, RequestId)
 

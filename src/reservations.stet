@@ -2,6 +2,7 @@
 import sorted { SortedMap }
 import ./lots { Lot, LotId, Quantity }
 import ./requests { Request, RequestId }
+import ./shelf { Shelf }
 
 // The units of one lot that one request has.
 pub data Reservation {
@@ -139,7 +140,7 @@ pub fn Reservations.put(edit self, reservation: Reservation) {
   _ = @by_lapse.put((reservation.lapses_at, request, lot), ())
 }
 
-pub fn Reservations.remove(edit self, reservation: Reservation) {
+fn Reservations.remove(edit self, reservation: Reservation) {
   proved require @get(reservation.request.id, reservation.lot) == reservation
 
   claim @get(reservation.request.id, reservation.lot) is none and @size() < (old self).size()
@@ -149,6 +150,42 @@ pub fn Reservations.remove(edit self, reservation: Reservation) {
   _ = @by_request.remove((request, lot))
   _ = @by_lot.remove((lot, request))
   _ = @by_lapse.remove((reservation.lapses_at, request, lot))
+}
+
+// Takes some or all of the units out of a reservation.
+pub fn Reservations.reduce(edit self, reservation: Reservation, quantity: Quantity) {
+  if quantity == reservation.quantity {
+    @remove(reservation)
+  } else {
+    @put(Reservation { ..reservation, quantity: reservation.quantity - quantity })
+  }
+}
+
+// Takes a request's units off the shelf, and returns them, soonest first.
+pub fn Reservations.draw(edit self, request: Request, edit shelf: Shelf) -> List<Lot> {
+  var portions = List<Lot>()
+  while @first_for(request.id) is some(reservation) {
+    @remove(reservation)
+    portions.push(
+      shelf.take_from(reservation.lot, reservation.quantity, reserved: reservation.quantity)
+    )
+  }
+
+  portions.sort_by(lot => (lot.expires_at, lot.id))
+  portions
+}
+
+// Returns what `draw` would.
+pub fn Reservations.portions(self, request: RequestId, shelf: Shelf) -> List<Lot> {
+  var portions = List<Lot>()
+  for entry in @by_request.iter().at_least((request, LotId(Int.min_value()))) {
+    if entry.key.0 != request { break }
+    lot = shelf.get(entry.value.lot) else panic("reserved units are in stock")
+    portions.push(Lot { ..lot, quantity: entry.value.quantity })
+  }
+
+  portions.sort_by(lot => (lot.expires_at, lot.id))
+  portions
 }
 
 // Returns how many units of a lot a request has.

@@ -43,6 +43,8 @@ pub fn Roster.get(self, id: RequestId) -> Shortfall? {
   @all.get(id)
 }
 
+pub fn Roster.short_of(self, id: RequestId) -> Int { @get(id)?.short else 0 }
+
 // Returns the requests in the order in which they were made.
 pub fn Roster.list(self) -> List<Shortfall> {
   claim every found in result { @get(found.request.id) == found }
@@ -128,8 +130,6 @@ pub fn Roster.first_to_collect(self, shelf: Shelf, start: RequestId) -> (Request
 // The claims above are written in terms of these definitions.
 
 pub spec fn Roster.size(self) -> Size { @all.size }
-
-pub spec fn Roster.short_of(self, id: RequestId) -> Int { @get(id)?.short else 0 }
 
 // Whether no other request has changed, and the total that they're short has followed that one.
 pub spec fn Roster.differs_only_in(self, id: RequestId, before: Roster) -> Bool {

@@ -30,6 +30,7 @@ pub type Shelf {
   other_units: Int = 0,        // Those that are reserved or set aside.
   // Whether usable units have been put here or freed since `mark_offered`.
   pub readonly has_new_stock: Bool = false,
+  pub readonly has_new_offer: Bool = false,  // The same, but counting unripe ones too.
 }
   claim @usable.is_valid() and @set_aside.is_valid()
   claim @tally.units == @usable.entries().sum(entry => entry.value.free)
@@ -163,8 +164,13 @@ pub fn Shelf.put(edit self, take lot: Lot, reserved: Int = 0) {
   claim @differs_only_in(old lot.id, old self)
 
   free = lot.quantity - reserved
-  if free > 0 and lot.is_ripe(@now) and not lot.is_held() { @has_new_stock = true }
-  @place(Slot { lot, free })
+  slot = Slot { lot, free }
+  if slot.is_on_offer() {
+    @has_new_offer = true
+    if slot.lot.is_ripe(@now) { @has_new_stock = true }
+  }
+
+  @place(slot)
 }
 
 // Files a lot where it belongs, without calling its units new.
@@ -338,7 +344,10 @@ fn Shelf.catch_up(edit self) -> List<Lot> {
 }
 
 // Records that the waiting requests have had their chance at what's here.
-pub fn Shelf.mark_offered(edit self) { @has_new_stock = false }
+pub fn Shelf.mark_offered(edit self) {
+  @has_new_stock = false
+  @has_new_offer = false
+}
 
 // Returns the first expiry that leaves a lot `min_life` at `time`. A sum of times stops at the last
 // Moment, so a life that reaches past that has none.
@@ -484,11 +493,18 @@ fn Shelf.first_suitable(self, min_life: Life) -> read Slot? {
   suitable.next()?.value
 }
 
-// Takes some or all of the units out of a lot that's on the shelf, starting with the free ones.
-pub fn Shelf.take_from(edit self, id: LotId, quantity: Quantity) -> Lot {
-  proved require @get(id) is some(whole) and quantity <= whole.quantity
+// Returns how many reserved units it takes to make up `quantity` of a lot, once its free ones are
+// used.
+pub fn Shelf.reserved_among(self, id: LotId, quantity: Quantity) -> Int {
+  max(quantity - @free_in(id), 0)
+}
 
-  claim if (old self).is_up_to_date() and quantity <= (old self).free_in(id) {
+// Takes some or all of the units out of a lot that's on the shelf, of which `reserved` are
+// reserved.
+pub fn Shelf.take_from(edit self, id: LotId, quantity: Quantity, reserved: Int = 0) -> Lot {
+  proved require 0 <= reserved <= @reserved_in(id) and 0 <= quantity - reserved <= @free_in(id)
+
+  claim if (old self).is_up_to_date() and reserved == 0 {
     every life: Life {
       @units_with(life) == (old self).units_with(life) - result.units_with(life, @now)
     }
@@ -499,14 +515,14 @@ pub fn Shelf.take_from(edit self, id: LotId, quantity: Quantity) -> Lot {
   claim if (old self).is_up_to_date() { @is_up_to_date() }
   claim result.quantity == quantity and @total() == (old self).total() - quantity
   claim @units_in(id) == (old self).units_in(id) - quantity
-  claim @free_in(id) == max((old self).free_in(id) - quantity, 0)
+  claim @reserved_in(id) == (old self).reserved_in(id) - reserved
   claim @differs_only_in(id, old self)
 
   Slot { lot, free } = take @remove(id)
   if quantity < lot.quantity {
     @place(Slot {
       lot: Lot { ..lot, quantity: lot.quantity - quantity },
-      free: max(free - quantity, 0),
+      free: free - (quantity - reserved),
     })
   }
 
@@ -619,6 +635,7 @@ pub spec fn Shelf.differs_only_in_time(self, other: Shelf) -> Bool {
     and identical(@tally, other.tally)
     and @other_units == other.other_units
     and @has_new_stock == other.has_new_stock
+    and @has_new_offer == other.has_new_offer
 }
 
 // `advance`, on a copy.

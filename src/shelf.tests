@@ -42,9 +42,9 @@ test "taking part of a lot uses up its free units first" {
   var shelf = Shelf.new(hour(0))
   id = shelf.add(5, expires: 5)
   shelf.reserve(id, 3)
-  _ = shelf.take_from(id, 1)
+  _ = shelf.take_from(id, 1, shelf.reserved_among(id, 1))
   expect shelf.free_in(id) == 1
-  _ = shelf.take_from(id, 2)
+  _ = shelf.take_from(id, 2, shelf.reserved_among(id, 2))
   expect shelf.free_in(id) == 0 and shelf.units() == 2
 }
 
