@@ -7,6 +7,7 @@ pub module
 
 must only panic explicitly
 
+import ./src/bookings { Bookings }
 import ./src/future {
   early_step_changes_nothing, events_ahead, events_from, issues_in, issues_in_step, step, waste_in,
 }
@@ -15,6 +16,7 @@ import ./src/lots { Limits, are_soonest_first }
 import ./src/requests { Queue, are_in_turn }
 import ./src/shelf { Shelf, is_before }
 
+pub type Booking = bookings.Booking
 pub type Cause = ledger.Cause
 pub type Event = ledger.Event
 pub type Issue = requests.Issue
@@ -39,7 +41,9 @@ pub data Delivery {
 pub data Need {
   amount: Quantity,
   min_life: Life = 0s,     // The least time that each unit must have left when it's issued.
-  due_at: Moment? = none,  // It isn't filled before then, and reserves nothing in the meantime.
+  due_at: Moment? = none,  // It isn't filled before then.
+  // Whether it reserves units while it waits, which no other request can have.
+  is_firm: Bool = false,
 }
 
 // What became of every unit: `received` is the sum of the others.
@@ -73,7 +77,12 @@ Refusal is Shown {
   }
 }
 
-pub type Store { shelf: Shelf, queue: Queue = Queue.new(), ledger: Ledger = Ledger.new() }
+pub type Store {
+  shelf: Shelf,
+  queue: Queue = Queue.new(),
+  bookings: Bookings = Bookings.new(),
+  ledger: Ledger = Ledger.new(),
+}
   // Every unit received is in stock, issued or written off.
   claim @ledger.received == @shelf.total() + @ledger.issued + @ledger.written_off
 
@@ -177,7 +186,8 @@ pub fn Store.lots(self) -> List<Lot> {
   @shelf.lots()
 }
 
-// Returns the requests that are still to be filled, in the order in which they're served.
+// Returns the requests that are still to be filled, by due time and then in the order made. That's
+// the order in which the ordinary ones are served.
 pub fn Store.waiting(self) -> List<Request> {
   claim every request in result { @queue.get(request.id) == request }
   claim every id: RequestId { @is_waiting(id) == result.any(request => request.id == id) }
@@ -203,16 +213,21 @@ pub fn Store.waiting(self) -> List<Request> {
 
 pub fn Store.is_waiting(self, id: RequestId) -> Bool { @queue.get(id) is not none }
 
+// Returns the firm requests that are waiting, in the order made, with what each has reserved.
+pub fn Store.bookings(self) -> List<Booking> { @bookings.list(@shelf) }
+
 // Counts the free units that would suit a request that's due at `due_at` and needs `min_life`. A
-// due time in the past counts as the store's time.
+// due time in the past counts as the store's time. A firm request on those terms, made at the
+// store's time for no more than that, gets all its units at once.
 pub fn Store.free_units(self, due_at: Moment, min_life: Life = 0s) -> Int {
   claim result == @lots().sum(lot => @shelf.free_suiting(lot, min_life, max(due_at, @now())))
 
   @shelf.supply_at(min_life, max(due_at, @now()))
 }
 
-// Returns the next moment at which a lot becomes usable or expires, or a request falls due. That's
-// when to call `advance`, as nothing can happen by itself any sooner.
+// Returns the next moment at which a lot becomes usable or expires, a request falls due, or
+// reserved units get too old for an overdue request. That's when to call `advance`, as nothing can
+// happen by itself any sooner.
 pub fn Store.next_change(self) -> Moment? {
   // It's the first such moment, and none only if there isn't one.
   claim if result is none { @totals().in_stock == 0 }
@@ -223,7 +238,7 @@ pub fn Store.next_change(self) -> Moment? {
     }
   }
 
-  future.next_change(@shelf, @queue)
+  future.next_change(@shelf, @queue, @bookings)
 }
 
 // Returns what has happened since this was last called, oldest first.
@@ -289,7 +304,8 @@ pub fn Store.receive(edit self, delivery: Delivery, now: Moment) -> LotId fails 
 }
 
 // Asks for units. The request is filled in full, now or as soon as there's enough suitable stock,
-// and an `:issued` event says from which lots.
+// and an `:issued` event says from which lots. A firm one reserves its units as they turn up, and
+// an ordinary one sees only those that are free.
 pub fn Store.request(edit self, need: Need, now: Moment) -> RequestId fails Refusal {
   claim fails == (now < old @shelf.now)
   claim if succeeds { @now() == now }
@@ -304,6 +320,7 @@ pub fn Store.request(edit self, need: Need, now: Moment) -> RequestId fails Refu
           amount: need.amount,
           min_life: need.min_life,
           due_at: max(need.due_at else now, now),
+          is_firm: need.is_firm,
         },
         since: old self,
       )
@@ -314,15 +331,16 @@ pub fn Store.request(edit self, need: Need, now: Moment) -> RequestId fails Refu
 
   // An earlier time would let it go ahead of those who have waited longer.
   due_at = max(need.due_at else now, now)
-  id = @queue.add(need.amount, need.min_life, due_at)
+  request = @queue.add(need.amount, need.min_life, due_at, need.is_firm)
+  if request.is_firm { @bookings.add(request) }
 
   // This makes the proof that requests keep their turns quicker and steadier.
   prove if (old self).is_settled() { @queue.can_resume(@shelf) }
   @settle(now)
-  id
+  request.id
 }
 
-// Withdraws a request that hasn't been filled.
+// Withdraws a request that hasn't been filled, and frees any units that it has reserved.
 pub fn Store.cancel(edit self, id: RequestId, now: Moment) fails Refusal {
   claim succeeds == (now >= old @shelf.now and (old self).is_waiting(id))
   claim if succeeds { @now() == now }
@@ -333,10 +351,12 @@ pub fn Store.cancel(edit self, id: RequestId, now: Moment) fails Refusal {
 
   @check_time(now)
   if not @queue.remove(id) { fail Refusal.not_waiting }
+  @bookings.cancel(id, edit @shelf)
   @settle(now)
 }
 
-// Keeps a lot from being issued until it's released for the same reason. It goes on aging.
+// Keeps a lot from being issued until it's released for the same reason. It goes on aging, and any
+// of its units that were reserved are freed.
 pub fn Store.hold(edit self, id: LotId, reason: Str, now: Moment) fails Refusal {
   claim succeeds == (old self).can_change(id, 1, now)
   claim if succeeds { @now() == now }
@@ -354,6 +374,7 @@ pub fn Store.hold(edit self, id: LotId, reason: Str, now: Moment) fails Refusal 
 
   var lot = @lot_to_change(id, now)
   lot.holds.push_unique(reason)
+  @bookings.review(lot, @shelf.now)
   @shelf.update(lot)
   @settle(now)
 }
@@ -428,12 +449,14 @@ pub fn Store.open(edit self, id: LotId, now: Moment) fails Refusal {
     )
   }
 
-  lot = @lot_to_change(id, now)
-  @shelf.update(lot.opened(now))
+  lot = @lot_to_change(id, now).opened(now)
+  @bookings.review(lot, @shelf.now)
+  @shelf.update(lot)
   @settle(now)
 }
 
-// Moves some or all of a lot's units to a new lot, which has the same times and holds.
+// Moves some or all of a lot's units to a new lot, which has the same times and holds. Free units
+// go first, and then those of the firm request made last, which stay reserved.
 pub fn Store.split(edit self, id: LotId, quantity: Quantity, now: Moment) -> LotId fails Refusal {
   claim succeeds == (old self).can_change(id, quantity, now)
   claim if succeeds { @now() == now }
@@ -452,14 +475,17 @@ pub fn Store.split(edit self, id: LotId, quantity: Quantity, now: Moment) -> Lot
   }
 
   @check_part(id, quantity, now)
-  part = @shelf.take_from(id, quantity)
+  reserved = @shelf.reserved_among(id, quantity)
+  part = @shelf.take_from(id, quantity, reserved)
   part_id = @shelf.new_id()
-  @shelf.put(Lot { ..part, id: part_id })
+  @shelf.put(Lot { ..part, id: part_id }, reserved)
+  @bookings.take_from(id, reserved, into: part_id)
   @settle(now)
   part_id
 }
 
-// Writes off some or all of a lot before it expires, as when it's spilled or recalled.
+// Writes off some or all of a lot before it expires, as when it's spilled or recalled. Free units
+// go first, and then those of the firm request made last.
 pub fn Store.discard(edit self, id: LotId, quantity: Quantity, now: Moment) fails Refusal {
   claim succeeds == (old self).can_change(id, quantity, now)
   claim if succeeds { @now() == now }
@@ -474,7 +500,9 @@ pub fn Store.discard(edit self, id: LotId, quantity: Quantity, now: Moment) fail
   }
 
   @check_part(id, quantity, now)
-  @ledger.record_write_offs([@shelf.take_from(id, quantity)], :discarded, now)
+  reserved = @shelf.reserved_among(id, quantity)
+  @ledger.record_write_offs([@shelf.take_from(id, quantity, reserved)], :discarded, now)
+  @bookings.take_from(id, reserved)
   @settle(now)
 }
 
@@ -486,7 +514,7 @@ pub fn Store.advance(edit self, now: Moment) fails Refusal {
 
   // What happens now, and then what's still to come, is what a forecast from `now` plays out.
   claim if succeeds {
-    @all_events() == old @ledger.events + events_from(old @shelf, old @queue, now)
+    @all_events() == old @ledger.events + events_from(old @shelf, old @queue, old @bookings, now)
   }
 
   // A call that isn't late makes no difference to what happens, or when.
@@ -498,9 +526,10 @@ pub fn Store.advance(edit self, now: Moment) fails Refusal {
   spec before = self
   @settle(now)
   prove if before.is_settled() and is_before(now, before.next_change()) {
-    events_from(before.shelf, before.queue, now) == events_ahead(before.shelf, before.queue)
+    events_from(before.shelf, before.queue, before.bookings, now)
+      == events_ahead(before.shelf, before.queue, before.bookings)
   } by {
-    early_step_changes_nothing(before.shelf, before.queue, now)
+    early_step_changes_nothing(before.shelf, before.queue, before.bookings, now)
   }
 }
 
@@ -511,7 +540,7 @@ pub fn Store.forecast(self, now: Moment) -> Forecast fails Refusal {
   claim fails == (now < @shelf.now)
 
   // proved.stet goes on to show that these events are what then happens.
-  spec events = events_from(@shelf, @queue, now)
+  spec events = events_from(@shelf, @queue, @bookings, now)
   claim if succeeds {
     result.waste == waste_in(events) and result.issues == issues_in(events)
   }
@@ -591,9 +620,10 @@ fn Store.settle(edit self, now: Moment) {
   claim @has_added_events_now(since: old self)
 
   // `step` makes the same calls as this does, so it returns. `advance` needs that for its lemma.
-  claim step(old @shelf, old @queue, now) is not none
+  claim step(old @shelf, old @queue, old @bookings, now) is not none
 
-  claim @all_events() == old @ledger.events + events_from(old @shelf, old @queue, now)
+  claim @all_events()
+    == old @ledger.events + events_from(old @shelf, old @queue, old @bookings, now)
   claim @tracks_all_but([], since: old self)
   claim @has_lost_only_expired(from: old @ledger.events.size)
   claim @accounts_for_all_but([], since: old self)
@@ -606,7 +636,7 @@ fn Store.settle(edit self, now: Moment) {
 
   expired = @shelf.advance(now)
   @ledger.record_write_offs(expired, :expired, now)
-  issues = @queue.serve(edit @shelf)
+  issues = future.serve(edit @shelf, edit @queue, edit @bookings)
   @ledger.record_issues(issues)
 
   prove issues_in(@ledger.events[old @ledger.events.size..]) == issues by {
@@ -703,7 +733,7 @@ spec fn Store.has_added_events_now(self, since: Store) -> Bool {
 
 // The events that haven't been taken, and then those to come if `advance` is called at each change.
 internal spec fn Store.all_events(self) -> List<Event> {
-  @ledger.events + events_ahead(@shelf, @queue)
+  @ledger.events + events_ahead(@shelf, @queue, @bookings)
 }
 
 spec fn Store.is_on_time(self, now: Moment) -> Bool {
@@ -731,7 +761,7 @@ spec fn Store.has_issued_soonest_first(self, since: Store) -> Bool {
 }
 
 // This is true of a new store, and every call keeps it so.
-internal spec fn Store.is_settled(self) -> Bool { future.is_settled(@shelf, @queue) }
+internal spec fn Store.is_settled(self) -> Bool { future.is_settled(@shelf, @queue, @bookings) }
 
 spec fn Store.changes_at(self, moment: Moment) -> Bool {
   (any id: LotId { @lot(id) is some(lot) and lot.changes_at(moment) })

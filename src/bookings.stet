@@ -51,6 +51,38 @@ pub fn Bookings.cancel(edit self, id: RequestId, edit shelf: Shelf) {
   @roster.remove(id)
 }
 
+// Works out again when the reservations on a lot lapse, after it has been held or opened.
+pub fn Bookings.review(edit self, lot: Lot, now: Moment) {
+  var before: RequestId? = none
+  while @reservations.last_on(lot.id, before) is some(reservation) {
+    @reservations.put(Reservation.of(reservation.request, lot, reservation.quantity, now))
+    before = reservation.request.id
+  }
+}
+
+// Accounts for reserved units that have left a lot, starting with the request that was made last.
+// If they went `into` another lot, they stay reserved there.
+pub fn Bookings.take_from(edit self, lot: LotId, units: Int, into: LotId? = none) {
+  var left = units
+  while left > 0 {
+    reservation = @reservations.last_on(lot) else panic("the units were reserved")
+    quantity = min(left, reservation.quantity)
+    if into is some(part) {
+      @move(reservation, quantity, part)
+    } else {
+      @take_back(reservation, quantity)
+    }
+
+    left -= quantity
+  }
+}
+
+fn Bookings.move(edit self, reservation: Reservation, quantity: Quantity, into: LotId) {
+  @reservations.reduce(reservation, quantity)
+  total = @reservations.quantity_of(reservation.request.id, into) + quantity
+  @reservations.put(Reservation { ..reservation, lot: into, quantity: total })
+}
+
 // Frees what no longer suits, has each request collect, and fills those that can be.
 pub fn Bookings.serve(edit self, edit shelf: Shelf) -> List<Issue> {
   @free_lapsed(edit shelf)

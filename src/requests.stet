@@ -1,4 +1,5 @@
-// The requests that haven't been filled, and the order in which they're served.
+// The requests that haven't been filled, and the order in which the ordinary ones are served. Firm
+// ones wait here too, but bookings.stet fills them.
 
 part proofs/requests
 
@@ -9,7 +10,13 @@ import ./shelf { Shelf, longer_life_has_less }
 // Identifies a request within one store. It's never reused.
 pub type RequestId = distinct Int
 
-pub data Request { id: RequestId, amount: Quantity, min_life: Life, due_at: Moment }
+pub data Request {
+  id: RequestId,
+  amount: Quantity,
+  min_life: Life,
+  due_at: Moment,
+  is_firm: Bool = false,
+}
 
 // The time at which a lot has to suit it.
 internal fn Request.earliest_fill(self, now: Moment) -> Moment { max(@due_at, now) }
@@ -93,16 +100,23 @@ pub fn Queue.next_due(self, now: Moment) -> Moment? {
   later.next()?.value.due_at
 }
 
-pub fn Queue.add(edit self, amount: Quantity, min_life: Life, due_at: Moment) -> RequestId {
-  claim (old self).get(result) is none
-    and @get(result) == Request { id: result, amount, min_life, due_at }
-  claim every other: RequestId { other == result or @get(other) == (old self).get(other) }
+pub fn Queue.add(
+  edit self,
+  amount: Quantity,
+  min_life: Life,
+  due_at: Moment,
+  is_firm: Bool,
+) -> Request {
+  claim result == Request { id: RequestId(old @next_id), amount, min_life, due_at, is_firm }
+  claim (old self).get(result.id) is none and @get(result.id) == result
+  claim every other: RequestId { other == result.id or @get(other) == (old self).get(other) }
 
   id = RequestId(@next_id)
   @next_id += 1
   @due_times[id] = due_at
-  _ = @requests.put((due_at, id), Request { id, amount, min_life, due_at })
-  id
+  request = Request { id, amount, min_life, due_at, is_firm }
+  _ = @requests.put((due_at, id), request)
+  request
 }
 
 // Returns whether the request was in the queue.
@@ -115,6 +129,11 @@ pub fn Queue.remove(edit self, id: RequestId) -> Bool {
   true
 }
 
+// Takes out the firm requests that have been filled.
+pub fn Queue.remove_filled(edit self, issues: [Issue]) {
+  for issue in issues { _ = @remove(issue.request.id) }
+}
+
 // There are at most this many usable units with that much life left.
 type Shortage { min_life: Life, units: Int }
 
@@ -122,8 +141,8 @@ fn Shortage.rules_out(self, request: Request) -> Bool {
   request.min_life >= @min_life and request.amount > @units
 }
 
-// Returns the first request that's due and that the shelf has enough for, looking only at the turns
-// after `tried`.
+// Returns the first ordinary request that's due and that the shelf has enough for, looking only at
+// the turns after `tried`.
 fn Queue.first_fillable(self, shelf: Shelf, tried: Turn?) -> Request? {
   claim if result is some(request) { @can_fill(request, shelf) }
   claim if result is some(request) and tried is some(turn) { (request.due_at, request.id) > turn }
@@ -158,7 +177,10 @@ fn Queue.first_fillable(self, shelf: Shelf, tried: Turn?) -> Request? {
     request = entry.value
     if request.due_at > shelf.now { break }
     proof longer_life_has_less(shelf, shortage.min_life, request.min_life)
-    if request.amount > shelf.usable_units() or shortage.rules_out(request) { continue }
+    if request.is_firm or request.amount > shelf.usable_units() or shortage.rules_out(request) {
+      continue
+    }
+
     units = shelf.supply(request.min_life)
     if units >= request.amount { return request }
     shortage = Shortage { min_life: request.min_life, units }
@@ -167,7 +189,7 @@ fn Queue.first_fillable(self, shelf: Shelf, tried: Turn?) -> Request? {
   none
 }
 
-// Gives each request that's due its turn, and fills those that the shelf has enough for.
+// Gives each ordinary request that's due its turn, and fills those that the shelf has enough for.
 pub fn Queue.serve(edit self, edit shelf: Shelf) -> List<Issue> {
   proved require shelf.is_up_to_date()
 
@@ -345,8 +367,9 @@ pub spec fn Queue.count_of(self, id: RequestId) -> Int {
   if @get(id) is none { 0 } else { 1 }
 }
 
+// The free units are never enough for a firm request, which is only filled from its own.
 spec fn is_short(request: Request, shelf: Shelf) -> Bool {
-  shelf.units_with(request.min_life) < request.amount
+  request.is_firm or shelf.units_with(request.min_life) < request.amount
 }
 
 spec fn Queue.is_short_up_to(self, tried: Turn?, shelf: Shelf) -> Bool {
