@@ -4,18 +4,18 @@ import fefo {
   Delivery, Event, Forecast, Issue, Lot, LotId, Need, Refusal, Request, RequestId, Store,
 }
 import random
-import ./model { Batch, Exit, Fate, Model, Order }
+import ./model { Batch, Exit, Fate, Model, Order, Tag }
 
 // The ranges are small so that times tie, and stock is often just enough.
 type Units = Int where 1 <= it <= 6
-type Ticks = Int where 0 <= it <= 5
-type Offset = Int where -1 <= it <= 9  // In ticks from the time of the call.
+type Span = Int where 0 <= it <= 5
+type Offset = Int where -1 <= it <= 9  // In lengths from the time of the call.
 type Pick = Int where 0 <= it <= 5     // Counts back from the newest lot or request.
 type Reason = recall | audit
 
 type Call =
-  | receive(units: Units, ready: Offset?, expires: Offset, once_open: Ticks?, hold: Reason?)
-  | request(units: Units, life: Ticks, due: Offset?)
+  | receive(units: Units, ready: Offset?, expires: Offset, once_open: Span?, hold: Reason?)
+  | request(units: Units, life: Span, due: Offset?, is_firm: Bool)
   | cancel(Pick)
   | hold(Pick, Reason)
   | release(Pick, Reason)
@@ -27,18 +27,24 @@ type Call =
 type Delay = Int where -1 <= it <= 3
 type Step { delay: Delay, call: Call }
 
-// How the model's ticks map to real time. The shortest shows a slip of one microsecond, and the
-// uneven one shows any rounding. Two of them run through the epoch, where times change sign.
-table Scale    | length: Duration | start: Duration {
-  days         | 24h              | 0s
-  microseconds | 1us              | -5us
-  uneven       | 3_661_001_001us  | -7_000_000_007us
+// How the calls' numbers map to real time. The shortest length shows a slip of one microsecond, and
+// the uneven one shows any rounding. Two of them run through the epoch, where times change sign.
+//
+// Calls come at whole lengths, but reserved units get too old a microsecond after one. So where
+// there's room, the model has a second tick for that moment.
+table Scale    | length: Duration | start: Duration  | grain: Int {
+  days         | 24h              | 0s               | 2
+  microseconds | 1us              | -5us             | 1
+  uneven       | 3_661_001_001us  | -7_000_000_007us | 2
 }
 
-fn Scale.moment(self, tick: Int) -> Moment { Moment.epoch() + @start + tick * @length }
+fn Scale.moment(self, tick: Int) -> Moment {
+  Moment.epoch() + @start + tick.floor_div(@grain) * @length + tick.floor_mod(@grain) * 1us
+}
 
 fn Scale.tick(self, moment: Moment) -> Int {
-  tick = (moment - @moment(0)) / @length
+  since_start = moment - @moment(0)
+  tick = (since_start / @length) * @grain + (since_start % @length) / 1us
   expect @moment(tick) == moment
   tick
 }
@@ -61,8 +67,8 @@ fn Pair.call_store(edit self, call: Call, tick: Int) {
     :receive(units, ready, expires, once_open, hold) => {
       delivery = Delivery {
         quantity: units,
-        ready_at: ready.map(offset => @scale.moment(tick + offset)),
-        expires_at: @scale.moment(tick + expires),
+        ready_at: ready.map(offset => now + offset * @scale.length),
+        expires_at: now + expires * @scale.length,
         life_after_opening: if once_open is some(life) { life * @scale.length } else { none },
         hold: if hold is some(reason) { reason.name } else { none },
       }
@@ -70,9 +76,9 @@ fn Pair.call_store(edit self, call: Call, tick: Int) {
       id = @store.receive(delivery, now)
       expect id == LotId(@last_lot + 1)
     }
-    :request(units, life, due) => {
-      due_at = due.map(offset => @scale.moment(tick + offset))
-      need = Need { amount: units, min_life: life * @scale.length, due_at }
+    :request(units, life, due, is_firm) => {
+      due_at = due.map(offset => now + offset * @scale.length)
+      need = Need { amount: units, min_life: life * @scale.length, due_at, is_firm }
       id = @store.request(need, now)
       expect id == RequestId(@last_request + 1)
     }
@@ -97,6 +103,7 @@ fn Pair.position(self, pick: Pick, tick: Int, units: Int = 1) -> Int {
 
 fn Pair.call_model(edit self, call: Call, tick: Int) {
   if tick < @model.now { fail Refusal.time_went_backward }
+  grain = @scale.grain
   match call {
     :receive(units, ready, expires, once_open, hold) => {
       @last_lot += 1
@@ -106,15 +113,21 @@ fn Pair.call_model(edit self, call: Call, tick: Int) {
       @model.batches.push(Batch {
         id: @last_lot,
         units,
-        ready: tick + (ready else 0),
-        expires: tick + expires,
-        once_open,
+        ready: tick + (ready else 0) * grain,
+        expires: tick + expires * grain,
+        once_open: once_open.map(life => life * grain),
         holds,
       })
     }
-    :request(units, life, due) => {
+    :request(units, life, due, is_firm) => {
       @last_request += 1
-      @model.orders.push(Order { id: @last_request, units, life, due: tick + max(due else 0, 0) })
+      @model.orders.push(Order {
+        id: @last_request,
+        units,
+        life: life * grain,
+        due: tick + max(due else 0, 0) * grain,
+        is_firm,
+      })
     }
     :cancel(pick) => {
       position = @model.orders.find_where(order => order.id == @last_request - pick)
@@ -139,8 +152,13 @@ fn Pair.call_model(edit self, call: Call, tick: Int) {
       @last_lot += 1
       @model.batches[position].units -= units
       @model.batches.push(Batch { ..@model.batches[position], id: @last_lot, units })
+      for tag in @model.untag(position) { @model.tags.push(Tag { ..tag, batch: @last_lot }) }
     }
-    :discard(pick, units) => @model.send_out(@position(pick, tick, units), units, :discarded, tick)
+    :discard(pick, units) => {
+      position = @position(pick, tick, units)
+      @model.send_out(position, units, :discarded, tick)
+      _ = @model.untag(position)
+    }
     :advance => {}
   }
 
@@ -166,6 +184,7 @@ fn Scale.order_of(self, request: Request) -> Order {
     units: request.amount,
     life: @ticks(request.min_life),
     due: @tick(request.due_at),
+    is_firm: request.is_firm,
   }
 }
 
@@ -197,7 +216,7 @@ fn units_of(exits: [Exit], is_issued: Bool) -> Int {
 }
 
 fn Pair.take_step(edit self, step: Step) {
-  tick = @model.now + step.delay
+  tick = @model.now + step.delay * @scale.grain
   earlier_exits = @model.exits.size
   var refused: Refusal? = none, expected: Refusal? = none
   @call_store(step.call, tick) catch refusal { refused = refusal }
@@ -206,7 +225,7 @@ fn Pair.take_step(edit self, step: Step) {
   expect @store.take_events().flat_map(event => @scale.exits_of(event))
     == @model.exits[earlier_exits..]
   @compare_state()
-  @compare_forecast(@model.now + max(step.delay, 0))
+  @compare_forecast(@model.now + max(step.delay, 0) * @scale.grain)
 }
 
 fn Pair.compare_state(self) {
@@ -223,18 +242,32 @@ fn Pair.compare_state(self) {
     expect @store.is_waiting(RequestId(id)) == @model.orders.any(order => order.id == id)
   }
 
-  for due in @model.now - 1..=@model.now + 9 {
+  for due in @model.now - 1..=@model.now + 9 * @scale.grain {
     for life in [0, 1, 3] {
       expect @store.free_units(@scale.moment(due), life * @scale.length)
-        == @model.free_units(due, life)
+        == @model.free_units(due, life * @scale.grain)
     }
   }
 
+  @compare_bookings()
   totals = @store.totals()
   expect totals.received == @model.received
   expect totals.in_stock == @model.batches.sum(batch => batch.units)
   expect totals.issued == units_of(@model.exits, is_issued: true)
   expect totals.written_off == units_of(@model.exits, is_issued: false)
+}
+
+fn Pair.compare_bookings(self) {
+  bookings = @store.bookings()
+  expect bookings.map(booking => @scale.order_of(booking.request)) == @model.firm_orders()
+  for booking in bookings {
+    order = @scale.order_of(booking.request)
+    expect booking.short == @model.short(order)
+    expect booking.portions.map(lot => (Int(lot.id), Int(lot.quantity))) == @model.reserved(order)
+    for portion in booking.portions {
+      expect @store.lot(portion.id).map(lot => Lot { ..lot, quantity: portion.quantity }) == portion
+    }
+  }
 }
 
 fn Pair.compare_forecast(self, start: Int) {
@@ -252,16 +285,16 @@ test "the store agrees with the model" (scale: Scale, steps: List<Step>) {
   for step in steps { pair.take_step(step) }
 }
 
-fn random_call(edit rng: random.Rng) -> Call {
+fn random_call(edit rng: random.Rng, has_firm: Bool) -> Call {
   units = 1 + rng.below(6)
   pick = rng.below(6)
   reason = Reason.all[rng.below(2)]
   start: Offset? = if rng.below(4) == 0 { none } else { rng.below(5) - 1 }
-  once_open: Ticks? = if rng.below(4) == 0 { none } else { rng.below(6) }
+  once_open: Span? = if rng.below(4) == 0 { none } else { rng.below(6) }
   hold: Reason? = if rng.below(8) == 0 { reason } else { none }
   match rng.below(16) {
     0..=4 => :receive(units, start, rng.below(11) - 1, once_open, hold)
-    5..=8 => :request(units, rng.below(6), start)
+    5..=8 => :request(units, rng.below(6), start, has_firm and rng.below(3) > 0)
     9 => :cancel(pick)
     10 => :hold(pick, reason)
     11 => :release(pick, reason)
@@ -274,13 +307,35 @@ fn random_call(edit rng: random.Rng) -> Call {
 
 // Generated lists are short, and time runs through them too fast for much stock to build up.
 test "the store agrees with the model over long, busy runs" {
+  has_firm = each(false, true)
   var rng = random.new(each(0..20)), pair = Pair.new(each(Scale.all))
   for _ in 0..300 {
     delay = if rng.below(6) == 0 { 1 + rng.below(3) } else { 0 }
-    pair.take_step(Step { delay, call: random_call(edit rng) })
+    pair.take_step(Step { delay, call: random_call(edit rng, has_firm) })
   }
 
   expect pair.store.totals().issued > 0 and pair.store.totals().written_off > 0
+}
+
+// In those runs, overdue firm requests pile up and take each delivery. Here there's more stock, and
+// requests are for later and get canceled, so several share a lot when it's changed.
+test "the store agrees with the model when firm requests share lots" {
+  var rng = random.new(each(0..20)), pair = Pair.new(each(Scale.all)), shared = 0
+  for step in 0..200 {
+    if step % 25 == 0 { pair = Pair.new(pair.scale) }
+    call: Call = match rng.below(6) {
+      0 => :receive(6, rng.below(4), 5 + rng.below(5), rng.below(6), none)
+      1 | 2 => :request(1 + rng.below(3), rng.below(4), 1 + rng.below(5), true)
+      3 => :split(rng.below(2), 1 + rng.below(6))
+      else => random_call(edit rng, has_firm: true)
+    }
+
+    pair.take_step(Step { delay: rng.below(6) / 5, call })
+    tags = pair.model.tags
+    if tags.any(a => tags.any(b => a.batch == b.batch and a.order != b.order)) { shared += 1 }
+  }
+
+  expect shared >= 20
 }
 
 // Ways to call `advance` on time. `:at_every_tick` doesn't rely on `next_change`.
@@ -293,7 +348,11 @@ fn Pair.next_call(self, pace: Pace) -> Moment? {
     :at_each_change => @store.next_change()
     :just_before_too =>
       @store.next_change().map(change => if change - 1us > now { change - 1us } else { change })
-    :at_every_tick => if @store.lots().is_empty() { none } else { now + @scale.length }
+    :at_every_tick => if @store.lots().is_empty() {
+      none
+    } else {
+      @scale.moment(@scale.tick(now) + 1)
+    }
   }
 }
 
@@ -321,10 +380,10 @@ fn Pair.live_on(edit self, start: Moment, pace: Pace) -> Forecast {
 }
 
 // The steps leave their events in the store, where the forecast has to ignore them.
-fn check_forecast(scale: Scale, steps: [Step], wait: Ticks) -> Forecast {
+fn check_forecast(scale: Scale, steps: [Step], wait: Span) -> Forecast {
   var pair = Pair.new(scale)
   for step in steps {
-    tick = pair.model.now + step.delay
+    tick = pair.model.now + step.delay * scale.grain
     pair.call_store(step.call, tick) catch _ {}
     pair.call_model(step.call, tick) catch _ {}
   }
@@ -339,15 +398,20 @@ fn check_forecast(scale: Scale, steps: [Step], wait: Ticks) -> Forecast {
   forecast
 }
 
-test "the store goes on to do what it forecast" (scale: Scale, steps: List<Step>, wait: Ticks) {
+test "the store goes on to do what it forecast" (scale: Scale, steps: List<Step>, wait: Span) {
   _ = check_forecast(scale, steps, wait)
 }
 
 test "a busy store goes on to do what it forecast" {
   scale = each(Scale.all)
+  has_firm = each(false, true)
   var rng = random.new(1), mixed_forecasts = 0
   for _ in 0..100 {
-    steps = List.filled_by(40, _ => Step { delay: rng.below(12) / 11, call: random_call(edit rng) })
+    steps = List.filled_by(40, _ => Step {
+      delay: rng.below(12) / 11,
+      call: random_call(edit rng, has_firm),
+    })
+
     forecast = check_forecast(scale, steps, wait: rng.below(3))
     if [forecast.waste.size, forecast.issues.size, forecast.unfilled.size].all(size => size > 0) {
       mixed_forecasts += 1
