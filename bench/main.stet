@@ -1,6 +1,6 @@
 // Runs large stores through each kind of call, checks how they end and that none is slow, and
 // prints the times.
-import fefo { Delivery, LotId, Need, Store }
+import fefo { Delivery, LotId, Need, Quantity, Store }
 import random
 import tasks
 
@@ -147,6 +147,84 @@ fn drawn_calls(seed: Int) -> Bool {
   store.waiting().size == 20 and store.forecast(store.now()).unfilled.size == 20
 }
 
+fn book(edit store: Store, amount: Quantity, due: Int, life: Duration = 0s) {
+  _ = store.request(
+    Need { amount, min_life: life, due_at: second(due), is_firm: true },
+    store.now(),
+  )
+}
+
+// What the 10,000 firm requests have reserved, and what a small request has to pass over.
+type Layout = soonest_lots | one_lot | unripe_lots | behind_unripe_lots
+
+fn promised_store(layout: Layout) -> Store {
+  var store = Store.new(second(0)), rng = random.new(3)
+  for _ in 0..size {
+    expires = 2 * size + rng.below(size)
+    _ = add_token(edit store, expires, ready: match layout {
+      :soonest_lots | :one_lot => 0
+      :unripe_lots => 1 + rng.below(size)
+      :behind_unripe_lots => expires - 1
+    })
+  }
+
+  if layout is :one_lot | :behind_unripe_lots {
+    expires_at = second(if layout is :one_lot { 2 * size - 1 } else { 3 * size })
+    _ = store.receive(Delivery { quantity: size, expires_at }, second(0))
+  }
+
+  for n in 0..size / 10 { book(edit store, 5, due: size + n) }
+  store
+}
+
+// These 100,000 calls would pass the limit on time if they took a tenth of a millisecond each.
+fn calls_beside_promises(layout: Layout) -> Bool {
+  var store = promised_store(layout), rng = random.new(4)
+  for n in 0..size / 4 {
+    _ = add_token(edit store, 4 * size + rng.below(size))
+    _ = store.request(Need { amount: 1 }, second(0))
+    _ = add_token(edit store, 4 * size + rng.below(size), ready: size / 2)
+    book(edit store, 1, due: size + n)
+  }
+
+  store.totals().issued == size / 4
+    and store.bookings().count(booking => booking.short == 0) == size / 10 + size / 4
+    and store.forecast(second(0)).unfilled.is_empty()
+}
+
+// Each token goes to the first of many firm requests, and then one request collects as many.
+fn firm_requests_then_stock() -> Bool {
+  var store = Store.new(second(0))
+  for _ in 0..size { book(edit store, 1, due: 0) }
+  book(edit store, size, due: 0)
+  for _ in 0..2 * size { _ = add_token(edit store, 100) }
+  store.totals().issued == 2 * size
+}
+
+// The slow case again: each arrival is offered to firm requests that it doesn't suit.
+fn firm_requests_that_stay_short() -> Bool {
+  var store = Store.new(second(0))
+  for n in 0..size / 10 { book(edit store, 1, due: size - n, life: 24h) }
+  for n in 0..size / 10 { _ = add_token(edit store, 1 + n) }
+  store.bookings().all(booking => booking.short == 1)
+}
+
+// A lot that many requests share is held and released, and then split up or thrown away bit by bit.
+fn changes_to_a_shared_lot() -> Bool {
+  var store = Store.new(second(0))
+  id = store.receive(Delivery { quantity: size, expires_at: second(100) }, second(0))
+  for _ in 0..size { book(edit store, 1, due: 50) }
+  store.hold(id, "audit", second(0))
+  store.release(id, "audit", second(0))
+  for _ in 0..size / 2 {
+    store.discard(id, 1, second(0))
+    _ = store.split(id, 1, second(0))
+  }
+
+  store.advance(second(50))
+  store.totals().issued == size / 2
+}
+
 fn time<E: Copy>(name: Str, run: concurrent fn() -> Bool fails E) fails E | tasks.StopReport {
   start = Clock.monotonic()
   limits = tasks.Limits { cpu: :total(cpu_limit) }
@@ -164,4 +242,11 @@ fn main() {
   time("large requests and short lives", () => large_requests_and_short_lives())
   time("large requests with one deadline", () => large_requests_with_one_deadline())
   for seed in 1..=3 { time("drawn calls, seed {seed}", () => drawn_calls(seed)) }
+  for layout in Layout.all {
+    time("calls beside promises, {layout.name}", () => calls_beside_promises(layout))
+  }
+
+  time("firm requests, then stock", () => firm_requests_then_stock())
+  time("firm requests that stay short", () => firm_requests_that_stay_short())
+  time("changes to a shared lot", () => changes_to_a_shared_lot())
 }
