@@ -7,12 +7,13 @@ pub module
 
 must only panic explicitly
 
-import ./src/bookings { Bookings }
+import ./src/bookings { Bookings, changes_can_resume, review_keeps_backed, taking_keeps_backed }
 import ./src/future {
-  early_step_changes_nothing, events_ahead, events_from, issues_in, issues_in_step, step, waste_in,
+  aging_leaves_bookings, agree, early_step_changes_nothing, ordinary_in, events_ahead, events_from,
+  issues_in, issues_in_step, step, waste_in,
 }
 import ./src/ledger { Ledger }
-import ./src/lots { Limits, are_soonest_first }
+import ./src/lots { Limits, are_soonest_first, units_from }
 import ./src/requests { Queue, are_in_turn }
 import ./src/shelf { Shelf, is_before }
 
@@ -86,10 +87,27 @@ pub type Store {
   // Every unit received is in stock, issued or written off.
   claim @ledger.received == @shelf.total() + @ledger.issued + @ledger.written_off
 
+  // A reserved unit is in stock, and is reserved for just one firm request that's waiting.
+  claim @bookings.reservations.are_backed_by(@shelf) and agree(@queue, @bookings)
+
+  // Reserved units that still suit their request stay with it until they're issued to it. Each of
+  // the exceptions claims the same of all but the request or the lot that it's meant to change.
+  claim every pub method except [take_events, cancel, hold, open, split, discard] {
+    every id: RequestId {
+      every lot: LotId { @keeps_reserved(id, lot, since: old self) }
+    }
+  }
+
+  // A request that's fully reserved stays so, and is filled when it's due. The exceptions claim the
+  // same, unless they take its units.
+  claim every pub method except [cancel, hold, open, discard] {
+    every id: RequestId { @keeps_promise(id, since: old self) }
+  }
+
   // Only a delivery adds to the total received, and nothing resets it.
   claim every pub method except [receive] { @ledger.received == old @ledger.received }
 
-  // No call leaves an expired lot in stock, or a request waiting that could be filled.
+  // No call leaves an expired lot in stock, or a request waiting that could collect or be filled.
   claim every pub method {
     if (old self).is_settled() { @is_settled() }
   }
@@ -107,7 +125,7 @@ pub type Store {
   // was passed. Those that haven't been taken stay as they are.
   claim every pub method except [take_events] { @has_added_events_now(since: old self) }
 
-  // No request passes over a suitable lot that expires sooner.
+  // No ordinary request passes over suitable free units that expire sooner.
   claim every pub method except [take_events] { @has_issued_soonest_first(since: old self) }
 
   // Units leave a lot only in an event that names it, and a lot is otherwise left as it was. Each
@@ -126,7 +144,7 @@ pub type Store {
     @tracks_all_but([], since: old self)
   }
 
-  // Requests are served in turn, and one is only passed if there was too little for it.
+  // Ordinary requests are served in turn, and one is only passed if there was too little for it.
   claim every pub method except [take_events] {
     if (old self).is_settled() { @has_kept_turns(since: old self) }
   }
@@ -193,18 +211,19 @@ pub fn Store.waiting(self) -> List<Request> {
   claim every id: RequestId { @is_waiting(id) == result.any(request => request.id == id) }
   claim are_in_turn(result)
 
-  // A request that's due is only here if the lots that suit it have too few units.
+  // An ordinary request that's due is only here if the lots that suit it have too few free units.
   claim if @is_settled() {
     every request in result {
-      request.due_at > @now()
-        or @lots().sum(lot => lot.units_with(request.min_life, @now())) < request.amount
+      request.is_firm
+        or request.due_at > @now()
+        or @lots().sum(lot => @shelf.free_suiting(lot, request.min_life, @now())) < request.amount
     }
   }
 
   // This makes the proof of the last claim quicker and steadier.
   prove every life: Life {
     if @is_settled() {
-      @lots().sum(lot => lot.units_with(life, @now())) == @shelf.units_with(life)
+      @lots().sum(lot => @shelf.free_suiting(lot, life, @now())) == @shelf.units_with(life)
     }
   }
 
@@ -214,13 +233,48 @@ pub fn Store.waiting(self) -> List<Request> {
 pub fn Store.is_waiting(self, id: RequestId) -> Bool { @queue.get(id) is not none }
 
 // Returns the firm requests that are waiting, in the order made, with what each has reserved.
-pub fn Store.bookings(self) -> List<Booking> { @bookings.list(@shelf) }
+pub fn Store.bookings(self) -> List<Booking> {
+  claim every booking in result {
+    booking.request.is_firm
+      and @queue.get(booking.request.id) == booking.request
+      and @bookings.is_shown_by(booking, @shelf)
+      and booking.portions.sum(lot => lot.quantity) + booking.short == booking.request.amount
+  }
+
+  claim every id: RequestId {
+    if @queue.get(id) is some(request) and request.is_firm {
+      result.any(booking => booking.request.id == id)
+    }
+  }
+
+  claim every later in 0..result.size {
+    every earlier in 0..later { result[earlier].request.id < result[later].request.id }
+  }
+
+  // What's reserved suits the request. It's only here if it isn't due, or if it's short and no free
+  // units suit it.
+  claim if @is_settled() {
+    every booking in result {
+      request = booking.request
+      (every lot in booking.portions { lot.suits(request.min_life, max(request.due_at, @now())) })
+        and if booking.short == 0 {
+          request.due_at > @now()
+        } else {
+          every lot: LotId { not @shelf.offers(lot, request.min_life, request.due_at) }
+        }
+    }
+  }
+
+  @bookings.list(@shelf)
+}
 
 // Counts the free units that would suit a request that's due at `due_at` and needs `min_life`. A
 // due time in the past counts as the store's time. A firm request on those terms, made at the
 // store's time for no more than that, gets all its units at once.
 pub fn Store.free_units(self, due_at: Moment, min_life: Life = 0s) -> Int {
-  claim result == @lots().sum(lot => @shelf.free_suiting(lot, min_life, max(due_at, @now())))
+  claim if @is_settled() {
+    result == @lots().sum(lot => @shelf.free_suiting(lot, min_life, max(due_at, @now())))
+  }
 
   @shelf.supply_at(min_life, max(due_at, @now()))
 }
@@ -231,8 +285,8 @@ pub fn Store.free_units(self, due_at: Moment, min_life: Life = 0s) -> Int {
 pub fn Store.next_change(self) -> Moment? {
   // It's the first such moment, and none only if there isn't one.
   claim if result is none { @totals().in_stock == 0 }
-  claim if @shelf.is_up_to_date() and result is some(next) { next > @now() and @changes_at(next) }
-  claim if @shelf.is_up_to_date() {
+  claim if @is_up_to_date() and result is some(next) { next > @now() and @changes_at(next) }
+  claim if @is_up_to_date() {
     every moment: Moment {
       if moment > @now() and @changes_at(moment) { result is some(next) and next <= moment }
     }
@@ -299,6 +353,10 @@ pub fn Store.receive(edit self, delivery: Delivery, now: Moment) -> LotId fails 
     opened_at: none,
   })
 
+  prove if (old self).is_settled() { future.can_resume(@shelf, @queue, @bookings) } by {
+    changes_can_resume(old @bookings, @bookings, old @shelf, @shelf)
+  }
+
   @settle(now)
   id
 }
@@ -335,7 +393,7 @@ pub fn Store.request(edit self, need: Need, now: Moment) -> RequestId fails Refu
   if request.is_firm { @bookings.add(request) }
 
   // This makes the proof that requests keep their turns quicker and steadier.
-  prove if (old self).is_settled() { @queue.can_resume(@shelf) }
+  prove if (old self).is_settled() { future.can_resume(@shelf, @queue, @bookings) }
   @settle(now)
   request.id
 }
@@ -349,9 +407,20 @@ pub fn Store.cancel(edit self, id: RequestId, now: Moment) fails Refusal {
   claim if succeeds { @tracks(id, none, since: old self) }
   claim @tracks_all_but([id], since: old self)
 
+  // The other requests keep what they've reserved.
+  claim every other: RequestId {
+    other == id
+      or (@keeps_promise(other, since: old self)
+        and every lot: LotId { @keeps_reserved(other, lot, since: old self) })
+  }
+
   @check_time(now)
   if not @queue.remove(id) { fail Refusal.not_waiting }
   @bookings.cancel(id, edit @shelf)
+  prove if (old self).is_settled() { future.can_resume(@shelf, @queue, @bookings) } by {
+    changes_can_resume(old @bookings, @bookings, old @shelf, @shelf)
+  }
+
   @settle(now)
 }
 
@@ -372,10 +441,24 @@ pub fn Store.hold(edit self, id: LotId, reason: Str, now: Moment) fails Refusal 
     @accounts_for(id, Lot { ..before, holds }, before.quantity, since: old self)
   }
 
+  // Only the reservations on that lot are affected.
+  claim @keeps_reserved_but(id, since: old self)
+  claim every request: RequestId {
+    if (old self).reserved(request, id) == 0 { @keeps_promise(request, since: old self) }
+  }
+
   var lot = @lot_to_change(id, now)
   lot.holds.push_unique(reason)
   @bookings.review(lot, @shelf.now)
+  spec changed = lot
   @shelf.update(lot)
+  proof review_keeps_backed(
+    old @bookings.reservations,
+    @bookings.reservations,
+    old @shelf,
+    @shelf,
+    changed,
+  )
   @settle(now)
 }
 
@@ -449,9 +532,23 @@ pub fn Store.open(edit self, id: LotId, now: Moment) fails Refusal {
     )
   }
 
+  // Only the reservations on that lot are affected.
+  claim @keeps_reserved_but(id, since: old self)
+  claim every request: RequestId {
+    if (old self).reserved(request, id) == 0 { @keeps_promise(request, since: old self) }
+  }
+
   lot = @lot_to_change(id, now).opened(now)
   @bookings.review(lot, @shelf.now)
+  spec changed = lot
   @shelf.update(lot)
+  proof review_keeps_backed(
+    old @bookings.reservations,
+    @bookings.reservations,
+    old @shelf,
+    @shelf,
+    changed,
+  )
   @settle(now)
 }
 
@@ -474,12 +571,16 @@ pub fn Store.split(edit self, id: LotId, quantity: Quantity, now: Moment) -> Lot
       and @accounts_for_all_but([id, result], since: old self)
   }
 
+  claim @keeps_reserved_but(id, since: old self)
+
   @check_part(id, quantity, now)
   reserved = @shelf.reserved_among(id, quantity)
   part = @shelf.take_from(id, quantity, reserved)
   part_id = @shelf.new_id()
   @shelf.put(Lot { ..part, id: part_id }, reserved)
   @bookings.take_from(id, reserved, into: part_id)
+  proof taking_keeps_backed(old @bookings, @bookings, old @shelf, @shelf, id, reserved, part_id)
+  prove if (old self).is_settled() { future.can_resume(@shelf, @queue, @bookings) }
   @settle(now)
   part_id
 }
@@ -499,10 +600,20 @@ pub fn Store.discard(edit self, id: LotId, quantity: Quantity, now: Moment) fail
       and @has_lost_only_expired(from: position + 1)
   }
 
+  // A request loses nothing if the free units, and those of the requests made after it, are enough.
+  claim @keeps_reserved_but(id, since: old self)
+  claim every request: RequestId {
+    if (old @bookings).is_spared(request, id, quantity - (old @shelf).free_in(id)) {
+      @keeps_promise(request, since: old self)
+    }
+  }
+
   @check_part(id, quantity, now)
   reserved = @shelf.reserved_among(id, quantity)
   @ledger.record_write_offs([@shelf.take_from(id, quantity, reserved)], :discarded, now)
   @bookings.take_from(id, reserved)
+  proof taking_keeps_backed(old @bookings, @bookings, old @shelf, @shelf, id, reserved, none)
+  prove if (old self).is_settled() { future.can_resume(@shelf, @queue, @bookings) }
   @settle(now)
 }
 
@@ -510,7 +621,7 @@ pub fn Store.discard(edit self, id: LotId, quantity: Quantity, now: Moment) fail
 pub fn Store.advance(edit self, now: Moment) fails Refusal {
   claim fails == (now < old @shelf.now)
   claim if succeeds { @now() == now }
-  claim if succeeds { @shelf.is_up_to_date() }
+  claim if succeeds { @is_up_to_date() }
 
   // What happens now, and then what's still to come, is what a forecast from `now` plays out.
   claim if succeeds {
@@ -612,11 +723,11 @@ fn Store.check_part(self, id: LotId, quantity: Quantity, now: Moment) {
 fn Store.settle(edit self, now: Moment) {
   proved require now >= @shelf.now
 
-  claim if (old @queue).can_resume(old @shelf) {
+  claim if future.can_resume(old @shelf, old @queue, old @bookings) {
     @is_settled() and @has_kept_turns(since: old self)
   }
 
-  claim @shelf.now == now and @shelf.is_up_to_date() and @shelf.is_left_from(old @shelf)
+  claim @shelf.now == now and @is_up_to_date() and @shelf.is_left_from(old @shelf)
   claim @has_added_events_now(since: old self)
 
   // `step` makes the same calls as this does, so it returns. `advance` needs that for its lemma.
@@ -628,6 +739,23 @@ fn Store.settle(edit self, now: Moment) {
   claim @has_lost_only_expired(from: old @ledger.events.size)
   claim @accounts_for_all_but([], since: old self)
   claim @has_issued_soonest_first(since: old self)
+  claim every id: RequestId {
+    every lot: LotId {
+      if (old @bookings).reservations.get(id, lot) is some(was) and was.lapses_at > now {
+        @still_has(id, lot, was.quantity, from: old @ledger.events.size)
+      }
+    }
+  }
+
+  claim every id: RequestId {
+    if (old @bookings).roster.get(id) is some(found)
+        and found.short == 0
+        and (old @bookings).reservations.last_past(old @shelf.now, id)
+        and now <= found.request.due_at {
+      if now < found.request.due_at { @is_fully_reserved(id) } else { not @is_waiting(id) }
+    }
+  }
+
   claim every position, event in @ledger.events {
     if position >= old @ledger.events.size and event is :issued(issue) {
       issue.at == now and every lot in issue.portions { (old @shelf).includes(lot) }
@@ -635,8 +763,24 @@ fn Store.settle(edit self, now: Moment) {
   }
 
   expired = @shelf.advance(now)
+  proof aging_leaves_bookings(@bookings, old @shelf, @shelf, expired)
   @ledger.record_write_offs(expired, :expired, now)
   issues = future.serve(edit @shelf, edit @queue, edit @bookings)
+  prove every id: RequestId {
+    if (old @bookings).roster.get(id) is some(found)
+        and (old @bookings).reservations.last_past(old @shelf.now, id)
+        and now <= found.request.due_at {
+      (old @bookings).reservations.last_past(now, id)
+    }
+  }
+
+  prove every id: RequestId {
+    if (old @queue).get(id) is some(request) and now < request.due_at { @queue.get(id) == request }
+  } by {
+    prove every issue in issues { issue.request.id != id }
+    prove issues.count(issue => issue.request.id == id) == 0
+  }
+
   @ledger.record_issues(issues)
 
   prove issues_in(@ledger.events[old @ledger.events.size..]) == issues by {
@@ -712,9 +856,54 @@ spec fn Store.tracks_all_but(self, changed: [RequestId], since: Store) -> Bool {
   every id: RequestId { changed.has(id) or @tracks(id, since.queue.get(id), since) }
 }
 
+// How many units of a lot are reserved for a request.
+internal spec fn Store.reserved(self, id: RequestId, lot: LotId) -> Int {
+  @bookings.reservations.quantity_of(id, lot)
+}
+
+internal spec fn Store.is_fully_reserved(self, id: RequestId) -> Bool {
+  @bookings.roster.get(id) is some(found) and found.short == 0
+}
+
+// Whether a request has that many units of a lot, or was issued them in the events from `from` on.
+spec fn Store.still_has(self, id: RequestId, lot: LotId, units: Int, from: Int) -> Bool {
+  (not @is_waiting(id) or @reserved(id, lot) >= units) and every position, event in @ledger.events {
+    if position >= from and event is :issued(issue) and issue.request.id == id {
+      units_from(issue.portions, lot) >= units
+    }
+  }
+}
+
+// Whether a request still has what it had reserved of a lot, unless that has got too old for it.
+spec fn Store.keeps_reserved(self, id: RequestId, lot: LotId, since: Store) -> Bool {
+  if since.bookings.reservations.get(id, lot) is some(was) and was.lapses_at > @now() {
+    @still_has(id, lot, was.quantity, from: since.ledger.events.size)
+  }
+}
+
+spec fn Store.keeps_reserved_but(self, changed: LotId, since: Store) -> Bool {
+  every id: RequestId {
+    every lot: LotId { lot == changed or @keeps_reserved(id, lot, since) }
+  }
+}
+
+// Whether a request that was fully reserved still is, or has left the queue now that it's due. It
+// says nothing if the call came after the due time.
+spec fn Store.keeps_promise(self, id: RequestId, since: Store) -> Bool {
+  if since.is_settled()
+      and since.is_fully_reserved(id)
+      and since.queue.get(id) is some(request)
+      and @now() <= request.due_at {
+    if @now() < request.due_at { @is_fully_reserved(id) } else { not @is_waiting(id) }
+  }
+}
+
 spec fn Store.has_kept_turns(self, since: Store) -> Bool {
   since.ledger.events.size <= @ledger.events.size
-    and @queue.kept_turns(issues_in(@ledger.events[since.ledger.events.size..]), @shelf)
+    and @queue.kept_turns(
+      ordinary_in(issues_in(@ledger.events[since.ledger.events.size..])),
+      @shelf,
+    )
 }
 
 spec fn Store.has_lost_only_expired(self, from: Int) -> Bool {
@@ -747,11 +936,13 @@ spec fn time_of(event: Event) -> Moment {
   }
 }
 
-// Whether each issue since `since` had first pick of what's still in stock, and of what went to the
-// issues after it.
+// Whether each ordinary issue since `since` had first pick of what's still free, and of what went
+// to the issues after it.
 spec fn Store.has_issued_soonest_first(self, since: Store) -> Bool {
   every position, event in @ledger.events {
-    if position >= since.ledger.events.size and event is :issued(issue) {
+    if position >= since.ledger.events.size
+        and event is :issued(issue)
+        and not issue.request.is_firm {
       @shelf.has_none_sooner(issue.portions, issue.request.min_life)
         and every later in position + 1..@ledger.events.size {
           if @ledger.events[later] is :issued(other) { issue.passed_over_none(other.portions) }
@@ -763,9 +954,23 @@ spec fn Store.has_issued_soonest_first(self, since: Store) -> Bool {
 // This is true of a new store, and every call keeps it so.
 internal spec fn Store.is_settled(self) -> Bool { future.is_settled(@shelf, @queue, @bookings) }
 
+spec fn Store.is_up_to_date(self) -> Bool { @bookings.is_up_to_date(@shelf) }
+
 spec fn Store.changes_at(self, moment: Moment) -> Bool {
   (any id: LotId { @lot(id) is some(lot) and lot.changes_at(moment) })
-    or any id: RequestId { @queue.get(id) is some(request) and request.due_at == moment }
+    or (any id: RequestId { @queue.get(id) is some(request) and request.due_at == moment })
+    or any id: RequestId {
+      any lot: LotId { @gets_too_old(id, lot, moment) }
+    }
+}
+
+// Whether a request has reserved units of a lot that stop suiting it at that moment, once it's due.
+spec fn Store.gets_too_old(self, id: RequestId, lot: LotId, moment: Moment) -> Bool {
+  @bookings.reservations.get(id, lot) is some(reservation)
+    and @lot(lot) is some(aging)
+    and reservation.request.due_at < moment
+    and aging.suits(reservation.request.min_life, moment - 1us)
+    and not aging.suits(reservation.request.min_life, moment)
 }
 
 // Whether a lot will still be in stock at `now`, and has at least that many units.

@@ -18,9 +18,6 @@ pub data Request {
   is_firm: Bool = false,
 }
 
-// The time at which a lot has to suit it.
-internal fn Request.earliest_fill(self, now: Moment) -> Moment { max(@due_at, now) }
-
 // A request that was filled. Each portion is a lot as it stood then, with the quantity that was
 // taken from it, and the one that expires soonest is first.
 pub type Issue {
@@ -131,7 +128,27 @@ pub fn Queue.remove(edit self, id: RequestId) -> Bool {
 
 // Takes out the firm requests that have been filled.
 pub fn Queue.remove_filled(edit self, issues: [Issue]) {
-  for issue in issues { _ = @remove(issue.request.id) }
+  claim every id: RequestId {
+    @get(id)
+      == if issues.count(issue => issue.request.id == id) > 0 { none } else { (old self).get(id) }
+  }
+
+  claim if issues.is_empty() { identical(self, old self) }
+
+  for position, issue in issues {
+    invariant every id: RequestId {
+      @get(id)
+        == if issues[..position].count(other => other.request.id == id) > 0 {
+          none
+        } else {
+          (old self).get(id)
+        }
+    }
+
+    invariant if position == 0 { identical(self, old self) }
+
+    _ = @remove(issue.request.id)
+  }
 }
 
 // There are at most this many usable units with that much life left.
@@ -195,10 +212,12 @@ pub fn Queue.serve(edit self, edit shelf: Shelf) -> List<Issue> {
 
   // No request that could be filled is left waiting.
   claim if (old self).can_resume(old shelf) { @is_served(shelf) and @kept_turns(result, shelf) }
-  claim shelf.is_up_to_date() and not shelf.has_new_stock
+  claim shelf.is_up_to_date() and not shelf.has_new_stock and not shelf.has_new_offer
   claim @is_left_after(result, old self)
   claim were_drawn(result, old shelf, shelf)
-  claim if (old self).is_served(old shelf) and not old shelf.has_new_stock {
+  claim if (old self).is_served(old shelf)
+      and not old shelf.has_new_stock
+      and not old shelf.has_new_offer {
     result.is_empty() and @has_same_requests(old self) and identical(shelf, old shelf)
   }
 
@@ -291,19 +310,25 @@ pub spec fn Queue.is_left_after(self, issues: [Issue], before: Queue) -> Bool {
     }
 }
 
-// Whether the issues took just their own units from the shelf, and none passed over a lot that
-// expires sooner, whether that's left or went to a later one.
-pub spec fn were_drawn(issues: [Issue], before: Shelf, after: Shelf) -> Bool {
+// Whether the issues took just their own units from the shelf.
+pub spec fn were_taken(issues: [Issue], before: Shelf, after: Shelf) -> Bool {
   after.is_left_from(before)
     and after.total() + issues.sum(issue => issue.request.amount) == before.total()
     and (every id: LotId {
       after.units_in(id) + units_issued_from(issues, id) == before.units_in(id)
     })
-    and (every issue in issues {
+    and every issue in issues {
       issue.at == after.now and every lot in issue.portions { before.includes(lot) }
-    })
+    }
+}
+
+// Whether they were ordinary ones, which took only free units, and none passed over a lot that
+// expires sooner, whether that's left or went to a later one.
+pub spec fn were_drawn(issues: [Issue], before: Shelf, after: Shelf) -> Bool {
+  were_taken(issues, before, after)
+    and after.has_same_reserved(before)
     and (every issue in issues {
-      after.has_none_sooner(issue.portions, issue.request.min_life)
+      not issue.request.is_firm and after.has_none_sooner(issue.portions, issue.request.min_life)
     })
     and had_first_pick(issues)
 }
@@ -315,8 +340,8 @@ spec fn Request.is_ahead_of(self, next: Request?) -> Bool {
   }
 }
 
-// Whether the issues are in order of due time and then of id, and passed no request that could have
-// been filled in its turn.
+// Whether the issues are in order of due time and then of id, and passed no ordinary request that
+// could have been filled in its turn.
 pub spec fn Queue.kept_turns(self, issues: [Issue], shelf: Shelf) -> Bool {
   @kept_turns_before(none, issues, shelf)
 }
@@ -327,7 +352,10 @@ spec fn Queue.kept_turns_before(self, next: Request?, issues: [Issue], shelf: Sh
   were_filled_in_turn(issues)
     and (every issue in issues { issue.request.is_ahead_of(next) })
     and every id: RequestId {
-      if @get(id) is some(waiting) and waiting.due_at <= shelf.now and waiting.is_ahead_of(next) {
+      if @get(id) is some(waiting)
+          and not waiting.is_firm
+          and waiting.due_at <= shelf.now
+          and waiting.is_ahead_of(next) {
         was_short_in_turn(waiting, issues, shelf)
       }
     }
@@ -396,7 +424,7 @@ pub spec fn Queue.can_resume(self, shelf: Shelf) -> Bool {
   shelf.has_new_stock or @is_short_up_to(@last_tried, shelf)
 }
 
-// Whether every request that's due lacks the stock to fill it.
+// Whether every ordinary request that's due lacks the stock to fill it.
 pub spec fn Queue.is_served(self, shelf: Shelf) -> Bool {
   (if @last_tried is some(turn) { turn.0 <= shelf.now }) and every entry in @requests.entries() {
     entry.key.0 > shelf.now or is_short(entry.value, shelf)
@@ -404,7 +432,7 @@ pub spec fn Queue.is_served(self, shelf: Shelf) -> Bool {
 }
 
 // Whether, of the lots that suited each request, no later issue got one that expires sooner.
-spec fn had_first_pick(issues: [Issue]) -> Bool {
+pub spec fn had_first_pick(issues: [Issue]) -> Bool {
   every later in 0..issues.size {
     every earlier in 0..later { issues[earlier].passed_over_none(issues[later].portions) }
   }
@@ -417,6 +445,8 @@ pub spec fn Issue.passed_over_none(self, others: [Lot]) -> Bool {
     }
   }
 }
+
+pub spec fn Queue.has_tried_same(self, other: Queue) -> Bool { @last_tried == other.last_tried }
 
 pub spec fn Queue.has_same_requests(self, other: Queue) -> Bool {
   identical(@requests, other.requests)
@@ -431,4 +461,11 @@ pub fn Queue.served(self, shelf: Shelf) -> (Queue, Shelf, List<Issue>)? {
   var queue = copy self, left = copy shelf
   issues = queue.serve(edit left)
   (queue, left, issues)
+}
+
+// `remove_filled`, on a copy.
+pub fn Queue.without(self, issues: [Issue]) -> Queue? {
+  var queue = copy self
+  queue.remove_filled(issues)
+  queue
 }

@@ -1,6 +1,6 @@
 // Who the shelf's reserved units are for, and until when they'll suit.
 import sorted { SortedMap }
-import ./lots { Lot, LotId, Quantity }
+import ./lots { Lot, LotId, Quantity, are_soonest_first, units_from }
 import ./requests { Request, RequestId }
 import ./shelf { Shelf }
 
@@ -21,7 +21,7 @@ pub fn Reservation.of(request: Request, lot: Lot, quantity: Quantity, now: Momen
     result.lapses_at == now
   }
 
-  time = request.earliest_fill(now)
+  time = max(request.due_at, now)
   too_old_at = lot.expires_at - max(request.min_life - 1us, 0s)
   suits = lot.is_ripe(time) and not lot.is_held() and time < too_old_at
   Reservation { request, lot: lot.id, quantity, lapses_at: if suits { too_old_at } else { now } }
@@ -85,6 +85,11 @@ pub fn Reservations.last_on(self, lot: LotId, before: RequestId? = none) -> Rese
   }
 
   claim if result is none and before is none { @units_on(lot) == 0 }
+  claim every request: RequestId {
+    if before is none and @units_behind(request, lot) > 0 {
+      result is some(found) and request < found.request.id
+    }
+  }
 
   earlier = if before is some(request) {
     @by_lot.iter().less_than((lot, request))
@@ -132,10 +137,8 @@ pub fn Reservations.put(edit self, reservation: Reservation) {
   claim @differs_only_in(reservation.request.id, reservation.lot, old self)
 
   (request, lot) = (reservation.request.id, reservation.lot)
-  if @by_request.put((request, lot), reservation) is some(replaced) {
-    _ = @by_lapse.remove((replaced.lapses_at, request, lot))
-  }
-
+  if @get(request, lot) is some(replaced) { @remove(replaced) }
+  _ = @by_request.put((request, lot), reservation)
   _ = @by_lot.put((lot, request), ())
   _ = @by_lapse.put((reservation.lapses_at, request, lot), ())
 }
@@ -154,6 +157,14 @@ fn Reservations.remove(edit self, reservation: Reservation) {
 
 // Takes some or all of the units out of a reservation.
 pub fn Reservations.reduce(edit self, reservation: Reservation, quantity: Quantity) {
+  proved require @get(reservation.request.id, reservation.lot) == reservation
+  proved require quantity <= reservation.quantity
+
+  claim @differs_only_in(reservation.request.id, reservation.lot, old self)
+    and @is_left_from(old self)
+  claim @quantity_of(reservation.request.id, reservation.lot) == reservation.quantity - quantity
+  claim if quantity == reservation.quantity { @size() < (old self).size() }
+
   if quantity == reservation.quantity {
     @remove(reservation)
   } else {
@@ -163,8 +174,55 @@ pub fn Reservations.reduce(edit self, reservation: Reservation, quantity: Quanti
 
 // Takes a request's units off the shelf, and returns them, soonest first.
 pub fn Reservations.draw(edit self, request: Request, edit shelf: Shelf) -> List<Lot> {
+  proved require shelf.is_up_to_date() and @are_backed_by(shelf) and @has_none_lapsed(shelf.now)
+  proved require every lot: LotId {
+    if @get(request.id, lot) is some(found) { found.request == request }
+  }
+
+  claim @are_backed_by(shelf) and @has_none_lapsed(shelf.now) and shelf.is_up_to_date()
+  claim @differs_only_for(request.id, old self) and @units_for(request.id) == 0
+  claim result.sum(lot => lot.quantity) == (old self).units_for(request.id)
+    and are_soonest_first(result)
+  claim every lot: LotId {
+    units_from(result, lot) == (old self).quantity_of(request.id, lot)
+  }
+
+  claim every lot in result {
+    lot.suits(request.min_life, max(request.due_at, shelf.now)) and (old shelf).includes(lot)
+  }
+
+  claim shelf.is_left_from(old shelf)
+    and shelf.total() + result.sum(lot => lot.quantity) == (old shelf).total()
+  claim every lot: LotId {
+    shelf.units_in(lot) + units_from(result, lot) == (old shelf).units_in(lot)
+  }
+
+  claim shelf.flags_gains(old shelf) and shelf.offers_no_more_than(old shelf)
+
   var portions = List<Lot>()
   while @first_for(request.id) is some(reservation) {
+    decreases @size()
+    invariant @are_backed_by(shelf) and @is_left_from(old self) and shelf.is_up_to_date()
+    invariant @differs_only_for(request.id, old self)
+    invariant portions.sum(lot => lot.quantity) + @units_for(request.id)
+      == (old self).units_for(request.id)
+    invariant every lot: LotId {
+      units_from(portions, lot) + @quantity_of(request.id, lot)
+        == (old self).quantity_of(request.id, lot)
+    }
+
+    invariant every lot in portions {
+      lot.suits(request.min_life, max(request.due_at, shelf.now)) and (old shelf).includes(lot)
+    }
+
+    invariant shelf.is_left_from(old shelf)
+      and shelf.total() + portions.sum(lot => lot.quantity) == (old shelf).total()
+    invariant every lot: LotId {
+      shelf.units_in(lot) + units_from(portions, lot) == (old shelf).units_in(lot)
+    }
+
+    invariant shelf.flags_gains(old shelf) and shelf.offers_no_more_than(old shelf)
+
     @remove(reservation)
     portions.push(
       shelf.take_from(reservation.lot, reservation.quantity, reserved: reservation.quantity)
@@ -177,9 +235,37 @@ pub fn Reservations.draw(edit self, request: Request, edit shelf: Shelf) -> List
 
 // Returns what `draw` would.
 pub fn Reservations.portions(self, request: RequestId, shelf: Shelf) -> List<Lot> {
+  proved require @are_backed_by(shelf)
+
+  claim @are_listed_in(result, request, shelf)
+
   var portions = List<Lot>()
-  for entry in @by_request.iter().at_least((request, LotId(Int.min_value()))) {
+  own = @by_request.iter().at_least((request, LotId(Int.min_value())))
+  for entry in own {
+    invariant _rest.is_valid() and not _rest.is_reversed()
+    invariant every other in _rest.entries() {
+      other.key.0 >= request and @by_request.get(other.key) == other.value
+    }
+
+    invariant every lot in portions {
+      shelf.includes(lot) and lot.quantity == @quantity_of(request, lot.id)
+    }
+
+    invariant every other in @by_request.entries() {
+      other.key.0 != request
+        or sorted.has_entry(_rest.entries(), other)
+        or portions.any(lot => lot.id == other.key.1)
+    }
+
+    invariant portions.sum(lot => lot.quantity)
+        + _rest.entries()
+          .sum(other => if other.key.0 == request { other.value.quantity } else { 0 })
+      == @units_for(request)
+
     if entry.key.0 != request { break }
+
+    // The lookup below can't fail.
+    prove @get(request, entry.value.lot) == entry.value and shelf.get(entry.value.lot) is not none
     lot = shelf.get(entry.value.lot) else panic("reserved units are in stock")
     portions.push(Lot { ..lot, quantity: entry.value.quantity })
   }
@@ -211,6 +297,122 @@ pub spec fn Reservations.units_on(self, lot: LotId) -> Int {
   @by_request.entries().sum(entry => if entry.key.1 == lot { entry.value.quantity } else { 0 })
 }
 
+// The units of a lot that are reserved for requests made after this one.
+pub spec fn Reservations.units_behind(self, request: RequestId, lot: LotId) -> Int {
+  @by_request.entries().sum(entry => if entry.key.1 == lot and entry.key.0 > request {
+    entry.value.quantity
+  } else {
+    0
+  })
+}
+
+// Whether the portions are just what a request has reserved, soonest first.
+pub spec fn Reservations.are_listed_in(
+  self,
+  portions: [Lot],
+  request: RequestId,
+  shelf: Shelf,
+) -> Bool {
+  (every lot in portions {
+    shelf.includes(lot) and lot.quantity == @quantity_of(request, lot.id)
+  })
+    and (every id: LotId {
+      @get(request, id) is none or portions.any(lot => lot.id == id)
+    })
+    and portions.sum(lot => lot.quantity) == @units_for(request)
+    and are_soonest_first(portions)
+}
+
+// Whether each reserved unit is in stock and is reserved for one request, which it suits until it
+// lapses.
+pub spec fn Reservations.are_backed_by(self, shelf: Shelf) -> Bool {
+  @are_timed_for(shelf) and every lot: LotId { shelf.reserved_in(lot) == @units_on(lot) }
+}
+
+// The same, but they may still name lots that have just been written off.
+pub spec fn Reservations.are_backed_or_expired(self, shelf: Shelf) -> Bool {
+  @are_timed_for(shelf) and every lot: LotId {
+    shelf.get(lot) is none or shelf.reserved_in(lot) == @units_on(lot)
+  }
+}
+
+pub spec fn Reservations.are_timed_for(self, shelf: Shelf) -> Bool {
+  every request: RequestId {
+    every id: LotId {
+      if @get(request, id) is some(found) {
+        found.lapses_at <= shelf.now or (shelf.get(id) is some(lot) and found.fits(lot, shelf.now))
+      }
+    }
+  }
+}
+
+// Whether the reservations on a changed lot lapse when it stops suiting, and all else is as it was.
+pub spec fn Reservations.are_reviewed(
+  self,
+  changed: Lot,
+  now: Moment,
+  before: Reservations,
+) -> Bool {
+  (every lot: LotId { @units_on(lot) == before.units_on(lot) }) and every request: RequestId {
+    every lot: LotId { @is_reviewed(request, lot, changed, now, before) }
+  }
+}
+
+pub spec fn Reservations.is_reviewed(
+  self,
+  request: RequestId,
+  id: LotId,
+  changed: Lot?,
+  now: Moment,
+  before: Reservations,
+) -> Bool {
+  if changed is some(lot) and lot.id == id and before.get(request, id) is some(was) {
+    @get(request, id) is some(found)
+      and found.request == was.request
+      and found.quantity == was.quantity
+      and if lot.suits(was.request.min_life, max(was.request.due_at, now)) {
+        found.fits(lot, now)
+      } else {
+        found.lapses_at == now
+      }
+  } else {
+    @get(request, id) == before.get(request, id)
+  }
+}
+
+// Whether reservations have only shrunk or gone since `before`.
+pub spec fn Reservations.is_left_from(self, before: Reservations) -> Bool {
+  every request: RequestId {
+    every lot: LotId {
+      if @get(request, lot) is some(left) {
+        before.get(request, lot) is some(whole)
+          and left.request == whole.request
+          and left.lapses_at == whole.lapses_at
+          and left.quantity <= whole.quantity
+      }
+    }
+  }
+}
+
+// Whether every other request has what it had.
+pub spec fn Reservations.differs_only_for(self, request: RequestId, before: Reservations) -> Bool {
+  (every other: RequestId {
+    other == request or @units_for(other) == before.units_for(other)
+  })
+    and every other: RequestId {
+      every lot: LotId {
+        other == request or @get(other, lot) == before.get(other, lot)
+      }
+    }
+}
+
+// Whether none of a request's units have lapsed by `now`.
+pub spec fn Reservations.last_past(self, now: Moment, request: RequestId) -> Bool {
+  every lot: LotId {
+    if @get(request, lot) is some(found) { found.lapses_at > now }
+  }
+}
+
 // Whether no other reservation has changed, and the totals have followed that one.
 pub spec fn Reservations.differs_only_in(
   self,
@@ -227,6 +429,10 @@ pub spec fn Reservations.differs_only_in(
   })
     and (every other: RequestId {
       @units_for(other) == before.units_for(other) + if other == request { change } else { 0 }
+    })
+    and (every other: RequestId {
+      @units_behind(other, lot)
+        == before.units_behind(other, lot) + if request > other { change } else { 0 }
     })
     and every other: LotId {
       @units_on(other) == before.units_on(other) + if other == lot { change } else { 0 }

@@ -56,6 +56,8 @@ pub fn Ripening.add(edit self, key: Key, ready_at: Moment) {
   proved require @ready_at_of(key) is none
 
   claim @ready_at_of(key) == ready_at and @differs_only_in(key, old self)
+  claim not @is_empty
+    and @ready_at == if old @is_empty { ready_at } else { min(old @ready_at, ready_at) }
   claim if old @is_empty {
     @first == key and @last == key
   } else {
@@ -70,6 +72,8 @@ pub fn Ripening.add(edit self, key: Key, ready_at: Moment) {
     lot = Ripening { first: key, last: key, ready_at }
     self = if key < rest.first { joined(lot, rest) } else { joined(rest, lot) }
   } else if edit @halves is some((low, high)) {
+    prove low.ready_at_of(key) is none and high.ready_at_of(key) is none
+    prove key != low.last and key != high.first
     is_low = key < low.last or (key < high.first and gap(key, low.last) < gap(key, high.first))
     if is_low { low.add(key, ready_at) } else { high.add(key, ready_at) }
     @first = low.first
@@ -120,7 +124,7 @@ pub spec fn Ripening.ready_at_of(self, key: Key) -> Moment? {
     not @is_empty and @first <= key <= @last and ready_at >= @ready_at
   }
 
-  claim if not @is_empty and @halves is none and key == @first { result == @ready_at }
+  claim if not @is_empty and (key == @first or key == @last) { result is not none }
 
   if @is_empty { return none }
   (low, high) = @halves else return if key == @first { @ready_at } else { none }

@@ -1,7 +1,7 @@
 // The firm requests that are waiting, and how short each one is.
 import sorted { SortedMap }
 import ./lots { LotId }
-import ./requests { Request, RequestId }
+import ./requests { Issue, Request, RequestId }
 import ./shelf { Shelf }
 
 pub data Shortfall { request: Request, short: Int }
@@ -110,7 +110,7 @@ pub fn Roster.first_to_collect(self, shelf: Shelf, start: RequestId) -> (Request
     request.id >= start
       and @get(request.id)?.request == request
       and @short_of(request.id) > 0
-      and shelf.first_free(request.min_life, max(request.due_at, shelf.now)) == lot
+      and shelf.is_first_offer(lot, request.min_life, request.due_at)
   }
 
   claim every id: RequestId {
@@ -119,8 +119,19 @@ pub fn Roster.first_to_collect(self, shelf: Shelf, start: RequestId) -> (Request
 
   if not shelf.has_offers() { return none }
   for entry in @short.iter().at_least(start) {
+    invariant _rest.is_valid() and not _rest.is_reversed()
+    invariant every other in _rest.entries() {
+      other.key >= start and @short.get(other.key) == other.value
+    }
+
+    invariant every other in @short.entries() {
+      other.key < start
+        or @has_collected(other.key, shelf)
+        or sorted.has_entry(_rest.entries(), other)
+    }
+
     request = entry.value
-    lot = shelf.first_free(request.min_life, request.earliest_fill(shelf.now)) else continue
+    lot = shelf.first_free(request.min_life, request.due_at) else continue
     return (request, lot)
   }
 
@@ -143,6 +154,22 @@ pub spec fn Roster.units_short(self) -> Int {
   @all.entries().sum(entry => entry.value.short)
 }
 
+pub spec fn Roster.has_same_requests(self, before: Roster) -> Bool {
+  every id: RequestId { @get(id)?.request == before.get(id)?.request }
+}
+
+// Whether a request has left just if it was filled, and was filled once.
+pub spec fn Roster.is_left_after(self, issues: [Issue], before: Roster) -> Bool {
+  (every issue in issues { before.get(issue.request.id)?.request == issue.request })
+    and (every id: RequestId {
+      @get(id) is none or @get(id)?.request == before.get(id)?.request
+    })
+    and every id: RequestId {
+      issues.count(issue => issue.request.id == id)
+        == if @get(id) is none and before.get(id) is not none { 1 } else { 0 }
+    }
+}
+
 // Whether no request is both due and fully reserved.
 pub spec fn Roster.has_none_ready(self, now: Moment) -> Bool {
   every id: RequestId {
@@ -154,7 +181,7 @@ pub spec fn Roster.has_none_ready(self, now: Moment) -> Bool {
 pub spec fn Roster.has_collected(self, id: RequestId, shelf: Shelf) -> Bool {
   if @get(id) is some(found) and found.short > 0 {
     every lot: LotId {
-      not shelf.offers(lot, found.request.min_life, max(found.request.due_at, shelf.now))
+      not shelf.offers(lot, found.request.min_life, found.request.due_at)
     }
   }
 }

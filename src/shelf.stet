@@ -133,6 +133,12 @@ pub fn Shelf.lots(self) -> List<Lot> {
     }
   }
 
+  claim every life: Life {
+    every time: Moment {
+      result.sum(lot => @free_suiting(lot, life, time)) == @units_at(life, time)
+    }
+  }
+
   claim result.sum(lot => lot.quantity) == @total()
   claim every lot in result { @get(lot.id) == lot }
   claim every id: LotId {
@@ -141,8 +147,30 @@ pub fn Shelf.lots(self) -> List<Lot> {
 
   claim are_soonest_first(result)
 
-  var lots =
-    @usable.iter().map((_, slot) => slot.lot) + @set_aside.iter().map((_, slot) => slot.lot)
+  slots = @usable.values() + @set_aside.values()
+  prove every slot in slots { @slot(slot.lot.id) == slot }
+  prove every id: LotId {
+    if @slot(id) is some(slot) { slots.has(slot) }
+  }
+
+  var lots = slots.map(slot => slot.lot)
+  prove every id: LotId {
+    if @slot(id) is some(slot) { lots.has(slot.lot) }
+  }
+
+  prove every life: Life {
+    every time: Moment {
+      lots.sum(lot => @free_suiting(lot, life, time)) == @units_at(life, time)
+    }
+  } by {
+    sum_same(slots, slot => @free_suiting(slot.lot, life, time), slot => slot.units_at(life, time))
+    prove slots.sum(slot => slot.units_at(life, time)) == @units_at(life, time)
+  }
+
+  prove every life: Life {
+    if @is_up_to_date() { @units_at(life, @now) == @units_with(life) }
+  }
+
   lots.sort_by(lot => (lot.expires_at, lot.id))
   lots
 }
@@ -157,9 +185,10 @@ pub fn Shelf.put(edit self, take lot: Lot, reserved: Int = 0) {
   proved require @get(lot.id) is none and Int(lot.id) < @next_id
   proved require @total() + lot.quantity <= Int.max_value() and 0 <= reserved <= lot.quantity
 
-  claim @flags_gains(old self)
+  claim @flags_gains(old self) and @flags_offers(old self)
   claim if (old self).is_up_to_date() and old lot.expires_at > @now { @is_up_to_date() }
   claim @total() == (old self).total() + old lot.quantity
+  claim if old lot.expires_at > @now { @lots_behind() == (old self).lots_behind() }
   claim @get(old lot.id) == old lot and @reserved_in(old lot.id) == reserved
   claim @differs_only_in(old lot.id, old self)
 
@@ -186,6 +215,7 @@ fn Shelf.place(edit self, take slot: Slot) {
 
   claim if (old self).is_up_to_date() and old slot.lot.expires_at > @now { @is_up_to_date() }
   claim @total() == (old self).total() + quantity
+  claim if old slot.lot.expires_at > @now { @lots_behind() == (old self).lots_behind() }
   claim @slot(id) == old slot and @differs_only_in(id, old self)
 
   lot = slot.lot
@@ -222,6 +252,12 @@ fn Shelf.remove(edit self, id: LotId) -> Slot {
   claim if (old self).is_up_to_date() { @is_up_to_date() and result.lot.expires_at > @now }
   claim (old self).slot(id) == result and @slot(id) is none and @differs_only_in(id, old self)
   claim @total() == (old self).total() - result.lot.quantity
+  claim if (old @change_times).get(id) is some(time) and time <= @now {
+    @lots_behind() < (old self).lots_behind()
+  }
+
+  // Neither subtraction below can overflow.
+  proof other_units_are_not_negative(self)
 
   // Neither lookup below can fail.
   prove @change_times.get(id) is some(time)
@@ -245,7 +281,7 @@ pub fn Shelf.update(edit self, take lot: Lot) {
 
   claim @get(old lot.id) == old lot and @free_in(old lot.id) == (old self).free_in(old lot.id)
   claim @differs_only_in(old lot.id, old self)
-  claim @flags_gains(old self)
+  claim @flags_gains(old self) and @flags_offers(old self)
 
   reserved = lot.quantity - @remove(lot.id).free
   @put(lot, reserved)
@@ -255,8 +291,8 @@ pub fn Shelf.update(edit self, take lot: Lot) {
 pub fn Shelf.reserve(edit self, id: LotId, quantity: Quantity) {
   proved require quantity <= @free_in(id)
 
-  claim @get(id) == (old self).get(id) and @free_in(id) == (old self).free_in(id) - quantity
-  claim @differs_only_in(id, old self) and @total() == (old self).total()
+  claim @has_same_lots(old self) and @free_in(id) == (old self).free_in(id) - quantity
+  claim @differs_only_in(id, old self) and @offers_no_more_than(old self)
   claim if (old self).is_up_to_date() { @is_up_to_date() and @flags_gains(old self) }
 
   Slot { lot, free } = take @remove(id)
@@ -267,9 +303,9 @@ pub fn Shelf.reserve(edit self, id: LotId, quantity: Quantity) {
 pub fn Shelf.unreserve(edit self, id: LotId, quantity: Quantity) {
   proved require quantity <= @reserved_in(id)
 
-  claim @get(id) == (old self).get(id) and @free_in(id) == (old self).free_in(id) + quantity
-  claim @differs_only_in(id, old self) and @total() == (old self).total()
-  claim @flags_gains(old self)
+  claim @has_same_lots(old self) and @free_in(id) == (old self).free_in(id) + quantity
+  claim @differs_only_in(id, old self)
+  claim @flags_gains(old self) and @flags_offers(old self)
   claim if (old self).is_up_to_date() { @is_up_to_date() }
 
   Slot { lot, free } = take @remove(id)
@@ -306,7 +342,7 @@ pub fn Shelf.next_change(self) -> Moment? {
 pub fn Shelf.advance(edit self, now: Moment) -> List<Lot> {
   proved require now >= @now
 
-  claim @flags_gains(old self)
+  claim @flags_gains(old self) and @flags_offers(old self)
   claim @now == now and @is_up_to_date() and @is_left_after(result, old self)
   claim if is_before(now, (old self).next_change()) {
     result.is_empty() and @differs_only_in_time(old self)
@@ -321,13 +357,21 @@ pub fn Shelf.advance(edit self, now: Moment) -> List<Lot> {
 fn Shelf.catch_up(edit self) -> List<Lot> {
   claim @flags_gains(old self)
   claim @is_up_to_date() and @is_left_after(result, old self)
+  claim @flags_moves(old self)
   claim if (old self).is_up_to_date() { result.is_empty() and identical(self, old self) }
 
   var expired = List<Lot>()
   while @first_place() is some((changes_at, id)) and changes_at <= @now {
-    // A lot that ripens moves from one map to the other, and one that expires leaves both.
-    decreases 2 * @set_aside.size + @usable.size
-    invariant every other: LotId { @get(other) is none or @get(other) == (old self).get(other) }
+    decreases @lots_behind()
+    invariant every other: LotId {
+      @slot(other) is none or @slot(other) == (old self).slot(other)
+    }
+
+    invariant every other: LotId {
+      if (old self).get(other) is some(lot) and lot.expires_at > @now { @get(other) is not none }
+    }
+
+    invariant @flags_moves(old self)
     invariant every gone in expired { gone.expires_at <= @now and (old self).get(gone.id) == gone }
     invariant every other: LotId {
       @units_in(other) + units_from(expired, other) == (old self).units_in(other)
@@ -370,15 +414,25 @@ pub fn Shelf.supply(self, min_life: Life) -> Int {
   @tally.count_from(start)
 }
 
-// Counts the free units that would suit a request for `min_life` that's filled at `time`.
-pub fn Shelf.supply_at(self, min_life: Life, time: Moment) -> Int {
-  proved require time >= @now
+// Counts the free units that would suit a request for `min_life` at `due_at`, or now if that's
+// later.
+pub fn Shelf.supply_at(self, min_life: Life, due_at: Moment) -> Int {
+  claim if @is_up_to_date() { result == @units_at(min_life, max(due_at, @now)) }
 
-  claim result == @units_at(min_life, time)
-
+  time = max(due_at, @now)
   start = first_expiry_suiting(min_life, time) else return 0
   var units = @tally.count_from(start)
-  for entry in @set_aside.iter().at_most((time, LotId(Int.max_value()))) {
+  for entry in @set_aside.iter() {
+    invariant _rest.is_valid() and not _rest.is_reversed()
+    invariant every other in _rest.entries() { @set_aside.get(other.key) == other.value }
+    invariant 0 <= units
+      and units + _rest.entries().sum(other => other.value.lot.quantity) <= @total()
+    invariant if @is_up_to_date() {
+      units + _rest.entries().sum(other => other.value.units_at(min_life, time))
+        == @units_at(min_life, time)
+    }
+
+    if entry.key.0 > time { break }
     slot = entry.value
     if slot.is_on_offer() and slot.lot.expires_at >= start { units += slot.free }
   }
@@ -394,6 +448,27 @@ pub fn Shelf.start_index(edit self) {
   if @is_indexed { return }
   var ripening = Ripening.new()
   for entry in @set_aside.iter() {
+    invariant _rest.is_valid() and not _rest.is_reversed()
+    invariant every other in _rest.entries() {
+      @set_aside.get(other.key) == other.value
+        and ripening.ready_at_of((other.value.lot.expires_at, other.key.1)) is none
+    }
+
+    invariant every other in @set_aside.entries() {
+      not other.value.is_on_offer()
+        or sorted.has_entry(_rest.entries(), other)
+        or ripening.ready_at_of((other.value.lot.expires_at, other.key.1))
+          == other.value.lot.ready_at
+    }
+
+    invariant every key: Place {
+      if ripening.ready_at_of(key) is some(ready_at) {
+        @set_aside.get((min(ready_at, key.0), key.1)) is some(slot)
+          and slot.is_on_offer()
+          and slot.lot.expires_at == key.0
+      }
+    }
+
     lot = entry.value.lot
     if entry.value.is_on_offer() { ripening.add((lot.expires_at, lot.id), lot.ready_at) }
   }
@@ -414,19 +489,16 @@ pub fn Shelf.has_offers(self) -> Bool {
 }
 
 // Returns the first to expire of the lots that `supply_at` counts.
-pub fn Shelf.first_free(self, min_life: Life, time: Moment) -> LotId? {
-  proved require @is_indexed and time >= @now
+pub fn Shelf.first_free(self, min_life: Life, due_at: Moment) -> LotId? {
+  proved require @is_indexed and @is_up_to_date()
 
-  claim if result is some(id) { @offers(id, min_life, time) }
-  claim every id: LotId {
-    if @offers(id, min_life, time) {
-      result is some(first)
-        and @get(first) is some(lot)
-        and @get(id) is some(other)
-        and lot.goes_no_later_than(other)
-    }
+  claim if result is some(id) {
+    @is_first_offer(id, min_life, due_at)
+  } else {
+    every id: LotId { not @offers(id, min_life, due_at) }
   }
 
+  time = max(due_at, @now)
   start = try first_expiry_suiting(min_life, time)
   unripe = @ripening.find(time, start)
 
@@ -449,7 +521,7 @@ pub fn Shelf.draw(edit self, amount: Quantity, min_life: Life) -> List<Lot> {
   }
 
   claim @has_none_sooner(result, min_life) and are_soonest_first(result)
-  claim @is_up_to_date() and @is_left_from(old self)
+  claim @is_up_to_date() and @is_left_from(old self) and @has_same_reserved(old self)
   claim every lot in result { lot.suits(min_life, @now) and (old self).includes(lot) }
   claim result.sum(lot => lot.quantity) == amount and @total() == (old self).total() - amount
   claim every id: LotId {
@@ -460,7 +532,7 @@ pub fn Shelf.draw(edit self, amount: Quantity, min_life: Life) -> List<Lot> {
   while needed > 0 {
     invariant needed >= 0 and portions.sum(lot => lot.quantity) == amount - needed
     invariant @total() == (old self).total() - (amount - needed)
-    invariant needed <= @units_with(min_life)
+    invariant needed <= @units_with(min_life) and @has_same_reserved(old self)
     invariant every life: Life {
       @units_with(life) + units_suiting(portions, life, @now) == (old self).units_with(life)
     }
@@ -511,6 +583,7 @@ pub fn Shelf.take_from(edit self, id: LotId, quantity: Quantity, reserved: Int =
   }
 
   claim if (old self).is_up_to_date() { @flags_gains(old self) }
+  claim @offers_no_more_than(old self)
   claim result.id == id and (old self).includes(result) and @is_left_from(old self)
   claim if (old self).is_up_to_date() { @is_up_to_date() }
   claim result.quantity == quantity and @total() == (old self).total() - quantity
@@ -532,7 +605,13 @@ pub fn Shelf.take_from(edit self, id: LotId, quantity: Quantity, reserved: Int =
 // The claims above are written in terms of these definitions.
 
 // The same as `units`, for claims, whose sums can't overflow.
-pub spec fn Shelf.total(self) -> Int { @tally.units + @other_units }
+pub spec fn Shelf.total(self) -> Int {
+  claim result >= 0
+
+  proof other_units_are_not_negative(self)
+
+  @tally.units + @other_units
+}
 
 pub spec fn Shelf.units_in(self, id: LotId) -> Int { @get(id)?.quantity else 0 }
 
@@ -543,12 +622,62 @@ pub spec fn Shelf.free_suiting(self, lot: Lot, min_life: Duration, time: Moment)
   if lot.suits(min_life, time) { @free_in(lot.id) } else { 0 }
 }
 
-// Whether a lot has free units that would suit a request for `min_life` that's filled at `time`.
-pub spec fn Shelf.offers(self, id: LotId, min_life: Duration, time: Moment) -> Bool {
-  @slot(id) is some(slot) and slot.free > 0 and slot.lot.suits(min_life, time)
+// Whether a lot has free units that would suit a request for `min_life` that's due at `due_at`.
+pub spec fn Shelf.offers(self, id: LotId, min_life: Duration, due_at: Moment) -> Bool {
+  @slot(id) is some(slot) and slot.free > 0 and slot.lot.suits(min_life, max(due_at, @now))
 }
 
-// The free units that would suit such a request.
+// Whether a lot is the first to expire of those that have such units.
+pub spec fn Shelf.is_first_offer(self, id: LotId, min_life: Duration, due_at: Moment) -> Bool {
+  @offers(id, min_life, due_at) and @offers_none_sooner(id, min_life, due_at)
+}
+
+pub spec fn Shelf.offers_none_sooner(self, id: LotId, min_life: Duration, due_at: Moment) -> Bool {
+  every other: LotId {
+    if @offers(other, min_life, due_at) and @get(id) is some(first) and @get(other) is some(lot) {
+      first.goes_no_later_than(lot)
+    }
+  }
+}
+
+// Whether a request that no free units suited `before` still has none, unless an offer is flagged.
+pub spec fn Shelf.flags_offers(self, before: Shelf) -> Bool {
+  @has_new_offer or (not before.has_new_offer and @offers_no_more_than(before))
+}
+
+// Whether each lot that's on offer has stayed in its place, unless an offer is flagged.
+spec fn Shelf.flags_moves(self, before: Shelf) -> Bool {
+  @has_new_offer
+    or (not before.has_new_offer and every id: LotId {
+      if @slot(id) is some(slot) and slot.is_on_offer() {
+        @change_times.get(id) == before.change_times.get(id)
+      }
+    })
+}
+
+pub spec fn Shelf.offers_no_more_than(self, before: Shelf) -> Bool {
+  every id: LotId {
+    every life: Life {
+      every due_at: Moment {
+        if @offers(id, life, due_at) { before.offers(id, life, due_at) }
+      }
+    }
+  }
+}
+
+// Whether the lots are as they were, apart from how many of their units are reserved.
+pub spec fn Shelf.has_same_lots(self, before: Shelf) -> Bool {
+  @total() == before.total()
+    and @now == before.now
+    and @next_id == before.next_id
+    and every id: LotId { @get(id) == before.get(id) }
+}
+
+pub spec fn Shelf.has_same_reserved(self, before: Shelf) -> Bool {
+  every id: LotId { @reserved_in(id) == before.reserved_in(id) }
+}
+
+// The free units that would suit a request for `min_life` that's filled at `time`.
 pub spec fn Shelf.units_at(self, min_life: Duration, time: Moment) -> Int {
   @usable.entries().sum(entry => entry.value.units_at(min_life, time))
     + @set_aside.entries().sum(entry => entry.value.units_at(min_life, time))
@@ -577,6 +706,12 @@ pub spec fn Shelf.is_up_to_date(self) -> Bool {
     and every entry in @set_aside.entries() { entry.key.0 > @now }
 }
 
+// How many lots were to ripen or expire by now, and have yet to.
+spec fn Shelf.lots_behind(self) -> Int {
+  @usable.entries().count(entry => entry.key.0 <= @now)
+    + @set_aside.entries().count(entry => entry.key.0 <= @now)
+}
+
 // Whether lots have only shrunk or left since `before`.
 pub spec fn Shelf.is_left_from(self, before: Shelf) -> Bool {
   every id: LotId {
@@ -588,6 +723,13 @@ pub spec fn Shelf.is_left_from(self, before: Shelf) -> Bool {
 pub spec fn Shelf.is_left_after(self, expired: [Lot], before: Shelf) -> Bool {
   @is_left_from(before)
     and (every lot in expired { lot.expires_at <= @now and before.get(lot.id) == lot })
+    and (every id: LotId {
+      if before.get(id) is some(lot) and lot.expires_at > @now {
+        @slot(id) == before.slot(id)
+      } else {
+        @slot(id) is none
+      }
+    })
     and @total() + expired.sum(lot => lot.quantity) == before.total()
     and every id: LotId {
       @units_in(id) + units_from(expired, id) == before.units_in(id)
@@ -654,4 +796,11 @@ pub proof fn advancing_ignores_last_time(a: Shelf, b: Shelf, now: Moment) {
 pub proof fn longer_life_has_less(shelf: Shelf, shorter: Life, longer: Life) {
   claim shelf.units_with(longer) <= shelf.usable_units()
   claim if shorter <= longer { shelf.units_with(longer) <= shelf.units_with(shorter) }
+}
+
+proof fn other_units_are_not_negative(shelf: Shelf) {
+  claim shelf.other_units >= 0
+
+  prove shelf.usable.entries().sum(entry => entry.value.lot.quantity - entry.value.free) >= 0
+  prove shelf.set_aside.entries().sum(entry => entry.value.lot.quantity) >= 0
 }

@@ -10,6 +10,7 @@ pub proof fn early_step_changes_nothing(
   now: Moment,
 ) {
   require is_settled(shelf, queue, bookings), is_before(now, next_change(shelf, queue, bookings))
+  require bookings.reservations.are_backed_by(shelf), agree(queue, bookings)
   require step(shelf, queue, bookings, now) is not none
 
   claim events_from(shelf, queue, bookings, now) == events_ahead(shelf, queue, bookings)
@@ -24,6 +25,7 @@ pub proof fn early_step_changes_nothing(
 
 proof fn early_step_is_quiet(shelf: Shelf, queue: Queue, bookings: Bookings, now: Moment) {
   require is_settled(shelf, queue, bookings), is_before(now, next_change(shelf, queue, bookings))
+  require bookings.reservations.are_backed_by(shelf), agree(queue, bookings)
 
   claim if step(shelf, queue, bookings, now) is some(next) {
     next.expired.is_empty()
@@ -31,14 +33,22 @@ proof fn early_step_is_quiet(shelf: Shelf, queue: Queue, bookings: Bookings, now
       and next.shelf.now == now
       and next.shelf.differs_only_in_time(shelf)
       and next.queue.has_same_requests(queue)
+      and identical(next.bookings, bookings)
+      and bookings.reservations.are_backed_by(next.shelf)
       and is_settled(next.shelf, next.queue, next.bookings)
       and next_change(next.shelf, next.queue, next.bookings) == next_change(shelf, queue, bookings)
   }
 
   (advanced, expired) = shelf.advanced(now) else return
   prove expired.is_empty() and advanced.differs_only_in_time(shelf)
-  prove queue.is_served(advanced)
+  waiting_leaves_served(shelf, queue, bookings, advanced)
+  aging_leaves_bookings(bookings, shelf, advanced, expired)
+  (next_bookings, between, firm) = bookings.served(advanced) else return
+  prove firm.is_empty() and identical(next_bookings, bookings) and identical(between, advanced)
   (next_queue, next_shelf, _) = queue.served(advanced) else return
+  prove identical(next_shelf, advanced)
+  last_queue = next_queue.without(firm) else return
+  prove identical(last_queue, next_queue)
   prove next_shelf.next_change() == shelf.next_change()
   prove next_queue.next_due(now) == queue.next_due(shelf.now)
 }
@@ -53,13 +63,19 @@ proof fn steps_agree(
 ) {
   require is_settled(shelf, queue, bookings), is_settled(other_shelf, other_queue, bookings)
   require shelf.now <= now, other_shelf.now <= now
+  require bookings.reservations.are_backed_by(shelf),
+    bookings.reservations.are_backed_by(other_shelf)
   require shelf.differs_only_in_time(other_shelf), queue.has_same_requests(other_queue)
 
   claim identical(step(shelf, queue, bookings, now), step(other_shelf, other_queue, bookings, now))
 
   advancing_ignores_last_time(shelf, other_shelf, now)
-  (advanced, _) = shelf.advanced(now) else return
-  serving_ignores_last_tried(queue, other_queue, advanced)
+  (advanced, expired) = shelf.advanced(now) else return
+  aging_leaves_bookings(bookings, shelf, advanced, expired)
+  prove queue.can_resume(advanced) and other_queue.can_resume(advanced)
+  (_, between, _) = bookings.served(advanced) else return
+  serving_ignores_last_tried(queue, other_queue, between)
+  prove identical(served(advanced, queue, bookings), served(advanced, other_queue, bookings))
 }
 
 pub proof fn issues_in_step(expired: [Lot], issues: [Issue], now: Moment) {
@@ -67,4 +83,111 @@ pub proof fn issues_in_step(expired: [Lot], issues: [Issue], now: Moment) {
     expired.map(lot => Event.written_off(WriteOff { lot, cause: :expired, at: now }))
       + issues.map(issue => Event.issued(issue))
   ) == issues
+}
+
+// Time only spoils the reservations that have lapsed, and gives nobody more to collect unflagged.
+pub proof fn aging_leaves_bookings(
+  bookings: Bookings,
+  before: Shelf,
+  after: Shelf,
+  expired: [Lot],
+) {
+  require bookings.reservations.are_backed_by(before), before.now <= after.now
+  require after.is_left_after(expired, before), after.flags_offers(before)
+
+  claim bookings.reservations.are_backed_or_expired(after)
+  claim if bookings.can_resume(before) { bookings.can_resume(after) }
+}
+
+// Ordinary requests take only free units.
+proof fn drawing_leaves_bookings(bookings: Bookings, before: Shelf, after: Shelf) {
+  require bookings.reservations.are_backed_by(before), before.now == after.now
+  require after.is_left_from(before), after.has_same_reserved(before)
+
+  claim bookings.reservations.are_backed_by(after)
+  claim if bookings.is_served(before) { bookings.is_served(after) }
+
+  prove after.offers_no_more_than(before)
+}
+
+// The queue loses the ordinary requests that are filled, and then the firm ones.
+proof fn fillings_add_up(
+  firm: [Issue],
+  ordinary: [Issue],
+  before: Queue,
+  between: Queue,
+  after: Queue,
+  booked: Bookings,
+  bookings: Bookings,
+) {
+  require agree(before, booked), bookings.roster.is_left_after(firm, booked.roster)
+  require between.is_left_after(ordinary, before),
+    every issue in ordinary { not issue.request.is_firm }
+  require every id: RequestId {
+    after.get(id)
+      == if firm.count(issue => issue.request.id == id) > 0 { none } else { between.get(id) }
+  }
+
+  claim agree(after, bookings) and after.is_left_after(firm + ordinary, before)
+  claim every issue in firm { issue.request.is_firm }
+  claim every issue in ordinary { booked.roster.get(issue.request.id) is none }
+
+  prove every id: RequestId {
+    if booked.roster.get(id) is not none { ordinary.count(issue => issue.request.id == id) == 0 }
+  } by {
+    prove every issue in ordinary { issue.request.id != id }
+  }
+
+  prove every id: RequestId {
+    booked.roster.get(id) is none or between.get(id) == before.get(id)
+  }
+
+  prove every issue in firm { before.get(issue.request.id) == issue.request }
+}
+
+proof fn firm_come_first(firm: [Issue], ordinary: [Issue], shelf: Shelf) {
+  require every issue in firm { issue.request.is_firm }, had_first_pick(ordinary)
+  require every issue in ordinary {
+    not issue.request.is_firm and shelf.has_none_sooner(issue.portions, issue.request.min_life)
+  }
+
+  claim ordinary_in(firm + ordinary) == ordinary and were_soonest_first(firm + ordinary, shelf)
+
+  prove ordinary_in(firm) == []
+  prove ordinary_in(ordinary) == ordinary
+}
+
+proof fn ordinary_take_none_reserved(
+  firm: [Issue],
+  ordinary: [Issue],
+  now: Moment,
+  booked: Bookings,
+  bookings: Bookings,
+) {
+  require bookings.kept_reserved(firm, now, booked)
+  require every issue in ordinary { booked.roster.get(issue.request.id) is none }
+
+  claim bookings.kept_reserved(firm + ordinary, now, booked)
+}
+
+// Before the next change, time alone gives no request anything to do.
+proof fn waiting_leaves_served(shelf: Shelf, queue: Queue, bookings: Bookings, later: Shelf) {
+  require is_settled(shelf, queue, bookings), agree(queue, bookings), shelf.now <= later.now
+  require is_before(later.now, queue.next_due(shelf.now)),
+    is_before(later.now, bookings.reservations.next_lapse())
+  require not later.has_new_stock,
+    later.flags_gains(shelf),
+    not later.has_new_offer,
+    later.flags_offers(shelf)
+
+  claim queue.is_served(later) and bookings.is_served(later)
+  claim queue.next_due(later.now) == queue.next_due(shelf.now)
+
+  prove every id: RequestId {
+    if queue.get(id) is some(request) { request.due_at <= shelf.now or request.due_at > later.now }
+  }
+
+  requests.waiting_leaves_short(queue, shelf, later)
+  prove bookings.reservations.has_none_lapsed(later.now)
+  prove bookings.roster.has_none_ready(later.now)
 }

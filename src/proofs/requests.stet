@@ -8,6 +8,61 @@ pub proof fn serving_ignores_last_tried(a: Queue, b: Queue, shelf: Shelf) {
     == b.first_fillable(shelf, if shelf.has_new_stock { none } else { b.last_tried })
 }
 
+pub proof fn waiting_leaves_short(queue: Queue, shelf: Shelf, later: Shelf) {
+  require queue.is_served(shelf),
+    shelf.now <= later.now,
+    not later.has_new_stock,
+    later.flags_gains(shelf)
+  require every id: RequestId {
+    if queue.get(id) is some(request) { request.due_at <= shelf.now or request.due_at > later.now }
+  }
+
+  claim queue.is_served(later)
+
+  prove every entry in queue.requests.entries() { queue.get(entry.key.1) == entry.value }
+}
+
+pub proof fn removing_keeps_turns(before: Queue, after: Queue, issues: [Issue], shelf: Shelf) {
+  require every id: RequestId { after.get(id) is none or after.get(id) == before.get(id) }
+  require after.has_tried_same(before)
+
+  claim if before.kept_turns(issues, shelf) { after.kept_turns(issues, shelf) }
+  claim if before.is_served(shelf) { after.is_served(shelf) }
+
+  prove every entry in after.requests.entries() {
+    before.requests.get(entry.key) == entry.value
+  } by {
+    prove after.get(entry.key.1) == entry.value
+  }
+}
+
+pub proof fn taking_ignores_reserved(issues: [Issue], first: Shelf, before: Shelf, after: Shelf) {
+  require were_taken(issues, before, after), before.has_same_lots(first)
+
+  claim were_taken(issues, first, after)
+
+  prove every issue in issues {
+    every lot in issue.portions { before.includes(lot) and first.includes(lot) }
+  }
+}
+
+pub proof fn takings_add_up(
+  first: [Issue],
+  second: [Issue],
+  before: Shelf,
+  between: Shelf,
+  after: Shelf,
+) {
+  require were_taken(first, before, between), were_taken(second, between, after)
+  require between.now == after.now
+
+  claim were_taken(first + second, before, after)
+
+  prove every issue in second {
+    every lot in issue.portions { between.includes(lot) and before.includes(lot) }
+  }
+}
+
 // This and the next carry `fill_from`'s invariants over one more issue.
 proof fn draws_add_up(issues: [Issue], last: Issue, before: Shelf, between: Shelf, after: Shelf) {
   require were_drawn(issues, before, between), were_drawn([last], between, after)
@@ -16,7 +71,19 @@ proof fn draws_add_up(issues: [Issue], last: Issue, before: Shelf, between: Shel
   claim were_drawn(issues + [last], before, after)
 
   prove every lot in last.portions { between.includes(lot) }
-  prove every lot in last.portions { before.includes(lot) }
+
+  takings_add_up(issues, [last], before, between, after)
+  prove every id: LotId {
+    after.free_in(id) + units_from(last.portions, id) == between.free_in(id)
+  }
+
+  prove every id: LotId { units_from(last.portions, id) >= 0 }
+  prove every lot in last.portions { units_from(last.portions, lot.id) >= 1 } by {
+    part_is_counted(last.portions, lot)
+  }
+
+  prove every lot in last.portions { between.free_in(lot.id) > 0 }
+  prove every id: LotId { after.free_in(id) <= between.free_in(id) }
   prove every issue in issues {
     after.has_none_sooner(issue.portions, issue.request.min_life)
   }
@@ -48,12 +115,13 @@ proof fn turns_add_up(
   if not was_kept { return }
   prove every id: RequestId {
     if queue.get(id) is some(waiting)
+        and not waiting.is_firm
         and waiting.due_at <= shelf.now
         and waiting.is_ahead_of(next) {
       was_short_in_turn(waiting, issues + [last], shelf)
     }
   } by {
-    if queue.get(id) is some(request) {
+    if queue.get(id) is some(request) and not request.is_firm {
       prove is_short(request, shelf)
       if request.is_ahead_of(last.request) {
         prove was_short_in_turn(request, issues, stocked)
@@ -62,4 +130,10 @@ proof fn turns_add_up(
       }
     }
   }
+}
+
+proof fn part_is_counted(parts: [Lot], part: Lot) {
+  require parts.has(part)
+
+  claim units_from(parts, part.id) >= part.quantity
 }
