@@ -292,6 +292,12 @@ pub fn Store.next_change(self) -> Moment? {
     }
   }
 
+  claim every id: RequestId {
+    if @queue.get(id) is some(request) and request.due_at > @now() {
+      result is some(next) and next <= request.due_at
+    }
+  }
+
   future.next_change(@shelf, @queue, @bookings)
 }
 
@@ -857,12 +863,31 @@ spec fn Store.tracks_all_but(self, changed: [RequestId], since: Store) -> Bool {
 }
 
 // How many units of a lot are reserved for a request.
-internal spec fn Store.reserved(self, id: RequestId, lot: LotId) -> Int {
+spec fn Store.reserved(self, id: RequestId, lot: LotId) -> Int {
   @bookings.reservations.quantity_of(id, lot)
 }
 
-internal spec fn Store.is_fully_reserved(self, id: RequestId) -> Bool {
+spec fn Store.is_fully_reserved(self, id: RequestId) -> Bool {
   @bookings.roster.get(id) is some(found) and found.short == 0
+}
+
+internal spec fn Store.has_promised(self, request: Request) -> Bool {
+  @queue.get(request.id) == request and @is_fully_reserved(request.id)
+}
+
+internal spec fn Store.has_no_events(self) -> Bool { @ledger.events.is_empty() }
+
+internal spec fn Store.follows(self, id: RequestId, since: Store) -> Bool {
+  @keeps_promise(id, since) and @tracks(id, since.queue.get(id), since)
+}
+
+// Whether the events that haven't been taken have one issue for a request, at the store's time.
+internal spec fn Store.has_just_filled(self, request: Request) -> Bool {
+  @ledger.times_filled(request.id) == 1 and every event in @ledger.events {
+    if event is :issued(issue) and issue.request.id == request.id {
+      issue.request == request and issue.at == @now()
+    }
+  }
 }
 
 // Whether a request has that many units of a lot, or was issued them in the events from `from` on.

@@ -1,6 +1,6 @@
 // Rules that span several calls. Each function here makes the calls as a user would, and claims
 // that the rule held. Nothing runs them.
-import ./fefo { Event, Store }
+import ./fefo { Delivery, Event, LotId, Need, Quantity, Request, Store }
 import ./src/future { issues_in, waste_in }
 
 // If all that I do is call `advance` on time, what happens is what was forecast. I call it at
@@ -34,4 +34,57 @@ pub fn forecast_comes_true(take store: Store, start: Moment, times: [Moment]) ->
           and store.totals().in_stock == 0
       }
   )
+}
+
+// What others may do while I wait.
+pub type Call = receive(Delivery) | request(Need) | split(LotId, Quantity) | advance
+
+// Once my firm request is fully reserved, it's filled at its due time, whatever else is requested,
+// received or split. Each call is made at its time, or at the next change if that's sooner, and may
+// be refused.
+pub fn promise_is_kept(
+  take store: Store,
+  request: Request,
+  calls: [(Call, Moment)],
+) -> ProofOnly<Bool> {
+  proved require store.is_settled() and store.has_promised(request)
+
+  claim result
+
+  for (call, time) in calls {
+    invariant store.is_settled() and store.has_promised(request) and store.now() < request.due_at
+
+    _ = store.take_events()
+    prove store.has_promised(request)
+    make(call, edit store, min(time, store.next_change() else time), request) catch _ {}
+    if store.now() >= request.due_at {
+      return proof_only(store.now() == request.due_at and store.has_just_filled(request))
+    }
+  }
+
+  // It isn't due yet, and I'll be told to advance in time.
+  proof_only(
+    store.has_promised(request) and store.next_change() is some(moment) and moment <= request.due_at
+  )
+}
+
+fn make(call: Call, edit store: Store, now: Moment, promised: Request) {
+  proved require store.is_settled() and store.has_promised(promised) and store.has_no_events()
+  proved require store.now() < promised.due_at and now <= promised.due_at
+
+  claim store.is_settled() and store.now() <= promised.due_at
+  claim if store.now() < promised.due_at {
+    store.has_promised(promised)
+  } else {
+    store.has_just_filled(promised)
+  }
+
+  match call {
+    :receive(delivery) => _ = store.receive(delivery, now)
+    :request(need) => _ = store.request(need, now)
+    :split(lot, quantity) => _ = store.split(lot, quantity, now)
+    :advance => store.advance(now)
+  }
+
+  prove store.follows(promised.id, since: old store)
 }
