@@ -272,6 +272,7 @@ pub fn Store.bookings(self) -> List<Booking> {
 // due time in the past counts as the store's time. A firm request on those terms, made at the
 // store's time for no more than that, gets all its units at once.
 pub fn Store.free_units(self, due_at: Moment, min_life: Life = 0s) -> Int {
+  claim if @is_settled() { result == @shelf.units_at(min_life, max(due_at, @now())) }
   claim if @is_settled() {
     result == @lots().sum(lot => @shelf.free_suiting(lot, min_life, max(due_at, @now())))
   }
@@ -391,6 +392,15 @@ pub fn Store.request(edit self, need: Need, now: Moment) -> RequestId fails Refu
       and @tracks_all_but([result], since: old self)
   }
 
+  // A firm request for no more than `free_units` gets all of its units at once.
+  claim if succeeds
+      and need.is_firm
+      and (old self).is_settled()
+      and now == (old self).now()
+      and need.amount <= (old self).free_units(need.due_at else now, need.min_life) {
+    @is_fully_reserved(result) or not @is_waiting(result)
+  }
+
   @check_time(now)
 
   // An earlier time would let it go ahead of those who have waited longer.
@@ -400,6 +410,13 @@ pub fn Store.request(edit self, need: Need, now: Moment) -> RequestId fails Refu
 
   // This makes the proof that requests keep their turns quicker and steadier.
   prove if (old self).is_settled() { future.can_resume(@shelf, @queue, @bookings) }
+  prove if need.is_firm
+      and (old self).is_settled()
+      and now == @now()
+      and need.amount <= (old self).free_units(need.due_at else now, need.min_life) {
+    @bookings.will_cover(request.id, @shelf)
+  }
+
   @settle(now)
   request.id
 }
@@ -746,6 +763,14 @@ fn Store.settle(edit self, now: Moment) {
   claim @accounts_for_all_but([], since: old self)
   claim @has_issued_soonest_first(since: old self)
   claim every id: RequestId {
+    if now == old @shelf.now
+        and (old @shelf).is_up_to_date()
+        and (old @bookings).will_cover(id, old @shelf) {
+      @bookings.roster.short_of(id) == 0
+    }
+  }
+
+  claim every id: RequestId {
     every lot: LotId {
       if (old @bookings).reservations.get(id, lot) is some(was) and was.lapses_at > now {
         @still_has(id, lot, was.quantity, from: old @ledger.events.size)
@@ -770,6 +795,7 @@ fn Store.settle(edit self, now: Moment) {
 
   expired = @shelf.advance(now)
   proof aging_leaves_bookings(@bookings, old @shelf, @shelf, expired)
+  prove if now == old @shelf.now and (old @shelf).is_up_to_date() { identical(@shelf, old @shelf) }
   @ledger.record_write_offs(expired, :expired, now)
   issues = future.serve(edit @shelf, edit @queue, edit @bookings)
   prove every id: RequestId {

@@ -6,7 +6,7 @@ import ./lots { Lot, LotId, Quantity, units_from }
 import ./requests { Issue, Request, RequestId, were_taken }
 import ./reservations { Reservation, Reservations, is_ahead }
 import ./roster { Roster }
-import ./shelf { Shelf }
+import ./shelf { Shelf, none_offered_means_no_units }
 
 // A firm request that's waiting. Each portion is a lot with the quantity that's reserved from it,
 // and the one that expires soonest is first.
@@ -216,6 +216,10 @@ pub fn Bookings.serve(edit self, edit shelf: Shelf) -> List<Issue> {
   claim were_taken(result, old shelf, shelf) and shelf.flags_gains(old shelf)
   claim @roster.is_left_after(result, old @roster)
   claim @kept_reserved(result, shelf.now, old self)
+  claim every id: RequestId {
+    if (old self).will_cover(id, old shelf) { @roster.short_of(id) == 0 }
+  }
+
   claim if (old self).is_served(old shelf) and not old shelf.has_new_offer {
     result.is_empty() and identical(self, old self) and identical(shelf, old shelf)
   }
@@ -312,6 +316,12 @@ fn Bookings.collect(edit self, edit shelf: Shelf) {
 
   claim is_only_reserved_anew(shelf, old shelf) and @has_only_gained(old self)
   claim @took_first_offers(shelf, old self)
+  claim every id: RequestId {
+    if (old self).can_resume(old shelf) and (old self).is_covered(id, old shelf) {
+      @roster.short_of(id) == 0
+    }
+  }
+
   claim if old @retry_from is none and not old shelf.has_new_offer {
     identical(self, old self) and identical(shelf, old shelf)
   }
@@ -329,6 +339,19 @@ fn Bookings.collect(edit self, edit shelf: Shelf) {
 
     invariant is_only_reserved_anew(shelf, old shelf) and @has_only_gained(old self)
     invariant @took_first_offers(shelf, old self)
+    invariant every other: RequestId {
+      if (old self).can_resume(old shelf) and (old self).is_covered(other, old shelf) {
+        @roster.short_of(other) == 0 or @is_covered(other, shelf)
+      }
+    }
+
+    prove every other: RequestId {
+      if @is_covered(other, shelf) and @roster.has_collected(other, shelf) {
+        @roster.short_of(other) == 0
+      }
+    } by {
+      covered_collects_all(self, other, shelf)
+    }
 
     @reserve(request, id, edit shelf)
     start = request.id
@@ -346,6 +369,7 @@ fn Bookings.reserve(edit self, request: Request, id: LotId, edit shelf: Shelf) {
   claim is_only_reserved_anew(shelf, old shelf) and shelf.offers_no_more_than(old shelf)
   claim @reservations.differs_only_in(request.id, id, old @reservations)
   claim @roster.units_short() < (old @roster).units_short()
+  claim if (old self).is_covered(request.id, old shelf) { @is_covered(request.id, shelf) }
 
   short = @roster.short_of(request.id)
   quantity = min(short, shelf.free_in(id))
@@ -510,6 +534,20 @@ pub spec fn Bookings.has_taken(
           or @reservations.get(id, other) == before.reservations.get(id, other)
       }
     }
+}
+
+// Whether there are free units for all that a request is short of, and none ahead of it can
+// collect.
+pub spec fn Bookings.is_covered(self, id: RequestId, shelf: Shelf) -> Bool {
+  @roster.get(id) is some(found)
+    and found.short <= shelf.units_at(found.request.min_life, max(found.request.due_at, shelf.now))
+    and every other: RequestId { other >= id or @roster.has_collected(other, shelf) }
+}
+
+pub spec fn Bookings.will_cover(self, id: RequestId, shelf: Shelf) -> Bool {
+  opaque
+
+  @reservations.has_none_lapsed(shelf.now) and @can_resume(shelf) and @is_covered(id, shelf)
 }
 
 // Whether that many of a lot's reserved units can be taken without any of this request's.

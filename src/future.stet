@@ -38,6 +38,10 @@ pub fn serve(edit shelf: Shelf, edit queue: Queue, edit bookings: Bookings) -> L
   claim were_taken(result, old shelf, shelf) and were_soonest_first(result, shelf)
   claim bookings.kept_reserved(result, shelf.now, old bookings)
   claim bookings.roster.has_none_ready(shelf.now)
+  claim every id: RequestId {
+    if (old bookings).will_cover(id, old shelf) { bookings.roster.short_of(id) == 0 }
+  }
+
   claim identical(served(old shelf, old queue, old bookings), (shelf, queue, bookings, result))
 
   firm = bookings.serve(edit shelf)

@@ -216,6 +216,7 @@ fn Shelf.place(edit self, take slot: Slot) {
   claim if (old self).is_up_to_date() and old slot.lot.expires_at > @now { @is_up_to_date() }
   claim @total() == (old self).total() + quantity
   claim if old slot.lot.expires_at > @now { @lots_behind() == (old self).lots_behind() }
+  claim @has_gained(old slot.lot, old slot.free, old self)
   claim @slot(id) == old slot and @differs_only_in(id, old self)
 
   lot = slot.lot
@@ -251,6 +252,7 @@ fn Shelf.remove(edit self, id: LotId) -> Slot {
   claim @flags_gains(old self)
   claim if (old self).is_up_to_date() { @is_up_to_date() and result.lot.expires_at > @now }
   claim (old self).slot(id) == result and @slot(id) is none and @differs_only_in(id, old self)
+  claim @has_gained(result.lot, -result.free, old self)
   claim @total() == (old self).total() - result.lot.quantity
   claim if (old @change_times).get(id) is some(time) and time <= @now {
     @lots_behind() < (old self).lots_behind()
@@ -293,6 +295,7 @@ pub fn Shelf.reserve(edit self, id: LotId, quantity: Quantity) {
 
   claim @has_same_lots(old self) and @free_in(id) == (old self).free_in(id) - quantity
   claim @differs_only_in(id, old self) and @offers_no_more_than(old self)
+  claim @get(id) is some(lot) and @has_gained(lot, -quantity, old self)
   claim if (old self).is_up_to_date() { @is_up_to_date() and @flags_gains(old self) }
 
   Slot { lot, free } = take @remove(id)
@@ -372,19 +375,39 @@ fn Shelf.catch_up(edit self) -> List<Lot> {
     }
 
     invariant @flags_moves(old self)
+    invariant @total() + expired.sum(gone => gone.quantity) == (old self).total()
     invariant every gone in expired { gone.expires_at <= @now and (old self).get(gone.id) == gone }
     invariant every other: LotId {
       @units_in(other) + units_from(expired, other) == (old self).units_in(other)
     }
 
-    Slot { lot, free } = take @remove(id)
-    reserved = lot.quantity - free
-    if lot.has_expired(@now) { expired.push(lot) } else { @put(lot, reserved) }
+    if @move_on(id) is some(lot) { expired.push(lot) }
   }
 
   // A lot that was unripe came up at its ripening time, which may be ahead of its turn.
   expired.sort_by(lot => (lot.expires_at, lot.id))
   expired
+}
+
+// Files a lot again now that it's ripe, or returns it if it has expired.
+fn Shelf.move_on(edit self, id: LotId) -> Lot? {
+  proved require @change_times.get(id) is some(time) and time <= @now
+
+  claim @flags_gains(old self) and @flags_moves(old self) and @differs_only_in(id, old self)
+  claim @lots_behind() < (old self).lots_behind()
+  claim @total() + (result?.quantity else 0) == (old self).total()
+  claim (old self).get(id) is some(before)
+    and if before.expires_at <= @now {
+      result == before and @slot(id) is none
+    } else {
+      result is none and @slot(id) == (old self).slot(id)
+    }
+
+  Slot { lot, free } = take @remove(id)
+  if lot.has_expired(@now) { return lot }
+  reserved = lot.quantity - free
+  @put(lot, reserved)
+  none
 }
 
 // Records that the waiting requests have had their chance at what's here.
@@ -683,6 +706,18 @@ pub spec fn Shelf.units_at(self, min_life: Duration, time: Moment) -> Int {
     + @set_aside.entries().sum(entry => entry.value.units_at(min_life, time))
 }
 
+// Whether the free units have changed by `change` of those that are like `lot`.
+pub spec fn Shelf.has_gained(self, lot: Lot, change: Int, since: Shelf) -> Bool {
+  opaque
+
+  every life: Life {
+    every time: Moment {
+      @units_at(life, time)
+        == since.units_at(life, time) + if lot.suits(life, time) { change } else { 0 }
+    }
+  }
+}
+
 spec fn Slot.units_at(self, min_life: Duration, time: Moment) -> Int {
   if @lot.suits(min_life, time) { @free } else { 0 }
 }
@@ -803,4 +838,19 @@ proof fn other_units_are_not_negative(shelf: Shelf) {
 
   prove shelf.usable.entries().sum(entry => entry.value.lot.quantity - entry.value.free) >= 0
   prove shelf.set_aside.entries().sum(entry => entry.value.lot.quantity) >= 0
+}
+
+pub proof fn none_offered_means_no_units(shelf: Shelf, life: Life, due_at: Moment) {
+  require every id: LotId { not shelf.offers(id, life, due_at) }
+
+  claim shelf.units_at(life, max(due_at, shelf.now)) == 0
+
+  time = max(due_at, shelf.now)
+  prove every entry in shelf.usable.entries() { entry.value.units_at(life, time) == 0 } by {
+    prove shelf.slot(entry.key.1) == entry.value and not shelf.offers(entry.key.1, life, due_at)
+  }
+
+  prove every entry in shelf.set_aside.entries() { entry.value.units_at(life, time) == 0 } by {
+    prove shelf.slot(entry.key.1) == entry.value and not shelf.offers(entry.key.1, life, due_at)
+  }
 }

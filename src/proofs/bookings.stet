@@ -73,3 +73,15 @@ pub proof fn review_keeps_backed(
 
   claim after.are_backed_by(shelf)
 }
+
+proof fn covered_collects_all(bookings: Bookings, id: RequestId, shelf: Shelf) {
+  about bookings.is_covered(id, shelf)
+  claim if bookings.is_covered(id, shelf) and bookings.roster.has_collected(id, shelf) {
+    bookings.roster.short_of(id) == 0
+  }
+
+  found = bookings.roster.get(id) else return
+  if found.short > 0 and bookings.roster.has_collected(id, shelf) {
+    none_offered_means_no_units(shelf, found.request.min_life, found.request.due_at)
+  }
+}
