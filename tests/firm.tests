@@ -134,3 +134,42 @@ test "a late caller can lose what was reserved, and the request stays firm" {
   stock(edit store, 5, expires: 60, at: 28)
   expect issued(edit store) == [(1, "5 of 2")]
 }
+
+test "firm requests are filled in the order made, and ahead of ordinary ones that were due sooner" {
+  var store = Store.new(hour(0))
+  stock(edit store, 3, expires: 50)
+  _ = store.request(Need { amount: 1, due_at: hour(1) }, hour(0))
+  book(edit store, 1, due: 3)
+  book(edit store, 1, due: 2)
+  store.advance(hour(3))
+  expect issued(edit store) == [(2, "1 of 1"), (3, "1 of 1"), (1, "1 of 1")]
+}
+
+test "a firm request that stays short keeps what it has, even if that spoils" {
+  var store = Store.new(hour(0))
+  stock(edit store, 4, expires: 50)
+  book(edit store, 5)
+  book(edit store, 1)
+  expect booked(store) == [(1, "4 of 1", 1), (2, "", 1)]
+  expect store.forecast(hour(0)).waste.map(lot => Int(lot.quantity)) == [4]
+  store.advance(hour(50))
+  expect store.totals().written_off == 4 and booked(store) == [(1, "", 5), (2, "", 1)]
+}
+
+test "a promise is kept from the first Moment to the last" {
+  forever = Duration.from_seconds(Int.max_value())
+  (first, last) = (hour(0) - forever, hour(0) + forever)
+  var store = Store.new(first)
+  _ = store.receive(
+    Delivery { quantity: Int.max_value(), ready_at: last - 1us, expires_at: last },
+    first,
+  )
+  expect store.free_units(last) == 0 and store.free_units(last - 1us, forever) == 0
+  expect store.free_units(last - 1us, 1us) == Int.max_value()
+  _ = store.request(Need { amount: 1, due_at: last, is_firm: true }, first)
+  _ = store.request(Need { amount: 1, min_life: forever, is_firm: true }, first)
+  _ = store.request(Need { amount: Int.max_value(), due_at: last - 1us, is_firm: true }, first)
+  expect store.bookings().map(booking => booking.short) == [1, 1, 0]
+  store.advance(last - 1us)
+  expect issued(edit store) == [(3, "{Int.max_value()} of 1")]
+}
