@@ -147,13 +147,15 @@ pub fn Shelf.lots(self) -> List<Lot> {
 
   claim are_soonest_first(result)
 
-  slots = @usable.values() + @set_aside.values()
+  spec slots =
+    @usable.entries().map(entry => entry.value) + @set_aside.entries().map(entry => entry.value)
   prove every slot in slots { @slot(slot.lot.id) == slot }
   prove every id: LotId {
     if @slot(id) is some(slot) { slots.has(slot) }
   }
 
-  var lots = slots.map(slot => slot.lot)
+  var lots = lots_in(@usable) + lots_in(@set_aside)
+  prove lots == slots.map(slot => slot.lot)
   prove every id: LotId {
     if @slot(id) is some(slot) { lots.has(slot.lot) }
   }
@@ -172,6 +174,24 @@ pub fn Shelf.lots(self) -> List<Lot> {
   }
 
   lots.sort_by(lot => (lot.expires_at, lot.id))
+  lots
+}
+
+fn lots_in(slots: SortedMap<Place, Slot>) -> List<Lot> {
+  proved require slots.is_valid()
+
+  claim result == slots.entries().map(entry => entry.value.lot)
+
+  var lots = List<Lot>()
+  lots.reserve(slots.size)
+  for entry in slots.iter() {
+    invariant _rest.is_valid() and not _rest.is_reversed()
+    invariant lots + _rest.entries().map(other => other.value.lot)
+      == slots.entries().map(other => other.value.lot)
+
+    lots.push(entry.value.lot)
+  }
+
   lots
 }
 
