@@ -1,5 +1,5 @@
 # fefo: first to expire goes first
-A Stet package that keeps a store of something perishable, such as an ingredient, prepaid credits or precomputed tokens. You add lots, and ask for an amount and the life that it must have left. The store fills each request from the suitable lots that expire soonest, queues those that it can't fill yet, and forecasts which lots will expire unused.
+A Stet package that keeps a store of something perishable, such as an ingredient, prepaid credits or precomputed tokens. You add lots, and ask for an amount and the life that it must have left. The store fills each request from the suitable lots that expire soonest, queues those that it can't fill yet, reserves stock for those that you mark as firm, and forecasts which lots will expire unused.
 
 To add it to your project, where DIR is this folder:
 
@@ -39,25 +39,73 @@ This prints:
 
 demo/main.stet is a longer example, with ripening, a hold and an opened carton.
 
+## Promising an order
+An ordinary request for later reserves nothing. To promise an order, ask how many units are free for its due time, and make a firm request for no more than that:
+
+```stet
+import pantry/fefo { Delivery, Need, Store }
+
+fn main() {
+  now = Clock.now()
+  friday = now + 48h
+  var milk = Store.new(now)
+  _ = milk.receive(Delivery { quantity: 10, expires_at: now + 100h }, now)
+
+  // `free_units` is as of the store's time, so bring that up to date first.
+  milk.advance(now)
+  if milk.free_units(friday, min_life: 24h) >= 10 {
+    _ = milk.request(Need { amount: 10, min_life: 24h, due_at: friday, is_firm: true }, now)
+  }
+
+  for booking in milk.bookings() {
+    Console.print("request {booking.request.id} is {booking.short} short")
+  }
+
+  walk_in = milk.request(Need { amount: 1 }, now)
+  if milk.is_waiting(walk_in) {
+    Console.print("the walk-in waits, with {milk.totals().in_stock} in stock")
+  }
+
+  // A real program would sleep until each `next_change`.
+  milk.advance(friday)
+  for event in milk.take_events() {
+    if event is :issued(issue) { Console.print("request {issue.request.id} is filled") }
+  }
+}
+```
+This prints:
+
+    request 1 is 0 short
+    the walk-in waits, with 10 in stock
+    request 1 is filled
+
+**Walk-ins wait while stock is reserved.** Reserved units count as in stock, but an ordinary request sees only the free ones. A firm request that's short keeps what it has, even once it's overdue, and gets first pick of each delivery. Its units can spoil while it waits, so cancel one that you no longer mean to fill.
+
+An order is only promised once it's 0 short. It's then filled at its due time, so long as you call `advance` by each `next_change`, don't cancel it, and don't hold, open or discard its units. NOTES.md has the rules in full.
+
 ## Calls
 | Call | What it does |
 |-|-|
 | `receive(delivery, now)` | Adds a lot, and returns its id. It may have a `ready_at`, a `life_after_opening` and a `hold` from the start. |
-| `request(need, now)` | Asks for an `amount` with `min_life` left, now or from `due_at` on, and returns the request's id. It's filled in full, or waits. |
-| `cancel(request, now)` | Withdraws a request that's waiting. |
-| `hold(lot, reason, now)`, `release(lot, reason, now)` | A lot isn't issued while it has any hold. It goes on aging. |
-| `open(lot, now)` | Brings the lot's expiry forward to `now` plus its `life_after_opening`, if that's sooner. |
-| `split(lot, quantity, now)` | Moves units to a new lot with the same times and holds, so that you can open or hold just those. |
-| `discard(lot, quantity, now)` | Writes units off before they expire. |
-| `advance(now)` | Writes off what has expired, and fills what can be filled. The calls above end by doing this too. |
+| `request(need, now)` | Asks for an `amount` with `min_life` left, now or from `due_at` on, and returns the request's id. It's filled in full, or waits. With `is_firm`, it reserves units while it waits. |
+| `cancel(request, now)` | Withdraws a request that's waiting, and frees any units that it has reserved. |
+| `hold(lot, reason, now)`, `release(lot, reason, now)` | A lot isn't issued while it has any hold. It goes on aging, and its reserved units are freed. |
+| `open(lot, now)` | Brings the lot's expiry forward to `now` plus its `life_after_opening`, if that's sooner. Reserved units that no longer suit are freed. |
+| `split(lot, quantity, now)` | Moves units to a new lot with the same times and holds, so that you can open or hold just those. Free units go first, and reserved ones stay reserved. |
+| `discard(lot, quantity, now)` | Writes units off before they expire. Free units go first. |
+| `advance(now)` | Writes off what has expired, frees the reserved units that no longer suit, and reserves and fills what it can. The calls above end by doing this too. |
 | `next_change()` | Says when to call `advance` next. |
 | `take_events()` | Hands over the issues and write-offs since it was last called. They pile up until you do. |
 | `forecast(now)` | Says what will expire unused, and which requests will be filled, if all that you do is call `advance` on time. |
-| `totals()`, `lots()`, `lot(id)`, `waiting()`, `is_waiting(id)`, `now()` | Describe the store as of the latest time that it was given. |
+| `bookings()` | Lists the firm requests that wait, in the order made, with the `portions` that each has reserved and how many it's `short`. |
+| `free_units(due_at, min_life)` | Counts the free units that would suit those terms, as of the store's time. |
+| `totals()`, `lots()`, `lot(id)`, `waiting()`, `is_waiting(id)`, `now()` | Describe the store as of the latest time that it was given. Each waiting request says whether it `is_firm`. |
 
 A store holds one kind of thing, in whole units, so keep one for each product or account. It lives in memory, and reads no clock. A call that's refused fails with a `Refusal`. That includes a time earlier than the last one, so if your clock can step back, pass `max(Clock.now(), store.now())`. For numbers from outside, use `Quantity.of(n)` and `Life.of(duration)`, since a quantity under 1 or a negative life is a panic.
 
-A call takes a few microseconds in a store of 100,000 lots, but a long queue slows some down. Whenever a lot becomes usable, or a usable one is opened, split or partly discarded, each request that's due and waiting is tried again. So 10,000 deliveries to a queue of 10,000 that they don't suit take about 0.1 s, or up to 6 s if each request asks for less life than the one before. A forecast costs as much as the calls that it plays out. bench/main.stet times large stores.
+A call takes a few microseconds in a store of 100,000 lots, but a long queue slows some down. Whenever a lot becomes usable, or a usable one is opened, split or partly discarded, each request that's due and waiting is tried again. So 10,000 deliveries to a queue of 10,000 that they don't suit take about 0.1 s, or up to 6 s if each request asks for less life than the one before. A forecast costs as much as the calls that it plays out.
+
+Fully reserved requests don't slow other calls: with 10,000 of them and 100,000 lots, a delivery or a small request still takes a few microseconds. Those that are short are tried again whenever units become free, so 10,000 deliveries that suit none of 10,000 take about half a second. A store's first firm request indexes the unripe lots, which takes about 50 ms for 100,000. `free_units` walks the lots that aren't usable now and will ripen or expire by the due time, which takes about 0.6 ms for 100,000. bench/main.stet times large stores.
 
 ## What's proved
 These hold for every public call, from any store that such calls can lead to.

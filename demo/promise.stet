@@ -1,0 +1,30 @@
+// Promises an order, as README.md shows.
+import fefo { Delivery, Need, Store }
+
+fn main() {
+  now = Clock.now()
+  friday = now + 48h
+  var milk = Store.new(now)
+  _ = milk.receive(Delivery { quantity: 10, expires_at: now + 100h }, now)
+
+  // `free_units` is as of the store's time, so bring that up to date first.
+  milk.advance(now)
+  if milk.free_units(friday, min_life: 24h) >= 10 {
+    _ = milk.request(Need { amount: 10, min_life: 24h, due_at: friday, is_firm: true }, now)
+  }
+
+  for booking in milk.bookings() {
+    Console.print("request {booking.request.id} is {booking.short} short")
+  }
+
+  walk_in = milk.request(Need { amount: 1 }, now)
+  if milk.is_waiting(walk_in) {
+    Console.print("the walk-in waits, with {milk.totals().in_stock} in stock")
+  }
+
+  // A real program would sleep until each `next_change`.
+  milk.advance(friday)
+  for event in milk.take_events() {
+    if event is :issued(issue) { Console.print("request {issue.request.id} is filled") }
+  }
+}
