@@ -105,7 +105,7 @@ A store holds one kind of thing, in whole units, so keep one for each product or
 
 A call takes a few microseconds in a store of 100,000 lots, but a long queue slows some down. Whenever a lot becomes usable, or a usable one is opened, split or partly discarded, each request that's due and waiting is tried again. So 10,000 deliveries to a queue of 10,000 that they don't suit take about 0.1 s, or up to 6 s if each request asks for less life than the one before. A forecast costs as much as the calls that it plays out.
 
-Fully reserved requests don't slow other calls: with 10,000 of them and 100,000 lots, a delivery or a small request still takes a few microseconds. Those that are short are tried again whenever units become free, so 10,000 deliveries that suit none of 10,000 take about half a second. A store's first firm request indexes the unripe lots, which takes about 50 ms for 100,000. `free_units` walks the lots that aren't usable now and will ripen or expire by the due time, which takes about 0.6 ms for 100,000. bench/main.stet times large stores.
+Fully reserved requests don't slow other calls: with 10,000 of them and 100,000 lots, a delivery or a small request still takes a few microseconds. Those that are short are tried again whenever units become free, so 10,000 deliveries that suit none of 10,000 take about half a second. A store's first firm request indexes the unripe lots, which takes about 50 ms for 100,000. `free_units` walks the unripe, held and fully reserved lots that will ripen or expire by the due time, which takes about 0.6 ms for 100,000. bench/main.stet times large stores.
 
 ## What's proved
 These hold for every public call, from any store that such calls can lead to.
@@ -123,29 +123,39 @@ These hold for every public call, from any store that such calls can lead to.
 - After each call, no expired lot is in stock.
 
 **Requests**
-- A request gets exactly its amount, and passes over no suitable lot that expires sooner, or at the same time with a lower id.
+- A request gets exactly its amount. An ordinary one passes over no suitable free units that expire sooner, or at the same time in a lot with a lower id.
 - A request waits on the terms that were asked for until it's filled, once, or canceled. `cancel` takes out that request and no other, and no id is used again.
-- After each call, no request that's due is waiting while there's enough to fill it.
-- Requests are filled in order of due time and then of id. One is only passed if there was too little for it, even counting what went to those behind it.
+- After each call, no ordinary request that's due is waiting while there are enough free units to fill it.
+- Ordinary requests are filled in order of due time and then of id. One is only passed if there was too little free for it, even counting what went to the ordinary ones behind it.
+
+**Firm requests**
+- A reserved unit is in stock, and is reserved for just one firm request that's waiting.
+- Reserved units that still suit their request stay with it until they're issued to it. This leaves out a request that the call cancels, and the one lot that it holds, opens, splits or discards from.
+- Once a request is fully reserved, it's filled at its due time, or at once if that has passed, whatever else is requested, received or split, if no call comes later than `next_change`. proved.stet has this rule. Until it's due, it also stays fully reserved through a release, the canceling of another request, the holding or opening of a lot of which it has no units, and a discard that free units and those of later requests can cover.
+- After each call, every reserved unit suits its request, and no request is short while there are free units that suit it.
+- `bookings()` lists just the firm requests that wait, in the order made, with what each has reserved, soonest first, and how many it's short.
+- `free_units` is the number of free units that suit those terms. A firm request for no more than that, made at the store's time, gets all its units at once.
 
 **Looking ahead**
-- `next_change` is the first moment at which a lot becomes usable or expires, or a request falls due. It's none only if there's no such moment.
+- `next_change` is the first moment at which a lot becomes usable or expires, a request falls due, or reserved units get too old for an overdue request. It's none only if there's no such moment.
 - A forecast always ends, and it comes true. If all that you do is take events and call `advance`, first at the forecast's time and then no later than each `next_change`, the write-offs and issues are just its `waste` and `issues`, in order. proved.stet has this rule.
 - A forecast's `unfilled` lists just the waiting requests that get none of its `issues`.
 
 **Refusals and lists**
 - A call that's refused changes nothing, and a change is refused only for the causes in NOTES.md.
-- `lots()` lists the lots in stock, soonest first, and `waiting()` lists the requests that wait, once each and in the order in which they're served. The store's lookups of its own records can't fail.
+- `lots()` lists the lots in stock, soonest first, and `waiting()` lists the requests that wait, once each, by due time and then by id. The store's lookups of its own records can't fail.
 
 ## Where the proofs stop
-- They're about calls that return. A call could still run out of memory or stack (it recurses at most 65 deep), or panic when a count of ids or entries overflows. The forecast's proof supposes that none of the steps that it plays out does.
+- They're about calls that return. A call could still run out of memory or stack (it recurses at most 129 deep, which isn't proved), or panic when a count of ids or entries overflows. The forecast's proof supposes that none of the steps that it plays out does.
 - A forecast says nothing of a caller who is late (see NOTES.md).
 - They take Stet's own libraries, such as its sorted map, at their word.
 - They say nothing of speed. test/large.sh runs stores of 100,000 lots, and checks their totals and that no run takes 10 s.
 
 ## What's only tested
-The store is compared with a plain model after each of a series of generated calls, with times in days, microseconds and an uneven unit, and with `ready_at` and `due_at` sometimes left out. That covers the calls above, including `next_change` and the forecast. Forecasts are also compared with what the same store goes on to do. Only these tests, and examples, cover:
-- The order of the events in one call: a discard, then the other write-offs by expiry, and then issues. So too the order of a forecast's `waste`, which is soonest first.
+The store is compared with a plain model after each of a series of generated calls, with times in days, microseconds and an uneven unit, and with `ready_at` and `due_at` sometimes left out. That covers the calls above, for ordinary and firm requests, including `next_change` and the forecast. Forecasts are also compared with what the same store goes on to do. Only these tests, and examples, cover:
+- The order of the events in one call: a discard, then the other write-offs by expiry, then issues to firm requests in the order made, and then to ordinary ones. So too the order of a forecast's `waste`, which is soonest first.
+- Which units a firm request reserves: that it takes those that expire soonest, and that firm requests collect in the order made and ahead of ordinary ones.
+- What becomes of the reservations on a lot that's held, opened, split or discarded from, beyond the rules above: whose units a split moves, how many a discard takes from whom, and that opening frees only those that no longer suit.
 - Which `Refusal` a refused call fails with.
 
 ## What's checked at run time
