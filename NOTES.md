@@ -1,7 +1,7 @@
 # Notes
 
 ## Open questions
-There are none.
+- Is a new field on `Request` and `Need` close enough to "programs that use the package today keep working"? `waiting()` has to show which requests are firm, so both have `is_firm`, which is false unless it's given. Programs that make, read or compare them are unaffected. But a pattern that names all of the old fields now needs `..` to compile, and a printed `Request` or `Need` shows the new field.
 
 ## Rules that must always hold
 1. Every unit that I received is in stock, issued or written off, and the totals agree exactly.
