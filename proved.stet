@@ -52,10 +52,10 @@ pub fn promise_is_kept(
   claim result
 
   for (call, time) in calls {
+    // Until it's due, the request stays fully reserved.
     invariant store.is_settled() and store.has_promised(request) and store.now() < request.due_at
 
     _ = store.take_events()
-    prove store.has_promised(request)
     make(call, edit store, min(time, store.next_change() else time), request) catch _ {}
     if store.now() >= request.due_at {
       return proof_only(store.now() == request.due_at and store.has_just_filled(request))

@@ -202,7 +202,6 @@ fn Bookings.move(edit self, reservation: Reservation, quantity: Quantity, into: 
   }
 
   @reservations.reduce(reservation, quantity)
-  prove @reservations.units_for(reservation.request.id) + quantity <= reservation.request.amount
   total = @reservations.quantity_of(reservation.request.id, into) + quantity
   @reservations.put(Reservation { ..reservation, lot: into, quantity: total })
 }
@@ -298,7 +297,6 @@ fn Bookings.take_back(edit self, reservation: Reservation, quantity: Quantity) {
 
   request = reservation.request
   @reservations.reduce(reservation, quantity)
-  prove @roster.short_of(request.id) + quantity <= request.amount
   @roster.put(request, short: @roster.short_of(request.id) + quantity)
   @retry(request.id)
 }
@@ -332,7 +330,6 @@ fn Bookings.collect(edit self, edit shelf: Shelf) {
   shelf.start_index()
   while @roster.first_to_collect(shelf, start) is some((request, id)) {
     decreases @roster.units_short()
-    invariant @is_up_to_date(shelf) and shelf.is_indexed and @retry_from is none
     invariant if (old self).can_resume(old shelf) {
       every other: RequestId { other >= start or @roster.has_collected(other, shelf) }
     }
@@ -345,6 +342,7 @@ fn Bookings.collect(edit self, edit shelf: Shelf) {
       }
     }
 
+    // A request with enough free units only stops collecting once it has them all.
     prove every other: RequestId {
       if @is_covered(other, shelf) and @roster.has_collected(other, shelf) {
         @roster.short_of(other) == 0

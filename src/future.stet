@@ -54,7 +54,6 @@ pub fn serve(edit shelf: Shelf, edit queue: Queue, edit bookings: Bookings) -> L
   proof fillings_add_up(firm, ordinary, old queue, served_queue, queue, old bookings, bookings)
   proof requests.removing_keeps_turns(served_queue, queue, ordinary, shelf)
   proof firm_come_first(firm, ordinary, shelf)
-  proof ordinary_take_none_reserved(firm, ordinary, shelf.now, old bookings, bookings)
   if firm.is_empty() { ordinary } else { firm + ordinary }
 }
 

@@ -135,20 +135,7 @@ pub fn Queue.remove_filled(edit self, issues: [Issue]) {
 
   claim if issues.is_empty() { identical(self, old self) }
 
-  for position, issue in issues {
-    invariant every id: RequestId {
-      @get(id)
-        == if issues[..position].count(other => other.request.id == id) > 0 {
-          none
-        } else {
-          (old self).get(id)
-        }
-    }
-
-    invariant if position == 0 { identical(self, old self) }
-
-    _ = @remove(issue.request.id)
-  }
+  for issue in issues { _ = @remove(issue.request.id) }
 }
 
 // There are at most this many usable units with that much life left.
@@ -296,6 +283,9 @@ fn Queue.fill(edit self, request: Request, edit shelf: Shelf) -> Issue {
   }
 
   _ = @remove(request.id)
+
+  // This makes the proof of the first claim quicker and steadier.
+  prove @get(request.id) is none and @requests.size < old @requests.size
   Issue { request, at: shelf.now, portions: shelf.draw(request.amount, request.min_life) }
 }
 

@@ -72,8 +72,6 @@ pub fn Ripening.add(edit self, key: Key, ready_at: Moment) {
     lot = Ripening { first: key, last: key, ready_at }
     self = if key < rest.first { joined(lot, rest) } else { joined(rest, lot) }
   } else if edit @halves is some((low, high)) {
-    prove low.ready_at_of(key) is none and high.ready_at_of(key) is none
-    prove key != low.last and key != high.first
     is_low = key < low.last or (key < high.first and gap(key, low.last) < gap(key, high.first))
     if is_low { low.add(key, ready_at) } else { high.add(key, ready_at) }
     @first = low.first

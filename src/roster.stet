@@ -132,6 +132,14 @@ pub fn Roster.first_to_collect(self, shelf: Shelf, start: RequestId) -> (Request
 
     request = entry.value
     lot = shelf.first_free(request.min_life, request.due_at) else continue
+
+    // This makes the proof of the last claim quicker and steadier.
+    prove every id: RequestId {
+      if start <= id < request.id { @has_collected(id, shelf) }
+    } by {
+      prove every other in _rest.entries() { other.key > entry.key }
+    }
+
     return (request, lot)
   }
 

@@ -185,7 +185,6 @@ fn lots_in(slots: SortedMap<Place, Slot>) -> List<Lot> {
   var lots = List<Lot>()
   lots.reserve(slots.size)
   for entry in slots.iter() {
-    invariant _rest.is_valid() and not _rest.is_reversed()
     invariant lots + _rest.entries().map(other => other.value.lot)
       == slots.entries().map(other => other.value.lot)
 
@@ -576,6 +575,8 @@ pub fn Shelf.draw(edit self, amount: Quantity, min_life: Life) -> List<Lot> {
     invariant needed >= 0 and portions.sum(lot => lot.quantity) == amount - needed
     invariant @total() == (old self).total() - (amount - needed)
     invariant needed <= @units_with(min_life) and @has_same_reserved(old self)
+
+    // What has left the shelf is in the portions, whether it's counted by life or by lot.
     invariant every life: Life {
       @units_with(life) + units_suiting(portions, life, @now) == (old self).units_with(life)
     }
@@ -857,7 +858,6 @@ proof fn other_units_are_not_negative(shelf: Shelf) {
   claim shelf.other_units >= 0
 
   prove shelf.usable.entries().sum(entry => entry.value.lot.quantity - entry.value.free) >= 0
-  prove shelf.set_aside.entries().sum(entry => entry.value.lot.quantity) >= 0
 }
 
 pub proof fn none_offered_means_no_units(shelf: Shelf, life: Life, due_at: Moment) {
@@ -870,7 +870,5 @@ pub proof fn none_offered_means_no_units(shelf: Shelf, life: Life, due_at: Momen
     prove shelf.slot(entry.key.1) == entry.value and not shelf.offers(entry.key.1, life, due_at)
   }
 
-  prove every entry in shelf.set_aside.entries() { entry.value.units_at(life, time) == 0 } by {
-    prove shelf.slot(entry.key.1) == entry.value and not shelf.offers(entry.key.1, life, due_at)
-  }
+  prove every entry in shelf.set_aside.entries() { entry.value.units_at(life, time) == 0 }
 }

@@ -47,10 +47,7 @@ proof fn early_step_is_quiet(shelf: Shelf, queue: Queue, bookings: Bookings, now
   prove firm.is_empty() and identical(next_bookings, bookings) and identical(between, advanced)
   (next_queue, next_shelf, _) = queue.served(advanced) else return
   prove identical(next_shelf, advanced)
-  last_queue = next_queue.without(firm) else return
-  prove identical(last_queue, next_queue)
   prove next_shelf.next_change() == shelf.next_change()
-  prove next_queue.next_due(now) == queue.next_due(shelf.now)
 }
 
 proof fn steps_agree(
@@ -75,7 +72,6 @@ proof fn steps_agree(
   prove queue.can_resume(advanced) and other_queue.can_resume(advanced)
   (_, between, _) = bookings.served(advanced) else return
   serving_ignores_last_tried(queue, other_queue, between)
-  prove identical(served(advanced, queue, bookings), served(advanced, other_queue, bookings))
 }
 
 pub proof fn issues_in_step(expired: [Lot], issues: [Issue], now: Moment) {
@@ -134,15 +130,7 @@ proof fn fillings_add_up(
 
   prove every id: RequestId {
     if booked.roster.get(id) is not none { ordinary.count(issue => issue.request.id == id) == 0 }
-  } by {
-    prove every issue in ordinary { issue.request.id != id }
   }
-
-  prove every id: RequestId {
-    booked.roster.get(id) is none or between.get(id) == before.get(id)
-  }
-
-  prove every issue in firm { before.get(issue.request.id) == issue.request }
 }
 
 proof fn firm_come_first(firm: [Issue], ordinary: [Issue], shelf: Shelf) {
@@ -152,22 +140,6 @@ proof fn firm_come_first(firm: [Issue], ordinary: [Issue], shelf: Shelf) {
   }
 
   claim ordinary_in(firm + ordinary) == ordinary and were_soonest_first(firm + ordinary, shelf)
-
-  prove ordinary_in(firm) == []
-  prove ordinary_in(ordinary) == ordinary
-}
-
-proof fn ordinary_take_none_reserved(
-  firm: [Issue],
-  ordinary: [Issue],
-  now: Moment,
-  booked: Bookings,
-  bookings: Bookings,
-) {
-  require bookings.kept_reserved(firm, now, booked)
-  require every issue in ordinary { booked.roster.get(issue.request.id) is none }
-
-  claim bookings.kept_reserved(firm + ordinary, now, booked)
 }
 
 // Before the next change, time alone gives no request anything to do.
@@ -182,10 +154,6 @@ proof fn waiting_leaves_served(shelf: Shelf, queue: Queue, bookings: Bookings, l
 
   claim queue.is_served(later) and bookings.is_served(later)
   claim queue.next_due(later.now) == queue.next_due(shelf.now)
-
-  prove every id: RequestId {
-    if queue.get(id) is some(request) { request.due_at <= shelf.now or request.due_at > later.now }
-  }
 
   requests.waiting_leaves_short(queue, shelf, later)
   prove bookings.reservations.has_none_lapsed(later.now)

@@ -28,12 +28,6 @@ pub proof fn removing_keeps_turns(before: Queue, after: Queue, issues: [Issue], 
 
   claim if before.kept_turns(issues, shelf) { after.kept_turns(issues, shelf) }
   claim if before.is_served(shelf) { after.is_served(shelf) }
-
-  prove every entry in after.requests.entries() {
-    before.requests.get(entry.key) == entry.value
-  } by {
-    prove after.get(entry.key.1) == entry.value
-  }
 }
 
 pub proof fn taking_ignores_reserved(issues: [Issue], first: Shelf, before: Shelf, after: Shelf) {
@@ -78,9 +72,6 @@ proof fn draws_add_up(issues: [Issue], last: Issue, before: Shelf, between: Shel
   }
 
   prove every id: LotId { units_from(last.portions, id) >= 0 }
-  prove every lot in last.portions { units_from(last.portions, lot.id) >= 1 } by {
-    part_is_counted(last.portions, lot)
-  }
 
   prove every lot in last.portions { between.free_in(lot.id) > 0 }
   prove every id: LotId { after.free_in(id) <= between.free_in(id) }
@@ -89,7 +80,6 @@ proof fn draws_add_up(issues: [Issue], last: Issue, before: Shelf, between: Shel
   }
 
   prove every issue in issues { issue.passed_over_none(last.portions) }
-  prove had_first_pick(issues + [last])
 }
 
 proof fn turns_add_up(
@@ -130,10 +120,4 @@ proof fn turns_add_up(
       }
     }
   }
-}
-
-proof fn part_is_counted(parts: [Lot], part: Lot) {
-  require parts.has(part)
-
-  claim units_from(parts, part.id) >= part.quantity
 }
