@@ -1,7 +1,7 @@
 # Notes
 
 ## Open questions
-- Is a new field on `Request` and `Need` close enough to "programs that use the package today keep working"? `waiting()` has to show which requests are firm, so both have `is_firm`, which is false unless it's given. Programs that make, read or compare them are unaffected. But a pattern that names all of the old fields now needs `..` to compile, and a printed `Request` or `Need` shows the new field.
+- What should a move do when a firm request's reserved units won't suit its new time? The ticket has it take its units along, but units that would be unripe, expired or short of life by then can't be issued to it (rule 2), and the ticket gives no refusal for this. So the move goes ahead, just those units are freed, and the request collects again. That can leave a promised order short, so rule 8 names such a move. The alternative is to refuse it, with a new `Refusal`.
 
 ## Rules that must always hold
 1. Every unit that I received is in stock, issued or written off, and the totals agree exactly.
@@ -11,7 +11,9 @@
 5. My request is filled once and in full, and doesn't wait once it's due while there's enough suitable stock that's free or reserved for it.
 6. If I do nothing new and I'm on time, the lots that expire unused are just those that the forecast named. On time means calling `advance` at the forecast's time, and then no later than each `next_change`. Extra calls make no difference.
 7. A reserved unit is in stock, is reserved for one request only, and is never issued to another.
-8. Once my firm request is fully reserved, it's filled at its due time, or at once if that has passed, whatever else is requested, received or split. That's provided I advance on time, don't cancel it, and don't hold, open or discard its units.
+8. Once my firm request is fully reserved, it's filled at its due time, or at once if that has passed, whatever else is requested, moved, received or split. That's provided I advance on time, don't cancel it or move it to a time that its units don't suit, and don't hold, open or discard its units.
+9. A moved request is filled at most once, in full, and never before its new due time.
+10. Moving one request never takes reserved units from another.
 
 ## Other rules
 - A lot is ripe from its `ready_at`, and of no use from its `expires_at`. Exactly `min_life` left is enough.
@@ -34,3 +36,10 @@
 - Canceling a firm request frees its units. Reserved units are also freed once they no longer suit their request: the lot is put on hold, opening leaves it too little life, or it ages while the request is overdue. `next_change` includes the first moment at which that aging frees units.
 - Splitting or discarding part of a lot takes its free units first, and then the reserved ones, starting with the firm request made last. Reserved units that are split off stay reserved, in the new lot.
 - A request that loses units collects again in the same call, from free units only.
+
+### Moving a request
+- A waiting request can be moved to an earlier or a later time, any number of times. It keeps its id, amount, life, firmness and place in the order made. From then on, its turn, the lists, `next_change`, the forecast and its issue go by the new due time.
+- A new due time in the past counts as the time of the call. So moving an overdue ordinary request, even to the due time that it has, puts it behind those that were due before the call.
+- The move comes before the rest of its call. So a request that's moved to now may be filled in that call, and one that has fallen due since the last call can still be moved. A move has no event.
+- A firm request keeps the reserved units that suit its new time, even if others would expire sooner. The rest are freed, and may go to other requests in that call. If it's short, it collects for the new time.
+- A move is refused as canceling is: if the call's time is earlier than the store's, or else if the request isn't waiting.
