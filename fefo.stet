@@ -447,6 +447,16 @@ pub fn Store.cancel(edit self, id: RequestId, now: Moment) fails Refusal {
   @settle(now)
 }
 
+// Moves a waiting request to an earlier or a later due time. One in the past counts as `now`. A
+// firm request keeps the reserved units that suit the new time. Any others are freed, which can
+// leave it short.
+pub fn Store.reschedule(edit self, id: RequestId, due_at: Moment, now: Moment) fails Refusal {
+  @check_time(now)
+  request = @queue.reschedule(id, max(due_at, now)) else fail Refusal.not_waiting
+  if request.is_firm { @bookings.reschedule(request, @shelf) }
+  @settle(now)
+}
+
 // Keeps a lot from being issued until it's released for the same reason. It goes on aging, and any
 // of its units that were reserved are freed.
 pub fn Store.hold(edit self, id: LotId, reason: Str, now: Moment) fails Refusal {

@@ -94,6 +94,14 @@ pub fn Bookings.cancel(edit self, id: RequestId, edit shelf: Shelf) {
   @roster.remove(id)
 }
 
+// Gives a request its new due time. When they're next served, it gives up any units that don't suit
+// that time, and collects if it's short.
+pub fn Bookings.reschedule(edit self, request: Request, shelf: Shelf) {
+  @reservations.reschedule(request, shelf)
+  @roster.put(request, short: @roster.short_of(request.id))
+  @retry(request.id)
+}
+
 // Works out again when the reservations on a lot lapse, after it has been held or opened.
 pub fn Bookings.review(edit self, lot: Lot, now: Moment) {
   claim @reservations.are_reviewed(lot, now, old @reservations)

@@ -126,6 +126,18 @@ pub fn Queue.remove(edit self, id: RequestId) -> Bool {
   true
 }
 
+// Gives a request a new due time, and returns it, unless it isn't in the queue.
+pub fn Queue.reschedule(edit self, id: RequestId, due_at: Moment) -> Request? {
+  request = Request { ..try @get(id), due_at }
+  _ = @remove(id)
+  @due_times[id] = due_at
+  _ = @requests.put((due_at, id), request)
+
+  // Its new turn may be among those that have been tried.
+  @last_tried = none
+  request
+}
+
 // Takes out the firm requests that have been filled.
 pub fn Queue.remove_filled(edit self, issues: [Issue]) {
   claim every id: RequestId {

@@ -172,6 +172,16 @@ pub fn Reservations.reduce(edit self, reservation: Reservation, quantity: Quanti
   }
 }
 
+// Works out again when a request's reservations lapse, now that it has a new due time.
+pub fn Reservations.reschedule(edit self, request: Request, shelf: Shelf) {
+  proved require @are_backed_by(shelf)
+
+  portions = @portions(request.id, shelf)
+  for portion in portions {
+    @put(Reservation.of(request, portion, portion.quantity, shelf.now))
+  }
+}
+
 // Takes a request's units off the shelf, and returns them, soonest first.
 pub fn Reservations.draw(edit self, request: Request, edit shelf: Shelf) -> List<Lot> {
   proved require shelf.is_up_to_date() and @are_backed_by(shelf) and @has_none_lapsed(shelf.now)

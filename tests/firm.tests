@@ -1,15 +1,15 @@
 import fefo { Delivery, LotId, Need, Quantity, RequestId, Store }
 
-fn hour(n: Int) -> Moment { Moment.epoch() + n * 1h }
+pub fn hour(n: Int) -> Moment { Moment.epoch() + n * 1h }
 
-fn stock(edit store: Store, quantity: Quantity, expires: Int, ready: Int = 0, at: Int = 0) {
+pub fn stock(edit store: Store, quantity: Quantity, expires: Int, ready: Int = 0, at: Int = 0) {
   _ = store.receive(
     Delivery { quantity, expires_at: hour(expires), ready_at: hour(ready) },
     hour(at),
   )
 }
 
-fn book(edit store: Store, amount: Quantity, due: Int = 0, life: Int = 0) {
+pub fn book(edit store: Store, amount: Quantity, due: Int = 0, life: Int = 0) {
   _ = store.request(
     Need { amount, min_life: life * 1h, due_at: hour(due), is_firm: true },
     store.now(),
@@ -17,13 +17,13 @@ fn book(edit store: Store, amount: Quantity, due: Int = 0, life: Int = 0) {
 }
 
 // For each firm request, its id, its units of each lot as in "3 of 1", and how many it's short.
-fn booked(store: Store) -> List<(Int, Text, Int)> {
+pub fn booked(store: Store) -> List<(Int, Text, Int)> {
   store.bookings()
     .map(booking => (Int(booking.request.id), describe(booking.portions), booking.short))
 }
 
 // Takes the events, and returns the id and the units of each request that was filled.
-fn issued(edit store: Store) -> List<(Int, Text)> {
+pub fn issued(edit store: Store) -> List<(Int, Text)> {
   store.take_events().filter_map(event => if event is :issued(issue) {
     (Int(issue.request.id), describe(issue.portions))
   } else {
