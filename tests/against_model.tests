@@ -17,6 +17,7 @@ type Call =
   | receive(units: Units, ready: Offset?, expires: Offset, once_open: Span?, hold: Reason?)
   | request(units: Units, life: Span, due: Offset?, is_firm: Bool)
   | cancel(Pick)
+  | reschedule(Pick, Offset)
   | hold(Pick, Reason)
   | release(Pick, Reason)
   | open(Pick)
@@ -83,6 +84,8 @@ fn Pair.call_store(edit self, call: Call, tick: Int) {
       expect id == RequestId(@last_request + 1)
     }
     :cancel(pick) => @store.cancel(RequestId(@last_request - pick), now)
+    :reschedule(pick, due) =>
+      @store.reschedule(RequestId(@last_request - pick), now + due * @scale.length, now)
     :hold(pick, reason) => @store.hold(LotId(@last_lot - pick), reason.name, now)
     :release(pick, reason) => @store.release(LotId(@last_lot - pick), reason.name, now)
     :open(pick) => @store.open(LotId(@last_lot - pick), now)
@@ -133,6 +136,11 @@ fn Pair.call_model(edit self, call: Call, tick: Int) {
       position = @model.orders.find_where(order => order.id == @last_request - pick)
         else fail Refusal.not_waiting
       _ = @model.orders.remove(position)
+    }
+    :reschedule(pick, due) => {
+      edit moved = @model.orders.first_where(order => order.id == @last_request - pick)
+        else fail Refusal.not_waiting
+      moved.due = tick + max(due, 0) * grain
     }
     :hold(pick, reason) => @model.batches[@position(pick, tick)].holds.add(reason.name)
     :release(pick, reason) => {
@@ -292,7 +300,7 @@ fn random_call(edit rng: random.Rng, has_firm: Bool) -> Call {
   start: Offset? = if rng.below(4) == 0 { none } else { rng.below(5) - 1 }
   once_open: Span? = if rng.below(4) == 0 { none } else { rng.below(6) }
   hold: Reason? = if rng.below(8) == 0 { reason } else { none }
-  match rng.below(16) {
+  match rng.below(18) {
     0..=4 => :receive(units, start, rng.below(11) - 1, once_open, hold)
     5..=8 => :request(units, rng.below(6), start, has_firm and rng.below(3) > 0)
     9 => :cancel(pick)
@@ -301,6 +309,7 @@ fn random_call(edit rng: random.Rng, has_firm: Bool) -> Call {
     12 => :open(pick)
     13 => :split(pick, units)
     14 => :discard(pick, units)
+    15 | 16 => :reschedule(pick, rng.below(7) - 1)
     else => :advance
   }
 }
@@ -336,6 +345,31 @@ test "the store agrees with the model when firm requests share lots" {
   }
 
   expect shared >= 20
+}
+
+// Here a third of the calls are moves, most of them at the same moment as the call before.
+test "the store agrees with the model when requests are often moved" {
+  var rng = random.new(each(0..20)), pair = Pair.new(each(Scale.all)), filled = 0, retagged = 0
+  for step in 0..300 {
+    if step % 25 == 0 { pair = Pair.new(pair.scale) }
+    call: Call = match rng.below(6) {
+      0 => :receive(6, rng.below(4) - 1, 4 + rng.below(6), none, none)
+      1 | 2 => :request(1 + rng.below(5), rng.below(4), rng.below(6), rng.below(2) == 0)
+      3 | 4 => :reschedule(rng.below(5), rng.below(2) * rng.below(10))
+      else => random_call(edit rng, has_firm: true)
+    }
+
+    before = pair.model
+    pair.take_step(Step { delay: rng.below(8) / 7, call })
+    if call is not :reschedule(_, _) or pair.model.now != before.now { continue }
+    if pair.model.orders.size < before.orders.size {
+      filled += 1
+    } else if pair.model.tags != before.tags {
+      retagged += 1
+    }
+  }
+
+  expect filled > 0 and retagged > 0
 }
 
 // Ways to call `advance` on time. `:at_every_tick` doesn't rely on `next_change`.
@@ -407,7 +441,7 @@ test "a busy store goes on to do what it forecast" {
   has_firm = each(false, true)
   var rng = random.new(1), mixed_forecasts = 0
   for _ in 0..100 {
-    steps = List.filled_by(40, _ => Step {
+    steps = List.filled_by(45, _ => Step {
       delay: rng.below(12) / 11,
       call: random_call(edit rng, has_firm),
     })
