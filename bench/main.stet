@@ -1,6 +1,6 @@
 // Runs large stores through each kind of call, checks how they end and that none is slow, and
 // prints the times.
-import fefo { Delivery, LotId, Need, Quantity, Store }
+import fefo { Delivery, LotId, Need, Quantity, Request, Store }
 import random
 import tasks
 
@@ -225,6 +225,39 @@ fn changes_to_a_shared_lot() -> Bool {
   store.totals().issued == size / 2
 }
 
+// Two ways to change a due time. Moving should cost no more than about what the other does.
+type Way = moving | asking_again
+
+fn bring_forward(edit store: Store, request: Request, way: Way) {
+  now = store.now()
+  match way {
+    :moving => store.reschedule(request.id, now, now)
+    :asking_again => {
+      store.cancel(request.id, now)
+      Request { amount, min_life, is_firm, .. } = request
+      _ = store.request(Need { amount, min_life, is_firm }, now)
+    }
+  }
+}
+
+// Half of the requests are filled, and the rest join a long queue that the stock doesn't suit. A
+// move puts each one ahead of that queue, and mustn't try the queue again.
+fn ordinary_brought_forward(way: Way) -> Bool {
+  var store = Store.new(second(0))
+  _ = store.receive(Delivery { quantity: size, expires_at: second(100) }, second(0))
+  for n in 0..size {
+    _ = store.request(Need { amount: 1, min_life: (n % 2) * 1h, due_at: second(50) }, second(0))
+  }
+
+  for_later = store.waiting()
+  for n in 0..size {
+    _ = store.request(Need { amount: 1, min_life: 48h - n * 1s }, second(0))
+  }
+
+  for request in for_later { bring_forward(edit store, request, way) }
+  store.totals().issued == size / 2
+}
+
 fn time<E: Copy>(name: Str, run: concurrent fn() -> Bool fails E) fails E | tasks.StopReport {
   start = Clock.monotonic()
   limits = tasks.Limits { cpu: :total(cpu_limit) }
@@ -249,4 +282,7 @@ fn main() {
   time("firm requests, then stock", () => firm_requests_then_stock())
   time("firm requests that stay short", () => firm_requests_that_stay_short())
   time("changes to a shared lot", () => changes_to_a_shared_lot())
+  for way in Way.all {
+    time("ordinary requests brought forward, {way.name}", () => ordinary_brought_forward(way))
+  }
 }

@@ -51,6 +51,9 @@ pub type Queue {
   // No request up to this one can be filled until there's new stock, since time only takes life
   // away.
   last_tried: Turn? = none,
+  // The one exception is a request that has just been moved, which is yet to be tried in its new
+  // turn.
+  moved: RequestId? = none,
   pub readonly next_id: Int = 1,
 }
   claim @requests.is_valid() and @next_id >= 1
@@ -132,9 +135,7 @@ pub fn Queue.reschedule(edit self, id: RequestId, due_at: Moment) -> Request? {
   _ = @remove(id)
   @due_times[id] = due_at
   _ = @requests.put((due_at, id), request)
-
-  // Its new turn may be among those that have been tried.
-  @last_tried = none
+  @moved = id
   request
 }
 
@@ -205,6 +206,18 @@ fn Queue.first_fillable(self, shelf: Shelf, tried: Turn?) -> Request? {
   none
 }
 
+// Returns the request that has just been moved, if the shelf has enough for it and `first_fillable`
+// would pass over its turn.
+fn Queue.fillable_moved(self, shelf: Shelf, tried: Turn?) -> Request? {
+  request = try @get(try @moved)
+  last = try tried
+  if request.is_firm or request.due_at > shelf.now or (request.due_at, request.id) > last {
+    return none
+  }
+
+  if shelf.supply(request.min_life) >= request.amount { request } else { none }
+}
+
 // Gives each ordinary request that's due its turn, and fills those that the shelf has enough for.
 pub fn Queue.serve(edit self, edit shelf: Shelf) -> List<Issue> {
   proved require shelf.is_up_to_date()
@@ -220,16 +233,20 @@ pub fn Queue.serve(edit self, edit shelf: Shelf) -> List<Issue> {
     result.is_empty() and @has_same_requests(old self) and identical(shelf, old shelf)
   }
 
-  first = @first_fillable(shelf, if shelf.has_new_stock { none } else { @last_tried })
+  tried = if shelf.has_new_stock { none } else { @last_tried }
+  moved = @fillable_moved(shelf, tried)
+  first = moved else @first_fillable(shelf, tried)
   @last_tried = (shelf.now, RequestId(@next_id - 1))
-  issues = @fill_from(first, edit shelf)
+  @moved = none
+  issues = @fill_from(first, if moved is none { none } else { tried }, edit shelf)
   shelf.mark_offered()
   issues
 }
 
-// Fills `first`, and then each request behind it that the shelf still has enough for. It's apart
-// from `serve` so that a proof can see that where the search began has no effect on the rest.
-fn Queue.fill_from(edit self, first: Request?, edit shelf: Shelf) -> List<Issue> {
+// Fills `first`, and then each request behind both it and `tried` that the shelf still has enough
+// for. It's apart from `serve` so that a proof can see that, without a move, where the search began
+// has no effect on the rest.
+fn Queue.fill_from(edit self, first: Request?, tried: Turn?, edit shelf: Shelf) -> List<Issue> {
   proved require shelf.is_up_to_date()
   proved require if first is some(request) { @can_fill(request, shelf) }
 
@@ -268,7 +285,8 @@ fn Queue.fill_from(edit self, first: Request?, edit shelf: Shelf) -> List<Issue>
     spec queued = self
     spec stocked = shelf
     issue = @fill(request, edit shelf)
-    next = @first_fillable(shelf, (request.due_at, request.id))
+    turn = (request.due_at, request.id)
+    next = @first_fillable(shelf, if tried is some(last) and last > turn { last } else { turn })
     proof draws_add_up(issues, issue, old shelf, stocked, shelf)
     proof turns_add_up(issues, issue, next, queued, stocked, self, shelf)
     issues.push(issue)
