@@ -258,6 +258,24 @@ fn ordinary_brought_forward(way: Way) -> Bool {
   store.totals().issued == size / 2
 }
 
+// Nor may a move try the firm requests that are short and were made after it.
+fn firm_brought_forward(way: Way) -> Bool {
+  var store = Store.new(second(0))
+  _ = add_token(edit store, 100)
+  for _ in 0..size { book(edit store, 1, due: 50, life: 1h) }
+  for request in store.waiting() { bring_forward(edit store, request, way) }
+  store.waiting().count(request => request.due_at == second(0)) == size
+}
+
+// One firm request has a unit of every lot.
+fn large_order_brought_forward(way: Way) -> Bool {
+  var store = Store.new(second(0)), rng = random.new(5)
+  for _ in 0..size { _ = add_token(edit store, 100 + rng.below(size)) }
+  book(edit store, size, due: 50)
+  for request in store.waiting() { bring_forward(edit store, request, way) }
+  store.totals().issued == size
+}
+
 fn time<E: Copy>(name: Str, run: concurrent fn() -> Bool fails E) fails E | tasks.StopReport {
   start = Clock.monotonic()
   limits = tasks.Limits { cpu: :total(cpu_limit) }
@@ -284,5 +302,7 @@ fn main() {
   time("changes to a shared lot", () => changes_to_a_shared_lot())
   for way in Way.all {
     time("ordinary requests brought forward, {way.name}", () => ordinary_brought_forward(way))
+    time("firm requests brought forward, {way.name}", () => firm_brought_forward(way))
+    time("a large order brought forward, {way.name}", () => large_order_brought_forward(way))
   }
 }

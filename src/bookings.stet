@@ -15,9 +15,9 @@ pub data Booking { request: Request, portions: List<Lot>, short: Int }
 pub type Bookings {
   pub readonly roster: Roster = Roster.new(),
   pub readonly reservations: Reservations = Reservations.new(),
-  // The first request that was made, or lost units, since they all last collected. Those ahead of
-  // it can't collect until there's a new offer.
-  retry_from: RequestId? = none,
+  // The first and the last of the requests that were made or moved, or lost units, since they all
+  // last collected. Those outside that range can't collect until there's a new offer.
+  to_retry: (RequestId, RequestId)? = none,
 }
   // A request is short of just what it hasn't reserved, and nothing is reserved for any other.
   claim every id: RequestId {
@@ -218,7 +218,7 @@ fn Bookings.move(edit self, reservation: Reservation, quantity: Quantity, into: 
 pub fn Bookings.serve(edit self, edit shelf: Shelf) -> List<Issue> {
   proved require shelf.is_up_to_date() and @reservations.are_backed_or_expired(shelf)
 
-  claim @is_up_to_date(shelf) and @roster.has_none_ready(shelf.now) and @retry_from is none
+  claim @is_up_to_date(shelf) and @roster.has_none_ready(shelf.now) and @to_retry is none
   claim if (old self).can_resume(old shelf) { @is_served(shelf) }
   claim were_taken(result, old shelf, shelf) and shelf.flags_gains(old shelf)
   claim @roster.is_left_after(result, old @roster)
@@ -309,13 +309,16 @@ fn Bookings.take_back(edit self, reservation: Reservation, quantity: Quantity) {
   @retry(request.id)
 }
 
-fn Bookings.retry(edit self, id: RequestId) { @retry_from = min(id, @retry_from else id) }
+fn Bookings.retry(edit self, id: RequestId) {
+  (first, last) = @to_retry else (id, id)
+  @to_retry = (min(first, id), max(last, id))
+}
 
 // Each request that's short, in the order in which they were made, reserves all that it can.
 fn Bookings.collect(edit self, edit shelf: Shelf) {
   proved require @is_up_to_date(shelf)
 
-  claim @is_up_to_date(shelf) and @retry_from is none
+  claim @is_up_to_date(shelf) and @to_retry is none
   claim if (old self).can_resume(old shelf) {
     every id: RequestId { @roster.has_collected(id, shelf) }
   }
@@ -328,18 +331,22 @@ fn Bookings.collect(edit self, edit shelf: Shelf) {
     }
   }
 
-  claim if old @retry_from is none and not old shelf.has_new_offer {
+  claim if old @to_retry is none and not old shelf.has_new_offer {
     identical(self, old self) and identical(shelf, old shelf)
   }
 
-  var start = if shelf.has_new_offer { RequestId(Int.min_value()) } else { @retry_from else return }
-  @retry_from = none
+  everyone = (RequestId(Int.min_value()), RequestId(Int.max_value()))
+  (first, last) = if shelf.has_new_offer { everyone } else { @to_retry else return }
+  @to_retry = none
   if not @roster.has_short() { return }
   shelf.start_index()
-  while @roster.first_to_collect(shelf, start) is some((request, id)) {
+  var start = first
+  while @roster.first_to_collect(shelf, start, last) is some((request, id)) {
     decreases @roster.units_short()
     invariant if (old self).can_resume(old shelf) {
-      every other: RequestId { other >= start or @roster.has_collected(other, shelf) }
+      every other: RequestId {
+        start <= other <= last or @roster.has_collected(other, shelf)
+      }
     }
 
     invariant is_only_reserved_anew(shelf, old shelf) and @has_only_gained(old self)
@@ -471,17 +478,17 @@ pub spec fn Bookings.is_up_to_date(self, shelf: Shelf) -> Bool {
 pub spec fn Bookings.is_served(self, shelf: Shelf) -> Bool {
   @reservations.has_none_lapsed(shelf.now)
     and @roster.has_none_ready(shelf.now)
-    and @retry_from is none
+    and @to_retry is none
     and every id: RequestId { @roster.has_collected(id, shelf) }
 }
 
-// Whether it's right to start at `retry_from`, as `collect` does if there's no new offer.
+// Whether it's right to try just those in `to_retry`, as `collect` does if there's no new offer.
 pub spec fn Bookings.can_resume(self, shelf: Shelf) -> Bool {
   shelf.has_new_offer or every id: RequestId { @will_retry(id) or @roster.has_collected(id, shelf) }
 }
 
 spec fn Bookings.will_retry(self, id: RequestId) -> Bool {
-  @retry_from is some(first) and first <= id
+  @to_retry is some((first, last)) and first <= id <= last
 }
 
 // Whether each request that has changed since `before`, or was to be tried again then, will be.

@@ -101,20 +101,28 @@ pub fn Roster.has_short(self) -> Bool {
   not @short.is_empty()
 }
 
-// Returns the first request from `start` on that's short and that some free units suit, and the lot
-// that it should take.
-pub fn Roster.first_to_collect(self, shelf: Shelf, start: RequestId) -> (Request, LotId)? {
+// Returns the first request from `start` to `last` that's short and that some free units suit, and
+// the lot that it should take.
+pub fn Roster.first_to_collect(
+  self,
+  shelf: Shelf,
+  start: RequestId,
+  last: RequestId,
+) -> (Request, LotId)? {
   proved require shelf.is_indexed and shelf.is_up_to_date()
 
   claim if result is some((request, lot)) {
-    request.id >= start
+    start <= request.id <= last
       and @get(request.id)?.request == request
       and @short_of(request.id) > 0
       and shelf.is_first_offer(lot, request.min_life, request.due_at)
   }
 
   claim every id: RequestId {
-    id < start or (result is some((first, _)) and id >= first.id) or @has_collected(id, shelf)
+    id < start
+      or id > last
+      or (result is some((first, _)) and id >= first.id)
+      or @has_collected(id, shelf)
   }
 
   if not shelf.has_offers() { return none }
@@ -130,6 +138,7 @@ pub fn Roster.first_to_collect(self, shelf: Shelf, start: RequestId) -> (Request
         or sorted.has_entry(_rest.entries(), other)
     }
 
+    if entry.key > last { break }
     request = entry.value
     lot = shelf.first_free(request.min_life, request.due_at) else continue
 

@@ -35,6 +35,8 @@ test "the first to collect is the first made of those that are short and that a 
   roster.put(request(2, due: 9), short: 1)
   roster.put(request(3, due: 8), short: 1)
   roster.put(request(4, due: 1), short: 1)
-  expect roster.first_to_collect(shelf, RequestId(1)) == (request(3, due: 8), id)
-  expect roster.first_to_collect(shelf, RequestId(5)) is none
+  expect roster.first_to_collect(shelf, RequestId(1), RequestId(9)) == (request(3, due: 8), id)
+  expect roster.first_to_collect(shelf, RequestId(5), RequestId(9)) is none
+  expect roster.first_to_collect(shelf, RequestId(1), RequestId(2)) is none
+  expect roster.first_to_collect(shelf, RequestId(4), RequestId(4)) == (request(4, due: 1), id)
 }
