@@ -92,7 +92,7 @@ pub type Store {
 
   // Reserved units that still suit their request stay with it until they're issued to it. Each of
   // the exceptions claims the same of all but the request or the lot that it's meant to change.
-  claim every pub method except [take_events, cancel, hold, open, split, discard] {
+  claim every pub method except [take_events, cancel, reschedule, hold, open, split, discard] {
     every id: RequestId {
       every lot: LotId { @keeps_reserved(id, lot, since: old self) }
     }
@@ -100,7 +100,7 @@ pub type Store {
 
   // A request that's fully reserved stays so, and is filled when it's due. The exceptions claim the
   // same, unless they take its units.
-  claim every pub method except [cancel, hold, open, discard] {
+  claim every pub method except [cancel, reschedule, hold, open, discard] {
     every id: RequestId { @keeps_promise(id, since: old self) }
   }
 
@@ -140,7 +140,7 @@ pub type Store {
   }
 
   // A request that was waiting still is, or has been filled once, and no other is filled.
-  claim every pub method except [take_events, request, cancel] {
+  claim every pub method except [take_events, request, cancel, reschedule] {
     @tracks_all_but([], since: old self)
   }
 
@@ -451,9 +451,62 @@ pub fn Store.cancel(edit self, id: RequestId, now: Moment) fails Refusal {
 // firm request keeps the reserved units that suit the new time. Any others are freed, which can
 // leave it short.
 pub fn Store.reschedule(edit self, id: RequestId, due_at: Moment, now: Moment) fails Refusal {
+  claim succeeds == (now >= old @shelf.now and (old self).is_waiting(id))
+  claim if succeeds { @now() == now }
+
+  // The request waits, or is filled once, on its old terms but for the time. No other changes.
+  spec time = max(due_at, now)
+  claim if succeeds {
+    (old @queue).get(id) is some(was)
+      and @tracks(id, Request { ..was, due_at: time }, since: old self)
+  }
+
+  claim @tracks_all_but([id], since: old self)
+
+  // It isn't filled early, even if its old due time has come.
+  claim if succeeds and due_at > now { @is_waiting(id) }
+
+  // It takes along the units that suit the new time.
+  claim every lot: LotId {
+    if succeeds and (old self).can_take_along(id, lot, time) {
+      @still_has(id, lot, (old self).reserved(id, lot), from: old @ledger.events.size)
+    }
+  }
+
+  // If it was fully reserved and they all do, it stays so, or is filled now that it's due.
+  claim if succeeds
+      and (old self).is_fully_reserved(id)
+      and (old self).can_take_all_along(id, time) {
+    if now < time { @is_fully_reserved(id) } else { not @is_waiting(id) }
+  }
+
+  // The other requests keep what they've reserved.
+  claim every other: RequestId {
+    other == id
+      or (@keeps_promise(other, since: old self)
+        and every lot: LotId { @keeps_reserved(other, lot, since: old self) })
+  }
+
   @check_time(now)
   request = @queue.reschedule(id, max(due_at, now)) else fail Refusal.not_waiting
   if request.is_firm { @bookings.reschedule(request, @shelf) }
+  prove if (old self).is_settled() { future.can_resume(@shelf, @queue, @bookings) } by {
+    requests.moving_can_resume(old @queue, @queue, id, @shelf)
+    changes_can_resume(old @bookings, @bookings, old @shelf, @shelf)
+  }
+
+  prove every lot: LotId {
+    if (old self).can_take_along(id, lot, time) {
+      @bookings.reservations.get(id, lot) is some(kept)
+        and kept.lapses_at > now
+        and kept.quantity == (old self).reserved(id, lot)
+    }
+  }
+
+  prove if (old self).can_take_all_along(id, time) {
+    @bookings.reservations.last_past(@shelf.now, id)
+  }
+
   @settle(now)
 }
 
@@ -769,6 +822,10 @@ fn Store.settle(edit self, now: Moment) {
   claim @all_events()
     == old @ledger.events + events_from(old @shelf, old @queue, old @bookings, now)
   claim @tracks_all_but([], since: old self)
+  claim every id: RequestId {
+    if (old @queue).get(id) is some(request) and now < request.due_at { @queue.get(id) == request }
+  }
+
   claim @has_lost_only_expired(from: old @ledger.events.size)
   claim @accounts_for_all_but([], since: old self)
   claim @has_issued_soonest_first(since: old self)
@@ -946,6 +1003,18 @@ spec fn Store.keeps_reserved_but(self, changed: LotId, since: Store) -> Bool {
   every id: RequestId {
     every lot: LotId { lot == changed or @keeps_reserved(id, lot, since) }
   }
+}
+
+// Whether a request has reserved units of a lot, and they would suit it at `time`.
+spec fn Store.can_take_along(self, id: RequestId, lot: LotId, time: Moment) -> Bool {
+  @reserved(id, lot) > 0
+    and @queue.get(id) is some(request)
+    and @lot(lot) is some(stocked)
+    and stocked.suits(request.min_life, time)
+}
+
+spec fn Store.can_take_all_along(self, id: RequestId, time: Moment) -> Bool {
+  every lot: LotId { @reserved(id, lot) == 0 or @can_take_along(id, lot, time) }
 }
 
 // Whether a request that was fully reserved still is, or has left the queue now that it's due. It

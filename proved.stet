@@ -1,6 +1,6 @@
 // Rules that span several calls. Each function here makes the calls as a user would, and claims
 // that the rule held. Nothing runs them.
-import ./fefo { Delivery, Event, LotId, Need, Quantity, Request, Store }
+import ./fefo { Delivery, Event, LotId, Need, Quantity, Request, RequestId, Store }
 import ./src/future { issues_in, waste_in }
 
 // If all that I do is call `advance` on time, what happens is what was forecast. I call it at
@@ -36,12 +36,17 @@ pub fn forecast_comes_true(take store: Store, start: Moment, times: [Moment]) ->
   )
 }
 
-// What others may do while I wait.
-pub type Call = receive(Delivery) | request(Need) | split(LotId, Quantity) | advance
+// What others may do while I wait. They may move any request but mine.
+pub type Call =
+  | receive(Delivery)
+  | request(Need)
+  | reschedule(RequestId, Moment)
+  | split(LotId, Quantity)
+  | advance
 
 // Once my firm request is fully reserved, it's filled at its due time, whatever else is requested,
-// received or split. Each call is made at its time, or at the next change if that's sooner, and may
-// be refused.
+// moved, received or split. Each call is made at its time, or at the next change if that's sooner,
+// and may be refused.
 pub fn promise_is_kept(
   take store: Store,
   request: Request,
@@ -82,6 +87,7 @@ fn make(call: Call, edit store: Store, now: Moment, promised: Request) {
   match call {
     :receive(delivery) => _ = store.receive(delivery, now)
     :request(need) => _ = store.request(need, now)
+    :reschedule(id, due_at) => if id != promised.id { store.reschedule(id, due_at, now) }
     :split(lot, quantity) => _ = store.split(lot, quantity, now)
     :advance => store.advance(now)
   }

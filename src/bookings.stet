@@ -97,6 +97,17 @@ pub fn Bookings.cancel(edit self, id: RequestId, edit shelf: Shelf) {
 // Gives a request its new due time. When they're next served, it gives up any units that don't suit
 // that time, and collects if it's short.
 pub fn Bookings.reschedule(edit self, request: Request, shelf: Shelf) {
+  proved require @reservations.are_backed_by(shelf)
+  proved require @roster.get(request.id)?.request.amount == request.amount
+
+  claim @reservations.are_backed_by(shelf)
+    and @reservations.are_rescheduled(request, shelf, old @reservations)
+  claim @reservations.differs_only_for(request.id, old @reservations)
+  claim @roster.get(request.id)?.request == request
+    and @roster.differs_only_in(request.id, old @roster)
+  claim @roster.short_of(request.id) == (old @roster).short_of(request.id)
+  claim @retries_changes(old self)
+
   @reservations.reschedule(request, shelf)
   @roster.put(request, short: @roster.short_of(request.id))
   @retry(request.id)

@@ -131,6 +131,12 @@ pub fn Queue.remove(edit self, id: RequestId) -> Bool {
 
 // Gives a request a new due time, and returns it, unless it isn't in the queue.
 pub fn Queue.reschedule(edit self, id: RequestId, due_at: Moment) -> Request? {
+  claim if (old self).get(id) is some(was) {
+    result == Request { ..was, due_at } and @get(id) == result and @has_only_moved(id, old self)
+  } else {
+    result is none and identical(self, old self)
+  }
+
   request = Request { ..try @get(id), due_at }
   _ = @remove(id)
   @due_times[id] = due_at
@@ -209,8 +215,20 @@ fn Queue.first_fillable(self, shelf: Shelf, tried: Turn?) -> Request? {
 // Returns the request that has just been moved, if the shelf has enough for it and `first_fillable`
 // would pass over its turn.
 fn Queue.fillable_moved(self, shelf: Shelf, tried: Turn?) -> Request? {
+  claim if result is some(request) { @can_fill(request, shelf) }
+  claim if @moved is none { result is none }
+  claim if @can_skip_to(tried, shelf) {
+    if result is some(request) {
+      @is_short_before(request, shelf) and @is_short_but_for(request.id, tried, shelf)
+    } else {
+      @is_short_up_to(tried, shelf)
+    }
+  }
+
+  prove every entry in @requests.entries() { @get(entry.key.1) == entry.value }
   request = try @get(try @moved)
   last = try tried
+  prove every entry in @requests.entries() { entry.key.1 != request.id or entry.value == request }
   if request.is_firm or request.due_at > shelf.now or (request.due_at, request.id) > last {
     return none
   }
@@ -250,9 +268,9 @@ fn Queue.fill_from(edit self, first: Request?, tried: Turn?, edit shelf: Shelf) 
   proved require shelf.is_up_to_date()
   proved require if first is some(request) { @can_fill(request, shelf) }
 
-  claim if (old self).is_short_before(first, old shelf) {
-    @is_short_before(none, shelf) and @kept_turns(result, shelf)
-  }
+  spec skips_only_short = (old self).is_short_before(first, old shelf)
+    and (old self).is_short_but_for(first?.id, tried, old shelf)
+  claim if skips_only_short { @is_short_before(none, shelf) and @kept_turns(result, shelf) }
 
   claim shelf.is_up_to_date()
   claim @is_left_after(result, old self)
@@ -265,11 +283,9 @@ fn Queue.fill_from(edit self, first: Request?, tried: Turn?, edit shelf: Shelf) 
   while next is some(request) {
     decreases @requests.size
     invariant if next is some(fillable) { @can_fill(fillable, shelf) }
-    invariant if (old self).is_short_before(first, old shelf) { @is_short_before(next, shelf) }
-    invariant if (old self).is_short_before(first, old shelf) {
-      @kept_turns_before(next, issues, shelf)
-    }
-
+    invariant if skips_only_short { @is_short_before(next, shelf) }
+    invariant if skips_only_short { @is_short_but_for(next?.id, tried, shelf) }
+    invariant if skips_only_short { @kept_turns_before(next, issues, shelf) }
     invariant if first is none {
       next is none
         and issues.is_empty()
@@ -310,6 +326,10 @@ fn Queue.fill(edit self, request: Request, edit shelf: Shelf) -> Issue {
 
   claim if (old self).is_short_before(request, old shelf) {
     @is_short_up_to((request.due_at, request.id), shelf)
+  }
+
+  claim every tried: Turn {
+    if (old self).is_short_but_for(request.id, tried, old shelf) { @is_short_up_to(tried, shelf) }
   }
 
   _ = @remove(request.id)
@@ -426,6 +446,15 @@ spec fn Queue.is_short_up_to(self, tried: Turn?, shelf: Shelf) -> Bool {
   }
 }
 
+// The same, but leaving out one request.
+spec fn Queue.is_short_but_for(self, id: RequestId?, tried: Turn?, shelf: Shelf) -> Bool {
+  if tried is some(turn) {
+    every entry in @requests.entries() {
+      entry.key > turn or id == entry.key.1 or is_short(entry.value, shelf)
+    }
+  }
+}
+
 spec fn Queue.can_fill(self, request: Request, shelf: Shelf) -> Bool {
   @get(request.id) == request and request.due_at <= shelf.now and not is_short(request, shelf)
 }
@@ -439,16 +468,25 @@ spec fn Queue.is_short_before(self, next: Request?, shelf: Shelf) -> Bool {
   }
 }
 
-// Whether it's right to go on from `last_tried`, as `serve` does if there's no new stock.
+// Whether it's right to try `moved` and go on from `last_tried`, as `serve` does if there's no new
+// stock.
 pub spec fn Queue.can_resume(self, shelf: Shelf) -> Bool {
-  shelf.has_new_stock or @is_short_up_to(@last_tried, shelf)
+  shelf.has_new_stock or @can_skip_to(@last_tried, shelf)
+}
+
+// Whether the requests up to `tried` are short, but for one that has been moved, which is then due.
+spec fn Queue.can_skip_to(self, tried: Turn?, shelf: Shelf) -> Bool {
+  @is_short_but_for(@moved, tried, shelf)
+    and if @moved is not none and tried is some(turn) { turn.0 <= shelf.now }
 }
 
 // Whether every ordinary request that's due lacks the stock to fill it.
 pub spec fn Queue.is_served(self, shelf: Shelf) -> Bool {
-  (if @last_tried is some(turn) { turn.0 <= shelf.now }) and every entry in @requests.entries() {
-    entry.key.0 > shelf.now or is_short(entry.value, shelf)
-  }
+  @moved is none
+    and (if @last_tried is some(turn) { turn.0 <= shelf.now })
+    and every entry in @requests.entries() {
+      entry.key.0 > shelf.now or is_short(entry.value, shelf)
+    }
 }
 
 // Whether, of the lots that suited each request, no later issue got one that expires sooner.
@@ -466,7 +504,16 @@ pub spec fn Issue.passed_over_none(self, others: [Lot]) -> Bool {
   }
 }
 
-pub spec fn Queue.has_tried_same(self, other: Queue) -> Bool { @last_tried == other.last_tried }
+pub spec fn Queue.has_tried_same(self, other: Queue) -> Bool {
+  @last_tried == other.last_tried and @moved == other.moved
+}
+
+// Whether just that request has changed since `before`, and it's marked to be tried again.
+pub spec fn Queue.has_only_moved(self, id: RequestId, before: Queue) -> Bool {
+  @moved == id
+    and @last_tried == before.last_tried
+    and every other: RequestId { other == id or @get(other) == before.get(other) }
+}
 
 pub spec fn Queue.has_same_requests(self, other: Queue) -> Bool {
   identical(@requests, other.requests)

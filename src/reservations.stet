@@ -176,8 +176,20 @@ pub fn Reservations.reduce(edit self, reservation: Reservation, quantity: Quanti
 pub fn Reservations.reschedule(edit self, request: Request, shelf: Shelf) {
   proved require @are_backed_by(shelf)
 
+  claim @are_backed_by(shelf) and @are_rescheduled(request, shelf, old self)
+  claim @differs_only_for(request.id, old self)
+    and @units_for(request.id) == (old self).units_for(request.id)
+
   portions = @portions(request.id, shelf)
-  for portion in portions {
+  for position, portion in portions {
+    invariant @are_backed_by(shelf) and @differs_only_for(request.id, old self)
+    invariant @units_for(request.id) == (old self).units_for(request.id)
+    invariant every lot: LotId {
+      @quantity_of(request.id, lot) == (old self).quantity_of(request.id, lot)
+    }
+
+    invariant every lot in portions[..position] { @is_timed_anew(request, lot.id, shelf) }
+
     @put(Reservation.of(request, portion, portion.quantity, shelf.now))
   }
 }
@@ -387,6 +399,31 @@ pub spec fn Reservations.is_reviewed(
       }
   } else {
     @get(request, id) == before.get(request, id)
+  }
+}
+
+// Whether a request has the units that it had, and each lapses when it stops suiting the new terms.
+pub spec fn Reservations.are_rescheduled(
+  self,
+  request: Request,
+  shelf: Shelf,
+  before: Reservations,
+) -> Bool {
+  every lot: LotId {
+    @quantity_of(request.id, lot) == before.quantity_of(request.id, lot)
+      and @is_timed_anew(request, lot, shelf)
+  }
+}
+
+spec fn Reservations.is_timed_anew(self, request: Request, id: LotId, shelf: Shelf) -> Bool {
+  if @get(request.id, id) is some(found) {
+    found.request == request
+      and shelf.get(id) is some(lot)
+      and if lot.suits(request.min_life, max(request.due_at, shelf.now)) {
+        found.fits(lot, shelf.now)
+      } else {
+        found.lapses_at == shelf.now
+      }
   }
 }
 

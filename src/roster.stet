@@ -126,19 +126,19 @@ pub fn Roster.first_to_collect(
   }
 
   if not shelf.has_offers() { return none }
-  for entry in @short.iter().at_least(start) {
+  for entry in @short.iter().at_least(start).at_most(last) {
     invariant _rest.is_valid() and not _rest.is_reversed()
     invariant every other in _rest.entries() {
-      other.key >= start and @short.get(other.key) == other.value
+      start <= other.key <= last and @short.get(other.key) == other.value
     }
 
     invariant every other in @short.entries() {
       other.key < start
+        or other.key > last
         or @has_collected(other.key, shelf)
         or sorted.has_entry(_rest.entries(), other)
     }
 
-    if entry.key > last { break }
     request = entry.value
     lot = shelf.first_free(request.min_life, request.due_at) else continue
 

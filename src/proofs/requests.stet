@@ -3,6 +3,7 @@ part of requests
 
 pub proof fn serving_ignores_last_tried(a: Queue, b: Queue, shelf: Shelf) {
   require shelf.is_up_to_date(), a.has_same_requests(b), a.can_resume(shelf), b.can_resume(shelf)
+  require a.moved is none, b.moved is none
   claim identical(a.served(shelf), b.served(shelf))
   prove a.first_fillable(shelf, if shelf.has_new_stock { none } else { a.last_tried })
     == b.first_fillable(shelf, if shelf.has_new_stock { none } else { b.last_tried })
@@ -20,6 +21,14 @@ pub proof fn waiting_leaves_short(queue: Queue, shelf: Shelf, later: Shelf) {
   claim queue.is_served(later)
 
   prove every entry in queue.requests.entries() { queue.get(entry.key.1) == entry.value }
+}
+
+pub proof fn moving_can_resume(before: Queue, after: Queue, id: RequestId, shelf: Shelf) {
+  require before.is_served(shelf), after.has_only_moved(id, before)
+
+  claim after.can_resume(shelf)
+
+  prove every entry in after.requests.entries() { after.get(entry.key.1) == entry.value }
 }
 
 pub proof fn removing_keeps_turns(before: Queue, after: Queue, issues: [Issue], shelf: Shelf) {
