@@ -373,8 +373,6 @@ fn Bookings.collect(edit self, edit shelf: Shelf) {
       if @is_covered(other, shelf) and @roster.has_collected(other, shelf) {
         @roster.short_of(other) == 0
       }
-    } by {
-      covered_collects_all(self, other, shelf)
     }
 
     @reserve(request, id, edit shelf)

@@ -228,7 +228,6 @@ fn Queue.fillable_moved(self, shelf: Shelf, tried: Turn?) -> Request? {
   prove every entry in @requests.entries() { @get(entry.key.1) == entry.value }
   request = try @get(try @moved)
   last = try tried
-  prove every entry in @requests.entries() { entry.key.1 != request.id or entry.value == request }
   if request.is_firm or request.due_at > shelf.now or (request.due_at, request.id) > last {
     return none
   }

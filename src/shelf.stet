@@ -576,11 +576,12 @@ pub fn Shelf.draw(edit self, amount: Quantity, min_life: Life) -> List<Lot> {
     invariant @total() == (old self).total() - (amount - needed)
     invariant needed <= @units_with(min_life) and @has_same_reserved(old self)
 
-    // What has left the shelf is in the portions, whether it's counted by life or by lot.
+    // What has left the shelf is in the portions, counted by life.
     invariant every life: Life {
       @units_with(life) + units_suiting(portions, life, @now) == (old self).units_with(life)
     }
 
+    // The same, counted by lot.
     invariant every id: LotId {
       @units_in(id) + units_from(portions, id) == (old self).units_in(id)
     }
