@@ -81,7 +81,9 @@ This prints:
 
 **Walk-ins wait while stock is reserved.** Reserved units count as in stock, but an ordinary request sees only the free ones. A firm request that's short keeps what it has, even once it's overdue, and gets first pick of each delivery. Its units can spoil while it waits, so cancel one that you no longer mean to fill.
 
-An order is only promised once it's 0 short. It's then filled at its due time, so long as you call `advance` by each `next_change`, don't cancel it, and don't hold, open or discard its units. NOTES.md has the rules in full.
+An order is only promised once it's 0 short. It's then filled at its due time, so long as you call `advance` by each `next_change`, don't cancel it, and don't hold, open or discard its units.
+
+To change an order's day, call `reschedule(request, due_at, now)`. The request keeps its id, and takes along the reserved units that suit the new time. **Those that would be unripe, expired or short of life by then are freed,** and other requests may get them in that call. So look at `bookings()` before you promise the new day. NOTES.md has the rules in full.
 
 ## Calls
 | Call | What it does |
@@ -89,6 +91,7 @@ An order is only promised once it's 0 short. It's then filled at its due time, s
 | `receive(delivery, now)` | Adds a lot, and returns its id. It may have a `ready_at`, a `life_after_opening` and a `hold` from the start. |
 | `request(need, now)` | Asks for an `amount` with `min_life` left, now or from `due_at` on, and returns the request's id. It's filled in full, or waits. With `is_firm`, it reserves units while it waits. |
 | `cancel(request, now)` | Withdraws a request that's waiting, and frees any units that it has reserved. |
+| `reschedule(request, due_at, now)` | Moves a waiting request to an earlier or a later time. One in the past counts as `now`. It keeps its id, its other terms and the reserved units that suit the new time. |
 | `hold(lot, reason, now)`, `release(lot, reason, now)` | A lot isn't issued while it has any hold. It goes on aging, and its reserved units are freed. |
 | `open(lot, now)` | Brings the lot's expiry forward to `now` plus its `life_after_opening`, if that's sooner. Reserved units that no longer suit are freed. |
 | `split(lot, quantity, now)` | Moves units to a new lot with the same times and holds, so that you can open or hold just those. Free units go first, and reserved ones stay reserved. |
@@ -105,7 +108,7 @@ A store holds one kind of thing, in whole units, so keep one for each product or
 
 A call takes a few microseconds in a store of 100,000 lots, but a long queue slows some down. Whenever a lot becomes usable, or a usable one is opened, split or partly discarded, each request that's due and waiting is tried again. So 10,000 deliveries to a queue of 10,000 that they don't suit take about 0.1 s, or up to 6 s if each request asks for less life than the one before. A forecast costs as much as the calls that it plays out.
 
-Fully reserved requests don't slow other calls: with 10,000 of them and 100,000 lots, a delivery or a small request still takes a few microseconds. Those that are short are tried again whenever units become free, so 10,000 deliveries that suit none of 10,000 take about half a second. A store's first firm request indexes the unripe lots, which takes about 50 ms for 100,000. `free_units` walks the unripe, held and fully reserved lots that will ripen or expire by the due time, which takes about 0.6 ms for 100,000. bench/main.stet times large stores.
+Fully reserved requests don't slow other calls: with 10,000 of them and 100,000 lots, a delivery or a small request still takes a few microseconds. Those that are short are tried again whenever units become free, so 10,000 deliveries that suit none of 10,000 take about half a second. A store's first firm request indexes the unripe lots, which takes about 50 ms for 100,000. `free_units` walks the unripe, held and fully reserved lots that will ripen or expire by the due time, which takes about 0.6 ms for 100,000. A move costs about what canceling and asking again does. bench/main.stet times large stores.
 
 ## What's proved
 These hold for every public call, from any store that such calls can lead to.
@@ -124,14 +127,16 @@ These hold for every public call, from any store that such calls can lead to.
 
 **Requests**
 - A request gets exactly its amount. An ordinary one passes over no suitable free units that expire sooner, or at the same time in a lot with a lower id.
-- A request waits on the terms that were asked for until it's filled, once, or canceled. `cancel` takes out that request and no other, and no id is used again.
+- A request waits on the terms that were asked for until it's moved, filled, once, or canceled. `cancel` takes out that request and no other, and no id is used again.
+- `reschedule` gives that request the due time that you pass, or the call's time if that's later, and changes no other term of it or of another request. It's then filled at most once, in full, and not before its new due time.
 - After each call, no ordinary request that's due is waiting while there are enough free units to fill it.
 - Ordinary requests are filled in order of due time and then of id. One is only passed if there was too little free for it, even counting what went to the ordinary ones behind it.
 
 **Firm requests**
 - A reserved unit is in stock, and is reserved for just one firm request that's waiting.
-- Reserved units that still suit their request stay with it until they're issued to it. This leaves out a request that the call cancels, and the one lot that it holds, opens, splits or discards from.
-- Once a request is fully reserved, it's filled at its due time, or at once if that has passed, whatever else is requested, received or split, if no call comes later than `next_change`. proved.stet has this rule. Until it's due, it also stays fully reserved through a release, the canceling of another request, the holding or opening of a lot of which it has no units, and a discard that free units and those of later requests can cover.
+- Reserved units that still suit their request stay with it until they're issued to it. This leaves out a request that the call cancels or moves, and the one lot that it holds, opens, splits or discards from.
+- So a move takes no reserved units from another request. The moved one keeps all of its own that suit the new time. If it was fully reserved and they all suit, it stays fully reserved, or is filled in that call if it's due.
+- Once a request is fully reserved, it's filled at its due time, or at once if that has passed, whatever else is requested, received or split and whichever other requests are moved, if no call comes later than `next_change`. proved.stet has this rule. Until it's due, it also stays fully reserved through a release, the canceling of another request, the holding or opening of a lot of which it has no units, and a discard that free units and those of later requests can cover.
 - After each call, every reserved unit suits its request, and no request is short while there are free units that suit it.
 - `bookings()` lists just the firm requests that wait, in the order made, with what each has reserved, soonest first, and how many it's short.
 - `free_units` is the number of free units that suit those terms. A firm request for no more than that, made at the store's time, gets all its units at once.
