@@ -111,7 +111,7 @@ A call takes a few microseconds in a store of 100,000 lots, but a long queue slo
 Fully reserved requests don't slow other calls: with 10,000 of them and 100,000 lots, a delivery or a small request still takes a few microseconds. Those that are short are tried again whenever units become free, so 10,000 deliveries that suit none of 10,000 take about half a second. A store's first firm request indexes the unripe lots, which takes about 50 ms for 100,000. `free_units` walks the unripe, held and fully reserved lots that will ripen or expire by the due time, which takes about 0.6 ms for 100,000. A move costs about what canceling and asking again does. bench/main.stet times large stores.
 
 ## What's proved
-These hold for every public call, from any store that such calls can lead to.
+These hold for every public call, from any store that such calls can lead to. Units are *free* if they aren't reserved. They *suit* a request if they aren't on hold, and are ripe, unexpired and have enough life left at its due time, or now if that's later. You're *on time* if you never pass a time later than `next_change`.
 
 **Units**
 - Every unit received is in stock, issued or written off. The total received is that of the deliveries, the total in stock is that of the lots, the other two are those of the events, and none can overflow. A new store has no lots, requests or events.
@@ -127,23 +127,24 @@ These hold for every public call, from any store that such calls can lead to.
 
 **Requests**
 - A request gets exactly its amount. An ordinary one passes over no suitable free units that expire sooner, or at the same time in a lot with a lower id.
-- A request waits on the terms that were asked for until it's moved, filled, once, or canceled. `cancel` takes out that request and no other, and no id is used again.
-- `reschedule` gives that request the due time that you pass, or the call's time if that's later, and changes no other term of it or of another request. It's then filled at most once, in full, and not before its new due time.
-- After each call, no ordinary request that's due is waiting while there are enough free units to fill it.
-- Ordinary requests are filled in order of due time and then of id. One is only passed if there was too little free for it, even counting what went to the ordinary ones behind it.
+- A request waits until it's filled or canceled, and is filled at most once. Only a move changes its terms. `cancel` takes out that request and no other, and no id is used again.
+- A move (`reschedule`) changes just that request's due time, to the one that you pass, or the call's time if that's later. It isn't filled before its new due time.
+- After each call, no ordinary request that's due is waiting while enough free units suit it.
+- Ordinary requests are filled in order of due time, and then in the order made. One is only passed if too few free units suited it when its turn came.
 
 **Firm requests**
 - A reserved unit is in stock, and is reserved for just one firm request that's waiting.
-- Reserved units that still suit their request stay with it until they're issued to it. This leaves out a request that the call cancels or moves, and the one lot that it holds, opens, splits or discards from.
-- So a move takes no reserved units from another request. The moved one keeps all of its own that suit the new time. If it was fully reserved and they all suit, it stays fully reserved, or is filled in that call if it's due.
-- Once a request is fully reserved, it's filled at its due time, or at once if that has passed, whatever else is requested, received or split and whichever other requests are moved, if no call comes later than `next_change`. proved.stet has this rule. Until it's due, it also stays fully reserved through a release, the canceling of another request, the holding or opening of a lot of which it has no units, and a discard that free units and those of later requests can cover.
+- Reserved units that still suit their request stay with it until they're issued to it. The exceptions are when you cancel or move that request, or hold, open, split or discard from their lot.
+- A move takes no reserved units from another request. The moved one keeps all of its own that suit the new time. If it was fully reserved and they all suit, it stays fully reserved, or is filled in that call if it's due.
+- Once a request is fully reserved, it's filled at its due time, or at once if that has passed, provided that you're on time. New requests, deliveries, splits and moves of other requests can't stop that. proved.stet has this rule.
+- Until it's due, such a request also stays fully reserved if you release a hold, cancel another request, or hold or open a lot of which it has no units. So too if you discard no more of a lot than is free or reserved for requests made after it.
 - After each call, every reserved unit suits its request, and no request is short while there are free units that suit it.
 - `bookings()` lists just the firm requests that wait, in the order made, with what each has reserved, soonest first, and how many it's short.
 - `free_units` is the number of free units that suit those terms. A firm request for no more than that, made at the store's time, gets all its units at once.
 
 **Looking ahead**
 - `next_change` is the first moment at which a lot becomes usable or expires, a request falls due, or reserved units get too old for an overdue request. It's none only if there's no such moment.
-- A forecast always ends, and it comes true. If all that you do is take events and call `advance`, first at the forecast's time and then no later than each `next_change`, the write-offs and issues are just its `waste` and `issues`, in order. proved.stet has this rule.
+- A forecast always ends, and it comes true. If all that you do is take events and call `advance`, first at the forecast's time and then on time, the write-offs and issues are just its `waste` and `issues`, in order. proved.stet has this rule.
 - A forecast's `unfilled` lists just the waiting requests that get none of its `issues`.
 
 **Refusals and lists**
@@ -152,14 +153,15 @@ These hold for every public call, from any store that such calls can lead to.
 
 ## Where the proofs stop
 - They're about calls that return. A call could still run out of memory or stack (it recurses at most 129 deep, which isn't proved), or panic when a count of ids or entries overflows. The forecast's proof supposes that none of the steps that it plays out does.
-- A forecast says nothing of a caller who is late (see NOTES.md).
 - They take Stet's own libraries, such as its sorted map, at their word.
 - They say nothing of speed. test/large.sh runs stores of 100,000 lots, and checks their totals and that no run takes 10 s.
+- Neither a forecast nor the filling of a fully reserved request is proved for a caller who is late, even by a microsecond. Sleeping until `next_change` and then passing `Clock.now()` is nearly always late. A request then misses any units that got too old for it in between.
+- A forecast supposes that you make no call before the time that you pass it. So pass the present time, and not the end of the period that you want to see.
 
 ## What's only tested
 The store is compared with a plain model after each of a series of generated calls, with times in days, microseconds and an uneven unit, and with `ready_at` and `due_at` sometimes left out. That covers the calls above, for ordinary and firm requests, including `next_change` and the forecast. Forecasts are also compared with what the same store goes on to do. Only these tests, and examples, cover:
 - The order of the events in one call: a discard, then the other write-offs by expiry, then issues to firm requests in the order made, and then to ordinary ones. So too the order of a forecast's `waste`, which is soonest first.
-- Which units a firm request reserves: that it takes those that expire soonest, and that firm requests collect in the order made and ahead of ordinary ones.
+- Which units a firm request reserves, before or after a move: that it takes those that expire soonest, and that firm requests collect in the order made and ahead of ordinary ones.
 - What becomes of the reservations on a lot that's held, opened, split or discarded from, beyond the rules above: whose units a split moves, how many a discard takes from whom, and that opening frees only those that no longer suit.
 - Which `Refusal` a refused call fails with.
 
