@@ -1,6 +1,9 @@
 // Promises an order, as README.md shows.
 import fefo { Delivery, Need, Store }
 
+// Brings the store up to the clock's time.
+fn catch_up(edit store: Store, now: Moment) { store.advance(now) }
+
 fn main() {
   now = Clock.now()
   friday = now + 48h
@@ -8,7 +11,7 @@ fn main() {
   _ = milk.receive(Delivery { quantity: 10, expires_at: now + 100h }, now)
 
   // `free_units` is as of the store's time, so bring that up to date first.
-  milk.advance(now)
+  catch_up(edit milk, now)
   if milk.free_units(friday, min_life: 24h) >= 10 {
     _ = milk.request(Need { amount: 10, min_life: 24h, due_at: friday, is_firm: true }, now)
   }
@@ -23,7 +26,7 @@ fn main() {
   }
 
   // A real program would sleep until each `next_change`.
-  milk.advance(friday)
+  catch_up(edit milk, friday)
   for event in milk.take_events() {
     if event is :issued(issue) { Console.print("request {issue.request.id} is filled") }
   }

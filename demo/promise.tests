@@ -12,3 +12,26 @@ test "the order is filled, and the walk-in waits" {
   expect code == 0
   expect stdout.out.utf8_lossy() == "{transcript}\n"
 }
+
+fn hour(n: Int) -> Moment { Moment.epoch() + n * 1h }
+
+fn store_with_no_life_to_spare() -> Store {
+  var store = Store.new(hour(0))
+  _ = store.receive(Delivery { quantity: 10, expires_at: hour(100) }, hour(0))
+  _ = store.request(Need { amount: 10, min_life: 52h, due_at: hour(48), is_firm: true }, hour(0))
+  expect store.bookings().map(booking => booking.short) == [0]
+  store
+}
+
+test "someone who wakes a millisecond late and catches up keeps the promise" {
+  var store = store_with_no_life_to_spare()
+  catch_up(edit store, hour(48) + 1ms)
+  expect store.take_events() is [:issued(issue)] and issue.at == hour(48)
+  expect store.totals().issued == 10 and store.now() == hour(48) + 1ms
+}
+
+test "a late call still issues nothing with too little life" {
+  var store = store_with_no_life_to_spare()
+  store.advance(hour(48) + 1ms)
+  expect store.take_events() == [] and store.bookings().map(booking => booking.short) == [10]
+}
