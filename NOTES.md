@@ -21,7 +21,7 @@
 - A request is never filled in part, and waits until it's filled or canceled. A due time in the past counts as now. There's no limit on how many may wait.
 - Ordinary requests are served in order of due time, and then in the order they were made, but a later one passes one that can't be filled. They reserve nothing, and see only free units.
 - A call makes its own change first, then writes off what has expired, and frees the reserved units that no longer suit. Then each firm request in turn collects, and is filled if it can be. Ordinary requests come last. So of two deliveries at the same moment, a waiting request may get the first, even if the second expires sooner.
-- Life is measured from the time of the call, so a late caller's request isn't filled as of when it could have been. A microsecond is late enough if a lot has just the life that's needed, so this can happen to anyone who passes `Clock.now()`.
+- Life is measured from the time of the call, so a late caller's request isn't filled as of when it could have been. A microsecond is late enough if a lot has just the life that's needed, so this can happen to anyone who passes `Clock.now()` without first catching up as README.md shows.
 - A lot that arrives expired is received and written off at once. One that would expire before it ripens is accepted.
 - A held lot still expires, and can be opened, split or discarded. Holding it twice for one reason takes one release.
 - Issuing from a sealed lot doesn't open it. Opening a lot a second time changes nothing. Splitting off all of a lot moves it to the new id.

@@ -45,6 +45,12 @@ An ordinary request for later reserves nothing. To promise an order, ask how man
 ```stet
 import pantry/fefo { Delivery, Need, Store }
 
+// Before passing the clock's time, advance to each change that has passed, at its own time.
+fn catch_up(edit store: Store, now: Moment) {
+  while store.next_change() is some(change) and change < now { store.advance(change) }
+  store.advance(now)
+}
+
 fn main() {
   now = Clock.now()
   friday = now + 48h
@@ -52,9 +58,9 @@ fn main() {
   _ = milk.receive(Delivery { quantity: 10, expires_at: now + 100h }, now)
 
   // `free_units` is as of the store's time, so bring that up to date first.
-  milk.advance(now)
-  if milk.free_units(friday, min_life: 24h) >= 10 {
-    _ = milk.request(Need { amount: 10, min_life: 24h, due_at: friday, is_firm: true }, now)
+  catch_up(edit milk, now)
+  if milk.free_units(friday, min_life: 52h) >= 10 {
+    _ = milk.request(Need { amount: 10, min_life: 52h, due_at: friday, is_firm: true }, now)
   }
 
   for booking in milk.bookings() {
@@ -66,10 +72,14 @@ fn main() {
     Console.print("the walk-in waits, with {milk.totals().in_stock} in stock")
   }
 
-  // A real program would sleep until each `next_change`.
-  milk.advance(friday)
+  // A real program would sleep until each `next_change`, and pass `Clock.now()`, which is a little
+  // later. This order has no life to spare, so `milk.advance(woke_at)` would miss it.
+  woke_at = friday + 1ms
+  catch_up(edit milk, woke_at)
   for event in milk.take_events() {
-    if event is :issued(issue) { Console.print("request {issue.request.id} is filled") }
+    if event is :issued(issue) {
+      Console.print("request {issue.request.id} is filled at hour {(issue.at - now) / 1h}")
+    }
   }
 }
 ```
@@ -77,11 +87,13 @@ This prints:
 
     request 1 is 0 short
     the walk-in waits, with 10 in stock
-    request 1 is filled
+    request 1 is filled at hour 48
+
+**Catch up before you pass the clock's time to any call.** You always wake a little late, and a late call issues nothing that has too little life left by then. So first advance to each `next_change` that has passed, at that change's own time, as `catch_up` does. The limit is that **life is then measured at the issue's time, `issue.at`, and not when you woke.** Here the milk has a millisecond less than its 52 hours by the time that you see the issue, and after a long sleep it may have expired. Each portion has its `expires_at`, if you need to check.
 
 **Walk-ins wait while stock is reserved.** Reserved units count as in stock, but an ordinary request sees only the free ones. A firm request that's short keeps what it has, even once it's overdue, and gets first pick of each delivery. Its units can spoil while it waits, so cancel one that you no longer mean to fill.
 
-An order is only promised once it's 0 short. It's then filled at its due time, so long as you call `advance` by each `next_change`, don't cancel it, and don't hold, open or discard its units.
+An order is only promised once it's 0 short. It's then filled at its due time, so long as you always catch up first, don't cancel it, and don't hold, open or discard its units.
 
 To change an order's day, call `reschedule(request, due_at, now)`. The request keeps its id, and takes along the reserved units that suit the new time. **Those that would be unripe, expired or short of life by then are freed,** and other requests may get them in that call. So look at `bookings()` before you promise the new day. NOTES.md has the rules in full.
 
@@ -155,7 +167,7 @@ These hold for every public call, from any store that such calls can lead to. Un
 - They're about calls that return. A call could still run out of memory or stack (it recurses at most 129 deep, which isn't proved), or panic when a count of ids or entries overflows. The forecast's proof supposes that none of the steps that it plays out does.
 - They take Stet's own libraries, such as its sorted map, at their word.
 - They say nothing of speed. test/large.sh runs stores of 100,000 lots, and checks their totals and that no run takes 10 s.
-- Neither a forecast nor the filling of a fully reserved request is proved for a caller who is late, even by a microsecond. Sleeping until `next_change` and then passing `Clock.now()` is nearly always late. A request then misses any units that got too old for it in between.
+- Neither a forecast nor the filling of a fully reserved request is proved for a caller who is late, even by a microsecond. Sleeping until `next_change` and then passing `Clock.now()` is nearly always late. A request then misses any units that got too old for it in between. `catch_up`, above, keeps you on time. That example is only tested.
 - A forecast supposes that you make no call before the time that you pass it. So pass the present time, and not the end of the period that you want to see.
 
 ## What's only tested

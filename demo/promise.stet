@@ -1,8 +1,11 @@
 // Promises an order, as README.md shows.
 import fefo { Delivery, Need, Store }
 
-// Brings the store up to the clock's time.
-fn catch_up(edit store: Store, now: Moment) { store.advance(now) }
+// Before passing the clock's time, advance to each change that has passed, at its own time.
+fn catch_up(edit store: Store, now: Moment) {
+  while store.next_change() is some(change) and change < now { store.advance(change) }
+  store.advance(now)
+}
 
 fn main() {
   now = Clock.now()
@@ -12,8 +15,8 @@ fn main() {
 
   // `free_units` is as of the store's time, so bring that up to date first.
   catch_up(edit milk, now)
-  if milk.free_units(friday, min_life: 24h) >= 10 {
-    _ = milk.request(Need { amount: 10, min_life: 24h, due_at: friday, is_firm: true }, now)
+  if milk.free_units(friday, min_life: 52h) >= 10 {
+    _ = milk.request(Need { amount: 10, min_life: 52h, due_at: friday, is_firm: true }, now)
   }
 
   for booking in milk.bookings() {
@@ -25,9 +28,13 @@ fn main() {
     Console.print("the walk-in waits, with {milk.totals().in_stock} in stock")
   }
 
-  // A real program would sleep until each `next_change`.
-  catch_up(edit milk, friday)
+  // A real program would sleep until each `next_change`, and pass `Clock.now()`, which is a little
+  // later. This order has no life to spare, so `milk.advance(woke_at)` would miss it.
+  woke_at = friday + 1ms
+  catch_up(edit milk, woke_at)
   for event in milk.take_events() {
-    if event is :issued(issue) { Console.print("request {issue.request.id} is filled") }
+    if event is :issued(issue) {
+      Console.print("request {issue.request.id} is filled at hour {(issue.at - now) / 1h}")
+    }
   }
 }

@@ -4,7 +4,7 @@ import system { FakeLog, FakeStdout }
 const transcript = """
   request 1 is 0 short
   the walk-in waits, with 10 in stock
-  request 1 is filled
+  request 1 is filled at hour 48
   """
 
 test "the order is filled, and the walk-in waits" {
