@@ -115,6 +115,7 @@ fn Pair.call_model(edit self, call: Call, tick: Int) {
       if hold is some(reason) { holds.add(reason.name) }
       @model.batches.push(Batch {
         id: @last_lot,
+        delivery: @last_lot,
         units,
         ready: tick + (ready else 0) * grain,
         expires: tick + expires * grain,
@@ -177,6 +178,7 @@ fn Scale.batch_of(self, lot: Lot) -> Batch {
   expect Set.of(lot.holds).size == lot.holds.size
   Batch {
     id: Int(lot.id),
+    delivery: Int(lot.id),
     units: lot.quantity,
     ready: @tick(lot.ready_at),
     expires: @tick(lot.expires_at),
@@ -200,6 +202,7 @@ fn Scale.exit_of(self, lot: Lot, fate: Fate, at: Moment) -> Exit {
   Exit {
     fate,
     batch: Int(lot.id),
+    delivery: Int(lot.id),
     units: lot.quantity,
     expires: @tick(lot.expires_at),
     tick: @tick(at),
@@ -281,8 +284,10 @@ fn Pair.compare_bookings(self) {
 fn Pair.compare_forecast(self, start: Int) {
   forecast = @store.forecast(@scale.moment(start))
   future = @model.played_out(start)
-  expect forecast.waste.map(lot => (Int(lot.id), Int(lot.quantity)))
-    == future.exits.filter(exit => exit.fate is :expired).map(exit => (exit.batch, exit.units))
+  waste = forecast.waste.map(
+    lot => @scale.exit_of(lot, :expired, max(lot.expires_at, @scale.moment(start)))
+  )
+  expect waste == future.exits.filter(exit => exit.fate is :expired)
   expect forecast.issues.flat_map(issue => @scale.exits_of_issue(issue))
     == future.exits.filter(exit => exit.fate is :issued_to(_))
   expect forecast.unfilled.map(request => @scale.order_of(request)) == future.orders

@@ -3,6 +3,7 @@
 
 pub data Batch {
   id: Int,
+  delivery: Int,
   units: Int,
   ready: Int,
   expires: Int,
@@ -18,7 +19,7 @@ pub data Tag { order: Int, batch: Int }
 
 // Units that left a batch.
 pub type Fate = issued_to(Int) | expired | discarded
-pub data Exit { fate: Fate, batch: Int, units: Int, expires: Int, tick: Int }
+pub data Exit { fate: Fate, batch: Int, delivery: Int, units: Int, expires: Int, tick: Int }
 
 pub data Model {
   now: Int = 0,
@@ -37,7 +38,14 @@ pub fn Model.find(self, id: Int, tick: Int) -> Int? {
 pub fn Model.send_out(edit self, position: Int, units: Int, fate: Fate, tick: Int) {
   edit batch = @batches[position]
   batch.units -= units
-  @exits.push(Exit { fate, batch: batch.id, units, expires: batch.expires, tick })
+  @exits.push(Exit {
+    fate,
+    batch: batch.id,
+    delivery: batch.delivery,
+    units,
+    expires: batch.expires,
+    tick,
+  })
 }
 
 fn Batch.is_good_for(self, order: Order, tick: Int) -> Bool {
