@@ -14,6 +14,7 @@
 8. Once my firm request is fully reserved, it's filled at its due time, or at once if that has passed, whatever else is requested, moved, received or split. That's provided I advance on time, don't cancel it or move it to a time that its units don't suit, and don't hold, open or discard its units.
 9. A moved request is filled at most once, in full, and never before its new due time.
 10. Moving one request never takes reserved units from another.
+11. Every unit, in stock, issued or written off, names the delivery that it arrived in.
 
 ## Other rules
 - A lot is ripe from its `ready_at`, and of no use from its `expires_at`. Exactly `min_life` left is enough.

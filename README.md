@@ -97,16 +97,50 @@ An order is only promised once it's 0 short. It's then filled at its due time, s
 
 To change an order's day, call `reschedule(request, due_at, now)`. The request keeps its id, and takes along the reserved units that suit the new time. **Those that would be unripe, expired or short of life by then are freed,** and other requests may get them in that call. So look at `bookings()` before you promise the new day. NOTES.md has the rules in full.
 
+## Recalling a delivery
+Each lot's `delivery` is the id that `receive` returned for its units. A part keeps that through any number of splits, even once the first lot has gone, and it shows in stock, reservations, issues, write-offs and forecasts. **A hold or a release touches only the lot named.** So to recall a whole delivery, hold each lot that names it:
+
+```stet
+import pantry/fefo { Delivery, LotId, Store }
+
+// The holds are at the store's own time, so nothing is issued or expires between them.
+pub fn recall(edit store: Store, delivery: LotId) {
+  for lot in store.lots() {
+    if lot.delivery == delivery { store.hold(lot.id, "recall", store.now()) }
+  }
+}
+
+fn main() {
+  now = Clock.now()
+  var milk = Store.new(now)
+  delivery = milk.receive(Delivery { quantity: 10, expires_at: now + 100h }, now)
+  _ = milk.receive(Delivery { quantity: 5, expires_at: now + 200h }, now)
+  _ = milk.split(delivery, 4, now)
+  recall(edit milk, delivery)
+  for lot in milk.lots() {
+    if lot.is_held() {
+      Console.print("lot {lot.id}, from delivery {lot.delivery}, is on hold")
+    }
+  }
+}
+```
+This prints:
+
+    lot 1, from delivery 1, is on hold
+    lot 3, from delivery 1, is on hold
+
+Recall first and catch up afterward, or a request that has fallen due since your last call may get the recalled units. To find who already has some, look at the `delivery` of each portion in your issues.
+
 ## Calls
 | Call | What it does |
 |-|-|
-| `receive(delivery, now)` | Adds a lot, and returns its id. It may have a `ready_at`, a `life_after_opening` and a `hold` from the start. |
+| `receive(delivery, now)` | Adds a lot, and returns its id, which is also its `delivery`. It may have a `ready_at`, a `life_after_opening` and a `hold` from the start. |
 | `request(need, now)` | Asks for an `amount` with `min_life` left, now or from `due_at` on, and returns the request's id. It's filled in full, or waits. With `is_firm`, it reserves units while it waits. |
 | `cancel(request, now)` | Withdraws a request that's waiting, and frees any units that it has reserved. |
 | `reschedule(request, due_at, now)` | Moves a waiting request to an earlier or a later time. One in the past counts as `now`. It keeps its id, its other terms and the reserved units that suit the new time. |
 | `hold(lot, reason, now)`, `release(lot, reason, now)` | A lot isn't issued while it has any hold. It goes on aging, and its reserved units are freed. |
 | `open(lot, now)` | Brings the lot's expiry forward to `now` plus its `life_after_opening`, if that's sooner. Reserved units that no longer suit are freed. |
-| `split(lot, quantity, now)` | Moves units to a new lot with the same times and holds, so that you can open or hold just those. Free units go first, and reserved ones stay reserved. |
+| `split(lot, quantity, now)` | Moves units to a new lot with the same delivery, times and holds, so that you can open or hold just those. Free units go first, and reserved ones stay reserved. |
 | `discard(lot, quantity, now)` | Writes units off before they expire. Free units go first. |
 | `advance(now)` | Writes off what has expired, frees the reserved units that no longer suit, and reserves and fills what it can. The calls above end by doing this too. |
 | `next_change()` | Says when to call `advance` next. |
@@ -128,6 +162,7 @@ These hold for every public call, from any store that such calls can lead to. Un
 **Units**
 - Every unit received is in stock, issued or written off. The total received is that of the deliveries, the total in stock is that of the lots, the other two are those of the events, and none can overflow. A new store has no lots, requests or events.
 - The same goes for each lot. `receive` adds just the lot described. `split` moves, and `discard` writes off, just the quantity asked for from the lot named. Otherwise units leave a lot only in an issue or once it has expired, with an event that names it.
+- Every unit in stock, reserved, issued or written off names the delivery that it arrived in. `receive` gives its lot the id that it returns, a part has the delivery of the lot that it came from, and no call changes that.
 - Events stay as they are until `take_events` hands them over.
 
 **Times and holds**

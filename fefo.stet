@@ -334,6 +334,7 @@ pub fn Store.receive(edit self, delivery: Delivery, now: Moment) -> LotId fails 
         result,
         Lot {
           id: result,
+          delivery: result,
           quantity: delivery.quantity,
           ready_at: limits.ready_at,
           expires_at: limits.expires_at,
@@ -352,6 +353,7 @@ pub fn Store.receive(edit self, delivery: Delivery, now: Moment) -> LotId fails 
   id = @shelf.new_id()
   @shelf.put(Lot {
     id,
+    delivery: id,
     quantity: delivery.quantity,
     ready_at: delivery.ready_at else now,
     expires_at: delivery.expires_at,
@@ -511,7 +513,7 @@ pub fn Store.reschedule(edit self, id: RequestId, due_at: Moment, now: Moment) f
 }
 
 // Keeps a lot from being issued until it's released for the same reason. It goes on aging, and any
-// of its units that were reserved are freed.
+// of its units that were reserved are freed. Other lots of the same delivery aren't held.
 pub fn Store.hold(edit self, id: LotId, reason: Str, now: Moment) fails Refusal {
   claim succeeds == (old self).can_change(id, 1, now)
   claim if succeeds { @now() == now }
@@ -638,8 +640,8 @@ pub fn Store.open(edit self, id: LotId, now: Moment) fails Refusal {
   @settle(now)
 }
 
-// Moves some or all of a lot's units to a new lot, which has the same times and holds. Free units
-// go first, and then those of the firm request made last, which stay reserved.
+// Moves some or all of a lot's units to a new lot, which has the same delivery, times and holds.
+// Free units go first, and then those of the firm request made last, which stay reserved.
 pub fn Store.split(edit self, id: LotId, quantity: Quantity, now: Moment) -> LotId fails Refusal {
   claim succeeds == (old self).can_change(id, quantity, now)
   claim if succeeds { @now() == now }
@@ -916,7 +918,7 @@ spec fn Store.keeps_within(self, id: LotId, limits: Limits, since: Store) -> Boo
 }
 
 // Whether what's in stock under `id`, and what has left under it since `since`, comes to just
-// `units`, all with the times and holds of `lot`.
+// `units`, all with the delivery, times and holds of `lot`.
 spec fn Store.accounts_for(self, id: LotId, lot: Lot?, units: Int, since: Store) -> Bool {
   @shelf.units_in(id) + @ledger.units_out_of(id) - since.ledger.units_out_of(id) == units
     and (if @lot(id) is some(left) { left.is_like(lot) })

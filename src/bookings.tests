@@ -3,8 +3,10 @@ fn hour(n: Int) -> Moment { Moment.epoch() + n * 1h }
 type Desk { shelf: Shelf = Shelf.new(hour(0)), bookings: Bookings = Bookings.new() }
 
 fn Desk.stock(edit self, quantity: Quantity, expires: Int) {
+  id = @shelf.new_id()
   @shelf.put(Lot {
-    id: @shelf.new_id(),
+    id,
+    delivery: id,
     quantity,
     ready_at: hour(0),
     expires_at: hour(expires),

@@ -12,6 +12,7 @@ pub type Life = Duration where it >= 0s
 // Units that share their times and their holds.
 pub data Lot {
   id: LotId,
+  delivery: LotId,  // The id that `receive` returned for its units, which a split doesn't change.
   quantity: Quantity,
   ready_at: Moment,           // The first moment at which it's ripe.
   expires_at: Moment,         // The first moment at which it's of no use.

@@ -11,6 +11,7 @@ fn reservation(id: Int, lot: Int, lapses: Int) -> Reservation {
 test "a reservation lapses at the first moment when its lot doesn't suit" {
   lot = Lot {
     id: LotId(1),
+    delivery: LotId(1),
     quantity: 1,
     ready_at: hour(5),
     expires_at: hour(50),

@@ -22,6 +22,7 @@ test "the first to collect is the first made of those that are short and that a 
   id = shelf.new_id()
   shelf.put(Lot {
     id,
+    delivery: id,
     quantity: 1,
     ready_at: hour(0),
     expires_at: hour(9),

@@ -4,6 +4,7 @@ fn Shelf.add(edit self, quantity: Quantity, expires: Int, ready: Int = 0) -> Lot
   id = @new_id()
   @put(Lot {
     id,
+    delivery: id,
     quantity,
     ready_at: hour(ready),
     expires_at: hour(expires),

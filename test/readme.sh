@@ -20,3 +20,4 @@ done
 
 # The tests in demo/ are of the code that README.md shows.
 tail -n +2 demo/promise.stet | diff - tmp/readme/example_2.stet
+tail -n +2 demo/recall.stet | diff - tmp/readme/example_3.stet

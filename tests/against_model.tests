@@ -178,7 +178,7 @@ fn Scale.batch_of(self, lot: Lot) -> Batch {
   expect Set.of(lot.holds).size == lot.holds.size
   Batch {
     id: Int(lot.id),
-    delivery: Int(lot.id),
+    delivery: Int(lot.delivery),
     units: lot.quantity,
     ready: @tick(lot.ready_at),
     expires: @tick(lot.expires_at),
@@ -202,7 +202,7 @@ fn Scale.exit_of(self, lot: Lot, fate: Fate, at: Moment) -> Exit {
   Exit {
     fate,
     batch: Int(lot.id),
-    delivery: Int(lot.id),
+    delivery: Int(lot.delivery),
     units: lot.quantity,
     expires: @tick(lot.expires_at),
     tick: @tick(at),

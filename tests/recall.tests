@@ -1,10 +1,9 @@
-import fefo { LotId, Need, Store }
-import ./firm { hour, issued, stock }
+import fefo { Lot, LotId, Need, Store }
+import /demo/recall { recall }
+import ./firm { hour, stock }
 
-fn recall(edit store: Store, delivery: LotId) {
-  for lot in store.lots() {
-    if lot.id == delivery { store.hold(lot.id, "recall", store.now()) }
-  }
+fn describe(lots: [Lot]) -> List<Text> {
+  lots.map(lot => "{lot.quantity} of {lot.id} from {lot.delivery}")
 }
 
 // Lots 3 and 4 are parts of lot 1, which is then used up.
@@ -20,8 +19,22 @@ fn store_with_parts() -> Store {
 
 test "a recall reaches the parts of a delivery, even once its first lot has gone" {
   var store = store_with_parts()
-  expect issued(edit store) == [(1, "6 of 1, 1 of 3")]
+  expect store.take_events() is [:issued(first)]
+    and describe(first.portions) == ["6 of 1 from 1", "1 of 3 from 1"]
+  expect describe(store.lots()) == ["2 of 3 from 1", "1 of 4 from 1", "5 of 2 from 2"]
+
   recall(edit store, LotId(1))
   _ = store.request(Need { amount: 3 }, hour(0))
-  expect issued(edit store) == [(2, "3 of 2")]
+  expect store.take_events() is [:issued(second)] and describe(second.portions) == ["3 of 2 from 2"]
+  expect describe(store.forecast(hour(0)).waste)
+    == ["2 of 3 from 1", "1 of 4 from 1", "2 of 2 from 2"]
+}
+
+test "a hold or a release touches only the lot named" {
+  var store = store_with_parts()
+  store.hold(LotId(3), "recall", hour(0))
+  expect store.lots().map(lot => lot.is_held()) == [true, false, false]
+  recall(edit store, LotId(1))
+  store.release(LotId(3), "recall", hour(0))
+  expect store.lots().map(lot => lot.is_held()) == [false, true, false]
 }
