@@ -137,3 +137,36 @@ test "a request can be moved to the last Moment, and then to the first" {
   store.reschedule(id, hour(0) - forever, hour(0))
   expect issued(edit store) == [(1, "5 of 1")]
 }
+
+// Takes the events, and returns the id, the due time and the time of each issue.
+fn issue_times(edit store: Store) -> List<(Int, Moment, Moment)> {
+  store.take_events().filter_map(event => if event is :issued(issue) {
+    (Int(issue.request.id), issue.request.due_at, issue.at)
+  } else {
+    none
+  })
+}
+
+test "an overdue request that's moved to now or earlier keeps its due time and its turn" {
+  is_firm = each(false, true)
+  var store = Store.new(hour(0))
+  for at in [0, 1] { _ = store.request(Need { amount: 4, is_firm }, hour(at)) }
+  for (id, to) in [(1, 0), (1, 2), (2, 0)] {
+    move(edit store, id, to, at: 2)
+    expect turns(store) == [(1, hour(0)), (2, hour(1))]
+  }
+
+  stock(edit store, 4, expires: 100, at: 3)
+  expect issue_times(edit store) == [(1, hour(0), hour(3))]
+}
+
+test "a request that has fallen due since the last call keeps its due time too" {
+  var store = Store.new(hour(0))
+  stock(edit store, 5, expires: 100)
+  book(edit store, 5, due: 10)
+  ask(edit store, 5, due: 30)
+  move(edit store, 1, to: 11, at: 12)
+  expect issue_times(edit store) == [(1, hour(10), hour(12))]
+  move(edit store, 2, to: 11, at: 12)
+  expect turns(store) == [(2, hour(12))]
+}
