@@ -468,6 +468,11 @@ pub fn Store.reschedule(edit self, id: RequestId, due_at: Moment, now: Moment) f
   // It isn't filled early, even if its old due time has come.
   claim if succeeds and due_at > now { @is_waiting(id) }
 
+  // Moving it to `now` or earlier never makes it due later than it was.
+  claim if succeeds and due_at <= now and (old @queue).get(id) is some(was) {
+    @is_due_by(id, was.due_at, from: old @ledger.events.size)
+  }
+
   // It takes along the units that suit the new time.
   claim every lot: LotId {
     if succeeds and (old self).can_take_along(id, lot, time) {
@@ -955,6 +960,16 @@ spec fn Store.tracks(self, id: RequestId, request: Request?, since: Store) -> Bo
 
 spec fn Store.tracks_all_but(self, changed: [RequestId], since: Store) -> Bool {
   every id: RequestId { changed.has(id) or @tracks(id, since.queue.get(id), since) }
+}
+
+// Whether a request is due by `time`, either as it waits or in the events from `from` on.
+spec fn Store.is_due_by(self, id: RequestId, time: Moment, from: Int) -> Bool {
+  (if @queue.get(id) is some(waiting) { waiting.due_at <= time })
+    and every position, event in @ledger.events {
+      if position >= from and event is :issued(issue) and issue.request.id == id {
+        issue.request.due_at <= time
+      }
+    }
 }
 
 // How many units of a lot are reserved for a request.

@@ -141,7 +141,8 @@ fn Pair.call_model(edit self, call: Call, tick: Int) {
     :reschedule(pick, due) => {
       edit moved = @model.orders.first_where(order => order.id == @last_request - pick)
         else fail Refusal.not_waiting
-      moved.due = tick + max(due, 0) * grain
+      keeps_due_time = moved.due <= tick and due <= 0
+      if not keeps_due_time { moved.due = tick + max(due, 0) * grain }
     }
     :hold(pick, reason) => @model.batches[@position(pick, tick)].holds.add(reason.name)
     :release(pick, reason) => {
