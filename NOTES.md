@@ -1,7 +1,7 @@
 # Notes
 
 ## Open questions
-- What should a move do when a firm request's reserved units won't suit its new time? The ticket has it take its units along, but units that would be unripe, expired or short of life by then can't be issued to it (rule 2), and the ticket gives no refusal for this. So the move goes ahead, just those units are freed, and the request collects again. That can leave a promised order short, so rule 8 names such a move. The alternative is to refuse it, with a new `Refusal`.
+None.
 
 ## Rules that must always hold
 1. Every unit that I received is in stock, issued or written off, and the totals agree exactly.
@@ -15,6 +15,7 @@
 9. A moved request is filled at most once, in full, and never before its new due time.
 10. Moving one request never takes reserved units from another.
 11. Every unit, in stock, issued or written off, names the delivery that it arrived in.
+12. Moving my request to the time of the call, or earlier, never makes it due later than it was.
 
 ## Other rules
 - A lot is ripe from its `ready_at`, and of no use from its `expires_at`. Exactly `min_life` left is enough.
@@ -40,7 +41,7 @@
 
 ### Moving a request
 - A waiting request can be moved to an earlier or a later time, any number of times. It keeps its id, amount, life, firmness and place in the order made. From then on, its turn, the lists, `next_change`, the forecast and its issue go by the new due time.
-- A new due time in the past counts as the time of the call. So moving an overdue ordinary request, even to the due time that it has, puts it behind those that were due before the call.
+- A request that's due by the time of the call, and is moved to that time or an earlier one, keeps the due time that it has, and so its turn. That goes for firm ones too. For one that isn't yet due, a time in the past counts as the call's.
 - The move comes before the rest of its call. So a request that's moved to now may be filled in that call, and one that has fallen due since the last call can still be moved. A move has no event.
-- A firm request keeps the reserved units that suit its new time, even if others would expire sooner. The rest are freed, and may go to other requests in that call. If it's short, it collects for the new time.
+- A firm request keeps the reserved units that suit its new time, even if others would expire sooner. The move goes ahead even if some don't. Those are freed, and may go to other requests in that call. If it's short, it collects for the new time.
 - A move is refused as canceling is: if the call's time is earlier than the store's, or else if the request isn't waiting.

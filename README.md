@@ -137,7 +137,7 @@ Recall first and catch up afterward, or a request that has fallen due since your
 | `receive(delivery, now)` | Adds a lot, and returns its id, which is also its `delivery`. It may have a `ready_at`, a `life_after_opening` and a `hold` from the start. |
 | `request(need, now)` | Asks for an `amount` with `min_life` left, now or from `due_at` on, and returns the request's id. It's filled in full, or waits. With `is_firm`, it reserves units while it waits. |
 | `cancel(request, now)` | Withdraws a request that's waiting, and frees any units that it has reserved. |
-| `reschedule(request, due_at, now)` | Moves a waiting request to an earlier or a later time. One in the past counts as `now`. It keeps its id, its other terms and the reserved units that suit the new time. |
+| `reschedule(request, due_at, now)` | Moves a waiting request to an earlier or a later time. One in the past counts as `now`, but a request that's already due, and is moved to `now` or earlier, keeps its due time and so its turn. It keeps its id, its other terms and the reserved units that suit the new time. |
 | `hold(lot, reason, now)`, `release(lot, reason, now)` | A lot isn't issued while it has any hold. It goes on aging, and its reserved units are freed. |
 | `open(lot, now)` | Brings the lot's expiry forward to `now` plus its `life_after_opening`, if that's sooner. Reserved units that no longer suit are freed. |
 | `split(lot, quantity, now)` | Moves units to a new lot with the same delivery, times and holds, so that you can open or hold just those. Free units go first, and reserved ones stay reserved. |
@@ -175,7 +175,8 @@ These hold for every public call, from any store that such calls can lead to. Un
 **Requests**
 - A request gets exactly its amount. An ordinary one passes over no suitable free units that expire sooner, or at the same time in a lot with a lower id.
 - A request waits until it's filled or canceled, and is filled at most once. Only a move changes its terms. `cancel` takes out that request and no other, and no id is used again.
-- A move (`reschedule`) changes just that request's due time, to the one that you pass, or the call's time if that's later. It isn't filled before its new due time.
+- A move (`reschedule`) changes just that request's due time, to the one that you pass, or the call's time if that's later. But one that's already due, and is moved to the call's time or earlier, keeps the due time that it has. It isn't filled before its new due time.
+- Moving a request to the time of the call, or earlier, never makes it due later than it was.
 - After each call, no ordinary request that's due is waiting while enough free units suit it.
 - Ordinary requests are filled in order of due time, and then in the order made. One is only passed if too few free units suited it when its turn came.
 

@@ -449,8 +449,9 @@ pub fn Store.cancel(edit self, id: RequestId, now: Moment) fails Refusal {
   @settle(now)
 }
 
-// Moves a waiting request to an earlier or a later due time. One in the past counts as `now`. A
-// firm request keeps the reserved units that suit the new time. Any others are freed, which can
+// Moves a waiting request to an earlier or a later due time. One in the past counts as `now`, but
+// a request that's already due, and is moved to `now` or earlier, keeps its due time and its turn.
+// A firm request keeps the reserved units that suit the new time. Any others are freed, which can
 // leave it short.
 pub fn Store.reschedule(edit self, id: RequestId, due_at: Moment, now: Moment) fails Refusal {
   claim succeeds == (now >= old @shelf.now and (old self).is_waiting(id))
@@ -458,9 +459,9 @@ pub fn Store.reschedule(edit self, id: RequestId, due_at: Moment, now: Moment) f
 
   // The request waits, or is filled once, on its old terms but for the time. No other changes.
   spec time = max(due_at, now)
-  claim if succeeds {
-    (old @queue).get(id) is some(was)
-      and @tracks(id, Request { ..was, due_at: time }, since: old self)
+  claim if succeeds and (old @queue).get(id) is some(was) {
+    keeps_due_time = was.due_at <= now and due_at <= now
+    @tracks(id, if keeps_due_time { was } else { Request { ..was, due_at: time } }, since: old self)
   }
 
   claim @tracks_all_but([id], since: old self)
@@ -495,7 +496,13 @@ pub fn Store.reschedule(edit self, id: RequestId, due_at: Moment, now: Moment) f
   }
 
   @check_time(now)
-  request = @queue.reschedule(id, max(due_at, now)) else fail Refusal.not_waiting
+  waiting = @queue.get(id) else fail Refusal.not_waiting
+  request = Request {
+    ..waiting,
+    due_at: if due_at > now { due_at } else { min(waiting.due_at, now) },
+  }
+
+  @queue.reschedule(request)
   if request.is_firm { @bookings.reschedule(request, @shelf) }
   prove if (old self).is_settled() { future.can_resume(@shelf, @queue, @bookings) } by {
     requests.moving_can_resume(old @queue, @queue, id, @shelf)

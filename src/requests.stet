@@ -129,20 +129,16 @@ pub fn Queue.remove(edit self, id: RequestId) -> Bool {
   true
 }
 
-// Gives a request a new due time, and returns it, unless it isn't in the queue.
-pub fn Queue.reschedule(edit self, id: RequestId, due_at: Moment) -> Request? {
-  claim if (old self).get(id) is some(was) {
-    result == Request { ..was, due_at } and @get(id) == result and @has_only_moved(id, old self)
-  } else {
-    result is none and identical(self, old self)
-  }
+// Gives a waiting request its new due time.
+pub fn Queue.reschedule(edit self, request: Request) {
+  proved require @get(request.id) is not none
 
-  request = Request { ..try @get(id), due_at }
-  _ = @remove(id)
-  @due_times[id] = due_at
-  _ = @requests.put((due_at, id), request)
-  @moved = id
-  request
+  claim @get(request.id) == request and @has_only_moved(request.id, old self)
+
+  _ = @remove(request.id)
+  @due_times[request.id] = request.due_at
+  _ = @requests.put((request.due_at, request.id), request)
+  @moved = request.id
 }
 
 // Takes out the firm requests that have been filled.
