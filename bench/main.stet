@@ -113,6 +113,65 @@ fn large_requests_with_one_deadline() -> Bool {
   store.totals().issued == size / 5
 }
 
+fn ask(edit store: Store, needs: [Need]) {
+  for need in needs { _ = store.request(need, store.now()) }
+}
+
+// A token ripens each minute, and lasts that many minutes.
+fn ripening_store(minutes: Int) -> Store {
+  var store = Store.new(second(0))
+  for n in 1..=size {
+    _ = add_token(edit store, expires: 60 * (n + minutes), ready: 60 * n)
+  }
+
+  store
+}
+
+// All of the tokens are ripe, and one expires each minute.
+fn expiring_store() -> Store {
+  var store = Store.new(second(0))
+  for n in 1..=size { _ = add_token(edit store, expires: 60 * n) }
+  store
+}
+
+fn will_waste_everything(store: Store) -> Bool {
+  forecast = store.forecast(store.now())
+  forecast.waste.size == size and forecast.issues.is_empty() and forecast.unfilled.size == size / 10
+}
+
+// The order in which a list of requests is made.
+type Order = as_listed | by_life | shuffled
+
+fn Order.arrange(self, take needs: List<Need>) -> List<Need> {
+  var rng = random.new(6)
+  match self {
+    :as_listed => {}
+    :by_life => needs.sort_by(need => need.min_life)
+    :shuffled => rng.shuffle(edit needs)
+  }
+
+  needs
+}
+
+fn two_kinds_of_request(order: Order) -> Bool {
+  var store = ripening_store(minutes: 720 * 60)
+  kinds = [Need { amount: 100, min_life: 719h }, Need { amount: 2000, min_life: 696h }]
+  ask(edit store, order.arrange(List.filled_by(size / 10, n => kinds[n % 2])))
+  will_waste_everything(store)
+}
+
+// Each asks for a life of its own, and for 1 more than `expiring_store` has.
+fn needs_one_short() -> List<Need> {
+  List.filled_by(size / 10, n => Need { amount: 10 * n + 2, min_life: (size - 10 * n) * 1m })
+}
+
+fn each_request_one_short(order: Order) -> Bool {
+  var store = expiring_store()
+  ask(edit store, order.arrange(needs_one_short()))
+  for _ in 0..size / 10 { _ = add_token(edit store, expires: 60) }
+  store.totals().issued == 0 and store.totals().in_stock == size + size / 10
+}
+
 // Whatever the calls are, none may walk the lots while a few requests wait. Half of the tokens are
 // too short-lived for those requests, so the total in stock doesn't show that they're short.
 fn drawn_calls(seed: Int) -> Bool {
@@ -292,6 +351,11 @@ fn main() {
   time("a queue that can't be served", () => queue_that_cannot_be_served())
   time("large requests and short lives", () => large_requests_and_short_lives())
   time("large requests with one deadline", () => large_requests_with_one_deadline())
+  for order in Order.all {
+    time("two kinds of request, {order.name}", () => two_kinds_of_request(order))
+    time("each request 1 short, {order.name}", () => each_request_one_short(order))
+  }
+
   for seed in 1..=3 { time("drawn calls, seed {seed}", () => drawn_calls(seed)) }
   for layout in Layout.all {
     time("calls beside promises, {layout.name}", () => calls_beside_promises(layout))
