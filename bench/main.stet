@@ -172,6 +172,55 @@ fn each_request_one_short(order: Order) -> Bool {
   store.totals().issued == 0 and store.totals().in_stock == size + size / 10
 }
 
+// Each delivery would be enough for any of them, but goes to a request that's ahead.
+fn deliveries_taken_ahead_of_the_queue() -> Bool {
+  var store = expiring_store()
+  ask(edit store, List.filled(size / 10, Need { amount: 1, min_life: 2 * size * 1m }))
+  ask(edit store, needs_one_short())
+  for _ in 0..size / 10 { _ = add_token(edit store, expires: 120 * size) }
+  store.totals().issued == size / 10
+}
+
+// The queue is a mix of that many kinds, each for a little more than there will ever be. As many
+// small requests fall due behind it, and each has to wait for the next token to ripen.
+fn drawn_queue(kind_count: Int) -> Bool {
+  var store = ripening_store(minutes: 720 * 60), rng = random.new(kind_count)
+  kinds = List.filled_by(kind_count, _ => {
+    age = rng.below(720 * 60)
+    Need { amount: age + 2 + rng.below(kind_count), min_life: 720h - age * 1m }
+  })
+
+  ask(edit store, List.filled_by(size / 10, _ => kinds[rng.below(kind_count)]))
+  small = Need { amount: 1, min_life: 720h }
+  ask(edit store, List.filled_by(size / 10, n => Need { ..small, due_at: second(600 * n + 30) }))
+  forecast = store.forecast(second(0))
+  forecast.issues.size == size / 10 and forecast.unfilled.size == size / 10
+}
+
+// What keeps the older half of a queue from being filled. The other term is drawn for both halves.
+type Obstacle = amount | life
+
+// The younger half passes it, first with a delivery each, and then all in one call.
+fn passing_a_drawn_queue(obstacle: Obstacle) -> Bool {
+  var store = Store.new(second(0)), rng = random.new(7)
+  needs = List.filled_by(size / 2, n => {
+    is_old = n < size / 4
+    match obstacle {
+      :amount => Need { amount: if is_old { size } else { 5 }, min_life: rng.below(size) * 1s }
+      :life => Need { amount: 1 + rng.below(size), min_life: if is_old { 719h } else { 696h } }
+    }
+  })
+
+  ask(edit store, needs)
+  quantities = needs[size / 4..size / 3].map(need => Int(need.amount))
+    + [needs[size / 3..].sum(need => Int(need.amount))]
+  for quantity in quantities {
+    _ = store.receive(Delivery { quantity, expires_at: second(0) + 700h }, second(0))
+  }
+
+  store.waiting().size == size / 4 and store.totals().in_stock == 0
+}
+
 // Whatever the calls are, none may walk the lots while a few requests wait. Half of the tokens are
 // too short-lived for those requests, so the total in stock doesn't show that they're short.
 fn drawn_calls(seed: Int) -> Bool {
@@ -354,6 +403,15 @@ fn main() {
   for order in Order.all {
     time("two kinds of request, {order.name}", () => two_kinds_of_request(order))
     time("each request 1 short, {order.name}", () => each_request_one_short(order))
+  }
+
+  time("deliveries taken ahead of the queue", () => deliveries_taken_ahead_of_the_queue())
+  for kinds in [3, 30, 1000, 10_000] {
+    time("a drawn queue of {kinds} kinds", () => drawn_queue(kinds))
+  }
+
+  for obstacle in Obstacle.all {
+    time("passing a drawn queue, {obstacle.name}", () => passing_a_drawn_queue(obstacle))
   }
 
   for seed in 1..=3 { time("drawn calls, seed {seed}", () => drawn_calls(seed)) }
