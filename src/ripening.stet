@@ -1,5 +1,5 @@
-// An index of unripe lots. It finds the first to expire of those that will be ripe and still good
-// at a given time, without visiting the others.
+// An index of lots that may be unripe. It finds the first to expire of those that will be ripe and
+// still good at a given time, without visiting the others.
 //
 // It's a search tree in which each node knows the soonest that any of its lots ripens. It forks
 // where the bits of two keys first differ, so it needs no balancing.
@@ -80,12 +80,12 @@ pub fn Ripening.add(edit self, key: Key, ready_at: Moment) {
   }
 }
 
+// Takes out a lot, if it's here.
 pub fn Ripening.remove(edit self, key: Key) {
-  proved require @ready_at_of(key) is not none
-
   claim @ready_at_of(key) is none and @differs_only_in(key, old self)
   claim @first >= old @first and @last <= old @last
 
+  if key < @first or key > @last { return }
   some((low, high)) = edit @halves else {
     @is_empty = true
     return

@@ -28,6 +28,10 @@ pub type Shelf {
   pub readonly next_id: Int = 1,
   tally: Tally = Tally.new(),  // The free units of the usable lots, by when they expire.
   other_units: Int = 0,        // Those that are reserved or set aside.
+  // The lots that have come on offer, ripened or had units freed since `mark_offered`. Time only
+  // takes life away, so no others can help a request that has been tried. An entry that's out of
+  // date costs a search, but changes no answer.
+  new_lots: Ripening = Ripening.new(),
   // Whether usable units have been put here or freed since `mark_offered`.
   pub readonly has_new_stock: Bool = false,
   pub readonly has_new_offer: Bool = false,  // The same, but counting unripe ones too.
@@ -214,6 +218,9 @@ pub fn Shelf.put(edit self, take lot: Lot, reserved: Int = 0) {
   free = lot.quantity - reserved
   slot = Slot { lot, free }
   if slot.is_on_offer() {
+    key = (slot.lot.expires_at, slot.lot.id)
+    @new_lots.remove(key)
+    @new_lots.add(key, slot.lot.ready_at)
     @has_new_offer = true
     if slot.lot.is_ripe(@now) { @has_new_stock = true }
   }
@@ -318,6 +325,7 @@ pub fn Shelf.reserve(edit self, id: LotId, quantity: Quantity) {
   claim if (old self).is_up_to_date() { @is_up_to_date() and @flags_gains(old self) }
 
   Slot { lot, free } = take @remove(id)
+  if quantity == free { @new_lots.remove((lot.expires_at, id)) }
   @place(Slot { lot, free: free - quantity })
 }
 
@@ -431,6 +439,7 @@ fn Shelf.move_on(edit self, id: LotId) -> Lot? {
 
 // Records that the waiting requests have had their chance at what's here.
 pub fn Shelf.mark_offered(edit self) {
+  if not @new_lots.is_empty { @new_lots = Ripening.new() }
   @has_new_stock = false
   @has_new_offer = false
 }
@@ -454,6 +463,12 @@ pub fn Shelf.supply(self, min_life: Life) -> Int {
 
   start = first_expiry_with(min_life, @now) else return 0
   @tally.count_from(start)
+}
+
+// If this is false, no new lot has free units that would suit a request on those terms.
+pub fn Shelf.has_new_for(self, min_life: Life, due_at: Moment) -> Bool {
+  time = max(due_at, @now)
+  first_expiry_suiting(min_life, time) is some(start) and @new_lots.find(time, start) is not none
 }
 
 // Counts the free units that would suit a request for `min_life` at `due_at`, or now if that's
@@ -637,6 +652,7 @@ pub fn Shelf.take_from(edit self, id: LotId, quantity: Quantity, reserved: Int =
   claim @differs_only_in(id, old self)
 
   Slot { lot, free } = take @remove(id)
+  if quantity - reserved == free { @new_lots.remove((lot.expires_at, id)) }
   if quantity < lot.quantity {
     @place(Slot {
       lot: Lot { ..lot, quantity: lot.quantity - quantity },

@@ -63,3 +63,21 @@ test "the first free lot for a later time may be one that's still unripe" {
   sooner = shelf.add(1, expires: 6, ready: 1)
   expect shelf.first_free(0s, hour(4)) == sooner
 }
+
+test "a lot is new from when it arrives, ripens or is freed, until it's offered or taken" {
+  var shelf = Shelf.new(hour(0))
+  id = shelf.add(2, expires: 5, ready: 3)
+  expect shelf.has_new_for(2h, hour(3))
+  expect not shelf.has_new_for(2h + 1us, hour(3)) and not shelf.has_new_for(0s, hour(2))
+  shelf.mark_offered()
+  expect not shelf.has_new_for(0s, hour(3))
+  _ = shelf.advance(hour(3))
+  shelf.reserve(id, 1)
+  expect shelf.has_new_for(0s, hour(0))
+  shelf.reserve(id, 1)
+  expect not shelf.has_new_for(0s, hour(0))
+  shelf.unreserve(id, 1)
+  expect shelf.has_new_for(0s, hour(0))
+  _ = shelf.draw(1, 0s)
+  expect not shelf.has_new_for(0s, hour(0))
+}
