@@ -43,7 +43,9 @@ internal fn Issue.of(request: Request, at: Moment, take portions: List<Lot>) -> 
 }
 
 // When a request is due. Its id breaks ties.
-type Turn = (Moment, RequestId)
+pub type Turn = (Moment, RequestId)
+
+internal fn Request.turn(self) -> Turn { (@due_at, @id) }
 
 pub type Queue {
   requests: SortedMap<Turn, Request> = SortedMap.new(),

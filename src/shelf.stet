@@ -471,6 +471,11 @@ pub fn Shelf.has_new_for(self, min_life: Life, due_at: Moment) -> Bool {
   first_expiry_suiting(min_life, time) is some(start) and @new_lots.find(time, start) is not none
 }
 
+// The same as `supply`, but 0 if none of those units are new.
+pub fn Shelf.renewed_supply(self, min_life: Life) -> Int {
+  if @has_new_for(min_life, @now) { @supply(min_life) } else { 0 }
+}
+
 // Counts the free units that would suit a request for `min_life` at `due_at`, or now if that's
 // later.
 pub fn Shelf.supply_at(self, min_life: Life, due_at: Moment) -> Int {
