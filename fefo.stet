@@ -505,7 +505,6 @@ pub fn Store.reschedule(edit self, id: RequestId, due_at: Moment, now: Moment) f
   @queue.reschedule(request)
   if request.is_firm { @bookings.reschedule(request, @shelf) }
   prove if (old self).is_settled() { future.can_resume(@shelf, @queue, @bookings) } by {
-    requests.moving_can_resume(old @queue, @queue, id, @shelf)
     changes_can_resume(old @bookings, @bookings, old @shelf, @shelf)
   }
 

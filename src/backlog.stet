@@ -138,3 +138,30 @@ fn joined(take low: Backlog, take high: Backlog) -> Backlog {
     halves: Box.of((low, high)),
   }
 }
+
+// The claims above are written in terms of these definitions.
+
+spec fn Backlog.get(self, key: Key) -> Request? {
+  claim if result is some(request) {
+    not @is_empty
+      and @first <= key <= @last
+      and key == key_of(request)
+      and request.amount >= @least.amount
+      and request.min_life >= @least.min_life
+      and request.turn() >= @least.turn()
+  }
+
+  claim if not @is_empty and (key == @first or key == @last) { result is not none }
+
+  if @is_empty { return none }
+  (low, high) = @halves else return if key == @first { @least } else { none }
+  low.get(key) else high.get(key)
+}
+
+pub spec fn Backlog.has(self, request: Request) -> Bool { @get(key_of(request)) == request }
+
+pub spec fn Backlog.is_left_from(self, before: Backlog) -> Bool {
+  every request: Request {
+    if @has(request) { before.has(request) }
+  }
+}

@@ -6,9 +6,7 @@ part proofs/future
 import ./bookings { Bookings }
 import ./ledger { Event, WriteOff }
 import ./lots { Lot }
-import ./requests {
-  Issue, Queue, RequestId, serving_ignores_last_tried, had_first_pick, takings_add_up, were_taken,
-}
+import ./requests { Issue, Queue, RequestId, had_first_pick, takings_add_up, were_taken }
 import ./shelf { Shelf, advancing_ignores_last_time, is_before }
 
 // Returns the next moment at which a lot becomes usable or expires, a request falls due or reserved
@@ -70,7 +68,7 @@ pub spec fn agree(queue: Queue, bookings: Bookings) -> Bool {
 // Whether nothing in stock has expired, and no request that could collect or be filled is waiting.
 pub spec fn is_settled(shelf: Shelf, queue: Queue, bookings: Bookings) -> Bool {
   shelf.is_up_to_date()
-    and not shelf.has_new_stock
+    and shelf.has_nothing_new()
     and not shelf.has_new_offer
     and queue.is_served(shelf)
     and bookings.is_served(shelf)

@@ -4,6 +4,7 @@
 part proofs/requests
 
 import sorted { SortedMap }
+import ./backlog { Backlog }
 import ./lots { Life, Lot, LotId, Quantity, are_soonest_first, units_from, units_suiting }
 import ./shelf { Shelf, longer_life_has_less }
 
@@ -50,19 +51,31 @@ internal fn Request.turn(self) -> Turn { (@due_at, @id) }
 pub type Queue {
   requests: SortedMap<Turn, Request> = SortedMap.new(),
   due_times: Map<RequestId, Moment> = Map(),
-  // No request up to this one can be filled until there's new stock, since time only takes life
-  // away.
-  last_tried: Turn? = none,
-  // The one exception is a request that has just been moved, which is yet to be tried in its new
-  // turn.
-  moved: RequestId? = none,
+  // Each ordinary request is also in one of these. It goes to the backlog once it has had its turn
+  // and found too little.
+  untried: SortedMap<Turn, Request> = SortedMap.new(),
+  backlog: Backlog = Backlog.new(),
   pub readonly next_id: Int = 1,
 }
-  claim @requests.is_valid() and @next_id >= 1
+  claim @requests.is_valid() and @untried.is_valid() and @next_id >= 1
   claim every entry in @requests.entries() { entry.key == (entry.value.due_at, entry.value.id) }
   claim every entry in @requests.entries() { @due_times.get(entry.key.1) == entry.key.0 }
   claim every id, due_at in @due_times { Int(id) < @next_id and @requests.has((due_at, id)) }
-  claim if @last_tried is some(turn) { Int(turn.1) < @next_id }
+  claim every entry in @requests.entries() {
+    entry.value.is_firm or @untried.has(entry.key) or @backlog.has(entry.value)
+  }
+
+  claim every entry in @untried.entries() {
+    @requests.get(entry.key) == entry.value and not entry.value.is_firm
+  }
+
+  claim every request: Request {
+    if @backlog.has(request) {
+      @requests.get(request.turn()) == request
+        and not request.is_firm
+        and not @untried.has(request.turn())
+    }
+  }
 
 pub fn Queue.new() -> Queue { Queue {} }
 
@@ -111,23 +124,35 @@ pub fn Queue.add(
 ) -> Request {
   claim result == Request { id: RequestId(old @next_id), amount, min_life, due_at, is_firm }
   claim (old self).get(result.id) is none and @get(result.id) == result
-  claim every other: RequestId { other == result.id or @get(other) == (old self).get(other) }
+  claim @differs_only_in(result.id, old self)
 
-  id = RequestId(@next_id)
+  request = Request { id: RequestId(@next_id), amount, min_life, due_at, is_firm }
   @next_id += 1
-  @due_times[id] = due_at
-  request = Request { id, amount, min_life, due_at, is_firm }
-  _ = @requests.put((due_at, id), request)
+  @put(request)
   request
+}
+
+fn Queue.put(edit self, request: Request) {
+  proved require @get(request.id) is none and Int(request.id) < @next_id
+
+  claim @get(request.id) == request and @differs_only_in(request.id, old self)
+
+  @due_times[request.id] = request.due_at
+  _ = @requests.put(request.turn(), request)
+  if not request.is_firm { _ = @untried.put(request.turn(), request) }
 }
 
 // Returns whether the request was in the queue.
 pub fn Queue.remove(edit self, id: RequestId) -> Bool {
   claim result == ((old self).get(id) is not none) and @get(id) is none
-  claim every other: RequestId { other == id or @get(other) == (old self).get(other) }
+  claim @differs_only_in(id, old self)
 
   due_at = @due_times.swap_remove(id) else return false
-  _ = @requests.remove((due_at, id))
+
+  // The lookup below can't fail.
+  prove @requests.has((due_at, id))
+  request = @requests.remove((due_at, id)) else panic("the request has a due time")
+  if not request.is_firm and @untried.remove(request.turn()) is none { @backlog.remove(request) }
   true
 }
 
@@ -135,12 +160,10 @@ pub fn Queue.remove(edit self, id: RequestId) -> Bool {
 pub fn Queue.reschedule(edit self, request: Request) {
   proved require @get(request.id) is not none
 
-  claim @get(request.id) == request and @has_only_moved(request.id, old self)
+  claim @get(request.id) == request and @differs_only_in(request.id, old self)
 
   _ = @remove(request.id)
-  @due_times[request.id] = request.due_at
-  _ = @requests.put((request.due_at, request.id), request)
-  @moved = request.id
+  @put(request)
 }
 
 // Takes out the firm requests that have been filled.
@@ -151,86 +174,50 @@ pub fn Queue.remove_filled(edit self, issues: [Issue]) {
   }
 
   claim if issues.is_empty() { identical(self, old self) }
+  claim @has_only_lost(old self)
 
   for issue in issues { _ = @remove(issue.request.id) }
 }
 
-// There are at most this many usable units with that much life left.
-type Shortage { min_life: Life, units: Int }
+// Returns the first ordinary request that's due and that the shelf has enough for.
+fn Queue.next_to_fill(edit self, shelf: Shelf) -> Request? {
+  proved require shelf.is_up_to_date()
 
-fn Shortage.rules_out(self, request: Request) -> Bool {
-  request.min_life >= @min_life and request.amount > @units
-}
+  claim if result is some(request) { @can_fill(request, shelf) } else { @has_tried_all(shelf) }
+  claim if (old self).can_resume(shelf) { @can_resume(shelf) and @is_short_before(result, shelf) }
+  claim if (old self).is_served(shelf) { result is none and identical(self, old self) }
 
-// Returns the first ordinary request that's due and that the shelf has enough for, looking only at
-// the turns after `tried`.
-fn Queue.first_fillable(self, shelf: Shelf, tried: Turn?) -> Request? {
-  claim if result is some(request) { @can_fill(request, shelf) }
-  claim if result is some(request) and tried is some(turn) { (request.due_at, request.id) > turn }
-  claim if @is_short_up_to(tried, shelf) { @is_short_before(result, shelf) }
-
-  prove every entry in @requests.entries() {
-    shelf.units_with(entry.value.min_life) <= shelf.usable_units()
-  } by {
-    longer_life_has_less(shelf, 0s, entry.value.min_life)
+  prove every life: Life { shelf.units_with(life) <= shelf.usable_units() } by {
+    longer_life_has_less(shelf, 0s, life)
   }
 
   if shelf.usable_units() == 0 { return none }
-  proof longer_life_has_less(shelf, 0s, 0s)
-  untried = if tried is some(turn) { @requests.iter().greater_than(turn) } else { @requests.iter() }
+  newcomer = @try_newcomers(shelf)
+  before = newcomer?.turn() else (shelf.now, RequestId(@next_id))
+  @backlog.first_fillable(shelf, before) else newcomer
+}
 
-  // The latest count often rules out the requests behind it, which is quicker than counting again.
-  var shortage = Shortage { min_life: 0s, units: shelf.usable_units() }
-  for entry in untried {
-    invariant shelf.units_with(shortage.min_life) <= shortage.units
-    invariant if tried is some(turn) {
-      every other in _rest.entries() { other.key > turn }
-    }
+// The same, but of the untried requests. Those ahead of it go to the backlog.
+fn Queue.try_newcomers(edit self, shelf: Shelf) -> Request? {
+  claim if result is some(request) { @can_fill(request, shelf) }
+  claim every entry in @untried.entries() {
+    if result is some(request) { entry.key >= request.turn() } else { entry.key.0 > shelf.now }
+  }
 
-    invariant _rest.is_valid() and not _rest.is_reversed()
-    invariant every other in _rest.entries() { @requests.get(other.key) == other.value }
-    invariant if @is_short_up_to(tried, shelf) {
-      every other in @requests.entries() {
-        is_short(other.value, shelf) or sorted.has_entry(_rest.entries(), other)
-      }
-    }
+  claim if (old self).can_resume(shelf) { @can_resume(shelf) }
+  claim if (old self).has_none_to_try(shelf.now) { identical(self, old self) }
 
-    request = entry.value
-    if request.due_at > shelf.now { break }
-    proof longer_life_has_less(shelf, shortage.min_life, request.min_life)
-    if request.is_firm or request.amount > shelf.usable_units() or shortage.rules_out(request) {
-      continue
-    }
+  while @untried.first()?.value is some(request) and request.due_at <= shelf.now {
+    decreases @untried.size
+    invariant if (old self).can_resume(shelf) { @can_resume(shelf) }
+    invariant if (old self).has_none_to_try(shelf.now) { identical(self, old self) }
 
-    units = shelf.supply(request.min_life)
-    if units >= request.amount { return request }
-    shortage = Shortage { min_life: request.min_life, units }
+    if shelf.supply(request.min_life) >= request.amount { return request }
+    _ = @untried.remove(request.turn())
+    @backlog.add(request)
   }
 
   none
-}
-
-// Returns the request that has just been moved, if the shelf has enough for it and `first_fillable`
-// would pass over its turn.
-fn Queue.fillable_moved(self, shelf: Shelf, tried: Turn?) -> Request? {
-  claim if result is some(request) { @can_fill(request, shelf) }
-  claim if @moved is none { result is none }
-  claim if @can_skip_to(tried, shelf) {
-    if result is some(request) {
-      @is_short_before(request, shelf) and @is_short_but_for(request.id, tried, shelf)
-    } else {
-      @is_short_up_to(tried, shelf)
-    }
-  }
-
-  prove every entry in @requests.entries() { @get(entry.key.1) == entry.value }
-  request = try @get(try @moved)
-  last = try tried
-  if request.is_firm or request.due_at > shelf.now or (request.due_at, request.id) > last {
-    return none
-  }
-
-  if shelf.supply(request.min_life) >= request.amount { request } else { none }
 }
 
 // Gives each ordinary request that's due its turn, and fills those that the shelf has enough for.
@@ -239,51 +226,44 @@ pub fn Queue.serve(edit self, edit shelf: Shelf) -> List<Issue> {
 
   // No request that could be filled is left waiting.
   claim if (old self).can_resume(old shelf) { @is_served(shelf) and @kept_turns(result, shelf) }
-  claim shelf.is_up_to_date() and not shelf.has_new_stock and not shelf.has_new_offer
+  claim shelf.is_up_to_date() and shelf.has_nothing_new() and not shelf.has_new_offer
   claim @is_left_after(result, old self)
   claim were_drawn(result, old shelf, shelf)
   claim if (old self).is_served(old shelf)
-      and not old shelf.has_new_stock
+      and (old shelf).has_nothing_new()
       and not old shelf.has_new_offer {
-    result.is_empty() and @has_same_requests(old self) and identical(shelf, old shelf)
+    result.is_empty() and identical(self, old self) and identical(shelf, old shelf)
   }
 
-  tried = if shelf.has_new_stock { none } else { @last_tried }
-  moved = @fillable_moved(shelf, tried)
-  first = moved else @first_fillable(shelf, tried)
-  @last_tried = (shelf.now, RequestId(@next_id - 1))
-  @moved = none
-  issues = @fill_from(first, if moved is none { none } else { tried }, edit shelf)
+  issues = @fill_in_turn(edit shelf)
   shelf.mark_offered()
   issues
 }
 
-// Fills `first`, and then each request behind both it and `tried` that the shelf still has enough
-// for. It's apart from `serve` so that a proof can see that, without a move, where the search began
-// has no effect on the rest.
-fn Queue.fill_from(edit self, first: Request?, tried: Turn?, edit shelf: Shelf) -> List<Issue> {
+fn Queue.fill_in_turn(edit self, edit shelf: Shelf) -> List<Issue> {
   proved require shelf.is_up_to_date()
-  proved require if first is some(request) { @can_fill(request, shelf) }
 
-  spec skips_only_short = (old self).is_short_before(first, old shelf)
-    and (old self).is_short_but_for(first?.id, tried, old shelf)
-  claim if skips_only_short { @is_short_before(none, shelf) and @kept_turns(result, shelf) }
-
+  spec resumes = (old self).can_resume(old shelf)
+  claim if resumes { @is_served(shelf) and @kept_turns(result, shelf) }
   claim shelf.is_up_to_date()
   claim @is_left_after(result, old self)
   claim were_drawn(result, old shelf, shelf)
-  claim if first is none {
+  claim if (old self).is_served(old shelf) {
     result.is_empty() and identical(self, old self) and identical(shelf, old shelf)
   }
 
-  var next = first, issues = List<Issue>()
+  var next = @next_to_fill(shelf), issues = List<Issue>()
   while next is some(request) {
     decreases @requests.size
-    invariant if next is some(fillable) { @can_fill(fillable, shelf) }
-    invariant if skips_only_short { @is_short_before(next, shelf) }
-    invariant if skips_only_short { @is_short_but_for(next?.id, tried, shelf) }
-    invariant if skips_only_short { @kept_turns_before(next, issues, shelf) }
-    invariant if first is none {
+    invariant if next is some(fillable) {
+      @can_fill(fillable, shelf)
+    } else {
+      @has_tried_all(shelf)
+    }
+
+    invariant if resumes { @can_resume(shelf) and @is_short_before(next, shelf) }
+    invariant if resumes { @kept_turns_before(next, issues, shelf) }
+    invariant if (old self).is_served(old shelf) {
       next is none
         and issues.is_empty()
         and identical(self, old self)
@@ -298,8 +278,7 @@ fn Queue.fill_from(edit self, first: Request?, tried: Turn?, edit shelf: Shelf) 
     spec queued = self
     spec stocked = shelf
     issue = @fill(request, edit shelf)
-    turn = (request.due_at, request.id)
-    next = @first_fillable(shelf, if tried is some(last) and last > turn { last } else { turn })
+    next = @next_to_fill(shelf)
     proof draws_add_up(issues, issue, old shelf, stocked, shelf)
     proof turns_add_up(issues, issue, next, queued, stocked, self, shelf)
     issues.push(issue)
@@ -314,20 +293,15 @@ fn Queue.fill(edit self, request: Request, edit shelf: Shelf) -> Issue {
   claim result.request == request
     and @get(request.id) is none
     and @requests.size < old @requests.size
-  claim every other: RequestId { other == request.id or @get(other) == (old self).get(other) }
+  claim @differs_only_in(request.id, old self)
   claim shelf.is_up_to_date() and were_drawn([result], old shelf, shelf)
   claim every life: Life {
     shelf.units_with(life) + units_suiting(result.portions, life, result.at)
       == (old shelf).units_with(life)
   }
 
-  claim if (old self).is_short_before(request, old shelf) {
-    @is_short_up_to((request.due_at, request.id), shelf)
-  }
-
-  claim every tried: Turn {
-    if (old self).is_short_but_for(request.id, tried, old shelf) { @is_short_up_to(tried, shelf) }
-  }
+  claim if (old self).is_short_before(request, old shelf) { @is_short_before(request, shelf) }
+  claim shelf.flags_gains(old shelf)
 
   _ = @remove(request.id)
 
@@ -437,21 +411,6 @@ spec fn is_short(request: Request, shelf: Shelf) -> Bool {
   request.is_firm or shelf.units_with(request.min_life) < request.amount
 }
 
-spec fn Queue.is_short_up_to(self, tried: Turn?, shelf: Shelf) -> Bool {
-  if tried is some(turn) {
-    every entry in @requests.entries() { entry.key > turn or is_short(entry.value, shelf) }
-  }
-}
-
-// The same, but leaving out one request.
-spec fn Queue.is_short_but_for(self, id: RequestId?, tried: Turn?, shelf: Shelf) -> Bool {
-  if tried is some(turn) {
-    every entry in @requests.entries() {
-      entry.key > turn or id == entry.key.1 or is_short(entry.value, shelf)
-    }
-  }
-}
-
 spec fn Queue.can_fill(self, request: Request, shelf: Shelf) -> Bool {
   @get(request.id) == request and request.due_at <= shelf.now and not is_short(request, shelf)
 }
@@ -465,25 +424,27 @@ spec fn Queue.is_short_before(self, next: Request?, shelf: Shelf) -> Bool {
   }
 }
 
-// Whether it's right to try `moved` and go on from `last_tried`, as `serve` does if there's no new
-// stock.
+// Whether each request in the backlog is due, and would be short without the new lots.
 pub spec fn Queue.can_resume(self, shelf: Shelf) -> Bool {
-  shelf.has_new_stock or @can_skip_to(@last_tried, shelf)
+  every request: Request {
+    if @backlog.has(request) {
+      request.due_at <= shelf.now and shelf.old_units_with(request.min_life) < request.amount
+    }
+  }
 }
 
-// Whether the requests up to `tried` are short, but for one that has been moved, which is then due.
-spec fn Queue.can_skip_to(self, tried: Turn?, shelf: Shelf) -> Bool {
-  @is_short_but_for(@moved, tried, shelf)
-    and if @moved is not none and tried is some(turn) { turn.0 <= shelf.now }
+spec fn Queue.has_none_to_try(self, now: Moment) -> Bool {
+  every entry in @untried.entries() { entry.key.0 > now }
+}
+
+// Nothing is tried while there are no usable units.
+spec fn Queue.has_tried_all(self, shelf: Shelf) -> Bool {
+  shelf.usable_units() == 0 or @has_none_to_try(shelf.now)
 }
 
 // Whether every ordinary request that's due lacks the stock to fill it.
 pub spec fn Queue.is_served(self, shelf: Shelf) -> Bool {
-  @moved is none
-    and (if @last_tried is some(turn) { turn.0 <= shelf.now })
-    and every entry in @requests.entries() {
-      entry.key.0 > shelf.now or is_short(entry.value, shelf)
-    }
+  @is_short_before(none, shelf) and @can_resume(shelf) and @has_tried_all(shelf)
 }
 
 // Whether, of the lots that suited each request, no later issue got one that expires sooner.
@@ -501,21 +462,16 @@ pub spec fn Issue.passed_over_none(self, others: [Lot]) -> Bool {
   }
 }
 
-pub spec fn Queue.has_tried_same(self, other: Queue) -> Bool {
-  @last_tried == other.last_tried and @moved == other.moved
+// Whether every other request is as it was, and none has joined the backlog.
+pub spec fn Queue.differs_only_in(self, id: RequestId, before: Queue) -> Bool {
+  (every other: RequestId { other == id or @get(other) == before.get(other) })
+    and @backlog.is_left_from(before.backlog)
 }
 
-// Whether just that request has changed since `before`, and it's marked to be tried again.
-pub spec fn Queue.has_only_moved(self, id: RequestId, before: Queue) -> Bool {
-  @moved == id
-    and @last_tried == before.last_tried
-    and every other: RequestId { other == id or @get(other) == before.get(other) }
-}
-
-pub spec fn Queue.has_same_requests(self, other: Queue) -> Bool {
-  identical(@requests, other.requests)
-    and identical(@due_times, other.due_times)
-    and @next_id == other.next_id
+// Whether no request has joined the untried ones or the backlog.
+pub spec fn Queue.has_only_lost(self, before: Queue) -> Bool {
+  (every entry in @untried.entries() { before.untried.has(entry.key) })
+    and @backlog.is_left_from(before.backlog)
 }
 
 // `serve`, on copies.

@@ -32,9 +32,8 @@ pub type Shelf {
   // takes life away, so no others can help a request that has been tried. An entry that's out of
   // date costs a search, but changes no answer.
   new_lots: Ripening = Ripening.new(),
-  // Whether usable units have been put here or freed since `mark_offered`.
-  pub readonly has_new_stock: Bool = false,
-  pub readonly has_new_offer: Bool = false,  // The same, but counting unripe ones too.
+  // Whether units have been put here or freed since `mark_offered`.
+  pub readonly has_new_offer: Bool = false,
 }
   claim @usable.is_valid() and @set_aside.is_valid()
   claim @tally.units == @usable.entries().sum(entry => entry.value.free)
@@ -222,7 +221,6 @@ pub fn Shelf.put(edit self, take lot: Lot, reserved: Int = 0) {
     @new_lots.remove(key)
     @new_lots.add(key, slot.lot.ready_at)
     @has_new_offer = true
-    if slot.lot.is_ripe(@now) { @has_new_stock = true }
   }
 
   @place(slot)
@@ -440,7 +438,6 @@ fn Shelf.move_on(edit self, id: LotId) -> Lot? {
 // Records that the waiting requests have had their chance at what's here.
 pub fn Shelf.mark_offered(edit self) {
   if not @new_lots.is_empty { @new_lots = Ripening.new() }
-  @has_new_stock = false
   @has_new_offer = false
 }
 
@@ -578,6 +575,7 @@ pub fn Shelf.draw(edit self, amount: Quantity, min_life: Life) -> List<Lot> {
   proved require @is_up_to_date() and amount <= @units_with(min_life)
 
   claim every life: Life { @units_with(life) <= (old self).units_with(life) }
+  claim @flags_gains(old self)
   claim every life: Life {
     @units_with(life) + units_suiting(result, life, @now) == (old self).units_with(life)
   }
@@ -819,11 +817,27 @@ pub spec fn Shelf.units_with(self, min_life: Duration) -> Int {
   @usable.entries().sum(entry => if entry.key.0 - @now >= min_life { entry.value.free } else { 0 })
 }
 
-// Whether a request that had too little `before` still has, unless new stock has been flagged.
+// The same, without the new lots.
+pub spec fn Shelf.old_units_with(self, min_life: Duration) -> Int {
+  claim result <= @units_with(min_life)
+
+  @usable.entries()
+    .sum(entry => if entry.key.0 - @now >= min_life and not is_in(@new_lots, entry.value.lot) {
+      entry.value.free
+    } else {
+      0
+    })
+}
+
+spec fn is_in(index: Ripening, lot: Lot) -> Bool {
+  index.has_ripe_by(lot.ready_at, (lot.expires_at, lot.id))
+}
+
+pub spec fn Shelf.has_nothing_new(self) -> Bool { @new_lots.is_empty }
+
+// Whether a request that had too little `before` still has, leaving out the new lots each time.
 pub spec fn Shelf.flags_gains(self, before: Shelf) -> Bool {
-  @has_new_stock
-    or (not before.has_new_stock
-      and every life: Life { @units_with(life) <= before.units_with(life) })
+  every life: Life { @old_units_with(life) <= before.old_units_with(life) }
 }
 
 // Whether no free units here that suit `min_life` should go before any of `portions`.
@@ -854,7 +868,7 @@ pub spec fn Shelf.differs_only_in_time(self, other: Shelf) -> Bool {
     and @next_id == other.next_id
     and identical(@tally, other.tally)
     and @other_units == other.other_units
-    and @has_new_stock == other.has_new_stock
+    and identical(@new_lots, other.new_lots)
     and @has_new_offer == other.has_new_offer
 }
 

@@ -26,7 +26,7 @@ test "reserved units are in stock, but can't be drawn until they're freed" {
   expect shelf.draw(3, 0s).map(lot => lot.id) == [later]
   shelf.mark_offered()
   shelf.unreserve(soon, 1)
-  expect shelf.supply(0s) == 1 and shelf.has_new_stock
+  expect shelf.supply(0s) == 1 and shelf.has_new_for(0s, hour(0))
 }
 
 test "a reserved lot ripens and expires like any other" {

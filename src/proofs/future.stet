@@ -1,8 +1,8 @@
 // Lemmas about steps and their events.
 part of future
 
-// A step before the next change moves only the clock and `last_tried`, and the step after it ends
-// the same whatever those were.
+// A step before the next change moves only the clock, and the step after it ends the same whatever
+// that was.
 pub proof fn early_step_changes_nothing(
   shelf: Shelf,
   queue: Queue,
@@ -18,7 +18,7 @@ pub proof fn early_step_changes_nothing(
   early_step_is_quiet(shelf, queue, bookings, now)
   next = step(shelf, queue, bookings, now) else return
   moment = next_change(shelf, queue, bookings) else return
-  steps_agree(next.shelf, next.queue, shelf, queue, bookings, moment)
+  steps_agree(next.shelf, shelf, queue, bookings, moment)
   prove events_from(next.shelf, next.queue, next.bookings, moment)
     == events_from(shelf, queue, bookings, moment)
 }
@@ -32,7 +32,7 @@ proof fn early_step_is_quiet(shelf: Shelf, queue: Queue, bookings: Bookings, now
       and next.issues.is_empty()
       and next.shelf.now == now
       and next.shelf.differs_only_in_time(shelf)
-      and next.queue.has_same_requests(queue)
+      and identical(next.queue, queue)
       and identical(next.bookings, bookings)
       and bookings.reservations.are_backed_by(next.shelf)
       and is_settled(next.shelf, next.queue, next.bookings)
@@ -50,28 +50,13 @@ proof fn early_step_is_quiet(shelf: Shelf, queue: Queue, bookings: Bookings, now
   prove next_shelf.next_change() == shelf.next_change()
 }
 
-proof fn steps_agree(
-  shelf: Shelf,
-  queue: Queue,
-  other_shelf: Shelf,
-  other_queue: Queue,
-  bookings: Bookings,
-  now: Moment,
-) {
-  require is_settled(shelf, queue, bookings), is_settled(other_shelf, other_queue, bookings)
-  require shelf.now <= now, other_shelf.now <= now
-  require bookings.reservations.are_backed_by(shelf),
-    bookings.reservations.are_backed_by(other_shelf)
-  require shelf.differs_only_in_time(other_shelf), queue.has_same_requests(other_queue)
+proof fn steps_agree(shelf: Shelf, other: Shelf, queue: Queue, bookings: Bookings, now: Moment) {
+  require shelf.differs_only_in_time(other), shelf.now <= now, other.now <= now
+  require bookings.reservations.are_backed_by(shelf), bookings.reservations.are_backed_by(other)
 
-  claim identical(step(shelf, queue, bookings, now), step(other_shelf, other_queue, bookings, now))
+  claim identical(step(shelf, queue, bookings, now), step(other, queue, bookings, now))
 
-  advancing_ignores_last_time(shelf, other_shelf, now)
-  (advanced, expired) = shelf.advanced(now) else return
-  aging_leaves_bookings(bookings, shelf, advanced, expired)
-  prove queue.can_resume(advanced) and other_queue.can_resume(advanced)
-  (_, between, _) = bookings.served(advanced) else return
-  serving_ignores_last_tried(queue, other_queue, between)
+  advancing_ignores_last_time(shelf, other, now)
 }
 
 pub proof fn issues_in_step(expired: [Lot], issues: [Issue], now: Moment) {
@@ -147,10 +132,7 @@ proof fn waiting_leaves_served(shelf: Shelf, queue: Queue, bookings: Bookings, l
   require is_settled(shelf, queue, bookings), agree(queue, bookings), shelf.now <= later.now
   require is_before(later.now, queue.next_due(shelf.now)),
     is_before(later.now, bookings.reservations.next_lapse())
-  require not later.has_new_stock,
-    later.flags_gains(shelf),
-    not later.has_new_offer,
-    later.flags_offers(shelf)
+  require later.differs_only_in_time(shelf), not later.has_new_offer, later.flags_offers(shelf)
 
   claim queue.is_served(later) and bookings.is_served(later)
   claim queue.next_due(later.now) == queue.next_due(shelf.now)

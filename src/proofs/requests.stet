@@ -1,19 +1,8 @@
 // Lemmas about serving the queue.
 part of requests
 
-pub proof fn serving_ignores_last_tried(a: Queue, b: Queue, shelf: Shelf) {
-  require shelf.is_up_to_date(), a.has_same_requests(b), a.can_resume(shelf), b.can_resume(shelf)
-  require a.moved is none, b.moved is none
-  claim identical(a.served(shelf), b.served(shelf))
-  prove a.first_fillable(shelf, if shelf.has_new_stock { none } else { a.last_tried })
-    == b.first_fillable(shelf, if shelf.has_new_stock { none } else { b.last_tried })
-}
-
 pub proof fn waiting_leaves_short(queue: Queue, shelf: Shelf, later: Shelf) {
-  require queue.is_served(shelf),
-    shelf.now <= later.now,
-    not later.has_new_stock,
-    later.flags_gains(shelf)
+  require queue.is_served(shelf), shelf.now <= later.now, later.differs_only_in_time(shelf)
   require every id: RequestId {
     if queue.get(id) is some(request) { request.due_at <= shelf.now or request.due_at > later.now }
   }
@@ -23,17 +12,9 @@ pub proof fn waiting_leaves_short(queue: Queue, shelf: Shelf, later: Shelf) {
   prove every entry in queue.requests.entries() { queue.get(entry.key.1) == entry.value }
 }
 
-pub proof fn moving_can_resume(before: Queue, after: Queue, id: RequestId, shelf: Shelf) {
-  require before.is_served(shelf), after.has_only_moved(id, before)
-
-  claim after.can_resume(shelf)
-
-  prove every entry in after.requests.entries() { after.get(entry.key.1) == entry.value }
-}
-
 pub proof fn removing_keeps_turns(before: Queue, after: Queue, issues: [Issue], shelf: Shelf) {
   require every id: RequestId { after.get(id) is none or after.get(id) == before.get(id) }
-  require after.has_tried_same(before)
+  require after.has_only_lost(before)
 
   claim if before.kept_turns(issues, shelf) { after.kept_turns(issues, shelf) }
   claim if before.is_served(shelf) { after.is_served(shelf) }
