@@ -317,6 +317,32 @@ fn firm_requests_that_stay_short() -> Bool {
   store.bookings().all(booking => booking.short == 1)
 }
 
+// A request is due every ten minutes, and they're booked out of order. No more than 5 tokens suit
+// each.
+fn oversold_store() -> Store {
+  var store = ripening_store(minutes: 5)
+  for n in 0..size / 10 { book(edit store, 6, due: 600 * (1 + 7919 * n % (size / 10))) }
+  store
+}
+
+fn oversold_and_forecast() -> Bool {
+  store = oversold_store()
+  store.bookings().all(booking => booking.short == 1) and will_waste_everything(store)
+}
+
+fn oversold_and_advanced() -> Bool {
+  var store = oversold_store()
+  while store.next_change() is some(change) { store.advance(change) }
+  store.totals().written_off == size and store.waiting().size == size / 10
+}
+
+fn oversold_and_delivered_to() -> Bool {
+  var store = oversold_store()
+  for _ in 0..size / 10 { _ = add_token(edit store, expires: 120) }
+  store.bookings().count(booking => booking.short == 1) == size / 10
+    and store.totals().in_stock == size + size / 10
+}
+
 // A lot that many requests share is held and released, and then split up or thrown away bit by bit.
 fn changes_to_a_shared_lot() -> Bool {
   var store = Store.new(second(0))
@@ -421,6 +447,9 @@ fn main() {
 
   time("firm requests, then stock", () => firm_requests_then_stock())
   time("firm requests that stay short", () => firm_requests_that_stay_short())
+  time("oversold, and forecast", () => oversold_and_forecast())
+  time("oversold, and advanced", () => oversold_and_advanced())
+  time("oversold, and delivered to", () => oversold_and_delivered_to())
   time("changes to a shared lot", () => changes_to_a_shared_lot())
   for way in Way.all {
     time("ordinary requests brought forward, {way.name}", () => ordinary_brought_forward(way))
