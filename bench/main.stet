@@ -343,6 +343,26 @@ fn oversold_and_delivered_to() -> Bool {
     and store.totals().in_stock == size + size / 10
 }
 
+// Each delivery suits every request, and completes the first that's short.
+fn oversold_and_topped_up() -> Bool {
+  var store = oversold_store()
+  for _ in 0..size / 10 { _ = add_token(edit store, expires: 120 * size) }
+  store.bookings().count(booking => booking.short == 0) == size / 10
+}
+
+// Times are drawn, so several requests may lose tokens at once. Those that need some life hand
+// back tokens that then suit nobody.
+fn drawn_overselling(life: Duration) -> Bool {
+  var store = Store.new(second(0)), rng = random.new(8)
+  for _ in 0..size {
+    ready = 60 * (1 + rng.below(size / 4))
+    _ = add_token(edit store, expires: ready + 60 * (1 + rng.below(9)), ready)
+  }
+
+  for _ in 0..size / 10 { book(edit store, 100, due: 60 * rng.below(size / 4), life) }
+  will_waste_everything(store)
+}
+
 // A lot that many requests share is held and released, and then split up or thrown away bit by bit.
 fn changes_to_a_shared_lot() -> Bool {
   var store = Store.new(second(0))
@@ -450,6 +470,11 @@ fn main() {
   time("oversold, and forecast", () => oversold_and_forecast())
   time("oversold, and advanced", () => oversold_and_advanced())
   time("oversold, and delivered to", () => oversold_and_delivered_to())
+  time("oversold, and topped up", () => oversold_and_topped_up())
+  for life in [0s, 2m, 1h] {
+    time("drawn overselling, {life} of life", () => drawn_overselling(life))
+  }
+
   time("changes to a shared lot", () => changes_to_a_shared_lot())
   for way in Way.all {
     time("ordinary requests brought forward, {way.name}", () => ordinary_brought_forward(way))
