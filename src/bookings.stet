@@ -2,6 +2,7 @@
 
 part proofs/bookings
 
+import sorted { SortedMap }
 import ./lots { Lot, LotId, Quantity, units_from }
 import ./requests { Issue, Request, RequestId, were_taken }
 import ./reservations { Reservation, Reservations, is_ahead }
@@ -15,10 +16,12 @@ pub data Booking { request: Request, portions: List<Lot>, short: Int }
 pub type Bookings {
   pub readonly roster: Roster = Roster.new(),
   pub readonly reservations: Reservations = Reservations.new(),
-  // The first and the last of the requests that were made or moved, or lost units, since they all
-  // last collected. Those outside that range can't collect until there's a new offer.
-  to_retry: (RequestId, RequestId)? = none,
+  // The requests that were made or moved, or lost units, since they last collected. Only a new lot
+  // can suit any other.
+  to_retry: SortedMap<RequestId, ()> = SortedMap.new(),
 }
+  claim @to_retry.is_valid()
+
   // A request is short of just what it hasn't reserved, and nothing is reserved for any other.
   claim every id: RequestId {
     @reservations.units_for(id)
@@ -229,7 +232,7 @@ fn Bookings.move(edit self, reservation: Reservation, quantity: Quantity, into: 
 pub fn Bookings.serve(edit self, edit shelf: Shelf) -> List<Issue> {
   proved require shelf.is_up_to_date() and @reservations.are_backed_or_expired(shelf)
 
-  claim @is_up_to_date(shelf) and @roster.has_none_ready(shelf.now) and @to_retry is none
+  claim @is_up_to_date(shelf) and @roster.has_none_ready(shelf.now) and @to_retry.is_empty()
   claim if (old self).can_resume(old shelf) { @is_served(shelf) }
   claim were_taken(result, old shelf, shelf) and shelf.flags_gains(old shelf)
   claim @roster.is_left_after(result, old @roster)
@@ -238,7 +241,7 @@ pub fn Bookings.serve(edit self, edit shelf: Shelf) -> List<Issue> {
     if (old self).will_cover(id, old shelf) { @roster.short_of(id) == 0 }
   }
 
-  claim if (old self).is_served(old shelf) and not old shelf.has_new_offer {
+  claim if (old self).is_served(old shelf) and (old shelf).has_nothing_new() {
     result.is_empty() and identical(self, old self) and identical(shelf, old shelf)
   }
 
@@ -320,16 +323,13 @@ fn Bookings.take_back(edit self, reservation: Reservation, quantity: Quantity) {
   @retry(request.id)
 }
 
-fn Bookings.retry(edit self, id: RequestId) {
-  (first, last) = @to_retry else (id, id)
-  @to_retry = (min(first, id), max(last, id))
-}
+fn Bookings.retry(edit self, id: RequestId) { _ = @to_retry.put(id, ()) }
 
 // Each request that's short, in the order in which they were made, reserves all that it can.
 fn Bookings.collect(edit self, edit shelf: Shelf) {
   proved require @is_up_to_date(shelf)
 
-  claim @is_up_to_date(shelf) and @to_retry is none
+  claim @is_up_to_date(shelf) and @to_retry.is_empty()
   claim if (old self).can_resume(old shelf) {
     every id: RequestId { @roster.has_collected(id, shelf) }
   }
@@ -342,22 +342,19 @@ fn Bookings.collect(edit self, edit shelf: Shelf) {
     }
   }
 
-  claim if old @to_retry is none and not old shelf.has_new_offer {
+  claim if (old @to_retry).is_empty() and (old shelf).has_nothing_new() {
     identical(self, old self) and identical(shelf, old shelf)
   }
 
-  everyone = (RequestId(Int.min_value()), RequestId(Int.max_value()))
-  (first, last) = if shelf.has_new_offer { everyone } else { @to_retry else return }
-  @to_retry = none
-  if not @roster.has_short() { return }
+  if @to_retry.is_empty() and (shelf.has_nothing_new() or not @roster.has_short()) { return }
   shelf.start_index()
-  var start = first
-  while @roster.first_to_collect(shelf, start, last) is some((request, id)) {
-    decreases @roster.units_short()
+  var start = RequestId(Int.min_value())
+  loop {
+    decreases @roster.units_short() + @to_retry.size
+    invariant every other: RequestId { other >= start or not @will_retry(other) }
     invariant if (old self).can_resume(old shelf) {
-      every other: RequestId {
-        start <= other <= last or @roster.has_collected(other, shelf)
-      }
+      @can_resume(shelf)
+        and every other: RequestId { other >= start or @roster.has_collected(other, shelf) }
     }
 
     invariant is_only_reserved_anew(shelf, old shelf) and @has_only_gained(old self)
@@ -375,8 +372,14 @@ fn Bookings.collect(edit self, edit shelf: Shelf) {
       }
     }
 
-    @reserve(request, id, edit shelf)
-    start = request.id
+    last = @to_retry.first()?.key else RequestId(Int.max_value())
+    if @roster.first_to_collect(shelf, start, last) is some((request, id)) {
+      @reserve(request, id, edit shelf)
+      start = request.id
+    } else {
+      if @to_retry.pop_first() is none { break }
+      start = last
+    }
   }
 }
 
@@ -487,18 +490,16 @@ pub spec fn Bookings.is_up_to_date(self, shelf: Shelf) -> Bool {
 pub spec fn Bookings.is_served(self, shelf: Shelf) -> Bool {
   @reservations.has_none_lapsed(shelf.now)
     and @roster.has_none_ready(shelf.now)
-    and @to_retry is none
+    and @to_retry.is_empty()
     and every id: RequestId { @roster.has_collected(id, shelf) }
 }
 
-// Whether it's right to try just those in `to_retry`, as `collect` does if there's no new offer.
+// Whether it's right to offer just the new lots to those that aren't in `to_retry`.
 pub spec fn Bookings.can_resume(self, shelf: Shelf) -> Bool {
-  shelf.has_new_offer or every id: RequestId { @will_retry(id) or @roster.has_collected(id, shelf) }
+  every id: RequestId { @will_retry(id) or @roster.has_collected_old(id, shelf) }
 }
 
-spec fn Bookings.will_retry(self, id: RequestId) -> Bool {
-  @to_retry is some((first, last)) and first <= id <= last
-}
+spec fn Bookings.will_retry(self, id: RequestId) -> Bool { @to_retry.has(id) }
 
 // Whether each request that has changed since `before`, or was to be tried again then, will be.
 pub spec fn Bookings.retries_changes(self, before: Bookings) -> Bool {

@@ -52,3 +52,13 @@ test "what one request gives up goes to the next that it suits" {
   expect desk.serve(at: 5) == [] and desk.shorts() == [3, 1]
   expect desk.serve(at: 9) == [] and desk.shorts() == [3, 3]
 }
+
+test "a new request collects after those ahead of it have had the new lots" {
+  var desk = Desk {}
+  desk.book(1, amount: 2, due: 6)
+  desk.stock(1, expires: 5)
+  expect desk.serve(at: 0) == [] and desk.shorts() == [2]
+  desk.book(2, amount: 4, due: 2)
+  desk.stock(3, expires: 9)
+  expect desk.serve(at: 0) == [] and desk.shorts() == [0, 2]
+}

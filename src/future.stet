@@ -69,7 +69,6 @@ pub spec fn agree(queue: Queue, bookings: Bookings) -> Bool {
 pub spec fn is_settled(shelf: Shelf, queue: Queue, bookings: Bookings) -> Bool {
   shelf.is_up_to_date()
     and shelf.has_nothing_new()
-    and not shelf.has_new_offer
     and queue.is_served(shelf)
     and bookings.is_served(shelf)
 }

@@ -226,12 +226,10 @@ pub fn Queue.serve(edit self, edit shelf: Shelf) -> List<Issue> {
 
   // No request that could be filled is left waiting.
   claim if (old self).can_resume(old shelf) { @is_served(shelf) and @kept_turns(result, shelf) }
-  claim shelf.is_up_to_date() and shelf.has_nothing_new() and not shelf.has_new_offer
+  claim shelf.is_up_to_date() and shelf.has_nothing_new()
   claim @is_left_after(result, old self)
   claim were_drawn(result, old shelf, shelf)
-  claim if (old self).is_served(old shelf)
-      and (old shelf).has_nothing_new()
-      and not old shelf.has_new_offer {
+  claim if (old self).is_served(old shelf) and (old shelf).has_nothing_new() {
     result.is_empty() and identical(self, old self) and identical(shelf, old shelf)
   }
 

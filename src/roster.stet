@@ -102,7 +102,8 @@ pub fn Roster.has_short(self) -> Bool {
 }
 
 // Returns the first request from `start` to `last` that's short and that some free units suit, and
-// the lot that it should take.
+// the lot that it should take. Those ahead of `last` have already had their pick of the lots that
+// aren't new.
 pub fn Roster.first_to_collect(
   self,
   shelf: Shelf,
@@ -121,12 +122,12 @@ pub fn Roster.first_to_collect(
   claim every id: RequestId {
     id < start
       or id > last
-      or (result is some((first, _)) and id >= first.id)
-      or @has_collected(id, shelf)
+      or (result is some((found, _)) and id >= found.id)
+      or @is_passed_over(id, last, shelf)
   }
 
-  if not shelf.has_offers() { return none }
-  for entry in @short.iter().at_least(start).at_most(last) {
+  first = if shelf.has_nothing_new() { max(start, last) } else { start }
+  for entry in @short.iter().at_least(first).at_most(last) {
     invariant _rest.is_valid() and not _rest.is_reversed()
     invariant every other in _rest.entries() {
       start <= other.key <= last and @short.get(other.key) == other.value
@@ -135,16 +136,17 @@ pub fn Roster.first_to_collect(
     invariant every other in @short.entries() {
       other.key < start
         or other.key > last
-        or @has_collected(other.key, shelf)
+        or @is_passed_over(other.key, last, shelf)
         or sorted.has_entry(_rest.entries(), other)
     }
 
     request = entry.value
+    if request.id != last and not shelf.has_new_for(request.min_life, request.due_at) { continue }
     lot = shelf.first_free(request.min_life, request.due_at) else continue
 
     // This makes the proof of the last claim quicker and steadier.
     prove every id: RequestId {
-      if start <= id < request.id { @has_collected(id, shelf) }
+      if start <= id < request.id { @is_passed_over(id, last, shelf) }
     } by {
       prove every other in _rest.entries() { other.key > entry.key }
     }
@@ -201,4 +203,18 @@ pub spec fn Roster.has_collected(self, id: RequestId, shelf: Shelf) -> Bool {
       not shelf.offers(lot, found.request.min_life, found.request.due_at)
     }
   }
+}
+
+// The same, but leaving out the new lots.
+pub spec fn Roster.has_collected_old(self, id: RequestId, shelf: Shelf) -> Bool {
+  if @get(id) is some(found) and found.short > 0 {
+    every lot: LotId {
+      not shelf.offers_old(lot, found.request.min_life, found.request.due_at)
+    }
+  }
+}
+
+// What's known of a request that `first_to_collect` didn't return.
+spec fn Roster.is_passed_over(self, id: RequestId, last: RequestId, shelf: Shelf) -> Bool {
+  if id == last or @has_collected_old(id, shelf) { @has_collected(id, shelf) }
 }

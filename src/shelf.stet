@@ -32,8 +32,6 @@ pub type Shelf {
   // takes life away, so no others can help a request that has been tried. An entry that's out of
   // date costs a search, but changes no answer.
   new_lots: Ripening = Ripening.new(),
-  // Whether units have been put here or freed since `mark_offered`.
-  pub readonly has_new_offer: Bool = false,
 }
   claim @usable.is_valid() and @set_aside.is_valid()
   claim @tally.units == @usable.entries().sum(entry => entry.value.free)
@@ -220,7 +218,6 @@ pub fn Shelf.put(edit self, take lot: Lot, reserved: Int = 0) {
     key = (slot.lot.expires_at, slot.lot.id)
     @new_lots.remove(key)
     @new_lots.add(key, slot.lot.ready_at)
-    @has_new_offer = true
   }
 
   @place(slot)
@@ -318,7 +315,9 @@ pub fn Shelf.reserve(edit self, id: LotId, quantity: Quantity) {
   proved require quantity <= @free_in(id)
 
   claim @has_same_lots(old self) and @free_in(id) == (old self).free_in(id) - quantity
-  claim @differs_only_in(id, old self) and @offers_no_more_than(old self)
+  claim @differs_only_in(id, old self)
+    and @offers_no_more_than(old self)
+    and @flags_offers(old self)
   claim @get(id) is some(lot) and @has_gained(lot, -quantity, old self)
   claim if (old self).is_up_to_date() { @is_up_to_date() and @flags_gains(old self) }
 
@@ -438,7 +437,6 @@ fn Shelf.move_on(edit self, id: LotId) -> Lot? {
 // Records that the waiting requests have had their chance at what's here.
 pub fn Shelf.mark_offered(edit self) {
   if not @new_lots.is_empty { @new_lots = Ripening.new() }
-  @has_new_offer = false
 }
 
 // Returns the first expiry that leaves a lot `min_life` at `time`. A sum of times stops at the last
@@ -461,6 +459,8 @@ pub fn Shelf.supply(self, min_life: Life) -> Int {
   start = first_expiry_with(min_life, @now) else return 0
   @tally.count_from(start)
 }
+
+pub fn Shelf.has_nothing_new(self) -> Bool { @new_lots.is_empty }
 
 // If this is false, no new lot has free units that would suit a request on those terms.
 pub fn Shelf.has_new_for(self, min_life: Life, due_at: Moment) -> Bool {
@@ -536,17 +536,6 @@ pub fn Shelf.start_index(edit self) {
   @is_indexed = true
 }
 
-// If this is false, `first_free` finds nothing for anyone.
-pub fn Shelf.has_offers(self) -> Bool {
-  proved require @is_indexed
-
-  claim result or every id: LotId {
-    if @get(id) is some(lot) { lot.holds.size > 0 or @free_in(id) == 0 }
-  }
-
-  not (@usable.is_empty() and @ripening.is_empty)
-}
-
 // Returns the first to expire of the lots that `supply_at` counts.
 pub fn Shelf.first_free(self, min_life: Life, due_at: Moment) -> LotId? {
   proved require @is_indexed and @is_up_to_date()
@@ -560,10 +549,6 @@ pub fn Shelf.first_free(self, min_life: Life, due_at: Moment) -> LotId? {
   time = max(due_at, @now)
   start = try first_expiry_suiting(min_life, time)
   unripe = @ripening.find(time, start)
-
-  // A request that's short asks again and again, and this answers it without a search.
-  last = @usable.last() else return unripe?.1
-  if last.key.0 < start { return unripe?.1 }
   var suitable = @usable.iter().at_least((start, LotId(Int.min_value())))
   ripe = suitable.next()?.key else return unripe?.1
   if unripe is some(place) and place < ripe { place.1 } else { ripe.1 }
@@ -646,7 +631,7 @@ pub fn Shelf.take_from(edit self, id: LotId, quantity: Quantity, reserved: Int =
   }
 
   claim if (old self).is_up_to_date() { @flags_gains(old self) }
-  claim @offers_no_more_than(old self)
+  claim @offers_no_more_than(old self) and @flags_offers(old self)
   claim result.id == id and (old self).includes(result) and @is_left_from(old self)
   claim if (old self).is_up_to_date() { @is_up_to_date() }
   claim result.quantity == quantity and @total() == (old self).total() - quantity
@@ -704,19 +689,34 @@ pub spec fn Shelf.offers_none_sooner(self, id: LotId, min_life: Duration, due_at
   }
 }
 
-// Whether a request that no free units suited `before` still has none, unless an offer is flagged.
-pub spec fn Shelf.flags_offers(self, before: Shelf) -> Bool {
-  @has_new_offer or (not before.has_new_offer and @offers_no_more_than(before))
+// The same as `offers`, but false for a new lot.
+pub spec fn Shelf.offers_old(self, id: LotId, min_life: Duration, due_at: Moment) -> Bool {
+  @offers(id, min_life, due_at) and not @is_new(id)
 }
 
-// Whether each lot that's on offer has stayed in its place, unless an offer is flagged.
-spec fn Shelf.flags_moves(self, before: Shelf) -> Bool {
-  @has_new_offer
-    or (not before.has_new_offer and every id: LotId {
-      if @slot(id) is some(slot) and slot.is_on_offer() {
-        @change_times.get(id) == before.change_times.get(id)
+spec fn Shelf.is_new(self, id: LotId) -> Bool {
+  @slot(id) is some(slot) and is_in(@new_lots, slot.lot)
+}
+
+// Whether a request that no free units suited `before` still has none, leaving out the new lots
+// each time.
+pub spec fn Shelf.flags_offers(self, before: Shelf) -> Bool {
+  every id: LotId {
+    every life: Life {
+      every due_at: Moment {
+        if @offers_old(id, life, due_at) { before.offers_old(id, life, due_at) }
       }
-    })
+    }
+  }
+}
+
+// Whether each lot that's on offer and isn't new has stayed in its place, and wasn't new `before`.
+spec fn Shelf.flags_moves(self, before: Shelf) -> Bool {
+  every id: LotId {
+    if @slot(id) is some(slot) and slot.is_on_offer() and not @is_new(id) {
+      @change_times.get(id) == before.change_times.get(id) and not before.is_new(id)
+    }
+  }
 }
 
 pub spec fn Shelf.offers_no_more_than(self, before: Shelf) -> Bool {
@@ -833,8 +833,6 @@ spec fn is_in(index: Ripening, lot: Lot) -> Bool {
   index.has_ripe_by(lot.ready_at, (lot.expires_at, lot.id))
 }
 
-pub spec fn Shelf.has_nothing_new(self) -> Bool { @new_lots.is_empty }
-
 // Whether a request that had too little `before` still has, leaving out the new lots each time.
 pub spec fn Shelf.flags_gains(self, before: Shelf) -> Bool {
   every life: Life { @old_units_with(life) <= before.old_units_with(life) }
@@ -869,7 +867,6 @@ pub spec fn Shelf.differs_only_in_time(self, other: Shelf) -> Bool {
     and identical(@tally, other.tally)
     and @other_units == other.other_units
     and identical(@new_lots, other.new_lots)
-    and @has_new_offer == other.has_new_offer
 }
 
 // `advance`, on a copy.

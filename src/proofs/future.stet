@@ -132,7 +132,7 @@ proof fn waiting_leaves_served(shelf: Shelf, queue: Queue, bookings: Bookings, l
   require is_settled(shelf, queue, bookings), agree(queue, bookings), shelf.now <= later.now
   require is_before(later.now, queue.next_due(shelf.now)),
     is_before(later.now, bookings.reservations.next_lapse())
-  require later.differs_only_in_time(shelf), not later.has_new_offer, later.flags_offers(shelf)
+  require later.differs_only_in_time(shelf), later.has_nothing_new(), later.flags_offers(shelf)
 
   claim queue.is_served(later) and bookings.is_served(later)
   claim queue.next_due(later.now) == queue.next_due(shelf.now)
