@@ -476,13 +476,14 @@ pub fn Store.reschedule(edit self, id: RequestId, due_at: Moment, now: Moment) f
 
   // It takes along the units that suit the new time.
   claim every lot: LotId {
-    if succeeds and (old self).can_take_along(id, lot, time) {
+    if succeeds and (old self).is_settled() and (old self).can_take_along(id, lot, time) {
       @still_has(id, lot, (old self).reserved(id, lot), from: old @ledger.events.size)
     }
   }
 
   // If it was fully reserved and they all do, it stays so, or is filled now that it's due.
   claim if succeeds
+      and (old self).is_settled()
       and (old self).is_fully_reserved(id)
       and (old self).can_take_all_along(id, time) {
     if now < time { @is_fully_reserved(id) } else { not @is_waiting(id) }
@@ -509,15 +510,15 @@ pub fn Store.reschedule(edit self, id: RequestId, due_at: Moment, now: Moment) f
   }
 
   prove every lot: LotId {
-    if (old self).can_take_along(id, lot, time) {
+    if (old self).is_settled() and (old self).can_take_along(id, lot, time) {
       @bookings.reservations.get(id, lot) is some(kept)
         and kept.lapses_at > now
         and kept.quantity == (old self).reserved(id, lot)
     }
   }
 
-  prove if (old self).can_take_all_along(id, time) {
-    @bookings.reservations.last_past(@shelf.now, id)
+  prove if (old self).is_settled() and (old self).can_take_all_along(id, time) {
+    @bookings.reservations.last_past(now, id) and @bookings.reservations.last_past(@shelf.now, id)
   }
 
   @settle(now)
@@ -558,6 +559,10 @@ pub fn Store.hold(edit self, id: LotId, reason: Str, now: Moment) fails Refusal 
     @shelf,
     changed,
   )
+  prove if (old self).is_settled() { future.can_resume(@shelf, @queue, @bookings) } by {
+    changes_can_resume(old @bookings, @bookings, old @shelf, @shelf)
+  }
+
   @settle(now)
 }
 
@@ -598,6 +603,10 @@ pub fn Store.release(edit self, id: LotId, reason: Str, now: Moment) fails Refus
   position = lot.holds.find_where(hold => hold == reason) else fail Refusal.no_such_hold
   _ = lot.holds.remove(position)
   @shelf.update(lot)
+  prove if (old self).is_settled() { future.can_resume(@shelf, @queue, @bookings) } by {
+    changes_can_resume(old @bookings, @bookings, old @shelf, @shelf)
+  }
+
   @settle(now)
 }
 
@@ -648,6 +657,10 @@ pub fn Store.open(edit self, id: LotId, now: Moment) fails Refusal {
     @shelf,
     changed,
   )
+  prove if (old self).is_settled() { future.can_resume(@shelf, @queue, @bookings) } by {
+    changes_can_resume(old @bookings, @bookings, old @shelf, @shelf)
+  }
+
   @settle(now)
 }
 
@@ -679,7 +692,21 @@ pub fn Store.split(edit self, id: LotId, quantity: Quantity, now: Moment) -> Lot
   @shelf.put(Lot { ..part, id: part_id }, reserved)
   @bookings.take_from(id, reserved, into: part_id)
   proof taking_keeps_backed(old @bookings, @bookings, old @shelf, @shelf, id, reserved, part_id)
-  prove if (old self).is_settled() { future.can_resume(@shelf, @queue, @bookings) }
+  prove if (old self).is_settled() { future.can_resume(@shelf, @queue, @bookings) } by {
+    prove @shelf.flags_gains(old @shelf)
+    changes_can_resume(old @bookings, @bookings, old @shelf, @shelf)
+  }
+
+  // These make the proofs about the two lots quicker and steadier.
+  prove (old @shelf).get(part_id) is none
+    and (old @shelf).get(id) is some(whole)
+    and @shelf.get(part_id) == Lot { ..whole, id: part_id, quantity }
+    and @shelf.units_in(id) == whole.quantity - quantity
+    and if @shelf.get(id) is some(left) { left.is_like(whole) }
+  prove every other: LotId {
+    other == id or other == part_id or @shelf.get(other) == (old @shelf).get(other)
+  }
+
   @settle(now)
   part_id
 }
@@ -864,6 +891,15 @@ fn Store.settle(edit self, now: Moment) {
         and (old @bookings).reservations.last_past(old @shelf.now, id)
         and now <= found.request.due_at {
       if now < found.request.due_at { @is_fully_reserved(id) } else { not @is_waiting(id) }
+    }
+  }
+
+  claim every id: RequestId {
+    if (old @bookings).roster.get(id) is some(found)
+        and found.short == 0
+        and (old @bookings).reservations.last_past(now, id)
+        and found.request.due_at <= now {
+      not @is_waiting(id)
     }
   }
 

@@ -70,6 +70,10 @@ type Count { min_life: Life, units: Int }
 
 // Returns the first request ahead of `before` that the shelf now has enough for.
 pub fn Backlog.first_fillable(self, shelf: Shelf, before: Turn) -> Request? {
+  proved require shelf.is_up_to_date()
+
+  claim @is_first_fillable(result, shelf, before)
+
   if @is_empty { return none }
   @search(shelf, before, Count {
     min_life: @least.min_life,
@@ -79,6 +83,12 @@ pub fn Backlog.first_fillable(self, shelf: Shelf, before: Turn) -> Request? {
 
 // `above` is the count for the branch that this is part of.
 fn Backlog.search(self, shelf: Shelf, before: Turn, above: Count) -> Request? {
+  proved require shelf.is_up_to_date() and not @is_empty
+  proved require above.min_life <= @least.min_life
+    and shelf.is_renewed_supply(above.units, above.min_life)
+
+  claim @is_first_fillable(result, shelf, before)
+
   Request { amount, min_life, .. } = @least
   if @least.turn() >= before or amount > above.units { return none }
   units = if min_life == above.min_life { above.units } else { shelf.renewed_supply(min_life) }
@@ -93,9 +103,26 @@ fn Backlog.search(self, shelf: Shelf, before: Turn, above: Count) -> Request? {
   later.search(shelf, found?.turn() else before, Count { min_life, units }) else found
 }
 
-pub fn Backlog.add(edit self, request: Request) { @add_at(key_of(request), request) }
+pub fn Backlog.add(edit self, request: Request) {
+  proved require every other: Request { other.id != request.id or not @has(other) }
+
+  claim every other: Request { @has(other) == (other == request or (old self).has(other)) }
+
+  prove if @get(key_of(request)) is some(other) { @has(other) }
+  @add_at(key_of(request), request)
+}
 
 fn Backlog.add_at(edit self, key: Key, request: Request) {
+  proved require key == key_of(request) and @get(key) is none
+
+  claim @get(key) == request and @differs_only_in(key, old self)
+  claim if old @is_empty {
+    @first == key and @last == key
+  } else {
+    @first == (if key < old @first { key } else { old @first })
+      and @last == if key > old @last { key } else { old @last }
+  }
+
   is_outside = key < @first or key > @last
   if @is_empty {
     self = Backlog { first: key, last: key, least: request }
@@ -110,9 +137,20 @@ fn Backlog.add_at(edit self, key: Key, request: Request) {
   }
 }
 
-pub fn Backlog.remove(edit self, request: Request) { @remove_at(key_of(request)) }
+pub fn Backlog.remove(edit self, request: Request) {
+  proved require @has(request)
+
+  claim every other: Request { @has(other) == (other != request and (old self).has(other)) }
+
+  @remove_at(key_of(request))
+}
 
 fn Backlog.remove_at(edit self, key: Key) {
+  proved require @get(key) is not none
+
+  claim @get(key) is none and @differs_only_in(key, old self)
+  claim @first >= old @first and @last <= old @last
+
   some((low, high)) = edit @halves else {
     @is_empty = true
     return
@@ -164,4 +202,26 @@ pub spec fn Backlog.is_left_from(self, before: Backlog) -> Bool {
   every request: Request {
     if @has(request) { before.has(request) }
   }
+}
+
+spec fn Backlog.differs_only_in(self, key: Key, before: Backlog) -> Bool {
+  every other: Key { other == key or @get(other) == before.get(other) }
+}
+
+// Whether the shelf has enough for `found`, and the new lots haven't made it enough for any request
+// that's ahead of that, or else of `before`.
+pub spec fn Backlog.is_first_fillable(self, found: Request?, shelf: Shelf, before: Turn) -> Bool {
+  (if found is some(request) {
+    @has(request)
+      and request.turn() < before
+      and request.amount <= shelf.units_with(request.min_life)
+  })
+    and every key: Key {
+      if @get(key) is some(other)
+          and shelf.old_units_with(other.min_life)
+            < other.amount
+            <= shelf.units_with(other.min_life) {
+        other.turn() >= (found?.turn() else before)
+      }
+    }
 }

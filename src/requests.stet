@@ -88,6 +88,12 @@ pub fn Queue.list(self) -> List<Request> {
 
   claim are_in_turn(result)
 
+  prove every later in 0..@requests.size {
+    every earlier in 0..later {
+      @requests.entries()[earlier].key < @requests.entries()[later].key
+    }
+  }
+
   @requests.values()
 }
 
@@ -277,6 +283,7 @@ fn Queue.fill_in_turn(edit self, edit shelf: Shelf) -> List<Issue> {
     spec stocked = shelf
     issue = @fill(request, edit shelf)
     next = @next_to_fill(shelf)
+    prove if resumes { request.is_ahead_of(next) }
     proof draws_add_up(issues, issue, old shelf, stocked, shelf)
     proof turns_add_up(issues, issue, next, queued, stocked, self, shelf)
     issues.push(issue)

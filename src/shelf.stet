@@ -210,17 +210,28 @@ pub fn Shelf.put(edit self, take lot: Lot, reserved: Int = 0) {
   claim @total() == (old self).total() + old lot.quantity
   claim if old lot.expires_at > @now { @lots_behind() == (old self).lots_behind() }
   claim @get(old lot.id) == old lot and @reserved_in(old lot.id) == reserved
-  claim @differs_only_in(old lot.id, old self)
+  claim @differs_only_in(old lot.id, old self) and @flags_moves(old self)
 
   free = lot.quantity - reserved
   slot = Slot { lot, free }
-  if slot.is_on_offer() {
-    key = (slot.lot.expires_at, slot.lot.id)
-    @new_lots.remove(key)
-    @new_lots.add(key, slot.lot.ready_at)
-  }
-
+  if slot.is_on_offer() { @mark(slot.lot, is_new: true) }
   @place(slot)
+}
+
+// Records whether a lot is new, before it's filed.
+fn Shelf.mark(edit self, lot: Lot, is_new: Bool) {
+  proved require @get(lot.id) is none
+
+  claim is_in(@new_lots, lot) == is_new
+  claim every id: LotId { @is_new(id) == (old self).is_new(id) }
+  claim every life: Life { @old_units_with(life) == (old self).old_units_with(life) }
+
+  key = (lot.expires_at, lot.id)
+  @new_lots.remove(key)
+  if is_new { @new_lots.add(key, lot.ready_at) }
+  prove every entry in @usable.entries() {
+    is_in(@new_lots, entry.value.lot) == is_in(old @new_lots, entry.value.lot)
+  }
 }
 
 // Files a lot where it belongs, without calling its units new.
@@ -232,6 +243,12 @@ fn Shelf.place(edit self, take slot: Slot) {
 
   claim every life: Life {
     @units_with(life) == (old self).units_with(life) + (old slot).units_with(life, @now)
+  }
+
+  claim every life: Life {
+    @old_units_with(life)
+      == (old self).old_units_with(life)
+        + if is_in(@new_lots, old slot.lot) { 0 } else { (old slot).units_with(life, @now) }
   }
 
   claim if (old self).is_up_to_date() and old slot.lot.expires_at > @now { @is_up_to_date() }
@@ -267,6 +284,12 @@ fn Shelf.remove(edit self, id: LotId) -> Slot {
   claim if (old self).is_up_to_date() {
     every life: Life {
       @units_with(life) == (old self).units_with(life) - result.units_with(life, @now)
+    }
+  }
+
+  claim if (old self).is_up_to_date() and not is_in(@new_lots, result.lot) {
+    every life: Life {
+      @old_units_with(life) == (old self).old_units_with(life) - result.units_with(life, @now)
     }
   }
 
@@ -322,7 +345,7 @@ pub fn Shelf.reserve(edit self, id: LotId, quantity: Quantity) {
   claim if (old self).is_up_to_date() { @is_up_to_date() and @flags_gains(old self) }
 
   Slot { lot, free } = take @remove(id)
-  if quantity == free { @new_lots.remove((lot.expires_at, id)) }
+  if quantity == free { @mark(lot, is_new: false) }
   @place(Slot { lot, free: free - quantity })
 }
 
@@ -464,12 +487,22 @@ pub fn Shelf.has_nothing_new(self) -> Bool { @new_lots.is_empty }
 
 // If this is false, no new lot has free units that would suit a request on those terms.
 pub fn Shelf.has_new_for(self, min_life: Life, due_at: Moment) -> Bool {
+  claim result or every id: LotId {
+    every longer: Life {
+      if longer >= min_life and @offers(id, longer, due_at) { not @is_new(id) }
+    }
+  }
+
   time = max(due_at, @now)
   first_expiry_suiting(min_life, time) is some(start) and @new_lots.find(time, start) is not none
 }
 
 // The same as `supply`, but 0 if none of those units are new.
 pub fn Shelf.renewed_supply(self, min_life: Life) -> Int {
+  proved require @is_up_to_date()
+
+  claim @is_renewed_supply(result, min_life)
+
   if @has_new_for(min_life, @now) { @supply(min_life) } else { 0 }
 }
 
@@ -640,7 +673,7 @@ pub fn Shelf.take_from(edit self, id: LotId, quantity: Quantity, reserved: Int =
   claim @differs_only_in(id, old self)
 
   Slot { lot, free } = take @remove(id)
-  if quantity - reserved == free { @new_lots.remove((lot.expires_at, id)) }
+  if quantity - reserved == free { @mark(lot, is_new: false) }
   if quantity < lot.quantity {
     @place(Slot {
       lot: Lot { ..lot, quantity: lot.quantity - quantity },
@@ -819,6 +852,8 @@ pub spec fn Shelf.units_with(self, min_life: Duration) -> Int {
 
 // The same, without the new lots.
 pub spec fn Shelf.old_units_with(self, min_life: Duration) -> Int {
+  opaque
+
   claim result <= @units_with(min_life)
 
   @usable.entries()
@@ -827,6 +862,14 @@ pub spec fn Shelf.old_units_with(self, min_life: Duration) -> Int {
     } else {
       0
     })
+}
+
+// Whether there are that many units with `min_life`, and the new lots haven't taken the units with
+// that or a longer life above it.
+pub spec fn Shelf.is_renewed_supply(self, units: Int, min_life: Life) -> Bool {
+  units <= @units_with(min_life) and every longer: Life {
+    if longer >= min_life { @units_with(longer) <= max(units, @old_units_with(longer)) }
+  }
 }
 
 spec fn is_in(index: Ripening, lot: Lot) -> Bool {

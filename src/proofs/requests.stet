@@ -81,15 +81,15 @@ proof fn turns_add_up(
   queue: Queue,
   shelf: Shelf,
 ) {
-  require last.request.is_ahead_of(next)
   require every id: RequestId { queue.get(id) is none or queue.get(id) == queued.get(id) }
   require stocked.now == shelf.now, last.at == shelf.now
   require every life: Life {
     shelf.units_with(life) + units_suiting(last.portions, life, last.at) == stocked.units_with(life)
   }
 
-  spec was_kept =
-    queued.kept_turns_before(last.request, issues, stocked) and queue.is_short_before(next, shelf)
+  spec was_kept = last.request.is_ahead_of(next)
+    and queued.kept_turns_before(last.request, issues, stocked)
+    and queue.is_short_before(next, shelf)
   claim if was_kept { queue.kept_turns_before(next, issues + [last], shelf) }
 
   if not was_kept { return }
