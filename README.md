@@ -152,9 +152,16 @@ Recall first and catch up afterward, or a request that has fallen due since your
 
 A store holds one kind of thing, in whole units, so keep one for each product or account. It lives in memory, and reads no clock. A call that's refused fails with a `Refusal`. That includes a time earlier than the last one, so if your clock can step back, pass `max(Clock.now(), store.now())`. For numbers from outside, use `Quantity.of(n)` and `Life.of(duration)`, since a quantity under 1 or a negative life is a panic.
 
-A call takes a few microseconds in a store of 100,000 lots, but a long queue slows some down. Whenever a lot becomes usable, or a usable one is opened, split or partly discarded, each request that's due and waiting is tried again. So 10,000 deliveries to a queue of 10,000 that they don't suit take about 0.1 s, or up to 6 s if each request asks for less life than the one before. A forecast costs as much as the calls that it plays out.
+## Speed
+These times are for 100,000 lots and 10,000 waiting requests, made in any order. bench/main.stet times large stores. A call that changes the store takes a few microseconds, and about one more for each lot that it reserves, frees, issues or writes off. `lots()` takes about 10 ms, and `bookings()` up to about 40 ms. A forecast costs as much as the calls that it plays out.
 
-Fully reserved requests don't slow other calls: with 10,000 of them and 100,000 lots, a delivery or a small request still takes a few microseconds. Those that are short are tried again whenever units become free, so 10,000 deliveries that suit none of 10,000 take about half a second. A store's first firm request indexes the unripe lots, which takes about 50 ms for 100,000. `free_units` walks the unripe, held and fully reserved lots that will ripen or expire by the due time, which takes about 0.6 ms for 100,000. A move costs about what canceling and asking again does. bench/main.stet times large stores.
+A lot is offered to the waiting requests whenever it arrives, ripens, is released, opened or split off, or has units freed.
+
+- **Ordinary requests** with similar terms are ruled out together. 10,000 deliveries that suit none of them take about 10 ms, and a forecast in which every lot ripens takes 0.1 to 0.5 s. The slow case is when thousands of requests each ask for a different life, each is only just short, and the lot has enough life for them. Each is then counted apart, at about 1.3 ms a lot for 10,000. So a forecast in which they all stay that close while 100,000 lots ripen takes up to about two minutes.
+- **Firm requests that are short** each take a look at the lot until its units are gone, at about 30 microseconds a lot for 10,000. So 10,000 deliveries that suit none of them take about 0.4 s. A forecast takes about 0.3 s if they reserve the lots that ripen, and about 3 s if they all turn each one down. It takes longer if overdue requests that need less and less life hand each aging lot down the line, at a microsecond a handover.
+- **Fully reserved requests** only slow the calls on their own lots. Holding, releasing or opening one that 10,000 of them share takes up to about 10 ms.
+
+A store's first firm request indexes the unripe lots, which takes up to about 50 ms. `free_units` walks the unripe, held and fully reserved lots that will ripen or expire by the due time, which takes about 0.6 ms if that's all of them. A move costs about what canceling and asking again does.
 
 ## What's proved
 These hold for every public call, from any store that such calls can lead to. Units are *free* if they aren't reserved. They *suit* a request if they aren't on hold, and are ripe, unexpired and have enough life left at its due time, or now if that's later. You're *on time* if you never pass a time later than `next_change`.

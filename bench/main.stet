@@ -6,7 +6,7 @@ import tasks
 
 const size = 100_000
 
-// Each run takes a fraction of a second, so this leaves room for a much slower machine.
+// Each run takes about a second at most, so this leaves room for a much slower machine.
 const cpu_limit = 10s
 
 fn second(n: Int) -> Moment { Moment.epoch() + n * 1s }
@@ -77,7 +77,7 @@ fn long_forecast() -> Bool {
   store.forecast(second(0)).waste.size == size / 2
 }
 
-// The slow case: each arrival is offered to a queue of requests that it doesn't suit.
+// Each arrival is offered to a queue of requests that it doesn't suit.
 fn queue_that_cannot_be_served() -> Bool {
   var store = Store.new(second(0))
   for n in 0..size / 10 {
@@ -179,6 +179,18 @@ fn deliveries_taken_ahead_of_the_queue() -> Bool {
   ask(edit store, needs_one_short())
   for _ in 0..size / 10 { _ = add_token(edit store, expires: 120 * size) }
   store.totals().issued == size / 10
+}
+
+// The slow case: each delivery has the life for all of them, and leaves each just short. It makes
+// only 500, since each counts the stock for every request.
+fn deliveries_that_are_nearly_enough() -> Bool {
+  var store = expiring_store()
+  ask(edit store, needs_one_short().map(need => Need { ..need, amount: need.amount + 1 }))
+  for _ in 0..500 {
+    store.discard(add_token(edit store, expires: 120 * size), 1, second(0))
+  }
+
+  store.totals().issued == 0
 }
 
 // The queue is a mix of that many kinds, each for a little more than there will ever be. As many
@@ -309,7 +321,7 @@ fn firm_requests_then_stock() -> Bool {
   store.totals().issued == 2 * size
 }
 
-// The slow case again: each arrival is offered to firm requests that it doesn't suit.
+// Each arrival is offered to firm requests that it doesn't suit.
 fn firm_requests_that_stay_short() -> Bool {
   var store = Store.new(second(0))
   for n in 0..size / 10 { book(edit store, 1, due: size - n, life: 24h) }
@@ -452,6 +464,7 @@ fn main() {
   }
 
   time("deliveries taken ahead of the queue", () => deliveries_taken_ahead_of_the_queue())
+  time("500 deliveries that are nearly enough", () => deliveries_that_are_nearly_enough())
   for kinds in [3, 30, 1000, 10_000] {
     time("a drawn queue of {kinds} kinds", () => drawn_queue(kinds))
   }
