@@ -153,7 +153,7 @@ Recall first and catch up afterward, or a request that has fallen due since your
 A store holds one kind of thing, in whole units, so keep one for each product or account. It lives in memory, and reads no clock. A call that's refused fails with a `Refusal`. That includes a time earlier than the last one, so if your clock can step back, pass `max(Clock.now(), store.now())`. For numbers from outside, use `Quantity.of(n)` and `Life.of(duration)`, since a quantity under 1 or a negative life is a panic.
 
 ## Speed
-These times are for 100,000 lots and 10,000 waiting requests, made in any order. bench/main.stet times large stores. A call that changes the store takes a few microseconds, and about one more for each lot that it reserves, frees, issues or writes off. `lots()` takes about 10 ms, and `bookings()` up to about 40 ms. A forecast costs as much as the calls that it plays out.
+These times are for 100,000 lots and 10,000 waiting requests, made in any order. bench/main.stet times large stores. A call that changes the store takes a few microseconds, and one or two more for each lot that it reserves, frees, issues or writes off. `lots()` takes about 10 ms, and `bookings()` up to about 40 ms. A forecast costs as much as the calls that it plays out.
 
 A lot is offered to the waiting requests whenever it arrives, ripens, is released, opened or split off, or has units freed.
 

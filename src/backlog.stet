@@ -68,7 +68,7 @@ pub fn Backlog.new() -> Backlog {
 // What `Shelf.renewed_supply` returned for that life.
 type Count { min_life: Life, units: Int }
 
-// Returns the first request ahead of `before` that the shelf now has enough for.
+// Returns the first request ahead of `before` that the new lots have made fillable.
 pub fn Backlog.first_fillable(self, shelf: Shelf, before: Turn) -> Request? {
   proved require shelf.is_up_to_date()
 
@@ -108,7 +108,6 @@ pub fn Backlog.add(edit self, request: Request) {
 
   claim every other: Request { @has(other) == (other == request or (old self).has(other)) }
 
-  prove if @get(key_of(request)) is some(other) { @has(other) }
   @add_at(key_of(request), request)
 }
 

@@ -372,6 +372,7 @@ fn Bookings.collect(edit self, edit shelf: Shelf) {
       }
     }
 
+    // The requests up to the next one to retry are only offered the new lots.
     last = @to_retry.first()?.key else RequestId(Int.max_value())
     if @roster.first_to_collect(shelf, start, last) is some((request, id)) {
       @reserve(request, id, edit shelf)

@@ -7,7 +7,7 @@ import ./bookings { Bookings }
 import ./ledger { Event, WriteOff }
 import ./lots { Lot }
 import ./requests { Issue, Queue, RequestId, had_first_pick, takings_add_up, were_taken }
-import ./shelf { Shelf, advancing_ignores_last_time, is_before }
+import ./shelf { Shelf, is_before }
 
 // Returns the next moment at which a lot becomes usable or expires, a request falls due or reserved
 // units get too old.

@@ -6,7 +6,7 @@ part proofs/requests
 import sorted { SortedMap }
 import ./backlog { Backlog }
 import ./lots { Life, Lot, LotId, Quantity, are_soonest_first, units_from, units_suiting }
-import ./shelf { Shelf, longer_life_has_less }
+import ./shelf { Shelf, suiting_units_are_usable }
 
 // Identifies a request within one store. It's never reused.
 pub type RequestId = distinct Int
@@ -194,7 +194,7 @@ fn Queue.next_to_fill(edit self, shelf: Shelf) -> Request? {
   claim if (old self).is_served(shelf) { result is none and identical(self, old self) }
 
   prove every life: Life { shelf.units_with(life) <= shelf.usable_units() } by {
-    longer_life_has_less(shelf, 0s, life)
+    suiting_units_are_usable(shelf, life)
   }
 
   if shelf.usable_units() == 0 { return none }

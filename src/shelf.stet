@@ -218,7 +218,8 @@ pub fn Shelf.put(edit self, take lot: Lot, reserved: Int = 0) {
   @place(slot)
 }
 
-// Records whether a lot is new, before it's filed.
+// Records whether a lot is new, before it's filed. One stops being new when its last free unit
+// goes, so that the remaining requests aren't offered it.
 fn Shelf.mark(edit self, lot: Lot, is_new: Bool) {
   proved require @get(lot.id) is none
 
@@ -864,8 +865,8 @@ pub spec fn Shelf.old_units_with(self, min_life: Duration) -> Int {
     })
 }
 
-// Whether there are that many units with `min_life`, and the new lots haven't taken the units with
-// that or a longer life above it.
+// Whether at least that many units have `min_life`, and the new lots can't help a request for more
+// than that, with the same or a longer life.
 pub spec fn Shelf.is_renewed_supply(self, units: Int, min_life: Life) -> Bool {
   units <= @units_with(min_life) and every longer: Life {
     if longer >= min_life { @units_with(longer) <= max(units, @old_units_with(longer)) }
@@ -920,14 +921,8 @@ pub fn Shelf.advanced(self, now: Moment) -> (Shelf, List<Lot>)? {
   (shelf, expired)
 }
 
-pub proof fn advancing_ignores_last_time(a: Shelf, b: Shelf, now: Moment) {
-  require a.differs_only_in_time(b), a.now <= now, b.now <= now
-  claim identical(a.advanced(now), b.advanced(now))
-}
-
-pub proof fn longer_life_has_less(shelf: Shelf, shorter: Life, longer: Life) {
-  claim shelf.units_with(longer) <= shelf.usable_units()
-  claim if shorter <= longer { shelf.units_with(longer) <= shelf.units_with(shorter) }
+pub proof fn suiting_units_are_usable(shelf: Shelf, life: Life) {
+  claim shelf.units_with(life) <= shelf.usable_units()
 }
 
 proof fn other_units_are_not_negative(shelf: Shelf) {

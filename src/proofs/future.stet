@@ -43,11 +43,6 @@ proof fn early_step_is_quiet(shelf: Shelf, queue: Queue, bookings: Bookings, now
   prove expired.is_empty() and advanced.differs_only_in_time(shelf)
   waiting_leaves_served(shelf, queue, bookings, advanced)
   aging_leaves_bookings(bookings, shelf, advanced, expired)
-  (next_bookings, between, firm) = bookings.served(advanced) else return
-  prove firm.is_empty() and identical(next_bookings, bookings) and identical(between, advanced)
-  (next_queue, next_shelf, _) = queue.served(advanced) else return
-  prove identical(next_shelf, advanced)
-  prove next_shelf.next_change() == shelf.next_change()
 }
 
 proof fn steps_agree(shelf: Shelf, other: Shelf, queue: Queue, bookings: Bookings, now: Moment) {
@@ -55,8 +50,6 @@ proof fn steps_agree(shelf: Shelf, other: Shelf, queue: Queue, bookings: Booking
   require bookings.reservations.are_backed_by(shelf), bookings.reservations.are_backed_by(other)
 
   claim identical(step(shelf, queue, bookings, now), step(other, queue, bookings, now))
-
-  advancing_ignores_last_time(shelf, other, now)
 }
 
 pub proof fn issues_in_step(expired: [Lot], issues: [Issue], now: Moment) {
