@@ -1,5 +1,6 @@
 import random
 import system { FakeLog, FakeStdout }
+import /test/times { hour }
 
 const transcript = """
   request 1 is 0 short
@@ -13,8 +14,6 @@ test "the order is filled, and the walk-in waits" {
   expect code == 0
   expect stdout.out.utf8_lossy() == "{transcript}\n"
 }
-
-fn hour(n: Int) -> Moment { Moment.epoch() + n * 1h }
 
 fn store_with_no_life_to_spare() -> Store {
   var store = Store.new(hour(0))

@@ -1,7 +1,6 @@
 import random
-import ./lots { Lot }
-
-fn hour(n: Int) -> Moment { Moment.epoch() + n * 1h }
+import /test/times { hour }
+import ./sample_lots { shelve }
 
 // Each fork is at a lower bit than the one above it, which is what limits the depth.
 fn Backlog.forks_at_falling_bits(self, above: Int = 129) -> Bool {
@@ -13,17 +12,7 @@ fn Backlog.forks_at_falling_bits(self, above: Int = 129) -> Bool {
 fn random_shelf(edit rng: random.Rng) -> Shelf {
   var shelf = Shelf.new(hour(0))
   for _ in 0..rng.below(4) {
-    id = shelf.new_id()
-    shelf.put(Lot {
-      id,
-      delivery: id,
-      quantity: 1 + rng.below(9),
-      ready_at: hour(0),
-      expires_at: hour(1 + rng.below(20)),
-      holds: [],
-      life_after_opening: none,
-      opened_at: none,
-    })
+    _ = shelve(edit shelf, 1 + rng.below(9), expires: hour(1 + rng.below(20)))
   }
 
   shelf

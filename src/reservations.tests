@@ -1,36 +1,33 @@
-fn hour(n: Int) -> Moment { Moment.epoch() + n * 1h }
+import /test/times { hour }
+import ./sample_lots { plain_lot }
 
-fn request(id: Int, life: Int = 0, due: Int = 0) -> Request {
-  Request { id: RequestId(id), amount: 9, min_life: life * 1h, due_at: hour(due) }
+fn request(id: Int, life: Duration = 0s, due: Moment = hour(0)) -> Request {
+  Request { id: RequestId(id), amount: 9, min_life: life, due_at: due }
 }
 
-fn reservation(id: Int, lot: Int, lapses: Int) -> Reservation {
-  Reservation { request: request(id), lot: LotId(lot), quantity: 1, lapses_at: hour(lapses) }
+fn reservation(id: Int, lot: Int, lapses: Moment) -> Reservation {
+  Reservation { request: request(id), lot: LotId(lot), quantity: 1, lapses_at: lapses }
 }
 
 test "a reservation lapses at the first moment when its lot doesn't suit" {
-  lot = Lot {
-    id: LotId(1),
-    delivery: LotId(1),
-    quantity: 1,
-    ready_at: hour(5),
-    expires_at: hour(50),
-    holds: [],
-    life_after_opening: none,
-    opened_at: none,
-  }
-
-  expect Reservation.of(request(1, due: 5), lot, 1, hour(1)).lapses_at == hour(50)
-  expect Reservation.of(request(1, life: 10, due: 40), lot, 1, hour(1)).lapses_at == hour(40) + 1us
-  expect Reservation.of(request(1, life: 10, due: 41), lot, 1, hour(1)).lapses_at == hour(1)
-  expect Reservation.of(request(1, due: 4), lot, 1, hour(1)).lapses_at == hour(1)
-  expect Reservation.of(request(1, due: 5), Lot { ..lot, holds: ["audit"] }, 1, hour(1)).lapses_at
-    == hour(1)
+  lot = plain_lot(LotId(1), 1, expires: hour(50), ready: hour(5))
+  expect Reservation.of(request(1, due: hour(5)), lot, 1, hour(1)).lapses_at == hour(50)
+  expect Reservation.of(request(1, life: 10h, due: hour(40)), lot, 1, hour(1)).lapses_at
+    == hour(40) + 1us
+  expect Reservation.of(request(1, life: 10h, due: hour(41)), lot, 1, hour(1)).lapses_at == hour(1)
+  expect Reservation.of(request(1, due: hour(4)), lot, 1, hour(1)).lapses_at == hour(1)
+  expect Reservation.of(
+    request(1, due: hour(5)),
+    Lot { ..lot, holds: ["audit"] },
+    1,
+    hour(1),
+  ).lapses_at == hour(1)
 }
 
 test "reservations are found by request, by lot and by when they lapse" {
   var reservations = Reservations.new()
-  (first, second, third) = (reservation(1, 7, 30), reservation(3, 7, 10), reservation(3, 8, 20))
+  (first, second, third) =
+    (reservation(1, 7, hour(30)), reservation(3, 7, hour(10)), reservation(3, 8, hour(20)))
   for added in [first, second, third] { reservations.put(added) }
   expect reservations.first_for(RequestId(3)) == second
     and reservations.first_for(RequestId(2)) is none

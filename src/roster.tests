@@ -1,43 +1,33 @@
-import ./lots { Lot }
+import /test/times { hour }
+import ./sample_lots { shelve }
 
-fn hour(n: Int) -> Moment { Moment.epoch() + n * 1h }
-
-fn request(id: Int, due: Int) -> Request {
-  Request { id: RequestId(id), amount: 5, min_life: 0s, due_at: hour(due) }
+fn request(id: Int, due: Moment) -> Request {
+  Request { id: RequestId(id), amount: 5, min_life: 0s, due_at: due }
 }
 
 test "a request is ready once it's due and no longer short" {
   var roster = Roster.new()
-  roster.put(request(1, due: 3), short: 2)
-  roster.put(request(2, due: 6), short: 0)
+  roster.put(request(1, due: hour(3)), short: 2)
+  roster.put(request(2, due: hour(6)), short: 0)
   expect roster.first_ready(hour(5)) is none and roster.has_short()
-  roster.put(request(1, due: 3), short: 0)
-  expect roster.first_ready(hour(5)) == request(1, due: 3) and not roster.has_short()
+  roster.put(request(1, due: hour(3)), short: 0)
+  expect roster.first_ready(hour(5)) == request(1, due: hour(3)) and not roster.has_short()
   roster.remove(RequestId(1))
-  expect roster.first_ready(hour(6)) == request(2, due: 6)
+  expect roster.first_ready(hour(6)) == request(2, due: hour(6))
 }
 
 test "the first to collect is the first made of those that are short and that a lot suits" {
   var roster = Roster.new(), shelf = Shelf.new(hour(0))
-  id = shelf.new_id()
-  shelf.put(Lot {
-    id,
-    delivery: id,
-    quantity: 1,
-    ready_at: hour(0),
-    expires_at: hour(9),
-    holds: [],
-    life_after_opening: none,
-    opened_at: none,
-  })
-
+  id = shelve(edit shelf, 1, expires: hour(9))
   shelf.start_index()
-  roster.put(request(1, due: 1), short: 0)
-  roster.put(request(2, due: 9), short: 1)
-  roster.put(request(3, due: 8), short: 1)
-  roster.put(request(4, due: 1), short: 1)
-  expect roster.first_to_collect(shelf, RequestId(1), RequestId(9)) == (request(3, due: 8), id)
+  roster.put(request(1, due: hour(1)), short: 0)
+  roster.put(request(2, due: hour(9)), short: 1)
+  roster.put(request(3, due: hour(8)), short: 1)
+  roster.put(request(4, due: hour(1)), short: 1)
+  expect roster.first_to_collect(shelf, RequestId(1), RequestId(9))
+    == (request(3, due: hour(8)), id)
   expect roster.first_to_collect(shelf, RequestId(5), RequestId(9)) is none
   expect roster.first_to_collect(shelf, RequestId(1), RequestId(2)) is none
-  expect roster.first_to_collect(shelf, RequestId(4), RequestId(4)) == (request(4, due: 1), id)
+  expect roster.first_to_collect(shelf, RequestId(4), RequestId(4))
+    == (request(4, due: hour(1)), id)
 }

@@ -1,25 +1,10 @@
-fn hour(n: Int) -> Moment { Moment.epoch() + n * 1h }
-
-fn Shelf.add(edit self, quantity: Quantity, expires: Int, ready: Int = 0) -> LotId {
-  id = @new_id()
-  @put(Lot {
-    id,
-    delivery: id,
-    quantity,
-    ready_at: hour(ready),
-    expires_at: hour(expires),
-    holds: [],
-    life_after_opening: none,
-    opened_at: none,
-  })
-
-  id
-}
+import /test/times { hour }
+import ./sample_lots { shelve }
 
 test "reserved units are in stock, but can't be drawn until they're freed" {
   var shelf = Shelf.new(hour(0))
-  soon = shelf.add(2, expires: 5)
-  later = shelf.add(4, expires: 9)
+  soon = shelve(edit shelf, 2, expires: hour(5))
+  later = shelve(edit shelf, 4, expires: hour(9))
   shelf.reserve(soon, 2)
   shelf.reserve(later, 1)
   expect shelf.units() == 6 and shelf.supply(0s) == 3
@@ -31,7 +16,7 @@ test "reserved units are in stock, but can't be drawn until they're freed" {
 
 test "a reserved lot ripens and expires like any other" {
   var shelf = Shelf.new(hour(0))
-  id = shelf.add(2, expires: 5, ready: 3)
+  id = shelve(edit shelf, 2, expires: hour(5), ready: hour(3))
   shelf.reserve(id, 2)
   expect shelf.next_change() == hour(3)
   expect shelf.advance(hour(3)) == [] and shelf.supply(0s) == 0
@@ -41,7 +26,7 @@ test "a reserved lot ripens and expires like any other" {
 
 test "taking part of a lot uses up its free units first" {
   var shelf = Shelf.new(hour(0))
-  id = shelf.add(5, expires: 5)
+  id = shelve(edit shelf, 5, expires: hour(5))
   shelf.reserve(id, 3)
   _ = shelf.take_from(id, 1, shelf.reserved_among(id, 1))
   expect shelf.free_in(id) == 1
@@ -51,22 +36,22 @@ test "taking part of a lot uses up its free units first" {
 
 test "the first free lot for a later time may be one that's still unripe" {
   var shelf = Shelf.new(hour(0))
-  _ = shelf.add(1, expires: 4)
-  _ = shelf.add(1, expires: 6, ready: 5)
-  unripe = shelf.add(1, expires: 7, ready: 4)
-  ripe = shelf.add(1, expires: 7)
+  _ = shelve(edit shelf, 1, expires: hour(4))
+  _ = shelve(edit shelf, 1, expires: hour(6), ready: hour(5))
+  unripe = shelve(edit shelf, 1, expires: hour(7), ready: hour(4))
+  ripe = shelve(edit shelf, 1, expires: hour(7))
   shelf.start_index()
   expect shelf.first_free(0s, hour(4)) == unripe and shelf.first_free(3h, hour(4)) == unripe
   expect shelf.first_free(3h + 1us, hour(4)) is none
   shelf.reserve(unripe, 1)
   expect shelf.first_free(0s, hour(4)) == ripe
-  sooner = shelf.add(1, expires: 6, ready: 1)
+  sooner = shelve(edit shelf, 1, expires: hour(6), ready: hour(1))
   expect shelf.first_free(0s, hour(4)) == sooner
 }
 
 test "a lot is new from when it arrives, ripens or is freed, until it's offered or taken" {
   var shelf = Shelf.new(hour(0))
-  id = shelf.add(2, expires: 5, ready: 3)
+  id = shelve(edit shelf, 2, expires: hour(5), ready: hour(3))
   expect shelf.has_new_for(2h, hour(3))
   expect not shelf.has_new_for(2h + 1us, hour(3)) and not shelf.has_new_for(0s, hour(2))
   shelf.mark_offered()

@@ -1,23 +1,24 @@
 import fefo { Delivery }
-import ./helpers { ask, day, empty_store, stock, take_issued }
+import /test/times { day }
+import ./helpers { ask, empty_store, issued_portions, stock }
 
 test "a held lot is passed over until every hold is released" {
   var store = empty_store()
-  held = stock(edit store, 1, expires: 3)
-  other = stock(edit store, 1, expires: 9)
+  held = stock(edit store, 1, expires: day(3))
+  other = stock(edit store, 1, expires: day(9))
   store.hold(held, "recall", day(0))
   store.hold(held, "audit", day(0))
   first = ask(edit store, 1)
   second = ask(edit store, 1)
   store.release(held, "recall", day(1))
-  expect take_issued(edit store) == [(first, other, 1)]
+  expect issued_portions(edit store) == [(first, other, 1)]
   store.release(held, "audit", day(1))
-  expect take_issued(edit store) == [(second, held, 1)]
+  expect issued_portions(edit store) == [(second, held, 1)]
 }
 
 test "a hold that's repeated needs one release, and an unknown one can't be released" {
   var store = empty_store()
-  lot = stock(edit store, 1, expires: 3)
+  lot = stock(edit store, 1, expires: day(3))
   store.hold(lot, "audit", day(0))
   store.hold(lot, "audit", day(0))
   expect store.release(lot, "audti", day(0)) fails :no_such_hold
@@ -34,7 +35,7 @@ test "a lot that arrives on hold doesn't go to a waiting request" {
 
 test "a hold takes effect ahead of a ripening at the same moment" {
   var store = empty_store()
-  lot = stock(edit store, 1, expires: 9, ready: 2)
+  lot = stock(edit store, 1, expires: day(9), ready: day(2))
   order = ask(edit store, 1)
   store.hold(lot, "mold", day(2))
   expect store.is_waiting(order)
@@ -42,7 +43,7 @@ test "a hold takes effect ahead of a ripening at the same moment" {
 
 test "a released lot still has to ripen" {
   var store = empty_store()
-  lot = stock(edit store, 1, expires: 9, ready: 2)
+  lot = stock(edit store, 1, expires: day(9), ready: day(2))
   order = ask(edit store, 1)
   store.hold(lot, "audit", day(0))
   store.release(lot, "audit", day(1))
@@ -51,7 +52,7 @@ test "a released lot still has to ripen" {
 
 test "a held lot expires on time, and can't be released after that" {
   var store = empty_store()
-  lot = stock(edit store, 4, expires: 3)
+  lot = stock(edit store, 4, expires: day(3))
   store.hold(lot, "audit", day(0))
   expect store.release(lot, "audit", day(3)) fails :not_in_stock
   store.advance(day(3))

@@ -1,16 +1,17 @@
 import fefo { Delivery, Life, LotId, Lot, Store }
-import ./helpers { ask, day, empty_store, stock, take_issued }
+import /test/times { day }
+import ./helpers { ask, empty_store, issued_portions, stock }
 
-fn stock_cartons(edit store: Store, expires: Int, once_open: Life) -> LotId {
+fn stock_cartons(edit store: Store, expires: Moment, once_open: Life) -> LotId {
   store.receive(
-    Delivery { quantity: 6, expires_at: day(expires), life_after_opening: once_open },
+    Delivery { quantity: 6, expires_at: expires, life_after_opening: once_open },
     day(0),
   )
 }
 
 test "opening starts the shorter clock, and opening again doesn't restart it" {
   var store = empty_store()
-  milk = stock_cartons(edit store, expires: 10, once_open: 72h)
+  milk = stock_cartons(edit store, expires: day(10), once_open: 72h)
   store.open(milk, day(1))
   store.open(milk, day(3))
   expect store.lot(milk) is some(lot) and lot.expires_at == day(4) and lot.opened_at == day(1)
@@ -20,7 +21,7 @@ test "opening near the end adds no time, however long the second clock is" {
   var store = empty_store()
   milk = stock_cartons(
     edit store,
-    expires: 10,
+    expires: day(10),
     once_open: each(72h, Duration.from_seconds(Int.max_value())),
   )
   store.open(milk, day(9))
@@ -29,30 +30,30 @@ test "opening near the end adds no time, however long the second clock is" {
 
 test "a lot with no second clock keeps its expiry" {
   var store = empty_store()
-  salt = stock(edit store, 1, expires: 10)
+  salt = stock(edit store, 1, expires: day(10))
   store.open(salt, day(1))
   expect store.lot(salt)?.expires_at == day(10)
 }
 
 test "a lot that doesn't keep once it's open is written off at once" {
   var store = empty_store()
-  store.open(stock_cartons(edit store, expires: 10, once_open: 0s), day(1))
+  store.open(stock_cartons(edit store, expires: day(10), once_open: 0s), day(1))
   expect store.totals().written_off == 6
 }
 
 test "a part that's opened goes first, and the rest stays sealed" {
   var store = empty_store()
-  sealed = stock_cartons(edit store, expires: 10, once_open: 72h)
+  sealed = stock_cartons(edit store, expires: day(10), once_open: 72h)
   carton = store.split(sealed, 1, day(1))
   store.open(carton, day(1))
   order = ask(edit store, 2)
-  expect take_issued(edit store) == [(order, carton, 1), (order, sealed, 1)]
+  expect issued_portions(edit store) == [(order, carton, 1), (order, sealed, 1)]
   expect store.lot(sealed) is some(lot) and lot.expires_at == day(10) and lot.opened_at is none
 }
 
 test "splitting escapes neither a hold nor a clock that has started" {
   var store = empty_store()
-  milk = stock_cartons(edit store, expires: 10, once_open: 72h)
+  milk = stock_cartons(edit store, expires: day(10), once_open: 72h)
   store.open(milk, day(1))
   store.hold(milk, "recall", day(1))
   whole = store.lot(milk) else panic("it's in stock")
@@ -63,7 +64,7 @@ test "splitting escapes neither a hold nor a clock that has started" {
 
 test "a split can take all of a lot, but no more" {
   var store = empty_store()
-  whole = stock(edit store, 3, expires: 9)
+  whole = stock(edit store, 3, expires: day(9))
   expect store.split(whole, 4, day(0)) fails :not_enough_in_lot
   part = store.split(whole, 3, day(0))
   expect store.lot(whole) is none and store.lot(part)?.quantity == 3

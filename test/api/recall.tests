@@ -1,6 +1,7 @@
 import fefo { Lot, LotId, Need, Store }
 import /demo/recall { recall }
-import ./firm { hour, stock }
+import /test/times { hour }
+import ./helpers { empty_store, stock }
 
 fn describe(lots: [Lot]) -> List<Text> {
   lots.map(lot => "{lot.quantity} of {lot.id} from {lot.delivery}")
@@ -8,9 +9,9 @@ fn describe(lots: [Lot]) -> List<Text> {
 
 // Lots 3 and 4 are parts of lot 1, which is then used up.
 fn store_with_parts() -> Store {
-  var store = Store.new(hour(0))
-  stock(edit store, 10, expires: 100)
-  stock(edit store, 5, expires: 200)
+  var store = empty_store()
+  _ = stock(edit store, 10, expires: hour(100))
+  _ = stock(edit store, 5, expires: hour(200))
   part = store.split(LotId(1), 4, hour(0))
   _ = store.split(part, 1, hour(0))
   _ = store.request(Need { amount: 7 }, hour(0))
