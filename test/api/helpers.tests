@@ -71,3 +71,6 @@ pub fn issued(edit store: Store) -> List<(Int, Text)> {
 fn describe(portions: [Lot]) -> Text {
   portions.map(lot => "{lot.quantity} of {lot.id}").join(", ")
 }
+
+// A lot's units, its id and its delivery, as in "3 of 2 from 1".
+pub fn origin(lot: Lot) -> Text { "{lot.quantity} of {lot.id} from {lot.delivery}" }

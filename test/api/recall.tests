@@ -1,11 +1,7 @@
-import fefo { Lot, LotId, Need, Store }
+import fefo { LotId, Need, Store }
 import /demo/recall { recall }
 import /test/times { hour }
-import ./helpers { empty_store, stock }
-
-fn describe(lots: [Lot]) -> List<Text> {
-  lots.map(lot => "{lot.quantity} of {lot.id} from {lot.delivery}")
-}
+import ./helpers { empty_store, origin, stock }
 
 // Lots 3 and 4 are parts of lot 1, which is then used up.
 fn store_with_parts() -> Store {
@@ -21,13 +17,14 @@ fn store_with_parts() -> Store {
 test "a recall reaches the parts of a delivery, even once its first lot has gone" {
   var store = store_with_parts()
   expect store.take_events() is [:issued(first)]
-    and describe(first.portions) == ["6 of 1 from 1", "1 of 3 from 1"]
-  expect describe(store.lots()) == ["2 of 3 from 1", "1 of 4 from 1", "5 of 2 from 2"]
+    and first.portions.map(origin) == ["6 of 1 from 1", "1 of 3 from 1"]
+  expect store.lots().map(origin) == ["2 of 3 from 1", "1 of 4 from 1", "5 of 2 from 2"]
 
   recall(edit store, LotId(1))
   _ = store.request(Need { amount: 3 }, hour(0))
-  expect store.take_events() is [:issued(second)] and describe(second.portions) == ["3 of 2 from 2"]
-  expect describe(store.forecast(hour(0)).waste)
+  expect store.take_events() is [:issued(second)]
+    and second.portions.map(origin) == ["3 of 2 from 2"]
+  expect store.forecast(hour(0)).waste.map(origin)
     == ["2 of 3 from 1", "1 of 4 from 1", "2 of 2 from 2"]
 }
 
