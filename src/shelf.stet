@@ -1,7 +1,7 @@
 // The lots in stock at one moment, kept in the order in which time will affect them.
 import sorted { SortedMap }
 import ./lots { Life, Lot, LotId, Quantity, are_soonest_first, units_from, units_suiting }
-import ./ripening { Ripening }
+import ./lot_index { LotIndex }
 import ./tally { Tally }
 
 // The next moment at which a lot becomes usable or expires. Its id breaks ties.
@@ -21,7 +21,7 @@ pub type Shelf {
   usable: SortedMap<Place, Slot> = SortedMap.new(),
   set_aside: SortedMap<Place, Slot> = SortedMap.new(),
   // Those that are set aside only because they're unripe. It's empty until `start_index`.
-  ripening: Ripening = Ripening.new(),
+  ripening: LotIndex = LotIndex.new(),
   pub readonly is_indexed: Bool = false,
   // The first half of each lot's Place, to find it by its id.
   change_times: Map<LotId, Moment> = Map(),
@@ -31,7 +31,7 @@ pub type Shelf {
   // The lots that have come on offer, ripened or had units freed since `mark_offered`. Time only
   // takes life away, so no others can help a request that has been tried. An entry that's out of
   // date costs a search, but changes no answer.
-  new_lots: Ripening = Ripening.new(),
+  new_lots: LotIndex = LotIndex.new(),
 }
   claim @usable.is_valid() and @set_aside.is_valid()
   claim @tally.units == @usable.entries().sum(entry => entry.value.free)
@@ -52,7 +52,7 @@ pub type Shelf {
   }
 
   // The index has just the lots that are set aside and on offer.
-  claim @is_indexed or @ripening.is_empty
+  claim @is_indexed or @ripening.is_empty()
   claim every entry in @set_aside.entries() {
     if @is_indexed and entry.value.is_on_offer() {
       @ripening.ready_at_of((entry.value.lot.expires_at, entry.key.1)) == entry.value.lot.ready_at
@@ -460,7 +460,7 @@ fn Shelf.move_on(edit self, id: LotId) -> Lot? {
 
 // Records that the waiting requests have had their chance at what's here.
 pub fn Shelf.mark_offered(edit self) {
-  if not @new_lots.is_empty { @new_lots = Ripening.new() }
+  if not @new_lots.is_empty() { @new_lots = LotIndex.new() }
 }
 
 // Returns the first expiry that leaves a lot `min_life` at `time`. A sum of times stops at the last
@@ -484,7 +484,7 @@ pub fn Shelf.supply(self, min_life: Life) -> Int {
   @tally.count_from(start)
 }
 
-pub fn Shelf.has_nothing_new(self) -> Bool { @new_lots.is_empty }
+pub fn Shelf.has_nothing_new(self) -> Bool { @new_lots.is_empty() }
 
 // If this is false, no new lot has free units that would suit a request on those terms.
 pub fn Shelf.has_new_for(self, min_life: Life, due_at: Moment) -> Bool {
@@ -539,7 +539,7 @@ pub fn Shelf.start_index(edit self) {
   claim @is_indexed and every id: LotId { @slot(id) == (old self).slot(id) }
 
   if @is_indexed { return }
-  var ripening = Ripening.new()
+  var ripening = LotIndex.new()
   for entry in @set_aside.iter() {
     invariant _rest.is_valid() and not _rest.is_reversed()
     invariant every other in _rest.entries() {
@@ -873,7 +873,7 @@ pub spec fn Shelf.is_renewed_supply(self, units: Int, min_life: Life) -> Bool {
   }
 }
 
-spec fn is_in(index: Ripening, lot: Lot) -> Bool {
+spec fn is_in(index: LotIndex, lot: Lot) -> Bool {
   index.has_ripe_by(lot.ready_at, (lot.expires_at, lot.id))
 }
 

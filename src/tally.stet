@@ -9,12 +9,12 @@ part proofs/tally
 import ./lots { Quantity }
 
 // The highest bit in which two moments differ, counting from 1, or 0 if they're the same.
-pub type Distance = Int where 0 <= it <= 64
+type Distance = Int where 0 <= it <= 64
 
-pub fn distance(a: Moment, b: Moment) -> Distance { (bits_of(a) ^ bits_of(b)).bit_width() }
+fn distance(a: Moment, b: Moment) -> Distance { (bits_of(a) ^ bits_of(b)).bit_width() }
 
 // The earliest Moment becomes 0, so that the bits are in the order of the moments.
-fn bits_of(moment: Moment) -> u64 { u64(moment.micros() + (1 << 59)) }
+pub fn bits_of(moment: Moment) -> u64 { u64(moment.micros() + (1 << 59)) }
 
 // Without halves, all of its units expire at `moment`.
 pub type Tally {
