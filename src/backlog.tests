@@ -1,13 +1,7 @@
 import random
 import /test/times { hour }
 import ./sample_lots { shelve }
-
-// Each fork is at a lower bit than the one above it, which is what limits the depth.
-fn Backlog.forks_at_falling_bits(self, above: Int = 129) -> Bool {
-  some((low, high)) = @halves else return true
-  bit = gap(@first, @last)
-  bit < above and low.forks_at_falling_bits(bit) and high.forks_at_falling_bits(bit)
-}
+import ./tree { forks_at_falling_bits }
 
 fn random_shelf(edit rng: random.Rng) -> Shelf {
   var shelf = Shelf.new(hour(0))
@@ -44,8 +38,8 @@ test "the backlog agrees with a list as requests come and go, and ends empty" {
     fillable =
       added.filter(other => other.turn() < before and other.amount <= shelf.supply(other.min_life))
     expect backlog.first_fillable(shelf, before) == fillable.min_by(other => other.turn())
-    expect backlog.forks_at_falling_bits()
+    expect forks_at_falling_bits(backlog.tree)
   }
 
-  expect backlog.is_empty and backlog.halves is none
+  expect backlog.tree.root is none
 }

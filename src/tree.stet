@@ -3,16 +3,25 @@
 //
 // It forks where the bits of two keys first differ, so it needs no balancing.
 import ./lots { LotId }
+import ./requests { RequestId }
 import ./tally { bits_of }
 
 // A part of a key. Only the tree's depth depends on its bits, which should be in the same order.
 pub trait KeyPart: Plain + Ordered { key_bits(self) -> u64 uses nothing }
+
+u64 is KeyPart {
+  fn key_bits(self) -> u64 { self }
+}
 
 Moment is KeyPart {
   fn key_bits(self) -> u64 { bits_of(self) }
 }
 
 LotId is KeyPart {
+  fn key_bits(self) -> u64 { u64.wrap(Int(self)) }
+}
+
+RequestId is KeyPart {
   fn key_bits(self) -> u64 { u64.wrap(Int(self)) }
 }
 
