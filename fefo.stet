@@ -223,7 +223,7 @@ pub fn Store.waiting(self) -> List<Request> {
   // This makes the proof of the last claim quicker and steadier.
   prove every life: Life {
     if @is_settled() {
-      @lots().sum(lot => @shelf.free_suiting(lot, life, @now())) == @shelf.units_with(life)
+      @lots().sum(lot => @shelf.free_suiting(lot, life, @now())) == @shelf.free_units_now(life)
     }
   }
 
@@ -272,7 +272,10 @@ pub fn Store.bookings(self) -> List<Booking> {
 // due time in the past counts as the store's time. A firm request on those terms, made at the
 // store's time for no more than that, gets all its units at once.
 pub fn Store.free_units(self, due_at: Moment, min_life: Life = 0s) -> Int {
-  claim if @is_settled() { result == @shelf.units_at(min_life, max(due_at, @now())) }
+  claim if @is_settled() {
+    result == @shelf.free_units_at(min_life, max(due_at, @now()))
+  }
+
   claim if @is_settled() {
     result == @lots().sum(lot => @shelf.free_suiting(lot, min_life, max(due_at, @now())))
   }
@@ -351,7 +354,7 @@ pub fn Store.receive(edit self, delivery: Delivery, now: Moment) -> LotId fails 
   @check_time(now)
   if not @ledger.record_receipt(delivery.quantity) { fail Refusal.too_many_units }
   id = @shelf.new_id()
-  @shelf.put(Lot {
+  @shelf.add_as_new(Lot {
     id,
     delivery: id,
     quantity: delivery.quantity,
@@ -689,11 +692,11 @@ pub fn Store.split(edit self, id: LotId, quantity: Quantity, now: Moment) -> Lot
   reserved = @shelf.reserved_among(id, quantity)
   part = @shelf.take_from(id, quantity, reserved)
   part_id = @shelf.new_id()
-  @shelf.put(Lot { ..part, id: part_id }, reserved)
+  @shelf.add_as_new(Lot { ..part, id: part_id }, reserved)
   @bookings.take_from(id, reserved, into: part_id)
   proof taking_keeps_backed(old @bookings, @bookings, old @shelf, @shelf, id, reserved, part_id)
   prove if (old self).is_settled() { future.can_resume(@shelf, @queue, @bookings) } by {
-    prove @shelf.flags_gains(old @shelf)
+    prove @shelf.has_no_more_old_units(old @shelf)
     changes_can_resume(old @bookings, @bookings, old @shelf, @shelf)
   }
 

@@ -157,9 +157,9 @@ pub spec fn Backlog.is_first_fillable(self, found: Request?, shelf: Shelf, befor
 }
 
 spec fn can_fill(request: Request, shelf: Shelf, before: Turn) -> Bool {
-  request.turn() < before and request.amount <= shelf.units_with(request.min_life)
+  request.turn() < before and request.amount <= shelf.free_units_now(request.min_life)
 }
 
 spec fn is_newly_fillable(leaf: Bounds, shelf: Shelf) -> Bool {
-  shelf.old_units_with(leaf.min_life) < leaf.amount <= shelf.units_with(leaf.min_life)
+  shelf.old_free_units_now(leaf.min_life) < leaf.amount <= shelf.free_units_now(leaf.min_life)
 }

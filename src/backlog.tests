@@ -35,8 +35,9 @@ test "the backlog agrees with a list as requests come and go, and ends empty" {
 
     shelf = random_shelf(edit rng)
     before = (hour(-rng.below(9)), RequestId(rng.below(500)))
-    fillable =
-      added.filter(other => other.turn() < before and other.amount <= shelf.supply(other.min_life))
+    fillable = added.filter(
+      other => other.turn() < before and other.amount <= shelf.supply_now(other.min_life)
+    )
     expect backlog.first_fillable(shelf, before) == fillable.min_by(other => other.turn())
     expect forks_at_falling_bits(backlog.tree)
   }

@@ -234,7 +234,7 @@ pub fn Bookings.serve(edit self, edit shelf: Shelf) -> List<Issue> {
 
   claim @is_up_to_date(shelf) and @roster.has_none_ready(shelf.now) and @to_retry.is_empty()
   claim if (old self).can_resume(old shelf) { @is_served(shelf) }
-  claim were_taken(result, old shelf, shelf) and shelf.flags_gains(old shelf)
+  claim were_taken(result, old shelf, shelf) and shelf.has_no_more_old_units(old shelf)
   claim @roster.is_left_after(result, old @roster)
   claim @kept_reserved(result, shelf.now, old self)
   claim every id: RequestId {
@@ -416,7 +416,7 @@ fn Bookings.fill_ready(edit self, edit shelf: Shelf) -> List<Issue> {
 
   claim @is_up_to_date(shelf) and @roster.has_none_ready(shelf.now)
   claim were_taken(result, old shelf, shelf) and @were_filled(result, old self)
-  claim shelf.flags_gains(old shelf) and shelf.offers_no_more_than(old shelf)
+  claim shelf.has_no_more_old_units(old shelf) and shelf.offers_no_more_than(old shelf)
   claim if (old @roster).has_none_ready(shelf.now) {
     result.is_empty() and identical(self, old self) and identical(shelf, old shelf)
   }
@@ -426,7 +426,7 @@ fn Bookings.fill_ready(edit self, edit shelf: Shelf) -> List<Issue> {
     decreases @roster.size()
     invariant @is_up_to_date(shelf)
     invariant were_taken(issues, old shelf, shelf) and @were_filled(issues, old self)
-    invariant shelf.flags_gains(old shelf) and shelf.offers_no_more_than(old shelf)
+    invariant shelf.has_no_more_old_units(old shelf) and shelf.offers_no_more_than(old shelf)
     invariant if (old @roster).has_none_ready(shelf.now) {
       issues.is_empty() and identical(self, old self) and identical(shelf, old shelf)
     }
@@ -451,7 +451,7 @@ fn Bookings.fill(edit self, request: Request, edit shelf: Shelf) -> Issue {
     and result.request == request
     and @roster.size() < (old @roster).size()
   claim were_taken([result], old shelf, shelf) and @were_filled([result], old self)
-  claim shelf.flags_gains(old shelf) and shelf.offers_no_more_than(old shelf)
+  claim shelf.has_no_more_old_units(old shelf) and shelf.offers_no_more_than(old shelf)
 
   portions = @reservations.draw(request, edit shelf)
   @roster.remove(request.id)
@@ -511,11 +511,13 @@ pub spec fn Bookings.retries_changes(self, before: Bookings) -> Bool {
   }
 }
 
-// Whether the lots are as they were, and any units that have been freed are flagged.
+// Whether the lots are as they were, and any that have had units freed count as new.
 pub spec fn is_only_reserved_anew(shelf: Shelf, before: Shelf) -> Bool {
   shelf.has_same_lots(before)
-    and shelf.flags_offers(before)
-    and if before.is_up_to_date() { shelf.is_up_to_date() and shelf.flags_gains(before) }
+    and shelf.has_no_more_old_offers(before)
+    and if before.is_up_to_date() {
+      shelf.is_up_to_date() and shelf.has_no_more_old_units(before)
+    }
 }
 
 // Whether just that many units of that reservation have been taken back.
@@ -564,7 +566,8 @@ pub spec fn Bookings.has_taken(
 // collect.
 pub spec fn Bookings.is_covered(self, id: RequestId, shelf: Shelf) -> Bool {
   @roster.get(id) is some(found)
-    and found.short <= shelf.units_at(found.request.min_life, max(found.request.due_at, shelf.now))
+    and found.short
+      <= shelf.free_units_at(found.request.min_life, max(found.request.due_at, shelf.now))
     and every other: RequestId { other >= id or @roster.has_collected(other, shelf) }
 }
 

@@ -11,7 +11,7 @@ fn Desk.book(edit self, id: Int, amount: Quantity, due: Moment, life: Duration =
 fn Desk.serve(edit self, at: Moment) -> List<Int> {
   _ = @shelf.advance(at)
   issues = @bookings.serve(edit @shelf)
-  @shelf.mark_offered()
+  @shelf.clear_new_lots()
   issues.map(issue => Int(issue.request.id))
 }
 

@@ -193,7 +193,7 @@ fn Queue.next_to_fill(edit self, shelf: Shelf) -> Request? {
   claim if (old self).can_resume(shelf) { @can_resume(shelf) and @is_short_before(result, shelf) }
   claim if (old self).is_served(shelf) { result is none and identical(self, old self) }
 
-  prove every life: Life { shelf.units_with(life) <= shelf.usable_units() } by {
+  prove every life: Life { shelf.free_units_now(life) <= shelf.usable_units() } by {
     suiting_units_are_usable(shelf, life)
   }
 
@@ -218,7 +218,7 @@ fn Queue.try_newcomers(edit self, shelf: Shelf) -> Request? {
     invariant if (old self).can_resume(shelf) { @can_resume(shelf) }
     invariant if (old self).has_none_to_try(shelf.now) { identical(self, old self) }
 
-    if shelf.supply(request.min_life) >= request.amount { return request }
+    if shelf.supply_now(request.min_life) >= request.amount { return request }
     _ = @untried.remove(request.turn())
     @backlog.add(request)
   }
@@ -240,7 +240,7 @@ pub fn Queue.serve(edit self, edit shelf: Shelf) -> List<Issue> {
   }
 
   issues = @fill_in_turn(edit shelf)
-  shelf.mark_offered()
+  shelf.clear_new_lots()
   issues
 }
 
@@ -301,12 +301,12 @@ fn Queue.fill(edit self, request: Request, edit shelf: Shelf) -> Issue {
   claim @differs_only_in(request.id, old self)
   claim shelf.is_up_to_date() and were_drawn([result], old shelf, shelf)
   claim every life: Life {
-    shelf.units_with(life) + units_suiting(result.portions, life, result.at)
-      == (old shelf).units_with(life)
+    shelf.free_units_now(life) + units_suiting(result.portions, life, result.at)
+      == (old shelf).free_units_now(life)
   }
 
   claim if (old self).is_short_before(request, old shelf) { @is_short_before(request, shelf) }
-  claim shelf.flags_gains(old shelf)
+  claim shelf.has_no_more_old_units(old shelf)
 
   _ = @remove(request.id)
 
@@ -392,7 +392,7 @@ spec fn were_filled_in_turn(issues: [Issue]) -> Bool {
 
 // Whether a request would be short even with what went to the requests behind it.
 spec fn was_short_in_turn(request: Request, issues: [Issue], shelf: Shelf) -> Bool {
-  shelf.units_with(request.min_life) + units_behind(request, issues) < request.amount
+  shelf.free_units_now(request.min_life) + units_behind(request, issues) < request.amount
 }
 
 spec fn units_behind(request: Request, issues: [Issue]) -> Int {
@@ -413,7 +413,7 @@ pub spec fn Queue.count_of(self, id: RequestId) -> Int {
 
 // The free units are never enough for a firm request, which is only filled from its own.
 spec fn is_short(request: Request, shelf: Shelf) -> Bool {
-  request.is_firm or shelf.units_with(request.min_life) < request.amount
+  request.is_firm or shelf.free_units_now(request.min_life) < request.amount
 }
 
 spec fn Queue.can_fill(self, request: Request, shelf: Shelf) -> Bool {
@@ -433,7 +433,7 @@ spec fn Queue.is_short_before(self, next: Request?, shelf: Shelf) -> Bool {
 pub spec fn Queue.can_resume(self, shelf: Shelf) -> Bool {
   every request: Request {
     if @backlog.has(request) {
-      request.due_at <= shelf.now and shelf.old_units_with(request.min_life) < request.amount
+      request.due_at <= shelf.now and shelf.old_free_units_now(request.min_life) < request.amount
     }
   }
 }

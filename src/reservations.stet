@@ -219,7 +219,7 @@ pub fn Reservations.draw(edit self, request: Request, edit shelf: Shelf) -> List
     shelf.units_in(lot) + units_from(result, lot) == (old shelf).units_in(lot)
   }
 
-  claim shelf.flags_gains(old shelf) and shelf.offers_no_more_than(old shelf)
+  claim shelf.has_no_more_old_units(old shelf) and shelf.offers_no_more_than(old shelf)
 
   var portions = List<Lot>()
   while @first_for(request.id) is some(reservation) {
@@ -243,7 +243,7 @@ pub fn Reservations.draw(edit self, request: Request, edit shelf: Shelf) -> List
       shelf.units_in(lot) + units_from(portions, lot) == (old shelf).units_in(lot)
     }
 
-    invariant shelf.flags_gains(old shelf) and shelf.offers_no_more_than(old shelf)
+    invariant shelf.has_no_more_old_units(old shelf) and shelf.offers_no_more_than(old shelf)
 
     @remove(reservation)
     portions.push(

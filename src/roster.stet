@@ -142,7 +142,7 @@ pub fn Roster.first_to_collect(
 
     request = entry.value
     if request.id != last and not shelf.has_new_for(request.min_life, request.due_at) { continue }
-    lot = shelf.first_free(request.min_life, request.due_at) else continue
+    lot = shelf.first_free_at(request.min_life, request.due_at) else continue
 
     // This makes the proof of the last claim quicker and steadier.
     prove every id: RequestId {

@@ -25,6 +25,6 @@ pub fn shelve(
   ready: Moment = hour(0),
 ) -> LotId {
   id = shelf.new_id()
-  shelf.put(plain_lot(id, quantity, expires, ready))
+  shelf.add_as_new(plain_lot(id, quantity, expires, ready))
   id
 }

@@ -28,7 +28,7 @@ pub type Shelf {
   pub readonly next_id: Int = 1,
   tally: Tally = Tally.new(),  // The free units of the usable lots, by when they expire.
   other_units: Int = 0,        // Those that are reserved or set aside.
-  // The lots that have come on offer, ripened or had units freed since `mark_offered`. Time only
+  // The lots that have come on offer, ripened or had units freed since `clear_new_lots`. Time only
   // takes life away, so no others can help a request that has been tried. An entry that's out of
   // date costs a search, but changes no answer.
   new_lots: LotIndex = LotIndex.new(),
@@ -130,13 +130,13 @@ fn Shelf.slot(self, id: LotId) -> read Slot? {
 pub fn Shelf.lots(self) -> List<Lot> {
   claim every life: Life {
     if @is_up_to_date() {
-      result.sum(lot => @free_suiting(lot, life, @now)) == @units_with(life)
+      result.sum(lot => @free_suiting(lot, life, @now)) == @free_units_now(life)
     }
   }
 
   claim every life: Life {
     every time: Moment {
-      result.sum(lot => @free_suiting(lot, life, time)) == @units_at(life, time)
+      result.sum(lot => @free_suiting(lot, life, time)) == @free_units_at(life, time)
     }
   }
 
@@ -163,15 +163,19 @@ pub fn Shelf.lots(self) -> List<Lot> {
 
   prove every life: Life {
     every time: Moment {
-      lots.sum(lot => @free_suiting(lot, life, time)) == @units_at(life, time)
+      lots.sum(lot => @free_suiting(lot, life, time)) == @free_units_at(life, time)
     }
   } by {
-    sum_same(slots, slot => @free_suiting(slot.lot, life, time), slot => slot.units_at(life, time))
-    prove slots.sum(slot => slot.units_at(life, time)) == @units_at(life, time)
+    sum_same(
+      slots,
+      slot => @free_suiting(slot.lot, life, time),
+      slot => slot.free_units_at(life, time),
+    )
+    prove slots.sum(slot => slot.free_units_at(life, time)) == @free_units_at(life, time)
   }
 
   prove every life: Life {
-    if @is_up_to_date() { @units_at(life, @now) == @units_with(life) }
+    if @is_up_to_date() { @free_units_at(life, @now) == @free_units_now(life) }
   }
 
   lots.sort_by(lot => (lot.expires_at, lot.id))
@@ -200,32 +204,35 @@ pub fn Shelf.new_id(edit self) -> LotId {
   LotId(@next_id - 1)
 }
 
-// Adds a lot whose id isn't on the shelf, with some of its units already reserved.
-pub fn Shelf.put(edit self, take lot: Lot, reserved: Int = 0) {
+// Adds a lot whose id isn't on the shelf, with some of its units already reserved. If it's on
+// offer, it counts as new.
+pub fn Shelf.add_as_new(edit self, take lot: Lot, reserved: Int = 0) {
   proved require @get(lot.id) is none and Int(lot.id) < @next_id
   proved require @total() + lot.quantity <= Int.max_value() and 0 <= reserved <= lot.quantity
 
-  claim @flags_gains(old self) and @flags_offers(old self)
+  claim @has_no_more_old_units(old self) and @has_no_more_old_offers(old self)
   claim if (old self).is_up_to_date() and old lot.expires_at > @now { @is_up_to_date() }
   claim @total() == (old self).total() + old lot.quantity
   claim if old lot.expires_at > @now { @lots_behind() == (old self).lots_behind() }
   claim @get(old lot.id) == old lot and @reserved_in(old lot.id) == reserved
-  claim @differs_only_in(old lot.id, old self) and @flags_moves(old self)
+  claim @differs_only_in(old lot.id, old self) and @has_left_old_lots_in_place(old self)
 
   free = lot.quantity - reserved
   slot = Slot { lot, free }
-  if slot.is_on_offer() { @mark(slot.lot, is_new: true) }
-  @place(slot)
+  if slot.is_on_offer() { @set_is_new(slot.lot, is_new: true) }
+  @file(slot)
 }
 
 // Records whether a lot is new, before it's filed. One stops being new when its last free unit
 // goes, so that the remaining requests aren't offered it.
-fn Shelf.mark(edit self, lot: Lot, is_new: Bool) {
+fn Shelf.set_is_new(edit self, lot: Lot, is_new: Bool) {
   proved require @get(lot.id) is none
 
   claim is_in(@new_lots, lot) == is_new
   claim every id: LotId { @is_new(id) == (old self).is_new(id) }
-  claim every life: Life { @old_units_with(life) == (old self).old_units_with(life) }
+  claim every life: Life {
+    @old_free_units_now(life) == (old self).old_free_units_now(life)
+  }
 
   key = (lot.expires_at, lot.id)
   @new_lots.remove(key)
@@ -236,20 +243,20 @@ fn Shelf.mark(edit self, lot: Lot, is_new: Bool) {
 }
 
 // Files a lot where it belongs, without calling its units new.
-fn Shelf.place(edit self, take slot: Slot) {
+fn Shelf.file(edit self, take slot: Slot) {
   spec id = old slot.lot.id
   spec quantity = old slot.lot.quantity
   proved require @get(id) is none and Int(id) < @next_id
   proved require @total() + quantity <= Int.max_value()
 
   claim every life: Life {
-    @units_with(life) == (old self).units_with(life) + (old slot).units_with(life, @now)
+    @free_units_now(life) == (old self).free_units_now(life) + (old slot).free_units_now(life, @now)
   }
 
   claim every life: Life {
-    @old_units_with(life)
-      == (old self).old_units_with(life)
-        + if is_in(@new_lots, old slot.lot) { 0 } else { (old slot).units_with(life, @now) }
+    @old_free_units_now(life)
+      == (old self).old_free_units_now(life)
+        + if is_in(@new_lots, old slot.lot) { 0 } else { (old slot).free_units_now(life, @now) }
   }
 
   claim if (old self).is_up_to_date() and old slot.lot.expires_at > @now { @is_up_to_date() }
@@ -284,17 +291,18 @@ fn Shelf.remove(edit self, id: LotId) -> Slot {
 
   claim if (old self).is_up_to_date() {
     every life: Life {
-      @units_with(life) == (old self).units_with(life) - result.units_with(life, @now)
+      @free_units_now(life) == (old self).free_units_now(life) - result.free_units_now(life, @now)
     }
   }
 
   claim if (old self).is_up_to_date() and not is_in(@new_lots, result.lot) {
     every life: Life {
-      @old_units_with(life) == (old self).old_units_with(life) - result.units_with(life, @now)
+      @old_free_units_now(life)
+        == (old self).old_free_units_now(life) - result.free_units_now(life, @now)
     }
   }
 
-  claim @flags_gains(old self)
+  claim @has_no_more_old_units(old self)
   claim if (old self).is_up_to_date() { @is_up_to_date() and result.lot.expires_at > @now }
   claim (old self).slot(id) == result and @slot(id) is none and @differs_only_in(id, old self)
   claim @has_gained(result.lot, -result.free, old self)
@@ -328,10 +336,10 @@ pub fn Shelf.update(edit self, take lot: Lot) {
 
   claim @get(old lot.id) == old lot and @free_in(old lot.id) == (old self).free_in(old lot.id)
   claim @differs_only_in(old lot.id, old self)
-  claim @flags_gains(old self) and @flags_offers(old self)
+  claim @has_no_more_old_units(old self) and @has_no_more_old_offers(old self)
 
   reserved = lot.quantity - @remove(lot.id).free
-  @put(lot, reserved)
+  @add_as_new(lot, reserved)
 }
 
 // Keeps some of a lot's free units from being drawn. The shelf doesn't know who they're for.
@@ -341,13 +349,13 @@ pub fn Shelf.reserve(edit self, id: LotId, quantity: Quantity) {
   claim @has_same_lots(old self) and @free_in(id) == (old self).free_in(id) - quantity
   claim @differs_only_in(id, old self)
     and @offers_no_more_than(old self)
-    and @flags_offers(old self)
+    and @has_no_more_old_offers(old self)
   claim @get(id) is some(lot) and @has_gained(lot, -quantity, old self)
-  claim if (old self).is_up_to_date() { @is_up_to_date() and @flags_gains(old self) }
+  claim if (old self).is_up_to_date() { @is_up_to_date() and @has_no_more_old_units(old self) }
 
   Slot { lot, free } = take @remove(id)
-  if quantity == free { @mark(lot, is_new: false) }
-  @place(Slot { lot, free: free - quantity })
+  if quantity == free { @set_is_new(lot, is_new: false) }
+  @file(Slot { lot, free: free - quantity })
 }
 
 // Frees some of a lot's reserved units.
@@ -356,12 +364,12 @@ pub fn Shelf.unreserve(edit self, id: LotId, quantity: Quantity) {
 
   claim @has_same_lots(old self) and @free_in(id) == (old self).free_in(id) + quantity
   claim @differs_only_in(id, old self)
-  claim @flags_gains(old self) and @flags_offers(old self)
+  claim @has_no_more_old_units(old self) and @has_no_more_old_offers(old self)
   claim if (old self).is_up_to_date() { @is_up_to_date() }
 
   Slot { lot, free } = take @remove(id)
   reserved = lot.quantity - free - quantity
-  @put(lot, reserved)
+  @add_as_new(lot, reserved)
 }
 
 // Returns the place of the lot that's next to change.
@@ -393,22 +401,22 @@ pub fn Shelf.next_change(self) -> Moment? {
 pub fn Shelf.advance(edit self, now: Moment) -> List<Lot> {
   proved require now >= @now
 
-  claim @flags_gains(old self) and @flags_offers(old self)
+  claim @has_no_more_old_units(old self) and @has_no_more_old_offers(old self)
   claim @now == now and @is_up_to_date() and @is_left_after(result, old self)
   claim if is_before(now, (old self).next_change()) {
     result.is_empty() and @differs_only_in_time(old self)
   }
 
   @now = now
-  @catch_up()
+  @apply_due_changes()
 }
 
-// Moves each lot whose time has come. It's apart from `advance` so that a proof can see that the
-// time before has no effect.
-fn Shelf.catch_up(edit self) -> List<Lot> {
-  claim @flags_gains(old self)
+// Ripens or expires each lot whose time has come. It's apart from `advance` so that a proof can see
+// that the time before has no effect.
+fn Shelf.apply_due_changes(edit self) -> List<Lot> {
+  claim @has_no_more_old_units(old self)
   claim @is_up_to_date() and @is_left_after(result, old self)
-  claim @flags_moves(old self)
+  claim @has_left_old_lots_in_place(old self)
   claim if (old self).is_up_to_date() { result.is_empty() and identical(self, old self) }
 
   var expired = List<Lot>()
@@ -422,14 +430,14 @@ fn Shelf.catch_up(edit self) -> List<Lot> {
       if (old self).get(other) is some(lot) and lot.expires_at > @now { @get(other) is not none }
     }
 
-    invariant @flags_moves(old self)
+    invariant @has_left_old_lots_in_place(old self)
     invariant @total() + expired.sum(gone => gone.quantity) == (old self).total()
     invariant every gone in expired { gone.expires_at <= @now and (old self).get(gone.id) == gone }
     invariant every other: LotId {
       @units_in(other) + units_from(expired, other) == (old self).units_in(other)
     }
 
-    if @move_on(id) is some(lot) { expired.push(lot) }
+    if @ripen_or_expire(id) is some(lot) { expired.push(lot) }
   }
 
   // A lot that was unripe came up at its ripening time, which may be ahead of its turn.
@@ -438,10 +446,12 @@ fn Shelf.catch_up(edit self) -> List<Lot> {
 }
 
 // Files a lot again now that it's ripe, or returns it if it has expired.
-fn Shelf.move_on(edit self, id: LotId) -> Lot? {
+fn Shelf.ripen_or_expire(edit self, id: LotId) -> Lot? {
   proved require @change_times.get(id) is some(time) and time <= @now
 
-  claim @flags_gains(old self) and @flags_moves(old self) and @differs_only_in(id, old self)
+  claim @has_no_more_old_units(old self)
+    and @has_left_old_lots_in_place(old self)
+    and @differs_only_in(id, old self)
   claim @lots_behind() < (old self).lots_behind()
   claim @total() + (result?.quantity else 0) == (old self).total()
   claim (old self).get(id) is some(before)
@@ -454,33 +464,34 @@ fn Shelf.move_on(edit self, id: LotId) -> Lot? {
   Slot { lot, free } = take @remove(id)
   if lot.has_expired(@now) { return lot }
   reserved = lot.quantity - free
-  @put(lot, reserved)
+  @add_as_new(lot, reserved)
   none
 }
 
 // Records that the waiting requests have had their chance at what's here.
-pub fn Shelf.mark_offered(edit self) {
+pub fn Shelf.clear_new_lots(edit self) {
   if not @new_lots.is_empty() { @new_lots = LotIndex.new() }
 }
 
 // Returns the first expiry that leaves a lot `min_life` at `time`. A sum of times stops at the last
 // Moment, so a life that reaches past that has none.
-fn first_expiry_with(min_life: Life, time: Moment) -> Moment? {
+fn first_expiry_leaving(min_life: Life, time: Moment) -> Moment? {
   expiry = time + min_life
   if expiry - time == min_life { expiry } else { none }
 }
 
-// The same, but for any time. A lot is of no use when it expires, even if no life is needed.
+// Returns the first expiry that suits a request for `min_life` at `time`. That only differs from
+// `first_expiry_leaving` when no life is needed, since a lot is of no use at its expiry.
 fn first_expiry_suiting(min_life: Life, time: Moment) -> Moment? {
-  first_expiry_with(max(min_life, 1us), time)
+  first_expiry_leaving(max(min_life, 1us), time)
 }
 
 // Counts the free, usable units that have `min_life` left. One call can ask this for each waiting
 // request, so it mustn't walk through the lots.
-pub fn Shelf.supply(self, min_life: Life) -> Int {
-  claim result == @units_with(min_life)
+pub fn Shelf.supply_now(self, min_life: Life) -> Int {
+  claim result == @free_units_now(min_life)
 
-  start = first_expiry_with(min_life, @now) else return 0
+  start = first_expiry_leaving(min_life, @now) else return 0
   @tally.count_from(start)
 }
 
@@ -498,19 +509,19 @@ pub fn Shelf.has_new_for(self, min_life: Life, due_at: Moment) -> Bool {
   first_expiry_suiting(min_life, time) is some(start) and @new_lots.find(time, start) is not none
 }
 
-// The same as `supply`, but 0 if none of those units are new.
+// The same as `supply_now`, but 0 if none of those units are new.
 pub fn Shelf.renewed_supply(self, min_life: Life) -> Int {
   proved require @is_up_to_date()
 
   claim @is_renewed_supply(result, min_life)
 
-  if @has_new_for(min_life, @now) { @supply(min_life) } else { 0 }
+  if @has_new_for(min_life, @now) { @supply_now(min_life) } else { 0 }
 }
 
 // Counts the free units that would suit a request for `min_life` at `due_at`, or now if that's
 // later.
 pub fn Shelf.supply_at(self, min_life: Life, due_at: Moment) -> Int {
-  claim if @is_up_to_date() { result == @units_at(min_life, max(due_at, @now)) }
+  claim if @is_up_to_date() { result == @free_units_at(min_life, max(due_at, @now)) }
 
   time = max(due_at, @now)
   start = first_expiry_suiting(min_life, time) else return 0
@@ -521,8 +532,8 @@ pub fn Shelf.supply_at(self, min_life: Life, due_at: Moment) -> Int {
     invariant 0 <= units
       and units + _rest.entries().sum(other => other.value.lot.quantity) <= @total()
     invariant if @is_up_to_date() {
-      units + _rest.entries().sum(other => other.value.units_at(min_life, time))
-        == @units_at(min_life, time)
+      units + _rest.entries().sum(other => other.value.free_units_at(min_life, time))
+        == @free_units_at(min_life, time)
     }
 
     if entry.key.0 > time { break }
@@ -534,7 +545,7 @@ pub fn Shelf.supply_at(self, min_life: Life, due_at: Moment) -> Int {
 }
 
 // Indexes the unripe lots from here on. That nearly doubles what each one costs, so it's left until
-// something needs `first_free`.
+// something needs `first_free_at`.
 pub fn Shelf.start_index(edit self) {
   claim @is_indexed and every id: LotId { @slot(id) == (old self).slot(id) }
 
@@ -571,7 +582,7 @@ pub fn Shelf.start_index(edit self) {
 }
 
 // Returns the first to expire of the lots that `supply_at` counts.
-pub fn Shelf.first_free(self, min_life: Life, due_at: Moment) -> LotId? {
+pub fn Shelf.first_free_at(self, min_life: Life, due_at: Moment) -> LotId? {
   proved require @is_indexed and @is_up_to_date()
 
   claim if result is some(id) {
@@ -591,12 +602,12 @@ pub fn Shelf.first_free(self, min_life: Life, due_at: Moment) -> LotId? {
 // Takes out `amount` free units with `min_life` left, starting with those that expire soonest. The
 // caller has found that there's enough.
 pub fn Shelf.draw(edit self, amount: Quantity, min_life: Life) -> List<Lot> {
-  proved require @is_up_to_date() and amount <= @units_with(min_life)
+  proved require @is_up_to_date() and amount <= @free_units_now(min_life)
 
-  claim every life: Life { @units_with(life) <= (old self).units_with(life) }
-  claim @flags_gains(old self)
+  claim every life: Life { @free_units_now(life) <= (old self).free_units_now(life) }
+  claim @has_no_more_old_units(old self)
   claim every life: Life {
-    @units_with(life) + units_suiting(result, life, @now) == (old self).units_with(life)
+    @free_units_now(life) + units_suiting(result, life, @now) == (old self).free_units_now(life)
   }
 
   claim @has_none_sooner(result, min_life) and are_soonest_first(result)
@@ -611,11 +622,11 @@ pub fn Shelf.draw(edit self, amount: Quantity, min_life: Life) -> List<Lot> {
   while needed > 0 {
     invariant needed >= 0 and portions.sum(lot => lot.quantity) == amount - needed
     invariant @total() == (old self).total() - (amount - needed)
-    invariant needed <= @units_with(min_life) and @has_same_reserved(old self)
+    invariant needed <= @free_units_now(min_life) and @has_same_reserved(old self)
 
     // What has left the shelf is in the portions, counted by life.
     invariant every life: Life {
-      @units_with(life) + units_suiting(portions, life, @now) == (old self).units_with(life)
+      @free_units_now(life) + units_suiting(portions, life, @now) == (old self).free_units_now(life)
     }
 
     // The same, counted by lot.
@@ -626,8 +637,8 @@ pub fn Shelf.draw(edit self, amount: Quantity, min_life: Life) -> List<Lot> {
     invariant @has_none_sooner(portions, min_life) and are_soonest_first(portions)
 
     // The lookup below can't fail.
-    prove @first_suitable(min_life) is not none
-    slot = @first_suitable(min_life) else panic("the supply was counted")
+    prove @first_free_now(min_life) is not none
+    slot = @first_free_now(min_life) else panic("the supply was counted")
     portion = @take_from(slot.lot.id, min(needed, slot.free))
     needed -= portion.quantity
     portions.push(portion)
@@ -636,13 +647,14 @@ pub fn Shelf.draw(edit self, amount: Quantity, min_life: Life) -> List<Lot> {
   portions
 }
 
-fn Shelf.first_suitable(self, min_life: Life) -> read Slot? {
+// Returns the first to expire of the lots that `supply_now` counts.
+fn Shelf.first_free_now(self, min_life: Life) -> read Slot? {
   claim if result is some(slot) and @is_up_to_date() { @has_none_sooner([slot.lot], min_life) }
   claim if result is some(slot) { @slot(slot.lot.id) == slot and slot.free > 0 }
   claim if result is some(slot) and @is_up_to_date() { slot.lot.suits(min_life, @now) }
-  claim if result is none { @units_with(min_life) == 0 }
+  claim if result is none { @free_units_now(min_life) == 0 }
 
-  start = (try first_expiry_with(min_life, @now), LotId(Int.min_value()))
+  start = (try first_expiry_leaving(min_life, @now), LotId(Int.min_value()))
   var suitable = @usable.iter().at_least(start)
   suitable.next()?.value
 }
@@ -660,12 +672,12 @@ pub fn Shelf.take_from(edit self, id: LotId, quantity: Quantity, reserved: Int =
 
   claim if (old self).is_up_to_date() and reserved == 0 {
     every life: Life {
-      @units_with(life) == (old self).units_with(life) - result.units_with(life, @now)
+      @free_units_now(life) == (old self).free_units_now(life) - result.units_with(life, @now)
     }
   }
 
-  claim if (old self).is_up_to_date() { @flags_gains(old self) }
-  claim @offers_no_more_than(old self) and @flags_offers(old self)
+  claim if (old self).is_up_to_date() { @has_no_more_old_units(old self) }
+  claim @offers_no_more_than(old self) and @has_no_more_old_offers(old self)
   claim result.id == id and (old self).includes(result) and @is_left_from(old self)
   claim if (old self).is_up_to_date() { @is_up_to_date() }
   claim result.quantity == quantity and @total() == (old self).total() - quantity
@@ -674,9 +686,9 @@ pub fn Shelf.take_from(edit self, id: LotId, quantity: Quantity, reserved: Int =
   claim @differs_only_in(id, old self)
 
   Slot { lot, free } = take @remove(id)
-  if quantity - reserved == free { @mark(lot, is_new: false) }
+  if quantity - reserved == free { @set_is_new(lot, is_new: false) }
   if quantity < lot.quantity {
-    @place(Slot {
+    @file(Slot {
       lot: Lot { ..lot, quantity: lot.quantity - quantity },
       free: free - (quantity - reserved),
     })
@@ -732,9 +744,8 @@ spec fn Shelf.is_new(self, id: LotId) -> Bool {
   @slot(id) is some(slot) and is_in(@new_lots, slot.lot)
 }
 
-// Whether a request that no free units suited `before` still has none, leaving out the new lots
-// each time.
-pub spec fn Shelf.flags_offers(self, before: Shelf) -> Bool {
+// Whether each old lot that offers a request units was old `before`, and offered them then too.
+pub spec fn Shelf.has_no_more_old_offers(self, before: Shelf) -> Bool {
   every id: LotId {
     every life: Life {
       every due_at: Moment {
@@ -745,7 +756,7 @@ pub spec fn Shelf.flags_offers(self, before: Shelf) -> Bool {
 }
 
 // Whether each lot that's on offer and isn't new has stayed in its place, and wasn't new `before`.
-spec fn Shelf.flags_moves(self, before: Shelf) -> Bool {
+spec fn Shelf.has_left_old_lots_in_place(self, before: Shelf) -> Bool {
   every id: LotId {
     if @slot(id) is some(slot) and slot.is_on_offer() and not @is_new(id) {
       @change_times.get(id) == before.change_times.get(id) and not before.is_new(id)
@@ -776,9 +787,9 @@ pub spec fn Shelf.has_same_reserved(self, before: Shelf) -> Bool {
 }
 
 // The free units that would suit a request for `min_life` that's filled at `time`.
-pub spec fn Shelf.units_at(self, min_life: Duration, time: Moment) -> Int {
-  @usable.entries().sum(entry => entry.value.units_at(min_life, time))
-    + @set_aside.entries().sum(entry => entry.value.units_at(min_life, time))
+pub spec fn Shelf.free_units_at(self, min_life: Duration, time: Moment) -> Int {
+  @usable.entries().sum(entry => entry.value.free_units_at(min_life, time))
+    + @set_aside.entries().sum(entry => entry.value.free_units_at(min_life, time))
 }
 
 // Whether the free units have changed by `change` of those that are like `lot`.
@@ -787,17 +798,17 @@ pub spec fn Shelf.has_gained(self, lot: Lot, change: Int, since: Shelf) -> Bool 
 
   every life: Life {
     every time: Moment {
-      @units_at(life, time)
-        == since.units_at(life, time) + if lot.suits(life, time) { change } else { 0 }
+      @free_units_at(life, time)
+        == since.free_units_at(life, time) + if lot.suits(life, time) { change } else { 0 }
     }
   }
 }
 
-spec fn Slot.units_at(self, min_life: Duration, time: Moment) -> Int {
+spec fn Slot.free_units_at(self, min_life: Duration, time: Moment) -> Int {
   if @lot.suits(min_life, time) { @free } else { 0 }
 }
 
-spec fn Slot.units_with(self, min_life: Duration, now: Moment) -> Int {
+spec fn Slot.free_units_now(self, min_life: Duration, now: Moment) -> Int {
   if @lot.holds.size == 0 and @lot.ready_at <= now and @lot.expires_at - now >= min_life {
     @free
   } else {
@@ -847,15 +858,15 @@ pub spec fn Shelf.is_left_after(self, expired: [Lot], before: Shelf) -> Bool {
 }
 
 // The free, usable units that have `min_life` left.
-pub spec fn Shelf.units_with(self, min_life: Duration) -> Int {
+pub spec fn Shelf.free_units_now(self, min_life: Duration) -> Int {
   @usable.entries().sum(entry => if entry.key.0 - @now >= min_life { entry.value.free } else { 0 })
 }
 
-// The same, without the new lots.
-pub spec fn Shelf.old_units_with(self, min_life: Duration) -> Int {
+// The same as `free_units_now`, without the new lots.
+pub spec fn Shelf.old_free_units_now(self, min_life: Duration) -> Int {
   opaque
 
-  claim result <= @units_with(min_life)
+  claim result <= @free_units_now(min_life)
 
   @usable.entries()
     .sum(entry => if entry.key.0 - @now >= min_life and not is_in(@new_lots, entry.value.lot) {
@@ -868,8 +879,10 @@ pub spec fn Shelf.old_units_with(self, min_life: Duration) -> Int {
 // Whether at least that many units have `min_life`, and the new lots can't help a request for more
 // than that, with the same or a longer life.
 pub spec fn Shelf.is_renewed_supply(self, units: Int, min_life: Life) -> Bool {
-  units <= @units_with(min_life) and every longer: Life {
-    if longer >= min_life { @units_with(longer) <= max(units, @old_units_with(longer)) }
+  units <= @free_units_now(min_life) and every longer: Life {
+    if longer >= min_life {
+      @free_units_now(longer) <= max(units, @old_free_units_now(longer))
+    }
   }
 }
 
@@ -877,9 +890,9 @@ spec fn is_in(index: LotIndex, lot: Lot) -> Bool {
   index.has_ripe_by(lot.ready_at, (lot.expires_at, lot.id))
 }
 
-// Whether a request that had too little `before` still has, leaving out the new lots each time.
-pub spec fn Shelf.flags_gains(self, before: Shelf) -> Bool {
-  every life: Life { @old_units_with(life) <= before.old_units_with(life) }
+// Whether a request that the old lots had too little for `before` still has too little in them.
+pub spec fn Shelf.has_no_more_old_units(self, before: Shelf) -> Bool {
+  every life: Life { @old_free_units_now(life) <= before.old_free_units_now(life) }
 }
 
 // Whether no free units here that suit `min_life` should go before any of `portions`.
@@ -922,7 +935,7 @@ pub fn Shelf.advanced(self, now: Moment) -> (Shelf, List<Lot>)? {
 }
 
 pub proof fn suiting_units_are_usable(shelf: Shelf, life: Life) {
-  claim shelf.units_with(life) <= shelf.usable_units()
+  claim shelf.free_units_now(life) <= shelf.usable_units()
 }
 
 proof fn other_units_are_not_negative(shelf: Shelf) {
@@ -934,12 +947,12 @@ proof fn other_units_are_not_negative(shelf: Shelf) {
 pub proof fn none_offered_means_no_units(shelf: Shelf, life: Life, due_at: Moment) {
   require every id: LotId { not shelf.offers(id, life, due_at) }
 
-  claim shelf.units_at(life, max(due_at, shelf.now)) == 0
+  claim shelf.free_units_at(life, max(due_at, shelf.now)) == 0
 
   time = max(due_at, shelf.now)
-  prove every entry in shelf.usable.entries() { entry.value.units_at(life, time) == 0 } by {
+  prove every entry in shelf.usable.entries() { entry.value.free_units_at(life, time) == 0 } by {
     prove shelf.slot(entry.key.1) == entry.value and not shelf.offers(entry.key.1, life, due_at)
   }
 
-  prove every entry in shelf.set_aside.entries() { entry.value.units_at(life, time) == 0 }
+  prove every entry in shelf.set_aside.entries() { entry.value.free_units_at(life, time) == 0 }
 }

@@ -7,11 +7,11 @@ test "reserved units are in stock, but can't be drawn until they're freed" {
   later = shelve(edit shelf, 4, expires: hour(9))
   shelf.reserve(soon, 2)
   shelf.reserve(later, 1)
-  expect shelf.units() == 6 and shelf.supply(0s) == 3
+  expect shelf.units() == 6 and shelf.supply_now(0s) == 3
   expect shelf.draw(3, 0s).map(lot => lot.id) == [later]
-  shelf.mark_offered()
+  shelf.clear_new_lots()
   shelf.unreserve(soon, 1)
-  expect shelf.supply(0s) == 1 and shelf.has_new_for(0s, hour(0))
+  expect shelf.supply_now(0s) == 1 and shelf.has_new_for(0s, hour(0))
 }
 
 test "a reserved lot ripens and expires like any other" {
@@ -19,7 +19,7 @@ test "a reserved lot ripens and expires like any other" {
   id = shelve(edit shelf, 2, expires: hour(5), ready: hour(3))
   shelf.reserve(id, 2)
   expect shelf.next_change() == hour(3)
-  expect shelf.advance(hour(3)) == [] and shelf.supply(0s) == 0
+  expect shelf.advance(hour(3)) == [] and shelf.supply_now(0s) == 0
   expect shelf.next_change() == hour(5)
   expect shelf.advance(hour(5)).map(lot => Int(lot.quantity)) == [2]
 }
@@ -41,12 +41,12 @@ test "the first free lot for a later time may be one that's still unripe" {
   unripe = shelve(edit shelf, 1, expires: hour(7), ready: hour(4))
   ripe = shelve(edit shelf, 1, expires: hour(7))
   shelf.start_index()
-  expect shelf.first_free(0s, hour(4)) == unripe and shelf.first_free(3h, hour(4)) == unripe
-  expect shelf.first_free(3h + 1us, hour(4)) is none
+  expect shelf.first_free_at(0s, hour(4)) == unripe and shelf.first_free_at(3h, hour(4)) == unripe
+  expect shelf.first_free_at(3h + 1us, hour(4)) is none
   shelf.reserve(unripe, 1)
-  expect shelf.first_free(0s, hour(4)) == ripe
+  expect shelf.first_free_at(0s, hour(4)) == ripe
   sooner = shelve(edit shelf, 1, expires: hour(6), ready: hour(1))
-  expect shelf.first_free(0s, hour(4)) == sooner
+  expect shelf.first_free_at(0s, hour(4)) == sooner
 }
 
 test "a lot is new from when it arrives, ripens or is freed, until it's offered or taken" {
@@ -54,7 +54,7 @@ test "a lot is new from when it arrives, ripens or is freed, until it's offered 
   id = shelve(edit shelf, 2, expires: hour(5), ready: hour(3))
   expect shelf.has_new_for(2h, hour(3))
   expect not shelf.has_new_for(2h + 1us, hour(3)) and not shelf.has_new_for(0s, hour(2))
-  shelf.mark_offered()
+  shelf.clear_new_lots()
   expect not shelf.has_new_for(0s, hour(3))
   _ = shelf.advance(hour(3))
   shelf.reserve(id, 1)

@@ -2,7 +2,9 @@
 part of bookings
 
 pub proof fn changes_can_resume(before: Bookings, after: Bookings, stocked: Shelf, shelf: Shelf) {
-  require before.can_resume(stocked), after.retries_changes(before), shelf.flags_offers(stocked)
+  require before.can_resume(stocked),
+    after.retries_changes(before),
+    shelf.has_no_more_old_offers(stocked)
 
   claim after.can_resume(shelf)
 }

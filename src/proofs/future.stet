@@ -59,7 +59,7 @@ pub proof fn issues_in_step(expired: [Lot], issues: [Issue], now: Moment) {
   ) == issues
 }
 
-// Time only spoils the reservations that have lapsed, and gives nobody more to collect unflagged.
+// Time only spoils the reservations that have lapsed, and a lot that it ripens counts as new.
 pub proof fn aging_leaves_bookings(
   bookings: Bookings,
   before: Shelf,
@@ -67,7 +67,7 @@ pub proof fn aging_leaves_bookings(
   expired: [Lot],
 ) {
   require bookings.reservations.are_backed_by(before), before.now <= after.now
-  require after.is_left_after(expired, before), after.flags_offers(before)
+  require after.is_left_after(expired, before), after.has_no_more_old_offers(before)
 
   claim bookings.reservations.are_backed_or_expired(after)
   claim if bookings.can_resume(before) { bookings.can_resume(after) }
@@ -125,7 +125,9 @@ proof fn waiting_leaves_served(shelf: Shelf, queue: Queue, bookings: Bookings, l
   require is_settled(shelf, queue, bookings), agree(queue, bookings), shelf.now <= later.now
   require is_before(later.now, queue.next_due(shelf.now)),
     is_before(later.now, bookings.reservations.next_lapse())
-  require later.differs_only_in_time(shelf), later.has_nothing_new(), later.flags_offers(shelf)
+  require later.differs_only_in_time(shelf),
+    later.has_nothing_new(),
+    later.has_no_more_old_offers(shelf)
 
   claim queue.is_served(later) and bookings.is_served(later)
   claim queue.next_due(later.now) == queue.next_due(shelf.now)

@@ -84,7 +84,8 @@ proof fn turns_add_up(
   require every id: RequestId { queue.get(id) is none or queue.get(id) == queued.get(id) }
   require stocked.now == shelf.now, last.at == shelf.now
   require every life: Life {
-    shelf.units_with(life) + units_suiting(last.portions, life, last.at) == stocked.units_with(life)
+    shelf.free_units_now(life) + units_suiting(last.portions, life, last.at)
+      == stocked.free_units_now(life)
   }
 
   spec was_kept = last.request.is_ahead_of(next)
