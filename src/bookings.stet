@@ -183,7 +183,7 @@ pub fn Bookings.take_from(edit self, lot: LotId, units: Int, into: LotId? = none
     reservation = @reservations.last_on(lot) else panic("the units were reserved")
     quantity = min(left, reservation.quantity)
     if into is some(part) {
-      @move(reservation, quantity, part)
+      @transfer_to_part(reservation, quantity, part)
     } else {
       @take_back(reservation, quantity)
     }
@@ -192,7 +192,8 @@ pub fn Bookings.take_from(edit self, lot: LotId, units: Int, into: LotId? = none
   }
 }
 
-fn Bookings.move(edit self, reservation: Reservation, quantity: Quantity, into: LotId) {
+// Has some of a reservation's units follow a split into the new lot.
+fn Bookings.transfer_to_part(edit self, reservation: Reservation, quantity: Quantity, into: LotId) {
   proved require @has(reservation) and quantity <= reservation.quantity and into != reservation.lot
 
   claim every id: RequestId {
@@ -325,7 +326,8 @@ fn Bookings.take_back(edit self, reservation: Reservation, quantity: Quantity) {
 
 fn Bookings.retry(edit self, id: RequestId) { _ = @to_retry.put(id, ()) }
 
-// Each request that's short, in the order in which they were made, reserves all that it can.
+// Each request that's short, in the order in which they were made, reserves all that it can. Those
+// in `to_retry` are offered every lot, and the others just the new ones.
 fn Bookings.collect(edit self, edit shelf: Shelf) {
   proved require @is_up_to_date(shelf)
 
@@ -372,14 +374,18 @@ fn Bookings.collect(edit self, edit shelf: Shelf) {
       }
     }
 
-    // The requests up to the next one to retry are only offered the new lots.
-    last = @to_retry.first()?.key else RequestId(Int.max_value())
-    if @roster.first_to_collect(shelf, start, last) is some((request, id)) {
-      @reserve(request, id, edit shelf)
-      start = request.id
+    next_retry = @to_retry.first()?.key
+    if @roster.offer_new_lots(shelf, start, before: next_retry) is some(pick) {
+      @reserve(pick.request, pick.lot, edit shelf)
+      start = pick.request.id
+      continue
+    }
+
+    start = next_retry else break
+    if @roster.offer_every_lot(shelf, start) is some(pick) {
+      @reserve(pick.request, pick.lot, edit shelf)
     } else {
-      if @to_retry.pop_first() is none { break }
-      start = last
+      _ = @to_retry.pop_first()
     }
   }
 }

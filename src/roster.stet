@@ -2,9 +2,13 @@
 import sorted { SortedMap }
 import ./lots { LotId }
 import ./requests { Issue, Request, RequestId }
+import ./reservations { is_ahead }
 import ./shelf { Shelf }
 
 pub data Shortfall { request: Request, short: Int }
+
+// A request that's short, and the lot that it should take from next.
+pub data Pick { request: Request, lot: LotId }
 
 pub type Roster {
   all: SortedMap<RequestId, Shortfall> = SortedMap.new(),
@@ -101,57 +105,71 @@ pub fn Roster.has_short(self) -> Bool {
   not @short.is_empty()
 }
 
-// Returns the first request from `start` to `last` that's short and that some free units suit, and
-// the lot that it should take. Those ahead of `last` have already had their pick of the lots that
-// aren't new.
-pub fn Roster.first_to_collect(
-  self,
-  shelf: Shelf,
-  start: RequestId,
-  last: RequestId,
-) -> (Request, LotId)? {
+// Offers every lot, old or new, to one request. Returns none if it isn't short, or none suits it.
+pub fn Roster.offer_every_lot(self, shelf: Shelf, id: RequestId) -> Pick? {
   proved require shelf.is_indexed and shelf.is_up_to_date()
 
-  claim if result is some((request, lot)) {
-    start <= request.id <= last
-      and @get(request.id)?.request == request
-      and @short_of(request.id) > 0
-      and shelf.is_first_offer(lot, request.min_life, request.due_at)
+  claim if result is some(pick) {
+    pick.request.id == id and @is_next_pick(pick, shelf)
+  } else {
+    @has_collected(id, shelf)
+  }
+
+  request = try @short.get(id)
+  Pick { request, lot: try shelf.first_free_at(request.min_life, request.due_at) }
+}
+
+// Offers the new lots to each request that's short, from `start` on and ahead of `before`, and
+// stops at the first that one suits. It's for requests that have already had their pick of the old
+// lots.
+pub fn Roster.offer_new_lots(self, shelf: Shelf, start: RequestId, before: RequestId?) -> Pick? {
+  proved require shelf.is_indexed and shelf.is_up_to_date()
+
+  claim if result is some(pick) {
+    start <= pick.request.id and is_ahead(pick.request.id, before) and @is_next_pick(pick, shelf)
   }
 
   claim every id: RequestId {
     id < start
-      or id > last
-      or (result is some((found, _)) and id >= found.id)
-      or @is_passed_over(id, last, shelf)
+      or not is_ahead(id, before)
+      or (result is some(pick) and id >= pick.request.id)
+      or @needs_nothing_new(id, shelf)
   }
 
-  first = if shelf.has_nothing_new() { max(start, last) } else { start }
-  for entry in @short.iter().at_least(first).at_most(last) {
+  if shelf.has_nothing_new() or before == start { return none }
+  later = @short.iter().at_least(start)
+  in_range = if before is some(end) { later.less_than(end) } else { later }
+  for entry in in_range {
     invariant _rest.is_valid() and not _rest.is_reversed()
     invariant every other in _rest.entries() {
-      start <= other.key <= last and @short.get(other.key) == other.value
+      start <= other.key and is_ahead(other.key, before) and @short.get(other.key) == other.value
     }
 
     invariant every other in @short.entries() {
       other.key < start
-        or other.key > last
-        or @is_passed_over(other.key, last, shelf)
+        or not is_ahead(other.key, before)
+        or @needs_nothing_new(other.key, shelf)
         or sorted.has_entry(_rest.entries(), other)
     }
 
     request = entry.value
-    if request.id != last and not shelf.has_new_for(request.min_life, request.due_at) { continue }
+    if not shelf.has_new_for(request.min_life, request.due_at) { continue }
     lot = shelf.first_free_at(request.min_life, request.due_at) else continue
 
     // This makes the proof of the last claim quicker and steadier.
     prove every id: RequestId {
-      if start <= id < request.id { @is_passed_over(id, last, shelf) }
+      if start <= id < request.id { @needs_nothing_new(id, shelf) }
     } by {
       prove every other in _rest.entries() { other.key > entry.key }
+      prove request.id == entry.key
+      prove every other in @short.entries() {
+        if start <= other.key < request.id { @needs_nothing_new(other.key, shelf) }
+      }
+
+      prove if @short_of(id) > 0 { @short.has(id) }
     }
 
-    return (request, lot)
+    return Pick { request, lot }
   }
 
   none
@@ -214,7 +232,17 @@ pub spec fn Roster.has_collected_old(self, id: RequestId, shelf: Shelf) -> Bool 
   }
 }
 
-// What's known of a request that `first_to_collect` didn't return.
-spec fn Roster.is_passed_over(self, id: RequestId, last: RequestId, shelf: Shelf) -> Bool {
-  if id == last or @has_collected_old(id, shelf) { @has_collected(id, shelf) }
+// Whether a request that has had its pick of the old lots has nothing left to collect.
+spec fn Roster.needs_nothing_new(self, id: RequestId, shelf: Shelf) -> Bool {
+  opaque
+
+  if @has_collected_old(id, shelf) { @has_collected(id, shelf) }
+}
+
+// Whether the request is short, and the lot is the first to expire of those that it could take
+// from.
+spec fn Roster.is_next_pick(self, pick: Pick, shelf: Shelf) -> Bool {
+  @get(pick.request.id)?.request == pick.request
+    and @short_of(pick.request.id) > 0
+    and shelf.is_first_offer(pick.lot, pick.request.min_life, pick.request.due_at)
 }

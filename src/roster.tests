@@ -24,10 +24,16 @@ test "the first to collect is the first made of those that are short and that a 
   roster.put(request(2, due: hour(9)), short: 1)
   roster.put(request(3, due: hour(8)), short: 1)
   roster.put(request(4, due: hour(1)), short: 1)
-  expect roster.first_to_collect(shelf, RequestId(1), RequestId(9))
-    == (request(3, due: hour(8)), id)
-  expect roster.first_to_collect(shelf, RequestId(5), RequestId(9)) is none
-  expect roster.first_to_collect(shelf, RequestId(1), RequestId(2)) is none
-  expect roster.first_to_collect(shelf, RequestId(4), RequestId(4))
-    == (request(4, due: hour(1)), id)
+  third = Pick { request: request(3, due: hour(8)), lot: id }
+  fourth = Pick { request: request(4, due: hour(1)), lot: id }
+  expect roster.offer_new_lots(shelf, RequestId(1), before: none) == third
+  expect roster.offer_new_lots(shelf, RequestId(1), before: RequestId(9)) == third
+  expect roster.offer_new_lots(shelf, RequestId(5), before: RequestId(9)) is none
+  expect roster.offer_new_lots(shelf, RequestId(1), before: RequestId(3)) is none
+  expect roster.offer_every_lot(shelf, RequestId(each(1, 2, 9))) is none
+  expect roster.offer_every_lot(shelf, RequestId(4)) == fourth
+
+  shelf.clear_new_lots()
+  expect roster.offer_new_lots(shelf, RequestId(1), before: none) is none
+  expect roster.offer_every_lot(shelf, RequestId(4)) == fourth
 }
