@@ -22,12 +22,13 @@ fn sooner(a: Moment?, b: Moment?) -> Moment? {
   min(first, b else first)
 }
 
-// Fills the requests that can be filled. Firm ones reserve before any ordinary one is served.
+// Fills the requests that can be filled. Firm ones reserve before any ordinary one is served. Both
+// kinds have then been offered the new lots, so those stop being new.
 pub fn serve(edit shelf: Shelf, edit queue: Queue, edit bookings: Bookings) -> List<Issue> {
   proved require shelf.is_up_to_date() and bookings.reservations.are_backed_or_expired(shelf)
   proved require agree(queue, bookings)
 
-  claim bookings.is_up_to_date(shelf) and agree(queue, bookings)
+  claim bookings.is_up_to_date(shelf) and agree(queue, bookings) and shelf.has_nothing_new()
   claim if can_resume(old shelf, old queue, old bookings) {
     is_settled(shelf, queue, bookings) and queue.kept_turns(ordinary_in(result), shelf)
   }
@@ -45,6 +46,9 @@ pub fn serve(edit shelf: Shelf, edit queue: Queue, edit bookings: Bookings) -> L
   firm = bookings.serve(edit shelf)
   spec between = shelf
   ordinary = queue.serve(edit shelf)
+  spec offered = shelf
+  shelf.clear_new_lots()
+  proof requests.clearing_keeps_turns(queue, ordinary, offered, shelf)
   spec served_queue = queue
   queue.remove_filled(firm)
   proof takings_add_up(firm, ordinary, old shelf, between, shelf)
@@ -122,9 +126,9 @@ pub fn served(
   proved require shelf.is_up_to_date() and bookings.reservations.are_backed_or_expired(shelf)
 
   (next_bookings, between, firm) = try bookings.served(shelf)
-  (next_queue, next_shelf, ordinary) = try queue.served(between)
+  (next_queue, offered, ordinary) = try queue.served(between)
   (
-    next_shelf,
+    try offered.with_nothing_new(),
     try next_queue.without(firm),
     next_bookings,
     if firm.is_empty() { ordinary } else { firm + ordinary },

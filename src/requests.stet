@@ -227,26 +227,11 @@ fn Queue.try_newcomers(edit self, shelf: Shelf) -> Request? {
 }
 
 // Gives each ordinary request that's due its turn, and fills those that the shelf has enough for.
+// One in the backlog is only tried again if a new lot might suit it.
 pub fn Queue.serve(edit self, edit shelf: Shelf) -> List<Issue> {
   proved require shelf.is_up_to_date()
 
   // No request that could be filled is left waiting.
-  claim if (old self).can_resume(old shelf) { @is_served(shelf) and @kept_turns(result, shelf) }
-  claim shelf.is_up_to_date() and shelf.has_nothing_new()
-  claim @is_left_after(result, old self)
-  claim were_drawn(result, old shelf, shelf)
-  claim if (old self).is_served(old shelf) and (old shelf).has_nothing_new() {
-    result.is_empty() and identical(self, old self) and identical(shelf, old shelf)
-  }
-
-  issues = @fill_in_turn(edit shelf)
-  shelf.clear_new_lots()
-  issues
-}
-
-fn Queue.fill_in_turn(edit self, edit shelf: Shelf) -> List<Issue> {
-  proved require shelf.is_up_to_date()
-
   spec resumes = (old self).can_resume(old shelf)
   claim if resumes { @is_served(shelf) and @kept_turns(result, shelf) }
   claim shelf.is_up_to_date()

@@ -20,6 +20,13 @@ pub proof fn removing_keeps_turns(before: Queue, after: Queue, issues: [Issue], 
   claim if before.is_served(shelf) { after.is_served(shelf) }
 }
 
+pub proof fn clearing_keeps_turns(queue: Queue, issues: [Issue], before: Shelf, after: Shelf) {
+  require identical(before.with_nothing_new(), after)
+
+  claim if queue.kept_turns(issues, before) { queue.kept_turns(issues, after) }
+  claim if queue.is_served(before) { queue.is_served(after) }
+}
+
 pub proof fn taking_ignores_reserved(issues: [Issue], first: Shelf, before: Shelf, after: Shelf) {
   require were_taken(issues, before, after), before.has_same_lots(first)
 
@@ -47,7 +54,7 @@ pub proof fn takings_add_up(
   }
 }
 
-// This and the next carry `fill_from`'s invariants over one more issue.
+// This and the next carry the invariants of `Queue.serve` over one more issue.
 proof fn draws_add_up(issues: [Issue], last: Issue, before: Shelf, between: Shelf, after: Shelf) {
   require were_drawn(issues, before, between), were_drawn([last], between, after)
   require between.now == after.now

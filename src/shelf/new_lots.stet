@@ -115,3 +115,10 @@ spec fn Shelf.has_left_old_lots_in_place(self, before: Shelf) -> Bool {
     }
   }
 }
+
+// `clear_new_lots`, on a copy.
+pub fn Shelf.with_nothing_new(self) -> Shelf? {
+  var shelf = copy self
+  shelf.clear_new_lots()
+  shelf
+}
