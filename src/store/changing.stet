@@ -1,0 +1,125 @@
+// The steps that the calls in fefo.stet share: checking a change, and settling the store after it.
+part of fefo
+
+// An earlier time could make a lot that has ripened unripe again, or revive one that's written off.
+fn Store.check_time(self, now: Moment) {
+  if now < @shelf.now { fail Refusal.time_went_backward }
+}
+
+// A lot that has expired by `now` counts as gone, even if it's yet to be written off.
+fn Store.lot_to_change(self, id: LotId, now: Moment) -> Lot {
+  @check_time(now)
+  lot = @shelf.get(id) else fail Refusal.not_in_stock
+  if lot.has_expired(now) { fail Refusal.not_in_stock }
+  lot
+}
+
+fn Store.check_part(self, id: LotId, quantity: Quantity, now: Moment) {
+  if quantity > @lot_to_change(id, now).quantity { fail Refusal.not_enough_in_lot }
+}
+
+// Writes off what has expired, and fills what can be filled. Each call does this after making its
+// own change, so that a hold or a cancellation isn't beaten by a lot that has just ripened.
+fn Store.settle(edit self, now: Moment) {
+  proved require now >= @shelf.now
+
+  claim if future.can_resume(old @shelf, old @queue, old @bookings) {
+    @is_settled() and @has_kept_turns(since: old self)
+  }
+
+  claim @shelf.now == now and @is_up_to_date() and @shelf.is_left_from(old @shelf)
+  claim @has_added_events_now(since: old self)
+
+  // `step` makes the same calls as this does, so it returns. `advance` needs that for its lemma.
+  claim step(old @shelf, old @queue, old @bookings, now) is not none
+
+  claim @all_events()
+    == old @ledger.events + events_from(old @shelf, old @queue, old @bookings, now)
+  claim @tracks_all_but([], since: old self)
+  claim every id: RequestId {
+    if (old @queue).get(id) is some(request) and now < request.due_at { @queue.get(id) == request }
+  }
+
+  claim @has_lost_only_expired(from: old @ledger.events.size)
+  claim @accounts_for_all_but([], since: old self)
+  claim @has_issued_soonest_first(since: old self)
+  claim every id: RequestId {
+    if now == old @shelf.now
+        and (old @shelf).is_up_to_date()
+        and (old @bookings).will_cover(id, old @shelf) {
+      @bookings.roster.short_of(id) == 0
+    }
+  }
+
+  claim every id: RequestId {
+    every lot: LotId {
+      if (old @bookings).reservations.get(id, lot) is some(was) and was.lapses_at > now {
+        @still_has(id, lot, was.quantity, from: old @ledger.events.size)
+      }
+    }
+  }
+
+  claim every id: RequestId {
+    if (old @bookings).roster.get(id) is some(found)
+        and found.short == 0
+        and (old @bookings).reservations.last_past(old @shelf.now, id)
+        and now <= found.request.due_at {
+      if now < found.request.due_at { @is_fully_reserved(id) } else { not @is_waiting(id) }
+    }
+  }
+
+  claim every id: RequestId {
+    if (old @bookings).roster.get(id) is some(found)
+        and found.short == 0
+        and (old @bookings).reservations.last_past(now, id)
+        and found.request.due_at <= now {
+      not @is_waiting(id)
+    }
+  }
+
+  claim every position, event in @ledger.events {
+    if position >= old @ledger.events.size and event is :issued(issue) {
+      issue.at == now and every lot in issue.portions { (old @shelf).includes(lot) }
+    }
+  }
+
+  expired = @shelf.advance(now)
+  proof aging_leaves_bookings(@bookings, old @shelf, @shelf, expired)
+  prove if now == old @shelf.now and (old @shelf).is_up_to_date() { identical(@shelf, old @shelf) }
+  @ledger.record_write_offs(expired, :expired, now)
+  issues = future.serve(edit @shelf, edit @queue, edit @bookings)
+  prove every id: RequestId {
+    if (old @bookings).roster.get(id) is some(found)
+        and (old @bookings).reservations.last_past(old @shelf.now, id)
+        and now <= found.request.due_at {
+      (old @bookings).reservations.last_past(now, id)
+    }
+  }
+
+  prove every id: RequestId {
+    if (old @queue).get(id) is some(request) and now < request.due_at { @queue.get(id) == request }
+  } by {
+    prove every issue in issues { issue.request.id != id }
+    prove issues.count(issue => issue.request.id == id) == 0
+  }
+
+  @ledger.record_issues(issues)
+
+  prove issues_in(@ledger.events[old @ledger.events.size..]) == issues by {
+    issues_in_step(expired, issues, now)
+  }
+
+  prove every lot in expired { (old @shelf).get(lot.id) == lot }
+  prove every issue in issues {
+    every lot in issue.portions { (old @shelf).includes(lot) }
+  }
+
+  prove every position, event in @ledger.events {
+    if position >= old @ledger.events.size {
+      match event {
+        :issued(issue) => every lot in issue.portions { (old @shelf).includes(lot) }
+        :written_off(loss) => (old @shelf).includes(loss.lot)
+      }
+    }
+  }
+}
