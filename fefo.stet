@@ -367,11 +367,7 @@ pub fn Store.receive(edit self, delivery: Delivery, now: Moment) -> LotId fails 
     opened_at: none,
   })
 
-  prove if (old self).is_settled() { future.can_resume(@shelf, @queue, @bookings) } by {
-    changes_can_resume(old @bookings, @bookings, old @shelf, @shelf)
-  }
-
-  @settle(now)
+  @finish_change(now, since: proof_only(old self))
   id
 }
 
@@ -415,8 +411,6 @@ pub fn Store.request(edit self, need: Need, now: Moment) -> RequestId fails Refu
   request = @queue.add(need.amount, need.min_life, due_at, need.is_firm)
   if request.is_firm { @bookings.add(request) }
 
-  // This makes the proof that requests keep their turns quicker and steadier.
-  prove if (old self).is_settled() { future.can_resume(@shelf, @queue, @bookings) }
   prove if need.is_firm
       and (old self).is_settled()
       and now == @now()
@@ -424,7 +418,7 @@ pub fn Store.request(edit self, need: Need, now: Moment) -> RequestId fails Refu
     @bookings.will_cover(request.id, @shelf)
   }
 
-  @settle(now)
+  @finish_change(now, since: proof_only(old self))
   request.id
 }
 
@@ -447,11 +441,7 @@ pub fn Store.cancel(edit self, id: RequestId, now: Moment) fails Refusal {
   @check_time(now)
   if not @queue.remove(id) { fail Refusal.not_waiting }
   @bookings.cancel(id, edit @shelf)
-  prove if (old self).is_settled() { future.can_resume(@shelf, @queue, @bookings) } by {
-    changes_can_resume(old @bookings, @bookings, old @shelf, @shelf)
-  }
-
-  @settle(now)
+  @finish_change(now, since: proof_only(old self))
 }
 
 // Moves a waiting request to an earlier or a later due time. One in the past counts as `now`, but
@@ -510,10 +500,6 @@ pub fn Store.reschedule(edit self, id: RequestId, due_at: Moment, now: Moment) f
 
   @queue.reschedule(request)
   if request.is_firm { @bookings.reschedule(request, @shelf) }
-  prove if (old self).is_settled() { future.can_resume(@shelf, @queue, @bookings) } by {
-    changes_can_resume(old @bookings, @bookings, old @shelf, @shelf)
-  }
-
   prove every lot: LotId {
     if (old self).is_settled() and (old self).can_take_along(id, lot, time) {
       @bookings.reservations.get(id, lot) is some(kept)
@@ -526,7 +512,7 @@ pub fn Store.reschedule(edit self, id: RequestId, due_at: Moment, now: Moment) f
     @bookings.reservations.last_past(now, id) and @bookings.reservations.last_past(@shelf.now, id)
   }
 
-  @settle(now)
+  @finish_change(now, since: proof_only(old self))
 }
 
 // Keeps a lot from being issued until it's released for the same reason. It goes on aging, and any
@@ -554,21 +540,8 @@ pub fn Store.hold(edit self, id: LotId, reason: Str, now: Moment) fails Refusal 
 
   var lot = @lot_to_change(id, now)
   lot.holds.push_unique(reason)
-  @bookings.review(lot, @shelf.now)
-  spec changed = lot
-  @shelf.update(lot)
-  proof review_keeps_backed(
-    old @bookings.reservations,
-    @bookings.reservations,
-    old @shelf,
-    @shelf,
-    changed,
-  )
-  prove if (old self).is_settled() { future.can_resume(@shelf, @queue, @bookings) } by {
-    changes_can_resume(old @bookings, @bookings, old @shelf, @shelf)
-  }
-
-  @settle(now)
+  @replace_lot(lot)
+  @finish_change(now, since: proof_only(old self))
 }
 
 // Lifts one of a lot's holds. It can be issued again once it has none.
@@ -608,11 +581,7 @@ pub fn Store.release(edit self, id: LotId, reason: Str, now: Moment) fails Refus
   position = lot.holds.find_where(hold => hold == reason) else fail Refusal.no_such_hold
   _ = lot.holds.remove(position)
   @shelf.update(lot)
-  prove if (old self).is_settled() { future.can_resume(@shelf, @queue, @bookings) } by {
-    changes_can_resume(old @bookings, @bookings, old @shelf, @shelf)
-  }
-
-  @settle(now)
+  @finish_change(now, since: proof_only(old self))
 }
 
 // Opens a whole lot, so that it lasts no longer than its `life_after_opening`. To open just a part,
@@ -651,22 +620,8 @@ pub fn Store.open(edit self, id: LotId, now: Moment) fails Refusal {
     if (old self).reserved(request, id) == 0 { @keeps_promise(request, since: old self) }
   }
 
-  lot = @lot_to_change(id, now).opened(now)
-  @bookings.review(lot, @shelf.now)
-  spec changed = lot
-  @shelf.update(lot)
-  proof review_keeps_backed(
-    old @bookings.reservations,
-    @bookings.reservations,
-    old @shelf,
-    @shelf,
-    changed,
-  )
-  prove if (old self).is_settled() { future.can_resume(@shelf, @queue, @bookings) } by {
-    changes_can_resume(old @bookings, @bookings, old @shelf, @shelf)
-  }
-
-  @settle(now)
+  @replace_lot(@lot_to_change(id, now).opened(now))
+  @finish_change(now, since: proof_only(old self))
 }
 
 // Moves some or all of a lot's units to a new lot, which has the same delivery, times and holds.
@@ -697,10 +652,7 @@ pub fn Store.split(edit self, id: LotId, quantity: Quantity, now: Moment) -> Lot
   @shelf.add_as_new(Lot { ..part, id: part_id }, reserved)
   @bookings.take_from(id, reserved, into: part_id)
   proof taking_keeps_backed(old @bookings, @bookings, old @shelf, @shelf, id, reserved, part_id)
-  prove if (old self).is_settled() { future.can_resume(@shelf, @queue, @bookings) } by {
-    prove @shelf.has_no_more_old_units(old @shelf)
-    changes_can_resume(old @bookings, @bookings, old @shelf, @shelf)
-  }
+  prove if (old self).is_settled() { @shelf.has_no_more_old_units(old @shelf) }
 
   // These make the proofs about the two lots quicker and steadier.
   prove (old @shelf).get(part_id) is none
@@ -712,7 +664,7 @@ pub fn Store.split(edit self, id: LotId, quantity: Quantity, now: Moment) -> Lot
     other == id or other == part_id or @shelf.get(other) == (old @shelf).get(other)
   }
 
-  @settle(now)
+  @finish_change(now, since: proof_only(old self))
   part_id
 }
 
@@ -744,8 +696,7 @@ pub fn Store.discard(edit self, id: LotId, quantity: Quantity, now: Moment) fail
   @ledger.record_write_offs([@shelf.take_from(id, quantity, reserved)], :discarded, now)
   @bookings.take_from(id, reserved)
   proof taking_keeps_backed(old @bookings, @bookings, old @shelf, @shelf, id, reserved, none)
-  prove if (old self).is_settled() { future.can_resume(@shelf, @queue, @bookings) }
-  @settle(now)
+  @finish_change(now, since: proof_only(old self))
 }
 
 // Lets time pass. Every other call that changes the store does this too.

@@ -18,6 +18,41 @@ fn Store.check_part(self, id: LotId, quantity: Quantity, now: Moment) {
   if quantity > @lot_to_change(id, now).quantity { fail Refusal.not_enough_in_lot }
 }
 
+// Puts a lot that has been held or opened in place of the one that has its id. Any of its reserved
+// units that no longer suit are freed when the store is settled.
+fn Store.replace_lot(edit self, take lot: Lot) {
+  proved require @lot(lot.id) is some(before) and before.quantity == lot.quantity
+
+  @bookings.review(lot, @shelf.now)
+  @shelf.update(lot)
+  proof review_keeps_backed(
+    old @bookings.reservations,
+    @bookings.reservations,
+    old @shelf,
+    @shelf,
+    old lot,
+  )
+}
+
+// Ends a call that has changed the store from what it was at `since`. Settling only tries the
+// requests that a change could help, so the call has to have left a record of each of its changes.
+fn Store.finish_change(edit self, now: Moment, since: ProofOnly<Store>) {
+  proved require now >= @shelf.now
+  proved require if since.is_settled() {
+    @queue.can_resume(@shelf)
+      and @bookings.retries_changes(since.bookings)
+      and @shelf.has_no_more_old_offers(since.shelf)
+  }
+
+  claim if since.is_settled() { @is_settled() and @has_kept_turns(since: old self) }
+
+  prove if since.is_settled() { future.can_resume(@shelf, @queue, @bookings) } by {
+    changes_can_resume(since.bookings, @bookings, since.shelf, @shelf)
+  }
+
+  @settle(now)
+}
+
 // Writes off what has expired, and fills what can be filled. Each call does this after making its
 // own change, so that a hold or a cancellation isn't beaten by a lot that has just ripened.
 fn Store.settle(edit self, now: Moment) {
