@@ -7,7 +7,7 @@ pub module
 
 must only panic explicitly
 
-part src/store/changing, src/store/definitions
+part src/proofs/store, src/store/changing, src/store/definitions
 
 import ./src/bookings { Bookings, changes_can_resume, review_keeps_backed, taking_keeps_backed }
 import ./src/future {

@@ -58,103 +58,45 @@ fn Store.finish_change(edit self, now: Moment, since: ProofOnly<Store>) {
 fn Store.settle(edit self, now: Moment) {
   proved require now >= @shelf.now
 
+  // It brings the store up to `now`, and its events bear that time.
+  claim @shelf.now == now and @is_up_to_date() and @shelf.is_left_from(old @shelf)
+  claim @has_added_events_now(since: old self)
+
+  // Every request that can collect or be filled does, in its turn.
   claim if future.can_resume(old @shelf, old @queue, old @bookings) {
     @is_settled() and @has_kept_turns(since: old self)
   }
 
-  claim @shelf.now == now and @is_up_to_date() and @shelf.is_left_from(old @shelf)
-  claim @has_added_events_now(since: old self)
-
   // `step` makes the same calls as this does, so it returns. `advance` needs that for its lemma.
   claim step(old @shelf, old @queue, old @bookings, now) is not none
 
+  // It takes the first step of what a forecast from `now` plays out.
   claim @all_events()
     == old @ledger.events + events_from(old @shelf, old @queue, old @bookings, now)
-  claim @tracks_all_but([], since: old self)
-  claim every id: RequestId {
-    if (old @queue).get(id) is some(request) and now < request.due_at { @queue.get(id) == request }
-  }
 
+  // No request is lost, filled twice or filled early.
+  claim @tracks_all_but([], since: old self)
+  claim @has_filled_none_early(since: old self)
+
+  // No unit is lost. Each stays in its lot, has expired, or is issued in order of expiry.
   claim @has_lost_only_expired(from: old @ledger.events.size)
   claim @accounts_for_all_but([], since: old self)
   claim @has_issued_soonest_first(since: old self)
-  claim every id: RequestId {
-    if now == old @shelf.now
-        and (old @shelf).is_up_to_date()
-        and (old @bookings).will_cover(id, old @shelf) {
-      @bookings.roster.short_of(id) == 0
-    }
-  }
+  claim @has_issued_from_stock(since: old self)
 
-  claim every id: RequestId {
-    every lot: LotId {
-      if (old @bookings).reservations.get(id, lot) is some(was) and was.lapses_at > now {
-        @still_has(id, lot, was.quantity, from: old @ledger.events.size)
-      }
-    }
-  }
-
-  claim every id: RequestId {
-    if (old @bookings).roster.get(id) is some(found)
-        and found.short == 0
-        and (old @bookings).reservations.last_past(old @shelf.now, id)
-        and now <= found.request.due_at {
-      if now < found.request.due_at { @is_fully_reserved(id) } else { not @is_waiting(id) }
-    }
-  }
-
-  claim every id: RequestId {
-    if (old @bookings).roster.get(id) is some(found)
-        and found.short == 0
-        and (old @bookings).reservations.last_past(now, id)
-        and found.request.due_at <= now {
-      not @is_waiting(id)
-    }
-  }
-
-  claim every position, event in @ledger.events {
-    if position >= old @ledger.events.size and event is :issued(issue) {
-      issue.at == now and every lot in issue.portions { (old @shelf).includes(lot) }
-    }
-  }
+  // A firm request gets the free units that cover it, keeps what it has, and is filled when due.
+  claim @has_reserved_for_covered(since: old self)
+  claim @keeps_all_reserved(since: old self)
+  claim @honors_full_reservations(since: old self)
 
   expired = @shelf.advance(now)
   proof aging_leaves_bookings(@bookings, old @shelf, @shelf, expired)
   prove if now == old @shelf.now and (old @shelf).is_up_to_date() { identical(@shelf, old @shelf) }
   @ledger.record_write_offs(expired, :expired, now)
   issues = future.serve(edit @shelf, edit @queue, edit @bookings)
-  prove every id: RequestId {
-    if (old @bookings).roster.get(id) is some(found)
-        and (old @bookings).reservations.last_past(old @shelf.now, id)
-        and now <= found.request.due_at {
-      (old @bookings).reservations.last_past(now, id)
-    }
-  }
-
-  prove every id: RequestId {
-    if (old @queue).get(id) is some(request) and now < request.due_at { @queue.get(id) == request }
-  } by {
-    prove every issue in issues { issue.request.id != id }
-    prove issues.count(issue => issue.request.id == id) == 0
-  }
-
   @ledger.record_issues(issues)
 
-  prove issues_in(@ledger.events[old @ledger.events.size..]) == issues by {
-    issues_in_step(expired, issues, now)
-  }
-
-  prove every lot in expired { (old @shelf).get(lot.id) == lot }
-  prove every issue in issues {
-    every lot in issue.portions { (old @shelf).includes(lot) }
-  }
-
-  prove every position, event in @ledger.events {
-    if position >= old @ledger.events.size {
-      match event {
-        :issued(issue) => every lot in issue.portions { (old @shelf).includes(lot) }
-        :written_off(loss) => (old @shelf).includes(loss.lot)
-      }
-    }
-  }
+  proof reservations_last_until_due(old self, now)
+  proof only_due_requests_leave(old @queue, @queue, issues, now)
+  proof new_events_are_of_stock(old self, @ledger.events, expired, issues, now)
 }

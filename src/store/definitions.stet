@@ -52,6 +52,15 @@ spec fn Store.has_lost_only_expired(self, from: Int) -> Bool {
   }
 }
 
+// Whether each issue since `since` is at the store's time, and of units that were then in stock.
+spec fn Store.has_issued_from_stock(self, since: Store) -> Bool {
+  every position, event in @ledger.events {
+    if position >= since.ledger.events.size and event is :issued(issue) {
+      issue.at == @now() and every lot in issue.portions { since.shelf.includes(lot) }
+    }
+  }
+}
+
 // Requests
 
 // Whether `request` is either waiting under `id` or has been filled once since `since`. With none,
@@ -81,6 +90,14 @@ spec fn Store.is_due_by(self, id: RequestId, time: Moment, from: Int) -> Bool {
         issue.request.due_at <= time
       }
     }
+}
+
+spec fn Store.has_filled_none_early(self, since: Store) -> Bool {
+  every id: RequestId {
+    if since.queue.get(id) is some(request) and @now() < request.due_at {
+      @queue.get(id) == request
+    }
+  }
 }
 
 spec fn Store.has_kept_turns(self, since: Store) -> Bool {
@@ -142,6 +159,12 @@ spec fn Store.keeps_reserved(self, id: RequestId, lot: LotId, since: Store) -> B
   }
 }
 
+spec fn Store.keeps_all_reserved(self, since: Store) -> Bool {
+  every id: RequestId {
+    every lot: LotId { @keeps_reserved(id, lot, since) }
+  }
+}
+
 spec fn Store.keeps_reserved_but(self, changed: LotId, since: Store) -> Bool {
   every id: RequestId {
     every lot: LotId { lot == changed or @keeps_reserved(id, lot, since) }
@@ -173,6 +196,38 @@ spec fn Store.keeps_promise(self, id: RequestId, since: Store) -> Bool {
       and @now() <= request.due_at {
     if @now() < request.due_at { @is_fully_reserved(id) } else { not @is_waiting(id) }
   }
+}
+
+// Whether each request that had enough free units to collect has them, if no time has passed.
+spec fn Store.has_reserved_for_covered(self, since: Store) -> Bool {
+  every id: RequestId {
+    if @now() == since.now()
+        and since.shelf.is_up_to_date()
+        and since.bookings.will_cover(id, since.shelf) {
+      @bookings.roster.short_of(id) == 0
+    }
+  }
+}
+
+// The same as `keeps_promise`, for every request, from a store that's partway through a call. It
+// also covers an overdue request whose units all still suit.
+spec fn Store.honors_full_reservations(self, since: Store) -> Bool {
+  (every id: RequestId {
+    if since.bookings.roster.get(id) is some(found)
+        and found.short == 0
+        and since.bookings.reservations.last_past(since.now(), id)
+        and @now() <= found.request.due_at {
+      if @now() < found.request.due_at { @is_fully_reserved(id) } else { not @is_waiting(id) }
+    }
+  })
+    and every id: RequestId {
+      if since.bookings.roster.get(id) is some(found)
+          and found.short == 0
+          and since.bookings.reservations.last_past(@now(), id)
+          and found.request.due_at <= @now() {
+        not @is_waiting(id)
+      }
+    }
 }
 
 internal spec fn Store.follows(self, id: RequestId, since: Store) -> Bool {
