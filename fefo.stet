@@ -2,12 +2,16 @@
 //
 // The store has no clock of its own. Each call that changes it is told the time, and what happens
 // is recorded as events, which `take_events` hands over. A call that fails changes nothing.
+//
+// This file has the public types, then the calls that read a store, those that change it, and the
+// forecast. The terms that their claims use are defined in src/store/. To read the calls without
+// their claims, run `stet doc fefo.stet --code`.
 
 pub module
 
 must only panic explicitly
 
-part src/proofs/store, src/store/changing, src/store/definitions
+part src/proofs/store, src/store/changing, src/store/definitions, src/store/expected
 
 import ./src/bookings { Bookings, changes_can_resume, review_keeps_backed, taking_keeps_backed }
 import ./src/future {
@@ -95,9 +99,7 @@ pub type Store {
   // Reserved units that still suit their request stay with it until they're issued to it. Each of
   // the exceptions claims the same of all but the request or the lot that it's meant to change.
   claim every pub method except [take_events, cancel, reschedule, hold, open, split, discard] {
-    every id: RequestId {
-      every lot: LotId { @keeps_reserved(id, lot, since: old self) }
-    }
+    @keeps_all_reserved(since: old self)
   }
 
   // A request that's fully reserved stays so, and is filled when it's due. The exceptions claim the
@@ -321,32 +323,19 @@ pub fn Store.receive(edit self, delivery: Delivery, now: Moment) -> LotId fails 
   claim fails
     == (now < old @shelf.now or old @ledger.received + delivery.quantity > Int.max_value())
   claim if succeeds { @now() == now }
-
-  spec limits = Limits {
-    ready_at: delivery.ready_at else now,
-    expires_at: delivery.expires_at,
-    holds: if delivery.hold is some(reason) { [reason] } else { [] },
-  }
-
-  claim if succeeds { @keeps_within(result, limits, since: old self) }
   claim if succeeds { @ledger.received == old @ledger.received + delivery.quantity }
 
   // The lot is as it was described, and takes the place of no other.
+  claim if succeeds {
+    @keeps_within(result, Limits.of(received_lot(delivery, result, now)), since: old self)
+  }
+
   claim if succeeds {
     (old self).lot(result) is none
       and old @shelf.next_id <= Int(result) < @shelf.next_id
       and @accounts_for(
         result,
-        Lot {
-          id: result,
-          delivery: result,
-          quantity: delivery.quantity,
-          ready_at: limits.ready_at,
-          expires_at: limits.expires_at,
-          holds: limits.holds,
-          life_after_opening: delivery.life_after_opening,
-          opened_at: none,
-        },
+        received_lot(delivery, result, now),
         delivery.quantity,
         since: old self,
       )
@@ -367,7 +356,7 @@ pub fn Store.receive(edit self, delivery: Delivery, now: Moment) -> LotId fails 
     opened_at: none,
   })
 
-  @finish_change(now, since: proof_only(old self))
+  @settle(now, since: proof_only(old self))
   id
 }
 
@@ -381,28 +370,16 @@ pub fn Store.request(edit self, need: Need, now: Moment) -> RequestId fails Refu
   // A new request is queued or filled on the terms that were asked for.
   claim if succeeds {
     old @queue.next_id <= Int(result) < @queue.next_id
-      and @tracks(
-        result,
-        Request {
-          id: result,
-          amount: need.amount,
-          min_life: need.min_life,
-          due_at: max(need.due_at else now, now),
-          is_firm: need.is_firm,
-        },
-        since: old self,
-      )
+      and @tracks(result, new_request(need, result, now), since: old self)
       and @tracks_all_but([result], since: old self)
   }
 
   // A firm request for no more than `free_units` gets all of its units at once.
-  claim if succeeds
-      and need.is_firm
-      and (old self).is_settled()
-      and now == (old self).now()
-      and need.amount <= (old self).free_units(need.due_at else now, need.min_life) {
-    @is_fully_reserved(result) or not @is_waiting(result)
-  }
+  spec is_covered = need.is_firm
+    and (old self).is_settled()
+    and now == (old self).now()
+    and need.amount <= (old self).free_units(need.due_at else now, need.min_life)
+  claim if succeeds and is_covered { @is_fully_reserved(result) or not @is_waiting(result) }
 
   @check_time(now)
 
@@ -410,15 +387,8 @@ pub fn Store.request(edit self, need: Need, now: Moment) -> RequestId fails Refu
   due_at = max(need.due_at else now, now)
   request = @queue.add(need.amount, need.min_life, due_at, need.is_firm)
   if request.is_firm { @bookings.add(request) }
-
-  prove if need.is_firm
-      and (old self).is_settled()
-      and now == @now()
-      and need.amount <= (old self).free_units(need.due_at else now, need.min_life) {
-    @bookings.will_cover(request.id, @shelf)
-  }
-
-  @finish_change(now, since: proof_only(old self))
+  prove if is_covered { @bookings.will_cover(request.id, @shelf) }
+  @settle(now, since: proof_only(old self))
   request.id
 }
 
@@ -432,16 +402,12 @@ pub fn Store.cancel(edit self, id: RequestId, now: Moment) fails Refusal {
   claim @tracks_all_but([id], since: old self)
 
   // The other requests keep what they've reserved.
-  claim every other: RequestId {
-    other == id
-      or (@keeps_promise(other, since: old self)
-        and every lot: LotId { @keeps_reserved(other, lot, since: old self) })
-  }
+  claim @spares_other_requests(id, since: old self)
 
   @check_time(now)
   if not @queue.remove(id) { fail Refusal.not_waiting }
   @bookings.cancel(id, edit @shelf)
-  @finish_change(now, since: proof_only(old self))
+  @settle(now, since: proof_only(old self))
 }
 
 // Moves a waiting request to an earlier or a later due time. One in the past counts as `now`, but
@@ -485,11 +451,7 @@ pub fn Store.reschedule(edit self, id: RequestId, due_at: Moment, now: Moment) f
   }
 
   // The other requests keep what they've reserved.
-  claim every other: RequestId {
-    other == id
-      or (@keeps_promise(other, since: old self)
-        and every lot: LotId { @keeps_reserved(other, lot, since: old self) })
-  }
+  claim @spares_other_requests(id, since: old self)
 
   @check_time(now)
   waiting = @queue.get(id) else fail Refusal.not_waiting
@@ -500,19 +462,8 @@ pub fn Store.reschedule(edit self, id: RequestId, due_at: Moment, now: Moment) f
 
   @queue.reschedule(request)
   if request.is_firm { @bookings.reschedule(request, @shelf) }
-  prove every lot: LotId {
-    if (old self).is_settled() and (old self).can_take_along(id, lot, time) {
-      @bookings.reservations.get(id, lot) is some(kept)
-        and kept.lapses_at > now
-        and kept.quantity == (old self).reserved(id, lot)
-    }
-  }
-
-  prove if (old self).is_settled() and (old self).can_take_all_along(id, time) {
-    @bookings.reservations.last_past(now, id) and @bookings.reservations.last_past(@shelf.now, id)
-  }
-
-  @finish_change(now, since: proof_only(old self))
+  proof move_takes_units_along(old self, @bookings, request, time, now)
+  @settle(now, since: proof_only(old self))
 }
 
 // Keeps a lot from being issued until it's released for the same reason. It goes on aging, and any
@@ -533,15 +484,12 @@ pub fn Store.hold(edit self, id: LotId, reason: Str, now: Moment) fails Refusal 
   }
 
   // Only the reservations on that lot are affected.
-  claim @keeps_reserved_but(id, since: old self)
-  claim every request: RequestId {
-    if (old self).reserved(request, id) == 0 { @keeps_promise(request, since: old self) }
-  }
+  claim @spares_other_lots(id, since: old self)
 
   var lot = @lot_to_change(id, now)
   lot.holds.push_unique(reason)
   @replace_lot(lot)
-  @finish_change(now, since: proof_only(old self))
+  @settle(now, since: proof_only(old self))
 }
 
 // Lifts one of a lot's holds. It can be issued again once it has none.
@@ -553,14 +501,8 @@ pub fn Store.release(edit self, id: LotId, reason: Str, now: Moment) fails Refus
   claim if succeeds { @now() == now }
   claim every other: LotId {
     if (old @shelf).get(other) is some(before) {
-      @keeps_within(
-        other,
-        Limits {
-          ..Limits.of(before),
-          holds: before.holds.filter(hold => other != id or hold != reason),
-        },
-        since: old self,
-      )
+      holds = before.holds.filter(hold => other != id or hold != reason)
+      @keeps_within(other, Limits { ..Limits.of(before), holds }, since: old self)
     }
   }
 
@@ -569,19 +511,15 @@ pub fn Store.release(edit self, id: LotId, reason: Str, now: Moment) fails Refus
   claim if succeeds
       and (old self).lot(id) is some(before)
       and before.holds.find(reason) is some(at) {
-    @accounts_for(
-      id,
-      Lot { ..before, holds: before.holds.without(at) },
-      before.quantity,
-      since: old self,
-    )
+    holds = before.holds.without(at)
+    @accounts_for(id, Lot { ..before, holds }, before.quantity, since: old self)
   }
 
   var lot = @lot_to_change(id, now)
   position = lot.holds.find_where(hold => hold == reason) else fail Refusal.no_such_hold
   _ = lot.holds.remove(position)
   @shelf.update(lot)
-  @finish_change(now, since: proof_only(old self))
+  @settle(now, since: proof_only(old self))
 }
 
 // Opens a whole lot, so that it lasts no longer than its `life_after_opening`. To open just a part,
@@ -599,29 +537,14 @@ pub fn Store.open(edit self, id: LotId, now: Moment) fails Refusal {
   // A sealed lot lasts until the first of its two clocks runs out, and nothing else changes.
   claim @accounts_for_all_but([id], since: old self)
   claim if succeeds and (old self).lot(id) is some(before) {
-    second_clock = if before.life_after_opening is some(life) {
-      now + life
-    } else {
-      before.expires_at
-    }
-
-    opened = Lot { ..before, expires_at: min(before.expires_at, second_clock), opened_at: now }
-    @accounts_for(
-      id,
-      if before.opened_at is none { opened } else { before },
-      before.quantity,
-      since: old self,
-    )
+    @accounts_for(id, opened_lot(before, now), before.quantity, since: old self)
   }
 
   // Only the reservations on that lot are affected.
-  claim @keeps_reserved_but(id, since: old self)
-  claim every request: RequestId {
-    if (old self).reserved(request, id) == 0 { @keeps_promise(request, since: old self) }
-  }
+  claim @spares_other_lots(id, since: old self)
 
   @replace_lot(@lot_to_change(id, now).opened(now))
-  @finish_change(now, since: proof_only(old self))
+  @settle(now, since: proof_only(old self))
 }
 
 // Moves some or all of a lot's units to a new lot, which has the same delivery, times and holds.
@@ -664,7 +587,7 @@ pub fn Store.split(edit self, id: LotId, quantity: Quantity, now: Moment) -> Lot
     other == id or other == part_id or @shelf.get(other) == (old @shelf).get(other)
   }
 
-  @finish_change(now, since: proof_only(old self))
+  @settle(now, since: proof_only(old self))
   part_id
 }
 
@@ -696,7 +619,7 @@ pub fn Store.discard(edit self, id: LotId, quantity: Quantity, now: Moment) fail
   @ledger.record_write_offs([@shelf.take_from(id, quantity, reserved)], :discarded, now)
   @bookings.take_from(id, reserved)
   proof taking_keeps_backed(old @bookings, @bookings, old @shelf, @shelf, id, reserved, none)
-  @finish_change(now, since: proof_only(old self))
+  @settle(now, since: proof_only(old self))
 }
 
 // Lets time pass. Every other call that changes the store does this too.
@@ -716,14 +639,8 @@ pub fn Store.advance(edit self, now: Moment) fails Refusal {
   }
 
   @check_time(now)
-  spec before = self
-  @settle(now)
-  prove if before.is_settled() and is_before(now, before.next_change()) {
-    events_from(before.shelf, before.queue, before.bookings, now)
-      == events_ahead(before.shelf, before.queue, before.bookings)
-  } by {
-    early_step_changes_nothing(before.shelf, before.queue, before.bookings, now)
-  }
+  @settle(now, since: proof_only(old self))
+  proof early_call_changes_nothing(old self, now)
 }
 
 // Plays the future out on a copy of the store, supposing that `advance` is called at `now` and then
@@ -760,7 +677,7 @@ pub fn Store.forecast(self, now: Moment) -> Forecast fails Refusal {
         and (later.queue.get(id) is none or later.queue.get(id) == @queue.get(id))
     }
 
-    later.settle(moment)
+    later.settle(moment, since: proof_only(later))
   }
 
   var forecast = Forecast { waste: [], issues: [], unfilled: later.waiting() }

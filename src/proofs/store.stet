@@ -1,4 +1,4 @@
-// Lemmas about settling a store.
+// Lemmas about changing and settling a store.
 part of fefo
 
 // Reserved units that haven't lapsed yet won't before their request is due.
@@ -51,4 +51,47 @@ proof fn new_events_are_of_stock(
   }
 
   issues_in_step(expired, issues, now)
+}
+
+proof fn early_call_changes_nothing(store: Store, now: Moment) {
+  require step(store.shelf, store.queue, store.bookings, now) is not none
+
+  claim if store.is_settled() and is_before(now, store.next_change()) {
+    events_from(store.shelf, store.queue, store.bookings, now)
+      == events_ahead(store.shelf, store.queue, store.bookings)
+  } by {
+    early_step_changes_nothing(store.shelf, store.queue, store.bookings, now)
+  }
+}
+
+// The units that suit a moved request at `time` are still reserved for it, and haven't lapsed.
+proof fn move_takes_units_along(
+  before: Store,
+  after: Bookings,
+  moved: Request,
+  time: Moment,
+  now: Moment,
+) {
+  require before.now() <= now, time == max(moved.due_at, now)
+  require before.queue.get(moved.id) is some(was)
+    and moved == Request { ..was, due_at: moved.due_at }
+    and (moved.due_at == time or moved.due_at == was.due_at)
+  require if moved.is_firm {
+    after.reservations.are_rescheduled(moved, before.shelf, before.bookings.reservations)
+  } else {
+    identical(after, before.bookings)
+  }
+
+  claim every lot: LotId {
+    if before.is_settled() and before.can_take_along(moved.id, lot, time) {
+      after.reservations.get(moved.id, lot) is some(kept)
+        and kept.lapses_at > now
+        and kept.quantity == before.reserved(moved.id, lot)
+    }
+  }
+
+  claim if before.is_settled() and before.can_take_all_along(moved.id, time) {
+    after.reservations.last_past(now, moved.id)
+      and after.reservations.last_past(before.now(), moved.id)
+  }
 }

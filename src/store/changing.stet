@@ -34,38 +34,26 @@ fn Store.replace_lot(edit self, take lot: Lot) {
   )
 }
 
-// Ends a call that has changed the store from what it was at `since`. Settling only tries the
-// requests that a change could help, so the call has to have left a record of each of its changes.
-fn Store.finish_change(edit self, now: Moment, since: ProofOnly<Store>) {
+// Writes off what has expired, and fills what can be filled. Each call does this after making its
+// own change, so that a hold or a cancellation isn't beaten by a lot that has just ripened.
+// `since` is the store as it was before that change.
+fn Store.settle(edit self, now: Moment, since: ProofOnly<Store>) {
   proved require now >= @shelf.now
+
+  // Only the requests that the change could help are tried, so it has to have left a record of
+  // them.
   proved require if since.is_settled() {
     @queue.can_resume(@shelf)
       and @bookings.retries_changes(since.bookings)
       and @shelf.has_no_more_old_offers(since.shelf)
   }
 
-  claim if since.is_settled() { @is_settled() and @has_kept_turns(since: old self) }
-
-  prove if since.is_settled() { future.can_resume(@shelf, @queue, @bookings) } by {
-    changes_can_resume(since.bookings, @bookings, since.shelf, @shelf)
-  }
-
-  @settle(now)
-}
-
-// Writes off what has expired, and fills what can be filled. Each call does this after making its
-// own change, so that a hold or a cancellation isn't beaten by a lot that has just ripened.
-fn Store.settle(edit self, now: Moment) {
-  proved require now >= @shelf.now
-
   // It brings the store up to `now`, and its events bear that time.
   claim @shelf.now == now and @is_up_to_date() and @shelf.is_left_from(old @shelf)
   claim @has_added_events_now(since: old self)
 
   // Every request that can collect or be filled does, in its turn.
-  claim if future.can_resume(old @shelf, old @queue, old @bookings) {
-    @is_settled() and @has_kept_turns(since: old self)
-  }
+  claim if since.is_settled() { @is_settled() and @has_kept_turns(since: old self) }
 
   // `step` makes the same calls as this does, so it returns. `advance` needs that for its lemma.
   claim step(old @shelf, old @queue, old @bookings, now) is not none
@@ -88,6 +76,10 @@ fn Store.settle(edit self, now: Moment) {
   claim @has_reserved_for_covered(since: old self)
   claim @keeps_all_reserved(since: old self)
   claim @honors_full_reservations(since: old self)
+
+  prove if since.is_settled() { future.can_resume(@shelf, @queue, @bookings) } by {
+    changes_can_resume(since.bookings, @bookings, since.shelf, @shelf)
+  }
 
   expired = @shelf.advance(now)
   proof aging_leaves_bookings(@bookings, old @shelf, @shelf, expired)

@@ -198,6 +198,19 @@ spec fn Store.keeps_promise(self, id: RequestId, since: Store) -> Bool {
   }
 }
 
+spec fn Store.spares_other_requests(self, changed: RequestId, since: Store) -> Bool {
+  every other: RequestId {
+    other == changed
+      or (@keeps_promise(other, since) and every lot: LotId { @keeps_reserved(other, lot, since) })
+  }
+}
+
+spec fn Store.spares_other_lots(self, changed: LotId, since: Store) -> Bool {
+  @keeps_reserved_but(changed, since) and every request: RequestId {
+    if since.reserved(request, changed) == 0 { @keeps_promise(request, since) }
+  }
+}
+
 // Whether each request that had enough free units to collect has them, if no time has passed.
 spec fn Store.has_reserved_for_covered(self, since: Store) -> Bool {
   every id: RequestId {
