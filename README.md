@@ -152,6 +152,13 @@ Recall first and catch up afterward, or a request that has fallen due since your
 
 A store holds one kind of thing, in whole units, so keep one for each product or account. It lives in memory, and reads no clock. A call that's refused fails with a `Refusal`. That includes a time earlier than the last one, so if your clock can step back, pass `max(Clock.now(), store.now())`. For numbers from outside, use `Quantity.of(n)` and `Life.of(duration)`, since a quantity under 1 or a negative life is a panic.
 
+## Limits
+- Each store numbers its lots and requests from 1, so it takes another store's id for one of its own, and doesn't refuse it.
+- A wrong time can't be undone: if you pass a `now` that's too late, as by swapping the two times of `reschedule`, the store writes off what expires by then and refuses every earlier time.
+- A large ordinary request can wait forever, if smaller ones keep taking each delivery before there's enough for it.
+- `min_life` counts only the sealed life of a sealed lot, so a request for 48 hours may get a lot that lasts 24 once it's opened.
+- The total ever received has to fit in an Int, so after a delivery of `Int.max_value()` units every other is refused, even if you discard that lot.
+
 ## Speed
 These times are for 100,000 lots and 10,000 waiting requests, made in any order. bench/main.stet times large stores. A call that changes the store takes a few microseconds, and one or two more for each lot that it reserves, frees, issues or writes off. `lots()` takes about 10 ms, and `bookings()` up to about 40 ms. A forecast costs as much as the calls that it plays out.
 
