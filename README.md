@@ -170,8 +170,8 @@ These rules are proved for every store that the public calls can lead to.
 - **No request is lost.** It waits until it's canceled or filled. It's filled at most once, with exactly its amount, and not before it's due.
 - **The first to expire goes first.** An ordinary request passes over no suitable free units that expire sooner. Ordinary requests are filled in turn, and none that's due is passed or left waiting while enough free units suit it.
 - **Reservations hold.** A reserved unit is in stock, suits its request and is reserved for no other. While it suits, it stays with that request, unless you cancel or move the request, or hold, open, split or discard from the lot. No firm request is left short while free units suit it.
-- **Promises are kept.** A firm request for no more than `free_units`, made at the store's time, gets all its units at once. If you're on time, a fully reserved request is filled when it's due, whatever else is requested, received, split or moved.
-- **A move changes just one request.** It keeps the reserved units that suit its new time, and takes none from another. A move to now or earlier never makes it due later.
+- **Promises are kept.** A firm request for no more than `free_units`, made at the store's time, gets all its units at once. If you're on time, a fully reserved request is filled when it's due. New requests, deliveries, splits and moves of other requests can't stop that, though your own changes to it or its units can.
+- **A move changes just one due time.** The request keeps the reserved units that suit its new time, and takes none from another. A move to now or earlier never makes it due later.
 - **A forecast comes true.** If all that you do is take events and call `advance`, first at the forecast's time and then on time, the write-offs and issues are just those that it gave.
 - **The store describes itself truly.** Its lists and `free_units` are exact, and `next_change` is the first moment at which a lot becomes usable or expires, a request falls due, or reserved units get too old for an overdue request.
 - **A refused call changes nothing,** and a change is refused only for the causes in NOTES.md.
