@@ -16,7 +16,7 @@ part src/proofs/store, src/store/changing, src/store/definitions, src/store/expe
 import ./src/bookings { Bookings, changes_can_resume, review_keeps_backed, taking_keeps_backed }
 import ./src/future {
   aging_leaves_bookings, agree, early_step_changes_nothing, ordinary_in, events_ahead, events_from,
-  issues_in, issues_in_step, step, waste_in,
+  issues_in, step, waste_in,
 }
 import ./src/ledger { Ledger }
 import ./src/lots { Limits, are_soonest_first, units_from }

@@ -52,13 +52,6 @@ proof fn steps_agree(shelf: Shelf, other: Shelf, queue: Queue, bookings: Booking
   claim identical(step(shelf, queue, bookings, now), step(other, queue, bookings, now))
 }
 
-pub proof fn issues_in_step(expired: [Lot], issues: [Issue], now: Moment) {
-  claim issues_in(
-    expired.map(lot => Event.written_off(WriteOff { lot, cause: :expired, at: now }))
-      + issues.map(issue => Event.issued(issue))
-  ) == issues
-}
-
 // Time only spoils the reservations that have lapsed, and a lot that it ripens counts as new.
 pub proof fn aging_leaves_bookings(
   bookings: Bookings,

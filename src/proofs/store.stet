@@ -17,9 +17,6 @@ proof fn only_due_requests_leave(before: Queue, after: Queue, issues: [Issue], n
 
   claim every id: RequestId {
     if before.get(id) is some(request) and now < request.due_at { after.get(id) == request }
-  } by {
-    prove every issue in issues { issue.request.id != id }
-    prove issues.count(issue => issue.request.id == id) == 0
   }
 }
 
@@ -49,8 +46,6 @@ proof fn new_events_are_of_stock(
       }
     }
   }
-
-  issues_in_step(expired, issues, now)
 }
 
 proof fn early_call_changes_nothing(store: Store, now: Moment) {

@@ -40,8 +40,8 @@ fn Store.replace_lot(edit self, take lot: Lot) {
 fn Store.settle(edit self, now: Moment, since: ProofOnly<Store>) {
   proved require now >= @shelf.now
 
-  // Only the requests that the change could help are tried, so it has to have left a record of
-  // them.
+  // Only the requests that the change could help are tried, so it has to have recorded which lots
+  // are new and which firm requests to try again.
   proved require if since.is_settled() {
     @queue.can_resume(@shelf)
       and @bookings.retries_changes(since.bookings)
